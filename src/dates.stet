@@ -1,0 +1,66 @@
+// Dates as documents give them. "1931" means some day in 1931, and not the whole year.
+import time
+
+// A year, a month or a day, with the numbers of the first and last days that it could mean.
+pub data Date { first: time.DayNumber, last: time.DayNumber, label: Text } where first <= last
+
+// Reads 1931, 1931-05 or 1931-05-02.
+pub fn Date.parse(text: Str) -> Date? {
+  (first, last) = match text.size {
+    4 => (try time.Date.parse("{text}-01-01"), try time.Date.parse("{text}-12-31"))
+    7 => {
+      month = try time.YearMonth.parse(text)
+      (month.first_day(), month.last_day())
+    }
+    else => {
+      day = try time.Date.parse(text)
+      (day, day)
+    }
+  }
+
+  Date { first: first.day_number(), last: last.day_number(), label: text }
+}
+
+// Whether this is the earlier date, whichever days the two mean.
+pub fn Date.is_before(self, other: Date) -> Bool { @last < other.first }
+
+fn Date.contains(self, other: Date) -> Bool { @first <= other.first and other.last <= @last }
+
+// All the time from one date to another. A single event has the same date at both ends.
+pub data Period { start: Date, end: Date } where start.first <= end.first and start.last <= end.last
+
+pub fn Period.at(date: Date) -> Period { Period { start: date, end: date } }
+
+// Reads a date, or two with ".." between them. Of 1931..1931-05, only May is certain, so that's
+// the result.
+pub fn Period.parse(text: Str) -> Period? {
+  (before, after) = text.cut_text("..")
+  start = try Date.parse(before)
+  end = try Date.parse(after else before)
+  if start.contains(end) { return Period.at(end) }
+  if end.contains(start) { return Period.at(start) }
+  if start.is_before(end) { Period { start, end } } else { none }
+}
+
+pub fn Period.label(self) -> Text {
+  if @start == @end { @start.label } else { "{@start.label}..{@end.label}" }
+}
+
+// Whether this could have ended by the day that `other` began.
+pub fn Period.can_precede(self, other: Period) -> Bool { @end.first <= other.start.last }
+
+// Whether neither could have ended before the other began, so two people can't have taken turns.
+pub fn Period.clashes_with(self, other: Period) -> Bool {
+  not @can_precede(other) and not other.can_precede(self)
+}
+
+// Whether the two could have a day in common.
+pub fn Period.may_overlap(self, other: Period) -> Bool {
+  not @end.is_before(other.start) and not other.end.is_before(@start)
+}
+
+// Whether `other` adds nothing to this. Whoever owned it in 1920..1940, or on 1931-05-02, also
+// owned it "in 1931".
+pub fn Period.implies(self, other: Period) -> Bool {
+  @start.last <= other.start.last and other.end.first <= @end.first
+}
