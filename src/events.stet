@@ -1,0 +1,57 @@
+// What a document can say happened, and whom that shows to have owned or held the object.
+
+// What a name can be to the object. A venue is where it was published or seen.
+pub type Role = owner | holder | venue
+
+// The two sides of a deal. A side is none if the document doesn't name it.
+pub data Parties { giver: Text?, receiver: Text? }
+
+pub type Manner = sale | gift | bequest
+
+pub type Event =
+  | owner(Text)
+  | holder(Text)
+  | transfer(Manner, Parties)
+  | loan(Parties)
+  | publication(Text)
+  | sighting(Text)
+
+fn listed(name: Text?) -> List<Text> {
+  if name is some(known) { [known] } else { [] }
+}
+
+// The names that this event is evidence for in a role. A sale needn't move the object, and a
+// lender needn't own it.
+pub fn Event.names(self, role: Role) -> List<Text> {
+  // A loan never makes anyone an owner, not even the lender.
+  claim if self is :loan(_) and role == :owner { result.is_empty() }
+
+  match (self, role) {
+    (:owner(name), :owner) | (:holder(name), :holder) => [name]
+    (:transfer(_, parties), :owner) => listed(parties.giver) + listed(parties.receiver)
+    (:loan(parties), :holder) => listed(parties.receiver)
+    (:publication(name), :venue) | (:sighting(name), :venue) => [name]
+    else => []
+  }
+}
+
+fn Parties.label(self) -> Text { "{@giver else "?"} -> {@receiver else "?"}" }
+
+// The event as a dossier spells it.
+pub fn Event.label(self) -> Text {
+  match self {
+    :owner(name) => "owner: {name}"
+    :holder(name) => "holder: {name}"
+    :transfer(manner, parties) => "{manner.name}: {parties.label()}"
+    :loan(parties) => "loan: {parties.label()}"
+    :publication(name) => "publication: {name}"
+    :sighting(name) => "sighting: {name}"
+  }
+}
+
+test "a sale is evidence of ownership alone, and a loan of custody alone" {
+  parties = Parties { giver: "Ana", receiver: "Bo" }
+  expect Role.all.map(role => Event.transfer(:sale, parties).names(role).join(" "))
+    == ["Ana Bo", "", ""]
+  expect Role.all.map(role => Event.loan(parties).names(role).join(" ")) == ["", "Bo", ""]
+}

@@ -1,0 +1,97 @@
+// The syntax of one line of a dossier.
+import unicode
+import ./dates { Date, Period }
+import ./events { Event, Manner, Parties }
+
+pub type Line =
+  | blank
+  | object(Text)
+  | document(id: Text, written: Date?, title: Text)
+  | cites(List<Text>)
+  | mention(is_firsthand: Bool, period: Period, event: Event)
+
+// What's wrong with a line, in words for the researcher.
+pub data Mistake { message: Text }
+
+// The first spelling of each name, so that case and spacing don't make one person into two.
+pub type Spellings { by_key: Map<Text, Text> }
+
+pub fn Spellings.new() -> Spellings { Spellings { by_key: Map() } }
+
+// Returns none for "?", which stands for someone unnamed.
+fn Spellings.optional_name(edit self, text: Str) -> Text? {
+  name = text.trim()
+  if name.is_empty() { fail Mistake { message: "a name is missing" } }
+  if name == "?" { return none }
+  @by_key.get_or_insert(unicode.name_key(name), name)
+}
+
+fn Spellings.name(edit self, text: Str) -> Text {
+  if text.contains("->") { fail Mistake { message: "expected one name, with no '->'" } }
+  @optional_name(text) else fail Mistake { message: "'?' can only stand on one side of '->'" }
+}
+
+fn Spellings.parties(edit self, text: Str) -> Parties {
+  [left, right] = text.split_text("->").list()
+    else fail Mistake { message: "expected 'FROM -> TO', with '?' for a side that isn't named" }
+
+  giver = @optional_name(left)
+  receiver = @optional_name(right)
+  if giver is not none and giver == receiver {
+    fail Mistake { message: "the same name is on both sides of '->'" }
+  }
+
+  Parties { giver, receiver }
+}
+
+fn parse_event(kind: Str, text: Str, edit spellings: Spellings) -> Event {
+  if Manner.from_name(kind) is some(manner) { return :transfer(manner, spellings.parties(text)) }
+  match kind {
+    "owner" => :owner(spellings.name(text))
+    "holder" => :holder(spellings.name(text))
+    "loan" => :loan(spellings.parties(text))
+    "publication" => :publication(spellings.name(text))
+    "sighting" => :sighting(spellings.name(text))
+    else => fail Mistake {
+      message: "'{kind}' isn't owner, holder, sale, gift, bequest, loan, publication or sighting",
+    }
+  }
+}
+
+fn parse_period(text: Str) -> Period {
+  Period.parse(text) else fail Mistake {
+    message: "'{text}' isn't a date (1931, 1931-05, 1931-05-02) or a period (1925..1931)",
+  }
+}
+
+fn parse_date(text: Str) -> Date {
+  Date.parse(text)
+    else fail Mistake { message: "'{text}' isn't a date (1931, 1931-05, 1931-05-02)" }
+}
+
+fn parse_id(text: Str) -> Text {
+  if text.is_empty() or text.has(',') or text.has(' ') {
+    fail Mistake { message: "'{text}' isn't an id, which is one word with no comma" }
+  }
+
+  text
+}
+
+pub fn parse(text: Str, edit spellings: Spellings) -> Line {
+  line = unicode.words(text).list().join(" ")
+  if line.is_empty() or line.starts_with("#") { return :blank }
+  (head, some(tail)) = line.cut(':') else fail Mistake { message: "the line has no ':'" }
+  value = tail.trim()
+
+  match head.words().list() {
+    ["object"] => :object(value)
+    ["document", id] => :document(parse_id(id), none, value)
+    ["document", id, date] => :document(parse_id(id), parse_date(date), value)
+    ["cites"] => :cites(value.split(',').map(id => parse_id(id.trim())))
+    [basis, dates, kind] if basis is "firsthand" | "secondhand" =>
+      :mention(basis == "firsthand", parse_period(dates), parse_event(kind, value, edit spellings))
+    else => fail Mistake {
+      message: "expected 'object:', 'document ID DATE:', 'cites:', 'firsthand DATES KIND:' or 'secondhand DATES KIND:'",
+    }
+  }
+}

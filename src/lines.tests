@@ -1,0 +1,56 @@
+fn parse_alone(text: Str) -> Line {
+  var spellings = Spellings()
+  parse(text, edit spellings)
+}
+
+test "every kind of event reads back as it was written" {
+  text = each(
+    "owner: Ana",
+    "holder: Bo",
+    "sale: Ana -> Bo",
+    "gift: ? -> Bo",
+    "bequest: Ana -> ?",
+    "sale: ? -> ?",
+    "loan: Ana -> Bo",
+    "publication: Heads: A Survey, #4",
+    "sighting: Rome",
+  )
+
+  expect parse_alone("firsthand 1931 {text}") is :mention(true, _, event) and event.label() == text
+}
+
+expect parse_alone(each("", " \t", "  # owner: Ana")) == :blank
+expect parse_alone("cites: a , b") == :cites(["a", "b"])
+expect parse_alone("document a: A lost letter") == :document("a", none, "A lost letter")
+expect parse_alone("secondhand 1920..1931 owner: Ana") is :mention(false, _, _)
+
+test "case and spacing don't make a new name" {
+  var spellings = Spellings()
+  _ = parse("firsthand 1931 owner: Émile Roux", edit spellings)
+  expect parse("firsthand 1931 owner:  éMILE \t roux", edit spellings)
+    is :mention(_, _, :owner("Émile Roux"))
+}
+
+test "a line that can't be understood is refused" {
+  text = each(
+    "object",
+    "title: x",
+    "document: x",
+    "document a,b 1931: x",
+    "document a 31: x",
+    "cites:",
+    "cites: a b",
+    "1931 owner: Ana",
+    "firsthand 1931 owner:",
+    "firsthand 1931 owner: ?",
+    "firsthand 1931 owner: Ana -> Bo",
+    "firsthand 1931 theft: Ana",
+    "firsthand 1931 sale: Ana",
+    "firsthand 1931 sale: Ana ->",
+    "firsthand 1931 sale: Ana -> ana",
+    "firsthand 1931 loan: Ana -> Bo -> Cy",
+    "firsthand 1932..1931 owner: Ana",
+  )
+
+  expect parse_alone(text) fails Mistake { .. }
+}
