@@ -1,0 +1,135 @@
+// All that a researcher has gathered about one object: documents, their mentions of it, and which
+// documents cite which.
+import graph
+import ./dates { Date, Period }
+import ./events { Event }
+import ./lines { Line, Mistake, Spellings }
+
+// A position in `Dossier.documents`.
+pub type DocumentIndex = Size
+
+pub data Document { id: Text, written: Date?, title: Text, cites: List<DocumentIndex> }
+
+// One thing that one document says.
+pub data Mention { document: DocumentIndex, is_firsthand: Bool, period: Period, event: Event }
+
+pub type Dossier {
+  pub readonly object: Text,
+  pub readonly documents: List<Document>,  // The oldest first, and undated ones last.
+  pub readonly mentions: List<Mention>,    // In the order of their documents.
+  lineages: List<List<Bool>>,
+}
+
+// Whether a chain of citations leads from one document to the other. Each leads to itself.
+pub fn Dossier.leads_to(self, from: DocumentIndex, to: DocumentIndex) -> Bool {
+  @lineages[from][to]
+}
+
+pub data Invalid { line_number: Int, message: Text }
+
+// A document as it's read. It may cite one further down, so indexes are given out at the end.
+data Entry {
+  id: Text,
+  written: Date?,
+  title: Text,
+  citations: List<Citation> = [],
+  statements: List<Statement> = [],
+}
+
+data Citation { id: Text, line_number: Int }
+data Statement { is_firsthand: Bool, period: Period, event: Event }
+data Draft { object: Text? = none, entries: List<Entry> = [] }
+
+fn Entry.add_statement(edit self, take statement: Statement) {
+  written = @written else fail Mistake { message: "'{@id}' needs a date, since it has a mention" }
+
+  // An agreement to lend until 1960 doesn't show that the borrower still had it then.
+  if written.is_before(statement.period.end) {
+    fail Mistake {
+      message: "a document of {written.label} can't be evidence for {statement.period.end.label}",
+    }
+  }
+
+  @statements.push_unique(statement)
+}
+
+fn Draft.current_entry(self) -> edit Entry fails Mistake {
+  if @entries.is_empty() {
+    fail Mistake { message: "a 'document' line has to come before this" }
+  }
+
+  @entries[@entries.size - 1]
+}
+
+fn Draft.add(edit self, line: Line, line_number: Int) {
+  match line {
+    :blank => {}
+    :object(name) => {
+      if @object is not none {
+        fail Mistake { message: "a dossier is about only one object" }
+      }
+
+      if name.is_empty() { fail Mistake { message: "the object needs a name" } }
+      @object = name
+    }
+    :document(id, written, title) => {
+      if @entries.any(entry => entry.id == id) {
+        fail Mistake { message: "there's already a document '{id}'" }
+      }
+
+      @entries.push(Entry { id, written, title })
+    }
+    :cites(ids) => @current_entry().citations.append(ids.map(id => Citation { id, line_number }))
+    :mention(is_firsthand, period, event) =>
+      @current_entry().add_statement(Statement { is_firsthand, period, event })
+  }
+}
+
+// Sorts the entries, so that their order in the file doesn't matter, and follows their citations.
+fn link(object: Str, take entries: List<Entry>) -> Dossier {
+  entries.sort_by(entry => (entry.written is none, entry.written?.first else 0, entry.id[..]))
+  var indexes = Map<Text, DocumentIndex>()
+  for index, entry in entries { indexes[entry.id] = index }
+
+  var documents = List<Document>(), mentions = List<Mention>()
+  for document, entry in entries {
+    cites = entry.citations.map(citation => indexes.get(citation.id) else fail Invalid {
+      line_number: citation.line_number,
+      message: "there's no document '{citation.id}'",
+    })
+
+    documents.push(Document {
+      id: entry.id,
+      written: entry.written,
+      title: entry.title,
+      cites: Set.of(cites).keys(),
+    })
+
+    for Statement { is_firsthand, period, event } in entry.statements {
+      mentions.push(Mention { document, is_firsthand, period, event })
+    }
+  }
+
+  citations = graph.Graph.of(documents, (edges, document) => {
+    for cited in document.cites { edges.add(cited) }
+  })
+
+  lineages = List.filled_by(documents.size, document => citations.reached([document]))
+  Dossier { object, documents, mentions, lineages }
+}
+
+const byte_order_mark: [u8; 3] = [0xEF, 0xBB, 0xBF]
+
+pub fn Dossier.parse(input: [u8]) -> Dossier {
+  var draft = Draft {}, spellings = Spellings()
+  for index, bytes in (input.strip_prefix(byte_order_mark) else input).split('\n').list() {
+    line_number = index + 1
+    text = bytes.utf8() else fail Invalid { line_number, message: "the line isn't UTF-8" }
+    draft.add(lines.parse(text, edit spellings), line_number) catch mistake {
+      fail Invalid { line_number, message: mistake.message }
+    }
+  }
+
+  object = draft.object else fail Invalid { line_number: 1, message: "'object: NAME' is missing" }
+  link(object, draft.entries)
+}

@@ -1,0 +1,40 @@
+import ./samples { dossier_of }
+
+test "documents are sorted by date, and keep their mentions and citations" {
+  dossier = dossier_of("""
+    document lost: Lost letter
+    document catalog 1970: Catalog; cites: letter, letter; secondhand 1930 owner: Ana
+    document letter 1931: Letter; cites: lost; firsthand 1931 owner: Ana; firsthand 1931 owner: Ana
+    """)
+
+  expect dossier.documents.map(document => document.id) == ["letter", "catalog", "lost"]
+  expect dossier.documents[1].cites == [0]
+  expect dossier.mentions.map(mention => "{mention.document} {mention.period.label()}")
+    == ["0 1931", "1 1930"]
+  expect dossier.leads_to(1, 2) and not dossier.leads_to(0, 1)
+}
+
+expect Dossier.parse("\u{FEFF}object: Head\r\ndocument a 1931: A\r\n").object == "Head"
+
+fn complaint(input: [u8]) -> Text {
+  _ = Dossier.parse(input.replace("; ", "\n")) catch e { return "{e.line_number}: {e.message}" }
+  "accepted"
+}
+
+test complaint {
+  ""                                       => "1: 'object: NAME' is missing"
+  [10, 255]                                => "2: the line isn't UTF-8"
+  "object:"                                => "1: the object needs a name"
+  "object: A; object: B"                   => "2: a dossier is about only one object"
+  "object: A; cites: a"                    => "2: a 'document' line has to come before this"
+  "object: A; document a:; document a:"    => "3: there's already a document 'a'"
+  "object: A; document a:; ; cites: b"     => "4: there's no document 'b'"
+  "document a:; firsthand 1931 owner: Ana" => "2: 'a' needs a date, since it has a mention"
+}
+
+test "a document can't speak for a time after it was written" {
+  start = "object: A; document a 1950-03:"
+  expect complaint("{start}; firsthand 1949..1950 loan: Ana -> Bo") == "accepted"
+  expect complaint("{start}; firsthand 1949..1950-04 loan: Ana -> Bo")
+    == "3: a document of 1950-03 can't be evidence for 1950-04"
+}
