@@ -1,0 +1,52 @@
+// Merges periods without adding any time to them.
+import ./dates { Date, Period }
+
+// Whether something that starts at `start` carries on from something that ends at `end`. One day
+// leads to the next, but 1931 doesn't lead to 1932, since nearly two years may lie between them.
+fn meets(end: Date, start: Date) -> Bool { not end.is_before(start) or start.last == end.first + 1 }
+
+pub spec fn may_include(periods: [Period], day: Int) -> Bool {
+  any period in periods { period.start.first <= day <= period.end.last }
+}
+
+// Joins the periods that meet, unless `is_interrupted` objects to a pair. The result is in order.
+pub fn merge(periods: [Period], is_interrupted: pure fn(Period, Period) -> Bool) -> List<Period> {
+  // No gap is filled.
+  claim every day: Int {
+    if may_include(result, day) { may_include(periods, day) }
+  }
+
+  // No period is lost.
+  claim every period in periods {
+    any whole in result { whole.implies(period) }
+  }
+
+  // Sorting by what's certain lets an exact date absorb a vague one. Otherwise "1931" would bridge
+  // the gap between 1931-01 and 1931-12.
+  in_order = periods.sorted_by(
+    period => (period.start.last, -period.end.first, -period.start.first, period.end.last)
+  )
+
+  var merged = List<Period>()
+  for at, next in in_order {
+    invariant every period in in_order[..at] {
+      any whole in merged { whole.implies(period) }
+    }
+
+    invariant if merged.last() is some(latest) {
+      every later in at..in_order.size { latest.start.last <= in_order[later].start.last }
+    }
+
+    if merged.last() is some(current) {
+      if current.implies(next) { continue }
+      if meets(current.end, next.start) and not is_interrupted(current, next) {
+        merged[merged.size - 1] = Period { start: current.start, end: next.end }
+        continue
+      }
+    }
+
+    merged.push(next)
+  }
+
+  merged
+}
