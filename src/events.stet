@@ -35,6 +35,25 @@ pub fn Event.names(self, role: Role) -> List<Text> {
   }
 }
 
+// Whether this shows someone other than `name` in a role that only one can have at a time.
+pub fn Event.shows_rival(self, name: Str, role: Role) -> Bool {
+  match role {
+    :owner if self is :transfer(_, _) => true  // Even if the other side is unnamed.
+    :owner | :holder => @names(role).any(other => other != name)
+    :venue => false
+  }
+}
+
+pub fn Event.former_owner(self) -> Str? {
+  :transfer(_, parties) = self else return none
+  try parties.giver
+}
+
+pub fn Event.new_owner(self) -> Str? {
+  :transfer(_, parties) = self else return none
+  try parties.receiver
+}
+
 fn Parties.label(self) -> Text { "{@giver else "?"} -> {@receiver else "?"}" }
 
 // The event as a dossier spells it.

@@ -1,0 +1,51 @@
+import ./samples { dossier_of }
+
+fn summary(role: Role, text: Str) -> List<Text> {
+  dossier = dossier_of(text)
+  find(dossier, role)
+    .map(spell => {
+      ids = spell.mentions.map(mention => dossier.documents[mention.document].id)
+      "{spell.name} {spell.period.label()} {ids.join(",")}"
+    })
+    .sorted()
+}
+
+test "a borrower holds what someone else owns" {
+  text = """
+    document a 1960:; firsthand 1940..1950 owner: Ana
+    document b 1960:; firsthand 1945..1955 loan: Ana -> Museum
+    """
+
+  expect summary(:owner, text) == ["Ana 1940..1950 a"]
+  expect summary(:holder, text) == ["Museum 1945..1955 b"]
+}
+
+test "buying and later selling doesn't document the years between" {
+  text = """
+    document a 1931:; firsthand 1931 sale: ? -> Bo
+    document b 1950:; firsthand 1950 sale: Bo -> ?
+    """
+
+  expect summary(:owner, text) == ["Bo 1931 a", "Bo 1950 b"]
+  expect summary(:owner, "{text}; document c 1960:; secondhand 1931..1950 owner: Bo")
+    == ["Bo 1931..1950 a,b,c"]
+}
+
+test "a vague mention is listed beside the exact one that it echoes" {
+  text = """
+    document a 1931-03:; firsthand 1931-03 sale: ? -> Bo
+    document b 1931-11:; firsthand 1931-11 sale: Bo -> ?
+    document c 1970:; secondhand 1931 sale: Bo -> ?
+    document d 1970:; secondhand 1931 sale: ? -> Bo
+    document e 1970:; cites: b; secondhand 1931 owner: Bo
+    """
+
+  expect summary(:owner, text) == ["Bo 1931-03 a,d", "Bo 1931-11 b,c,e"]
+}
+
+test "a spell doesn't run on through someone else's turn" {
+  text = "document a 1970:; firsthand 1950..1960 holder: Ana; firsthand 1960..1970 holder: Ana"
+  expect summary(:holder, text) == ["Ana 1950..1970 a,a"]
+  expect summary(:holder, "{text}; firsthand 1960 loan: Ana -> Bo")
+    == ["Ana 1950..1960 a", "Ana 1960..1970 a", "Bo 1960 a"]
+}
