@@ -1,0 +1,35 @@
+import ./samples { dossier_of }
+
+// The owners in order, with each gap in parentheses.
+fn owners(mentions: Str) -> Text {
+  dossier = dossier_of("document a 2000:; firsthand {mentions.replace("; ", "; firsthand ")}")
+  arrange(spells.find(dossier, :owner))
+    .map(entry => match entry {
+      :spell(spell) => spell.name
+      :gap(gap) => "({gap.after?.label else ""},{gap.before?.label else ""})"
+    })
+    .join(" ")
+}
+
+test "there's a gap wherever nobody is documented" {
+  expect owners("1931 loan: Ana -> Bo") == "(,)"
+  expect owners("1931 sale: Zed -> Bo; 1950 sale: Bo -> Ana")
+    == "(,1931) Zed Bo (1931,1950) Bo Ana (1950,)"
+  expect owners("1931..1940 owner: Bo; 1920..1931 owner: Zed") == "(,1920) Zed Bo (1940,)"
+}
+
+test "a short spell inside a long one opens no gap" {
+  expect owners("1900..1950 owner: Ana; 1910 owner: Bo; 1950 owner: Cy")
+    == "(,1900) Ana Bo Cy (1950,)"
+}
+
+test "a vague spell closes no gap" {
+  expect owners("1931-01 owner: Ana; 1931-11 owner: Cy; 1931 sale: Cy -> Bo")
+    == "(,1931-01) Ana (1931-01,1931-11) Cy Bo (1931-11,)"
+}
+
+test "sales on one date are chained from seller to buyer" {
+  expect owners("1931 sale: Bo -> Ana; 1931 sale: Cy -> Bo") == "(,1931) Cy Bo Ana (1931,)"
+  expect owners("1931 sale: Bo -> Ana; 1931 sale: Ana -> Bo; 1931..1940 owner: Cy")
+    == "(,1931) Ana Bo Cy (1940,)"
+}
