@@ -1,0 +1,129 @@
+// Writes an object's history for the researcher to read.
+import printf
+import unicode
+import ./dossier { DocumentIndex, Dossier, Mention }
+import ./events { Role }
+import ./sources { Support }
+import ./spells { Spell }
+import ./timeline { Gap }
+
+fn indented(lines: [Text]) -> List<Text> {
+  lines.map(line => if line.is_empty() { "" } else { "  {line}" })
+}
+
+fn aligned(rows: [List<Text>]) -> List<Text> {
+  unicode.format_table(rows, []).lines().map(line => "{line.trim_end()}")
+}
+
+// Puts a blank line between each two.
+fn paragraphs(parts: [List<Text>]) -> List<Text> { parts.join([""]) }
+
+fn section(heading: Str, body: [Text]) -> List<Text> {
+  var lines: List<Text> = [heading]
+  if body.is_empty() { lines.push("  None.") } else { lines.append(indented(body)) }
+  lines
+}
+
+fn ids(dossier: Dossier, documents: [DocumentIndex]) -> Text {
+  documents.map(document => dossier.documents[document].id).join(", ")
+}
+
+fn mention_row(dossier: Dossier, mention: Mention, note: Str = "") -> List<Text> {
+  basis = if mention.is_firsthand { "firsthand" } else { "secondhand" }
+  [
+    dossier.documents[mention.document].id,
+    basis,
+    "{mention.period.label()} {mention.event.label()}",
+    note,
+  ]
+}
+
+fn evidence_lines(dossier: Dossier, support: Support) -> List<Text> {
+  var rows = List<List<Text>>()
+  for at, source in support.sources {
+    for origin in source.origins {
+      var note = "source {at + 1}"
+      if origin.shares is some(cited) { note.add(", draws on {dossier.documents[cited].id}") }
+      for mention in origin.testimony.mentions { rows.push(mention_row(dossier, mention, note)) }
+    }
+  }
+
+  for repeat in support.repeats {
+    for mention in repeat.testimony.mentions {
+      var note = "repeats {ids(dossier, repeat.originals)}"
+      if repeat.adds_dates(mention) { note.add(" but adds dates") }
+      rows.push(mention_row(dossier, mention, note))
+    }
+  }
+
+  aligned(rows)
+}
+
+fn firsthand_summary(spell: Spell) -> Text {
+  witnessed = sources.witnessed_periods(spell.mentions)
+  if witnessed.is_empty() { return "nothing firsthand" }
+  if witnessed.any(period => period.implies(spell.period)) { return "firsthand throughout" }
+  "firsthand only for {witnessed.map(period => period.label()).join(", ")}"
+}
+
+fn spell_lines(dossier: Dossier, role: Role, spell: Spell) -> List<Text> {
+  support = sources.weigh(dossier, spell.mentions)
+  source_count = support.sources.size.with_noun("independent source", "independent sources")
+  document_count = support.document_count().with_noun("document", "documents")
+  var lines: List<Text> = [
+    "{spell.period.label()}  {spell.name}",
+    "  {source_count} in {document_count}; {firsthand_summary(spell)}.",
+  ]
+
+  if role == :owner and not spell.mentions.any(mention => mention.event.new_owner() == spell.name) {
+    lines.push("  No record of how it was acquired.")
+  }
+
+  lines + indented(evidence_lines(dossier, support))
+}
+
+fn gap_line(gap: Gap) -> Text {
+  match (gap.after, gap.before) {
+    (some(after), some(before)) => "GAP between {after.label} and {before.label}"
+    (some(after), none) => "GAP after {after.label}"
+    (none, some(before)) => "GAP before {before.label}"
+    (none, none) => "GAP throughout"
+  }
+}
+
+fn timeline_lines(dossier: Dossier, role: Role, found: [Spell]) -> List<Text> {
+  var parts = List<List<Text>>()
+  for entry in timeline.arrange(found) {
+    match entry {
+      :spell(spell) => parts.push(spell_lines(dossier, role, spell))
+      :gap(gap) => if role != :venue { parts.push([gap_line(gap)]) }
+    }
+  }
+
+  paragraphs(parts)
+}
+
+fn document_lines(dossier: Dossier) -> List<Text> {
+  var rows = List<List<Text>>()
+  for document in dossier.documents {
+    cites = if document.cites.is_empty() { "" } else { "cites {ids(dossier, document.cites)}" }
+    rows.push([document.id, document.written?.label else "undated", document.title, cites])
+  }
+
+  aligned(rows)
+}
+
+pub fn write(dossier: Dossier) -> Text {
+  owners = spells.find(dossier, :owner)
+  holders = spells.find(dossier, :holder)
+  venues = spells.find(dossier, :venue)
+  lines = paragraphs([
+    [dossier.object],
+    section("OWNERSHIP", timeline_lines(dossier, :owner, owners)),
+    section("CUSTODY", timeline_lines(dossier, :holder, holders)),
+    section("PUBLICATIONS AND SIGHTINGS", timeline_lines(dossier, :venue, venues)),
+    section("DOCUMENTS", document_lines(dossier)),
+  ])
+
+  lines.map(line => "{printf.replace_control_chars(line)}\n").join("")
+}
