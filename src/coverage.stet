@@ -50,3 +50,5 @@ pub fn merge(periods: [Period], is_interrupted: pure fn(Period, Period) -> Bool)
 
   merged
 }
+
+pub fn union(periods: [Period]) -> List<Period> { merge(periods, (_, _) => false) }

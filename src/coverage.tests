@@ -1,6 +1,6 @@
 fn merged(text: Str) -> Text {
   periods = text.words().map(word => Period.parse(word) else panic("a test's dates are valid"))
-  merge(periods, (_, _) => false).map(period => period.label()).join(" ")
+  union(periods).map(period => period.label()).join(" ")
 }
 
 test merged {

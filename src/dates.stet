@@ -64,3 +64,19 @@ pub fn Period.may_overlap(self, other: Period) -> Bool {
 pub fn Period.implies(self, other: Period) -> Bool {
   @start.last <= other.start.last and other.end.first <= @end.first
 }
+
+// The part that the two agree on, which is no more exact than the vaguer of them.
+pub fn Period.common_part(self, other: Period) -> Period? {
+  claim if result is some(common) { @implies(common) and other.implies(common) }
+
+  start = if @start.contains(other.start) or other.start.last < @start.last {
+    @start
+  } else {
+    other.start
+  }
+
+  end = if @end.contains(other.end) or @end.first < other.end.first { @end } else { other.end }
+  if start.contains(end) { return Period.at(start) }
+  if end.contains(start) { return Period.at(end) }
+  if start.is_before(end) { Period { start, end } } else { none }
+}

@@ -25,3 +25,15 @@ test "an exact date implies a vague one, but not the reverse" {
   expect period("1931-05-02").implies(period("1931"))
   expect not period("1931").implies(period("1931-05-02"))
 }
+
+test "two periods agree only on what both say" {
+  (a, b, common) = each(
+    ("1920..1940", "1930..1950", "1930..1940"),
+    ("1920..1931", "1931-05-02", "1931"),
+    ("1920..1940", "1931-05-02", "1931-05-02"),
+    ("1920..1931-04", "1931-05..1940", "nothing"),
+  )
+
+  expect (period(a).common_part(period(b))?.label() else "nothing") == common
+  expect period(b).common_part(period(a)) == period(a).common_part(period(b))
+}

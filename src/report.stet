@@ -1,6 +1,7 @@
 // Writes an object's history for the researcher to read.
 import printf
 import unicode
+import ./dates { Period }
 import ./dossier { DocumentIndex, Dossier, Mention }
 import ./events { Role }
 import ./sources { Support }
@@ -43,7 +44,7 @@ fn evidence_lines(dossier: Dossier, support: Support) -> List<Text> {
   for at, source in support.sources {
     for origin in source.origins {
       var note = "source {at + 1}"
-      if origin.shares is some(cited) { note.add(", draws on {dossier.documents[cited].id}") }
+      if not origin.shares.is_empty() { note.add(", sharing {ids(dossier, origin.shares)}") }
       for mention in origin.testimony.mentions { rows.push(mention_row(dossier, mention, note)) }
     }
   }
@@ -59,20 +60,22 @@ fn evidence_lines(dossier: Dossier, support: Support) -> List<Text> {
   aligned(rows)
 }
 
-fn firsthand_summary(spell: Spell) -> Text {
-  witnessed = sources.witnessed_periods(spell.mentions)
-  if witnessed.is_empty() { return "nothing firsthand" }
-  if witnessed.any(period => period.implies(spell.period)) { return "firsthand throughout" }
-  "firsthand only for {witnessed.map(period => period.label()).join(", ")}"
+// Says how much of a spell has some quality, given the parts that do.
+fn extent(quality: Str, parts: [Period], spell: Spell) -> Text {
+  if parts.is_empty() { return "not {quality}" }
+  if parts.any(period => period.implies(spell.period)) { return "{quality} throughout" }
+  "{quality} only for {parts.map(period => period.label()).join(", ")}"
 }
 
 fn spell_lines(dossier: Dossier, role: Role, spell: Spell) -> List<Text> {
   support = sources.weigh(dossier, spell.mentions)
   source_count = support.sources.size.with_noun("independent source", "independent sources")
   document_count = support.document_count().with_noun("document", "documents")
+  firsthand = extent("firsthand", sources.witnessed_periods(spell.mentions), spell)
+  corroborated = extent("corroborated", support.corroborated(), spell)
   var lines: List<Text> = [
     "{spell.period.label()}  {spell.name}",
-    "  {source_count} in {document_count}; {firsthand_summary(spell)}.",
+    "  {source_count} in {document_count}; {firsthand}; {corroborated}.",
   ]
 
   if role == :owner and not spell.mentions.any(mention => mention.event.new_owner() == spell.name) {

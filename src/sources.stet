@@ -7,9 +7,8 @@ import ./dossier { DocumentIndex, Dossier, Mention }
 // What one document says of a spell, and the periods for which that's firsthand.
 pub data Testimony { document: DocumentIndex, mentions: List<Mention>, witnessed: List<Period> }
 
-// A document that repeats no other. If it isn't a source by itself, `shares` is a document that
-// both it and another origin draw on.
-pub data Origin { testimony: Testimony, shares: DocumentIndex? }
+// A document that repeats no other, and the documents that both it and another origin draw on.
+pub data Origin { testimony: Testimony, shares: List<DocumentIndex> }
 
 // One independent source. It has several origins if they may all have copied the same document.
 pub data Source { origins: List<Origin> }
@@ -23,13 +22,29 @@ pub fn Support.document_count(self) -> Int {
   @sources.sum(source => source.origins.size) + @repeats.size
 }
 
+// The periods that at least two independent sources speak for. Two sources for different parts of
+// a spell don't confirm each other.
+pub fn Support.corroborated(self) -> List<Period> {
+  var attested = List<Period>(), confirmed = List<Period>()
+  for source in @sources {
+    own = periods_of(source.origins.flat_map(origin => origin.testimony.mentions))
+    for period in own {
+      confirmed.append(attested.filter_map(other => other.common_part(period)))
+    }
+
+    attested = coverage.union(attested + own)
+  }
+
+  coverage.union(confirmed)
+}
+
 // Whether the story has grown in the retelling.
 pub fn Repeat.adds_dates(self, mention: Mention) -> Bool {
   not @backed.any(period => period.implies(mention.period))
 }
 
 fn periods_of(mentions: [Mention]) -> List<Period> {
-  coverage.merge(mentions.map(mention => mention.period), (_, _) => false)
+  coverage.union(mentions.map(mention => mention.period))
 }
 
 pub fn witnessed_periods(mentions: [Mention]) -> List<Period> {
@@ -64,19 +79,20 @@ fn find_originals(dossier: Dossier, testimonies: [Testimony]) -> List<Testimony>
 // Secondhand accounts that lead to the same document are one source, even if the dossier doesn't
 // record what that document says, as with a lost letter.
 fn group_into_sources(dossier: Dossier, originals: [Testimony]) -> List<Source> {
-  var origins = originals.map(testimony => Origin { testimony, shares: none })
-  var groups = graph.UnionFind(), first_reader = Map<DocumentIndex, Size>()
-  for reader, testimony in originals {
-    if not testimony.witnessed.is_empty() { continue }
+  var origins = originals.map(testimony => Origin { testimony, shares: [] })
+  var groups = graph.UnionFind()
+  for cited in 0..dossier.documents.size {
+    var readers = List<Size>()
+    for at, testimony in originals {
+      if testimony.witnessed.is_empty() and dossier.leads_to(testimony.document, cited) {
+        readers.push(at)
+      }
+    }
 
-    // The oldest document comes last, so it's the one that stays in `shares`.
-    for cited in reverse 0..dossier.documents.size {
-      if not dossier.leads_to(testimony.document, cited) { continue }
-      first = first_reader.get_or_insert(cited, reader)
-      if first == reader { continue }
-      _ = groups.union(first, reader)
-      origins[first].shares = cited
-      origins[reader].shares = cited
+    if readers.size < 2 { continue }
+    for reader in readers {
+      _ = groups.union(readers[0], reader)
+      origins[reader].shares.push(cited)
     }
   }
 

@@ -65,3 +65,11 @@ test "a copy that stretches the dates is caught, and is no new source" {
   expect support.sources.size == 1
   expect support.repeats[0].adds_dates(dossier.mentions[1]) == is_stretched
 }
+
+test "only the part that two independent sources speak for is corroborated" {
+  copied = dossier_of("{letter}; {catalog("c", "letter", dates: "1925..1931")}")
+  expect weigh(copied, copied.mentions).corroborated().is_empty()
+  confirmed = dossier_of("{letter}; {invoice}; {catalog("c", "letter", dates: "1925..1931")}")
+  expect weigh(confirmed, confirmed.mentions).corroborated().map(period => period.label())
+    == ["1931"]
+}

@@ -50,7 +50,7 @@ fn in_order(spells: [Spell]) -> List<Size> {
 
 pub fn arrange(spells: [Spell]) -> List<Entry> {
   // A stretch is an unbroken time for which someone or other is documented.
-  stretches = coverage.merge(spells.map(spell => spell.period), (_, _) => false)
+  stretches = coverage.union(spells.map(spell => spell.period))
   var members = List.filled(stretches.size, List<Entry>()), current = 0
   for at in in_order(spells) {
     spell = spells[at]
