@@ -66,7 +66,7 @@ fn parse_period(text: Str) -> Period {
 
 fn parse_date(text: Str) -> Date {
   Date.parse(text)
-    else fail Mistake { message: "'{text}' isn't a date (1931, 1931-05, 1931-05-02)" }
+    else fail Mistake { message: "'{text}' isn't a single date (1931, 1931-05, 1931-05-02)" }
 }
 
 fn parse_id(text: Str) -> Text {
@@ -88,8 +88,18 @@ pub fn parse(text: Str, edit spellings: Spellings) -> Line {
     ["document", id] => :document(parse_id(id), none, value)
     ["document", id, date] => :document(parse_id(id), parse_date(date), value)
     ["cites"] => :cites(value.split(',').map(id => parse_id(id.trim())))
-    [basis, dates, kind] if basis is "firsthand" | "secondhand" =>
-      :mention(basis == "firsthand", parse_period(dates), parse_event(kind, value, edit spellings))
+    [basis, dates, kind] if basis is "firsthand" | "secondhand" => {
+      event = parse_event(kind, value, edit spellings)
+
+      // A sale over a period would make both sides owners for all of it.
+      period = if event is :transfer(_, _) {
+        Period.at(parse_date(dates))
+      } else {
+        parse_period(dates)
+      }
+
+      :mention(basis == "firsthand", period, event)
+    }
     else => fail Mistake {
       message: "expected 'object:', 'document ID DATE:', 'cites:', 'firsthand DATES KIND:' or 'secondhand DATES KIND:'",
     }

@@ -50,6 +50,7 @@ test "a line that can't be understood is refused" {
     "firsthand 1931 sale: Ana -> ana",
     "firsthand 1931 loan: Ana -> Bo -> Cy",
     "firsthand 1932..1931 owner: Ana",
+    "firsthand 1930..1935 sale: Ana -> Bo",
   )
 
   expect parse_alone(text) fails Mistake { .. }
