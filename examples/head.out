@@ -64,6 +64,11 @@ PUBLICATIONS AND SIGHTINGS
     1 independent source in 1 document; firsthand throughout; not corroborated.
     survey  firsthand  1962 publication: Heads in Private Hands, plate 12  source 1
 
+CONFLICTS
+  Two owners at once:
+    1960..1985  Edward Hale  according to catalog
+    1968..1974  Clara Voss   according to affidavit
+
 DOCUMENTS
   letter       1931-03-10  Ana Rossi to her brother
   invoice      1931-05-02  Invoice of Galerie Weiss

@@ -4,6 +4,7 @@ import unicode
 import ./dates { Period }
 import ./dossier { DocumentIndex, Dossier, Mention }
 import ./events { Role }
+import ./overlaps
 import ./sources { Support }
 import ./spells { Spell }
 import ./timeline { Gap }
@@ -106,6 +107,21 @@ fn timeline_lines(dossier: Dossier, role: Role, found: [Spell]) -> List<Text> {
   paragraphs(parts)
 }
 
+fn spell_row(dossier: Dossier, spell: Spell) -> List<Text> {
+  documents = Set.of(spell.mentions.map(mention => mention.document)).keys()
+  [spell.period.label(), spell.name, "according to {ids(dossier, documents)}"]
+}
+
+fn overlap_lines(dossier: Dossier, role: Role, found: [Spell]) -> List<Text> {
+  var lines = List<Text>()
+  for (a, b) in overlaps.find(found) {
+    lines.push("Two {role.name}s at once:")
+    lines.append(indented(aligned([spell_row(dossier, found[a]), spell_row(dossier, found[b])])))
+  }
+
+  lines
+}
+
 fn document_lines(dossier: Dossier) -> List<Text> {
   var rows = List<List<Text>>()
   for document in dossier.documents {
@@ -120,11 +136,13 @@ pub fn write(dossier: Dossier) -> Text {
   owners = spells.find(dossier, :owner)
   holders = spells.find(dossier, :holder)
   venues = spells.find(dossier, :venue)
+  conflicts = overlap_lines(dossier, :owner, owners) + overlap_lines(dossier, :holder, holders)
   lines = paragraphs([
     [dossier.object],
     section("OWNERSHIP", timeline_lines(dossier, :owner, owners)),
     section("CUSTODY", timeline_lines(dossier, :holder, holders)),
     section("PUBLICATIONS AND SIGHTINGS", timeline_lines(dossier, :venue, venues)),
+    section("CONFLICTS", conflicts),
     section("DOCUMENTS", document_lines(dossier)),
   ])
 

@@ -1,8 +1,8 @@
-import ./samples { dossier_of }
+import ./samples { dossier_of_mentions }
 
 // The owners in order, with each gap in parentheses.
 fn owners(mentions: Str) -> Text {
-  dossier = dossier_of("document a 2000:; firsthand {mentions.replace("; ", "; firsthand ")}")
+  dossier = dossier_of_mentions(mentions)
   arrange(spells.find(dossier, :owner))
     .map(entry => match entry {
       :spell(spell) => spell.name

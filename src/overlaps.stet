@@ -1,0 +1,44 @@
+// Finds spells that can't both be true, since only one name has a role at a time.
+import ./spells { Spell }
+
+spec fn are_rivals(a: Spell, b: Spell) -> Bool {
+  a.name != b.name
+    and a.period.start.last < b.period.end.first
+    and b.period.start.last < a.period.end.first
+}
+
+// Whether `pairs` has every two rivals among the first `count` spells.
+spec fn has_all_rivals(pairs: [(Size, Size)], found: [Spell], count: Int) -> Bool {
+  every b in 0..min(count, found.size) {
+    every a in 0..b {
+      if are_rivals(found[a], found[b]) { pairs.has((a, b)) }
+    }
+  }
+}
+
+// The positions of each two spells that clash.
+pub fn find(found: [Spell]) -> List<(Size, Size)> {
+  // Two names are reported exactly when each certainly began before the other ended.
+  claim has_all_rivals(result, found, found.size)
+  claim every pair in result {
+    pair.0 < pair.1 < found.size and are_rivals(found[pair.0], found[pair.1])
+  }
+
+  var pairs = List<(Size, Size)>()
+  for b in 0..found.size {
+    invariant has_all_rivals(pairs, found, b)
+
+    for a in 0..b {
+      invariant has_all_rivals(pairs, found, b)
+      invariant every done in 0..a {
+        if are_rivals(found[done], found[b]) { pairs.has((done, b)) }
+      }
+
+      if found[a].period.clashes_with(found[b].period) and found[a].name != found[b].name {
+        pairs.push((a, b))
+      }
+    }
+  }
+
+  pairs
+}
