@@ -49,6 +49,10 @@ pub fn Period.label(self) -> Text {
 // Whether this could have ended by the day that `other` began.
 pub fn Period.can_precede(self, other: Period) -> Bool { @end.first <= other.start.last }
 
+pub fn Period.fits_between(self, earlier: Period, later: Period) -> Bool {
+  earlier.can_precede(self) and @can_precede(later)
+}
+
 // Whether neither could have ended before the other began, so two people can't have taken turns.
 pub fn Period.clashes_with(self, other: Period) -> Bool {
   not @can_precede(other) and not other.can_precede(self)

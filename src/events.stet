@@ -54,6 +54,16 @@ pub fn Event.new_owner(self) -> Str? {
   try parties.receiver
 }
 
+pub fn Event.has_owner(self, name: Str) -> Bool {
+  claim result == @names(:owner).has(name)
+
+  if self is :owner(owner) {
+    owner == name
+  } else {
+    @former_owner() == name or @new_owner() == name
+  }
+}
+
 fn Parties.label(self) -> Text { "{@giver else "?"} -> {@receiver else "?"}" }
 
 // The event as a dossier spells it.

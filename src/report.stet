@@ -3,6 +3,7 @@ import printf
 import unicode
 import ./dates { Period }
 import ./dossier { DocumentIndex, Dossier, Mention }
+import ./doubts { Doubt }
 import ./events { Role }
 import ./overlaps
 import ./sources { Support }
@@ -107,9 +108,18 @@ fn timeline_lines(dossier: Dossier, role: Role, found: [Spell]) -> List<Text> {
   paragraphs(parts)
 }
 
+fn attributed_row(
+  dossier: Dossier,
+  period: Period,
+  what: Str,
+  documents: [DocumentIndex],
+) -> List<Text> {
+  [period.label(), what, "according to {ids(dossier, documents)}"]
+}
+
 fn spell_row(dossier: Dossier, spell: Spell) -> List<Text> {
   documents = Set.of(spell.mentions.map(mention => mention.document)).keys()
-  [spell.period.label(), spell.name, "according to {ids(dossier, documents)}"]
+  attributed_row(dossier, spell.period, spell.name, documents)
 }
 
 fn overlap_lines(dossier: Dossier, role: Role, found: [Spell]) -> List<Text> {
@@ -120,6 +130,22 @@ fn overlap_lines(dossier: Dossier, role: Role, found: [Spell]) -> List<Text> {
   }
 
   lines
+}
+
+fn doubt_lines(dossier: Dossier, doubt: Doubt) -> List<Text> {
+  heading: Text = match doubt.reason {
+    :owner_after_parting(name) => "{name} is said to have owned it after parting with it:"
+    :owner_before_acquiring(name) => "{name} is said to have owned it before acquiring it:"
+    :transfers_disagree => "Accounts of a transfer disagree:"
+    :unexplained_lender(name) => "{name} is said to have lent it while someone else owned it:"
+    :cites_later_document(citing, cited) =>
+      "{ids(dossier, [citing])} cites {ids(dossier, [cited])}, which was written later."
+  }
+
+  rows = doubt.accounts.map(
+    account => attributed_row(dossier, account.period, account.event.label(), account.documents)
+  )
+  [heading] + indented(aligned(rows))
 }
 
 fn document_lines(dossier: Dossier) -> List<Text> {
@@ -136,7 +162,10 @@ pub fn write(dossier: Dossier) -> Text {
   owners = spells.find(dossier, :owner)
   holders = spells.find(dossier, :holder)
   venues = spells.find(dossier, :venue)
-  conflicts = overlap_lines(dossier, :owner, owners) + overlap_lines(dossier, :holder, holders)
+  conflicts = overlap_lines(dossier, :owner, owners)
+    + overlap_lines(dossier, :holder, holders)
+    + doubts.find(dossier).flat_map(doubt => doubt_lines(dossier, doubt))
+
   lines = paragraphs([
     [dossier.object],
     section("OWNERSHIP", timeline_lines(dossier, :owner, owners)),

@@ -10,8 +10,7 @@ pub data Spell { name: Text, period: Period, mentions: List<Mention> } where not
 // museum holds it in 1950..1960 and 1960..1970, and an exhibition has it in 1960.
 fn comes_between(turn: Period, earlier: Period, later: Period) -> Bool {
   earlier.can_precede(later)
-    and earlier.can_precede(turn)
-    and turn.can_precede(later)
+    and turn.fits_between(earlier, later)
     and not turn.can_precede(earlier)
     and not later.can_precede(turn)
 }

@@ -1,0 +1,153 @@
+// Finds mentions that don't fit together even where no spells overlap, such as selling it twice.
+import ./coverage
+import ./dates { Period }
+import ./dossier { DocumentIndex, Dossier }
+import ./events { Event }
+
+// One version of an event, however many documents tell it.
+pub data Account { period: Period, event: Event, documents: List<DocumentIndex> }
+
+pub type Reason =
+  | owner_after_parting(name: Text)
+  | owner_before_acquiring(name: Text)
+  | transfers_disagree
+  | unexplained_lender(name: Text)
+  | cites_later_document(citing: DocumentIndex, cited: DocumentIndex)
+
+pub data Doubt { reason: Reason, accounts: List<Account> }
+
+fn accounts_of(dossier: Dossier) -> List<Account> {
+  var accounts = List<Account>()
+  for event, mentions in dossier.mentions.group_by(mention => mention.event) {
+    // Nothing is joined here: a period only absorbs those that it implies.
+    for period in coverage.merge(mentions.map(mention => mention.period), (_, _) => true) {
+      var documents = List<DocumentIndex>()
+      for mention in mentions {
+        if period.implies(mention.period) { documents.push(mention.document) }
+      }
+
+      documents.dedup()
+      accounts.push(Account { period, event, documents })
+    }
+  }
+
+  accounts
+}
+
+// Someone unnamed is neither the same as anyone nor different.
+fn are_same(a: Str?, b: Str?) -> Bool { a is not none and a == b }
+fn are_different(a: Str?, b: Str?) -> Bool { a is not none and b is not none and a != b }
+
+fn Account.reverses(self, other: Account) -> Bool {
+  are_same(@event.former_owner(), other.event.new_owner())
+    and are_same(@event.new_owner(), other.event.former_owner())
+}
+
+// Whether someone who parted with the object in `away` got it again in `back`. If the dates leave
+// the order open, they more likely bought it and then sold it, unless one deal reverses the other.
+fn is_round_trip(away: Account, back: Account) -> Bool {
+  are_same(away.event.former_owner(), back.event.new_owner())
+    and away.period.can_precede(back.period)
+    and (not back.period.can_precede(away.period) or back.reverses(away))
+}
+
+// A doubt about `account`, unless nothing speaks against it.
+fn raise(take reason: Reason, account: Account, take against: List<Account>) -> Doubt? {
+  if against.is_empty() { return none }
+  against.insert(0, account)
+  Doubt { reason, accounts: against }
+}
+
+fn owner_after_parting(parting: Account, accounts: [Account]) -> Doubt? {
+  name = try parting.event.former_owner()
+  returns = accounts.filter(back => is_round_trip(parting, back))
+  against = accounts.filter(later => {
+    if later.period.can_precede(parting.period) or not later.event.has_owner(name) { return false }
+
+    // With a named buyer, this is reported as two owners at once.
+    if later.period.clashes_with(parting.period) { return parting.event.new_owner() is none }
+    not returns.any(back => back.period.can_precede(later.period))
+  })
+
+  raise(:owner_after_parting(name), parting, against)
+}
+
+fn owner_before_acquiring(acquiring: Account, accounts: [Account]) -> Doubt? {
+  name = try acquiring.event.new_owner()
+  partings = accounts.filter(away => is_round_trip(away, acquiring))
+  against = accounts.filter(earlier => {
+    if acquiring.period.can_precede(earlier.period) or not earlier.event.has_owner(name) {
+      return false
+    }
+
+    // With a named seller, this is reported as two owners at once.
+    if earlier.period.clashes_with(acquiring.period) {
+      return acquiring.event.former_owner() is none
+    }
+
+    not partings.any(away => earlier.period.can_precede(away.period))
+  })
+
+  raise(:owner_before_acquiring(name), acquiring, against)
+}
+
+// Whether two transfers of one date have a side in common, but not the other side or the manner.
+fn transfers_disagree(a: Account, b: Account, accounts: [Account]) -> Bool {
+  :transfer(a_manner, a_sides) = a.event else return false
+  :transfer(b_manner, b_sides) = b.event else return false
+  if not a.period.may_overlap(b.period) { return false }
+  share_a_side =
+    are_same(a_sides.giver, b_sides.giver) or are_same(a_sides.receiver, b_sides.receiver)
+  differ = a_manner != b_manner
+    or are_different(a_sides.giver, b_sides.giver)
+    or are_different(a_sides.receiver, b_sides.receiver)
+
+  // Both can be true if the object went back in between.
+  share_a_side
+    and differ
+    and not accounts.any(
+      back => (back.reverses(a) and back.period.fits_between(a.period, b.period))
+        or (back.reverses(b) and back.period.fits_between(b.period, a.period))
+    )
+}
+
+// Someone lends what another owns, without being on record as an owner or a holder then.
+fn unexplained_lender(loan: Account, accounts: [Account]) -> Doubt? {
+  :loan(parties) = loan.event else return none
+  name = try parties.giver
+  meanwhile = accounts.filter(other => other.period.may_overlap(loan.period))
+  if meanwhile.any(other => other.event.has_owner(name) or other.event.names(:holder).has(name)) {
+    return none
+  }
+
+  owners = meanwhile.filter(other => not other.event.names(:owner).is_empty())
+  raise(:unexplained_lender(name), loan, owners)
+}
+
+fn late_citations(dossier: Dossier) -> List<Doubt> {
+  var doubts = List<Doubt>()
+  for citing, document in dossier.documents {
+    written = document.written else continue
+    for cited in document.cites {
+      if dossier.documents[cited].written is some(later) and written.is_before(later) {
+        doubts.push(Doubt { reason: :cites_later_document(citing, cited), accounts: [] })
+      }
+    }
+  }
+
+  doubts
+}
+
+pub fn find(dossier: Dossier) -> List<Doubt> {
+  accounts = accounts_of(dossier)
+  var doubts = List<Doubt>()
+  for at, account in accounts {
+    if owner_after_parting(account, accounts) is some(doubt) { doubts.push(doubt) }
+    if owner_before_acquiring(account, accounts) is some(doubt) { doubts.push(doubt) }
+    if unexplained_lender(account, accounts) is some(doubt) { doubts.push(doubt) }
+    versions = accounts[at + 1..].filter(other => transfers_disagree(account, other, accounts))
+    if raise(:transfers_disagree, account, versions) is some(doubt) { doubts.push(doubt) }
+  }
+
+  doubts + late_citations(dossier)
+}
