@@ -1,5 +1,12 @@
 Marble head of a youth
 
+EARLIEST FIRSTHAND RECORD
+  Written 1931-03-10  letter  firsthand  1925..1931-03-10 owner: Ana Rossi
+  Written 1931-03-10  letter  firsthand  1930..1931-03-10 holder: Galerie Weiss
+  The oldest claim, with no firsthand record from its time:
+    survey   secondhand  1890 owner: Count Orsi
+    catalog  secondhand  1890 owner: Count Orsi
+
 OWNERSHIP
   GAP before 1890
 

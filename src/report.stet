@@ -4,6 +4,7 @@ import unicode
 import ./dates { Period }
 import ./dossier { DocumentIndex, Dossier, Mention }
 import ./doubts { Doubt }
+import ./earliest
 import ./events { Role }
 import ./overlaps
 import ./sources { Support }
@@ -148,6 +149,22 @@ fn doubt_lines(dossier: Dossier, doubt: Doubt) -> List<Text> {
   [heading] + indented(aligned(rows))
 }
 
+fn earliest_lines(dossier: Dossier) -> List<Text> {
+  records = earliest.find(dossier)
+  var lines = aligned(
+    records.map(record => ["Written {record.written.label}"] + mention_row(dossier, record.mention))
+  )
+  if records.is_empty() { lines.push("None.") }
+
+  older = earliest.older_claims(dossier, records)
+  if not older.is_empty() {
+    lines.push("The oldest claim, with no firsthand record from its time:")
+    lines.append(indented(aligned(older.map(mention => mention_row(dossier, mention)))))
+  }
+
+  lines
+}
+
 fn document_lines(dossier: Dossier) -> List<Text> {
   var rows = List<List<Text>>()
   for document in dossier.documents {
@@ -168,6 +185,7 @@ pub fn write(dossier: Dossier) -> Text {
 
   lines = paragraphs([
     [dossier.object],
+    section("EARLIEST FIRSTHAND RECORD", earliest_lines(dossier)),
     section("OWNERSHIP", timeline_lines(dossier, :owner, owners)),
     section("CUSTODY", timeline_lines(dossier, :holder, holders)),
     section("PUBLICATIONS AND SIGHTINGS", timeline_lines(dossier, :venue, venues)),

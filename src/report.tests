@@ -24,3 +24,8 @@ test "each kind of conflict is put into words" {
 
 expect write(dossier_of("document a 1931:; cites: b; document b 1970:"))
   .contains("a cites b, which was written later.")
+
+test "a dossier with no documents is all gap" {
+  expect write(dossier_of(""))
+    .starts_with("Head\n\nEARLIEST FIRSTHAND RECORD\n  None.\n\nOWNERSHIP\n  GAP throughout\n")
+}
