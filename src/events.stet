@@ -26,6 +26,11 @@ pub fn Event.names(self, role: Role) -> List<Text> {
   // A loan never makes anyone an owner, not even the lender.
   claim if self is :loan(_) and role == :owner { result.is_empty() }
 
+  // The owners are just the one stated, or the two sides of a transfer.
+  claim if role == :owner {
+    every name: Text { result.has(name) == @has_owner(name) }
+  }
+
   match (self, role) {
     (:owner(name), :owner) | (:holder(name), :holder) => [name]
     (:transfer(_, parties), :owner) => listed(parties.giver) + listed(parties.receiver)
@@ -55,8 +60,6 @@ pub fn Event.new_owner(self) -> Str? {
 }
 
 pub fn Event.has_owner(self, name: Str) -> Bool {
-  claim result == @names(:owner).has(name)
-
   if self is :owner(owner) {
     owner == name
   } else {
