@@ -29,3 +29,174 @@ test "a dossier with no documents is all gap" {
   expect write(dossier_of(""))
     .starts_with("Head\n\nEARLIEST FIRSTHAND RECORD\n  None.\n\nOWNERSHIP\n  GAP throughout\n")
 }
+
+// The tests below try the rules on generated dossiers. Those have few names and dates, so that
+// mentions often meet.
+type Choice = Int where 0 <= it < 8
+type Person = ana | bo | cy
+type Kind = owner | holder | sale | loan
+
+data Said {
+  document: Choice,
+  is_firsthand: Bool,
+  from: Choice,
+  to: Choice,
+  kind: Kind,
+  who: Person,
+  other: Person,
+}
+
+data World { sayings: List<Said>, citations: List<(Choice, Choice)> }
+
+// Each date, with the first and last days that it could mean.
+const calendar: [(Str, Str, Str); 8] = [
+  ("1929", "1929-01-01", "1929-12-31"),
+  ("1930", "1930-01-01", "1930-12-31"),
+  ("1931", "1931-01-01", "1931-12-31"),
+  ("1931-03", "1931-03-01", "1931-03-31"),
+  ("1931-03-10", "1931-03-10", "1931-03-10"),
+  ("1931-12-31", "1931-12-31", "1931-12-31"),
+  ("1932-01-01", "1932-01-01", "1932-01-01"),
+  ("1934", "1934-01-01", "1934-12-31"),
+]
+
+fn Said.ends(self) -> (Choice, Choice) {
+  if @kind == :sale { (@from, @from) } else { (min(@from, @to), max(@from, @to)) }
+}
+
+fn Said.dates(self) -> Text {
+  (start, end) = @ends()
+  if start == end { calendar[start].0 } else { "{calendar[start].0}..{calendar[end].0}" }
+}
+
+fn Said.line(self) -> Text {
+  other = if @other == @who { "?" } else { @other.name }
+  names: Text = if @kind is :sale | :loan { "{other} -> {@who.name}" } else { @who.name }
+  "{if @is_firsthand { "firsthand" } else { "secondhand" }} {@dates()} {@kind.name}: {names}"
+}
+
+fn World.documents(self) -> List<Text> {
+  var texts = List.filled_by(8, n => "document d{n} 195{n}:")
+  for said in @sayings { texts[said.document].add("; {said.line()}") }
+  for (citing, cited) in @citations { texts[citing].add("; cites: d{cited}") }
+  texts
+}
+
+fn printed(documents: [Text]) -> Text { write(dossier_of(documents.join("; "))) }
+
+// The lines under a heading, without the blank ones.
+fn printed_section(documents: [Text], heading: Str) -> List<Text> {
+  var lines = List<Text>(), is_inside = false
+  for line in printed(documents).lines() {
+    if line.starts_with(" ") {
+      if is_inside { lines.push(line) }
+    } else if not line.is_empty() {
+      is_inside = line == heading
+    }
+  }
+
+  lines
+}
+
+// The spells, the gaps and the number of sources for each spell.
+fn outline(lines: [Text]) -> List<Text> {
+  lines
+    .filter(line => not line.starts_with("    ") or line.contains("independent"))
+    .map(line => "{line.cut_text(" in ").0}")
+}
+
+test "ten catalogs that repeat a document change no spell, gap or count of sources" (
+  world: World,
+  original: Choice,
+) {
+  copied = world.sayings
+    .filter(said => said.document == original)
+    .map(said => "; {Said { ..said, is_firsthand: false }.line()}")
+    .join("")
+
+  catalogs = List.filled_by(10, n => "document c{n} 197{n}:; cites: d{original}{copied}")
+  for heading in ["OWNERSHIP", "CUSTODY"] {
+    expect outline(printed_section(world.documents() + catalogs, heading))
+      == outline(printed_section(world.documents(), heading))
+  }
+}
+
+test "loans change nothing about ownership" (world: World) {
+  without = World { ..world, sayings: world.sayings.filter(said => said.kind != :loan) }
+  expect printed_section(world.documents(), "OWNERSHIP")
+    == printed_section(without.documents(), "OWNERSHIP")
+}
+
+fn days_of(label: Str) -> (Str, Str) {
+  (_, first, last) = calendar.first_where(date => date.0 == label) else panic("an invented date")
+  (first, last)
+}
+
+// Whether a printed gap could include a day, and whether it must.
+fn gap_includes(line: Str, day: Str) -> (Bool, Bool) {
+  match line.words().list() {
+    ["GAP", "throughout"] => (true, true)
+    ["GAP", "before", end] => (day <= days_of(end).1, day < days_of(end).0)
+    ["GAP", "after", start] => (days_of(start).0 <= day, days_of(start).1 < day)
+    ["GAP", "between", start, "and", end] =>
+      (days_of(start).0 <= day <= days_of(end).1, days_of(start).1 < day < days_of(end).0)
+    else => (false, false)
+  }
+}
+
+test "a day that nobody speaks of is in a gap, and a day in someone's time isn't" (world: World) {
+  for (heading, kinds) in [("OWNERSHIP", [Kind.owner, :sale]), ("CUSTODY", [Kind.holder, :loan])] {
+    lines = printed_section(world.documents(), heading)
+    spans = world.sayings.filter(said => kinds.has(said.kind)).map(said => said.ends())
+    for year in 1928..=1935 {
+      for rest in ["01-01", "03-09", "03-10", "07-01", "12-31"] {
+        day = "{year}-{rest}"
+        if not spans.any(((start, end)) => calendar[start].1 <= day <= calendar[end].2) {
+          expect lines.any(line => gap_includes(line, day).0)
+        }
+
+        if spans.any(((start, end)) => calendar[start].2 <= day <= calendar[end].1) {
+          expect not lines.any(line => gap_includes(line, day).1)
+        }
+      }
+    }
+  }
+}
+
+test "each mention is listed once for each name, in a spell that includes it" (world: World) {
+  dossier = dossier_of(world.documents().join("; "))
+  for role in [Role.owner, :holder] {
+    var listed = List<(Text, Mention)>()
+    for entry in timeline.arrange(spells.find(dossier, role)) {
+      :spell(spell) = entry else continue
+      expect evidence_lines(dossier, sources.weigh(dossier, spell.mentions)).size
+        == spell.mentions.size
+      for mention in spell.mentions {
+        expect spell.period.implies(mention.period)
+        listed.push((spell.name, mention))
+      }
+    }
+
+    expect listed.size == dossier.mentions.sum(mention => mention.event.names(role).size)
+    for mention in dossier.mentions {
+      for name in mention.event.names(role) { expect listed.has((name, mention)) }
+    }
+  }
+}
+
+test "two people who are said to have had it at once are reported" (world: World) {
+  conflicts = printed_section(world.documents(), "CONFLICTS")
+  for a in world.sayings {
+    for b in world.sayings {
+      if a.kind != b.kind or a.who == b.who { continue }
+      if calendar[a.ends().0].2 < calendar[b.ends().1].1
+          and calendar[b.ends().0].2 < calendar[a.ends().1].1 {
+        expect conflicts.has("  Two {if a.kind == :owner { "owners" } else { "holders" }} at once:")
+      }
+    }
+  }
+}
+
+test "the order of the documents doesn't matter" (world: World) {
+  expect printed(world.documents().reversed()) == printed(world.documents())
+}
