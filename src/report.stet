@@ -7,7 +7,7 @@ import ./doubts { Doubt }
 import ./earliest
 import ./events { Role }
 import ./overlaps
-import ./sources { Support }
+import ./sources { Repeat, Support }
 import ./spells { Spell }
 import ./timeline { Gap }
 
@@ -42,6 +42,12 @@ fn mention_row(dossier: Dossier, mention: Mention, note: Str = "") -> List<Text>
   ]
 }
 
+fn repeat_note(dossier: Dossier, repeat: Repeat, mention: Mention) -> Text {
+  others = repeat.originals.filter(original => original != mention.document)
+  if others.is_empty() { return "not counted again" }
+  "repeats {ids(dossier, others)}{if repeat.adds_dates(mention) { " but adds dates" } else { "" }}"
+}
+
 fn evidence_lines(dossier: Dossier, support: Support) -> List<Text> {
   var rows = List<List<Text>>()
   for at, source in support.sources {
@@ -54,9 +60,7 @@ fn evidence_lines(dossier: Dossier, support: Support) -> List<Text> {
 
   for repeat in support.repeats {
     for mention in repeat.testimony.mentions {
-      var note = "repeats {ids(dossier, repeat.originals)}"
-      if repeat.adds_dates(mention) { note.add(" but adds dates") }
-      rows.push(mention_row(dossier, mention, note))
+      rows.push(mention_row(dossier, mention, repeat_note(dossier, repeat, mention)))
     }
   }
 
@@ -73,7 +77,7 @@ fn extent(quality: Str, parts: [Period], spell: Spell) -> Text {
 fn spell_lines(dossier: Dossier, role: Role, spell: Spell) -> List<Text> {
   support = sources.weigh(dossier, spell.mentions)
   source_count = support.sources.size.with_noun("independent source", "independent sources")
-  document_count = support.document_count().with_noun("document", "documents")
+  document_count = spell.documents().size.with_noun("document", "documents")
   firsthand = extent("firsthand", sources.witnessed_periods(spell.mentions), spell)
   corroborated = extent("corroborated", support.corroborated(), spell)
   var lines: List<Text> = [
@@ -119,8 +123,7 @@ fn attributed_row(
 }
 
 fn spell_row(dossier: Dossier, spell: Spell) -> List<Text> {
-  documents = Set.of(spell.mentions.map(mention => mention.document)).keys()
-  attributed_row(dossier, spell.period, spell.name, documents)
+  attributed_row(dossier, spell.period, spell.name, spell.documents())
 }
 
 fn overlap_lines(dossier: Dossier, role: Role, found: [Spell]) -> List<Text> {

@@ -30,6 +30,16 @@ test "a dossier with no documents is all gap" {
     .starts_with("Head\n\nEARLIEST FIRSTHAND RECORD\n  None.\n\nOWNERSHIP\n  GAP throughout\n")
 }
 
+test "one document is one source, even if it's partly hearsay" {
+  text = write(
+    dossier_of("document a 1931:; firsthand 1931 owner: Ana; secondhand 1920..1931 owner: Ana")
+  )
+  expect text.contains(
+    "1 independent source in 1 document; firsthand only for 1931; not corroborated."
+  )
+  expect text.contains("1920..1931 owner: Ana  not counted again")
+}
+
 // The tests below try the rules on generated dossiers. Those have few names and dates, so that
 // mentions often meet.
 type Choice = Int where 0 <= it < 8

@@ -4,7 +4,8 @@ import ./coverage
 import ./dates { Period }
 import ./dossier { DocumentIndex, Dossier, Mention }
 
-// What one document says of a spell, and the periods for which that's firsthand.
+// What one document says of a spell, either at first hand or not. The two are kept apart, so that
+// a witness to one thing doesn't count as a witness to what it copied. Hearsay has no `witnessed`.
 pub data Testimony { document: DocumentIndex, mentions: List<Mention>, witnessed: List<Period> }
 
 // A document that repeats no other, and the documents that both it and another origin draw on.
@@ -17,10 +18,6 @@ pub data Source { origins: List<Origin> }
 pub data Repeat { testimony: Testimony, originals: List<DocumentIndex>, backed: List<Period> }
 
 pub data Support { sources: List<Source>, repeats: List<Repeat> }
-
-pub fn Support.document_count(self) -> Int {
-  @sources.sum(source => source.origins.size) + @repeats.size
-}
 
 // The periods that at least two independent sources speak for. Two sources for different parts of
 // a spell don't confirm each other.
@@ -105,11 +102,13 @@ fn group_into_sources(dossier: Dossier, originals: [Testimony]) -> List<Source> 
 }
 
 pub fn weigh(dossier: Dossier, mentions: [Mention]) -> Support {
-  testimonies = mentions.group_by(mention => mention.document).map((document, own) => Testimony {
-    document,
-    mentions: own,
-    witnessed: witnessed_periods(own),
-  })
+  testimonies = mentions
+    .group_by(mention => (mention.document, mention.is_firsthand))
+    .map(((document, _), own) => Testimony {
+      document,
+      mentions: own,
+      witnessed: witnessed_periods(own),
+    })
 
   originals = find_originals(dossier, testimonies)
   var support = Support { sources: group_into_sources(dossier, originals), repeats: [] }

@@ -30,7 +30,7 @@ test "ten catalogs repeating one letter are one source" {
   )
   dossier = dossier_of("{letter}; {catalogs.join("; ")}")
   support = weigh(dossier, dossier.mentions)
-  expect support.sources.size == 1 and support.document_count() == 11
+  expect support.sources.size == 1 and support.repeats.size == 10
   expect support.repeats.all(repeat => repeat.originals == [0])
 }
 
@@ -72,4 +72,12 @@ test "only the part that two independent sources speak for is corroborated" {
   confirmed = dossier_of("{letter}; {invoice}; {catalog("c", "letter", dates: "1925..1931")}")
   expect weigh(confirmed, confirmed.mentions).corroborated().map(period => period.label())
     == ["1931"]
+}
+
+test "a witness doesn't corroborate what it only copied" {
+  dossier =
+    dossier_of("{letter}; {catalog("c", "letter", dates: "1925..1970")}; firsthand 1970 owner: Ana")
+  support = weigh(dossier, dossier.mentions)
+  expect support.sources.size == 2 and support.repeats.size == 1
+  expect support.corroborated().is_empty()
 }

@@ -1,10 +1,14 @@
 // Arranges mentions into spells: unbroken times for which one name is documented in one role.
 import ./coverage
 import ./dates { Period }
-import ./dossier { Dossier, Mention }
+import ./dossier { DocumentIndex, Dossier, Mention }
 import ./events { Role }
 
 pub data Spell { name: Text, period: Period, mentions: List<Mention> } where not mentions.is_empty()
+
+pub fn Spell.documents(self) -> List<DocumentIndex> {
+  Set.of(@mentions.map(mention => mention.document)).keys()
+}
 
 // Whether someone else may have had a turn between two periods whose vague ends meet, as when a
 // museum holds it in 1950..1960 and 1960..1970, and an exhibition has it in 1960.
