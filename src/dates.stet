@@ -26,6 +26,13 @@ pub fn Date.is_before(self, other: Date) -> Bool { @last < other.first }
 
 fn Date.contains(self, other: Date) -> Bool { @first <= other.first and other.last <= @last }
 
+// Leaves out the days after `limit`: in a letter of March 1931, "1931" can't mean December.
+pub fn Date.no_later_than(self, limit: Date) -> Date {
+  require not limit.is_before(self)
+
+  Date { ..self, last: min(@last, limit.last) }
+}
+
 // All the time from one date to another. A single event has the same date at both ends.
 pub data Period { start: Date, end: Date } where start.first <= end.first and start.last <= end.last
 

@@ -50,7 +50,12 @@ fn Entry.add_statement(edit self, take statement: Statement) {
     }
   }
 
-  @statements.push_unique(statement)
+  period = Period {
+    start: statement.period.start.no_later_than(written),
+    end: statement.period.end.no_later_than(written),
+  }
+
+  @statements.push_unique(Statement { ..statement, period })
 }
 
 fn Draft.current_entry(self) -> edit Entry fails Mistake {

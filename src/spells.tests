@@ -49,3 +49,13 @@ test "a spell doesn't run on through someone else's turn" {
   expect summary(:holder, "{text}; firsthand 1960 loan: Ana -> Bo")
     == ["Ana 1950..1960 a", "Ana 1960..1970 a", "Bo 1960 a"]
 }
+
+test "a vague date doesn't carry an owner past the day that the document was written" {
+  text = """
+    document a 1931-03-10:; firsthand 1925..1931 owner: Ana
+    document b 1931-12-20:; firsthand 1931-12-20 sale: Ana -> ?
+    document c 1970:; cites: a; secondhand 1925..1931 owner: Ana
+    """
+
+  expect summary(:owner, text) == ["Ana 1925..1931 a,c", "Ana 1931-12-20 b"]
+}
