@@ -43,9 +43,9 @@ fn mention_row(dossier: Dossier, mention: Mention, note: Str = "") -> List<Text>
 }
 
 fn repeat_note(dossier: Dossier, repeat: Repeat, mention: Mention) -> Text {
-  others = repeat.originals.filter(original => original != mention.document)
-  if others.is_empty() { return "not counted again" }
-  "repeats {ids(dossier, others)}{if repeat.adds_dates(mention) { " but adds dates" } else { "" }}"
+  if repeat.originals.is_empty() { return "not counted again" }
+  warning = if repeat.adds_dates(mention) { " but adds dates" } else { "" }
+  "repeats {ids(dossier, repeat.originals)}{warning}"
 }
 
 fn evidence_lines(dossier: Dossier, support: Support) -> List<Text> {

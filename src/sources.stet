@@ -14,7 +14,8 @@ pub data Origin { testimony: Testimony, shares: List<DocumentIndex> }
 // One independent source. It has several origins if they may all have copied the same document.
 pub data Source { origins: List<Origin> }
 
-// A document that repeats others, and the periods that those speak for.
+// A document that repeats others, and the periods that those speak for. There are no originals if
+// it's hearsay that only goes back to a witness in the same document.
 pub data Repeat { testimony: Testimony, originals: List<DocumentIndex>, backed: List<Period> }
 
 pub data Support { sources: List<Source>, repeats: List<Repeat> }
@@ -115,11 +116,10 @@ pub fn weigh(dossier: Dossier, mentions: [Mention]) -> Support {
   for testimony in testimonies {
     repeated = originals.filter(original => repeats(dossier, testimony, original))
     if repeated.is_empty() { continue }
-    support.repeats.push(Repeat {
-      testimony,
-      originals: repeated.map(original => original.document),
-      backed: periods_of(repeated.flat_map(original => original.mentions)),
-    })
+    others =
+      repeated.map(original => original.document).filter(document => document != testimony.document)
+    backed = periods_of(mentions.filter(mention => others.has(mention.document)))
+    support.repeats.push(Repeat { testimony, originals: others, backed })
   }
 
   support

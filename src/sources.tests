@@ -81,3 +81,10 @@ test "a witness doesn't corroborate what it only copied" {
   expect support.sources.size == 2 and support.repeats.size == 1
   expect support.corroborated().is_empty()
 }
+
+test "repeating a witness's hearsay adds no dates" {
+  dossier = dossier_of(
+    "{letter}; secondhand 1910..1925 owner: Ana; {catalog("c", "letter", dates: "1910..1931")}"
+  )
+  expect not weigh(dossier, dossier.mentions).repeats[1].adds_dates(dossier.mentions[2])
+}

@@ -19,32 +19,10 @@ fn comes_between(turn: Period, earlier: Period, later: Period) -> Bool {
     and not later.can_precede(turn)
 }
 
-// How well a mention suits one of `name`'s periods, where higher is better. A sale belongs at the
-// end of its seller's time and the start of its buyer's. Next, a vague mention belongs beside a
-// more exact one of the same event, or one that it cites.
-fn fit(
-  dossier: Dossier,
-  name: Str,
-  mention: Mention,
-  period: Period,
-  others: [Mention],
-) -> (Bool, Bool, Bool, Bool) {
-  is_at_right_end = (mention.event.former_owner() != name or period.can_precede(mention.period))
+// Whether a sale would be at the end of its seller's period, or at the start of its buyer's.
+fn is_at_right_end(name: Str, mention: Mention, period: Period) -> Bool {
+  (mention.event.former_owner() != name or period.can_precede(mention.period))
     and (mention.event.new_owner() != name or mention.period.can_precede(period))
-
-  var has_original = false, has_same_event = false, has_cited = false
-  for other in others {
-    is_more_exact =
-      other.period.implies(mention.period) and not mention.period.implies(other.period)
-    if not is_more_exact or not period.implies(other.period) { continue }
-    is_same_event = other.event == mention.event
-    is_cited = dossier.leads_to(mention.document, other.document)
-    if is_same_event and is_cited { has_original = true }
-    if is_same_event { has_same_event = true }
-    if is_cited { has_cited = true }
-  }
-
-  (is_at_right_end, has_original, has_same_event, has_cited)
 }
 
 // Which of `name`'s periods a mention is listed under. Only a vague date leaves a choice.
@@ -57,8 +35,23 @@ fn home(
 ) -> Period {
   candidates = periods.filter(period => period.implies(mention.period))
   if candidates is [only] { return only }
-  candidates.max_by(period => fit(dossier, name, mention, period, others))
-    else panic("merging loses no period")
+  more_exact = others.filter(
+    other => other.period.implies(mention.period) and not mention.period.implies(other.period)
+  )
+
+  // A copy stays with its original, since anywhere else it would pass for a new source.
+  cited = more_exact.filter(other => dossier.leads_to(mention.document, other.document))
+  if cited.first_where(other => other.event == mention.event) is some(original) {
+    return home(dossier, name, original, candidates, more_exact)
+  }
+
+  candidates.max_by(
+    period => (
+      is_at_right_end(name, mention, period),
+      cited.any(other => period.implies(other.period)),
+      more_exact.any(other => other.event == mention.event and period.implies(other.period)),
+    )
+  ) else panic("merging loses no period")
 }
 
 fn spells_of(dossier: Dossier, role: Role, name: Str, mentions: [Mention]) -> List<Spell> {

@@ -59,3 +59,13 @@ test "a vague date doesn't carry an owner past the day that the document was wri
 
   expect summary(:owner, text) == ["Ana 1925..1931 a,c", "Ana 1931-12-20 b"]
 }
+
+test "a copy stays with its original, even if another spell suits it better" {
+  text = """
+    document a 1931-01-01:; secondhand 1930..1931 owner: Bo; firsthand 1931-01 sale: ? -> Bo
+    document b 1931-03:; secondhand 1931-01..1931-03-10 owner: Bo
+    document c 1970:; cites: a; secondhand 1931-01 sale: ? -> Bo
+    """
+
+  expect summary(:owner, text) == ["Bo 1930..1931 a,a,c", "Bo 1931-01..1931-03-10 b"]
+}
