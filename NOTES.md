@@ -16,3 +16,19 @@
 4. Every spell lists the documents behind it, and no mention is left out.
 5. If two people are said to own it, or to hold it, at once, I'm told, and neither is dropped.
 6. Neither hearsay nor a later recollection makes the earliest firsthand record look older.
+
+## Other rules
+- A document can't speak for a time after it was written. Such a mention is refused, even the agreed
+  end of a loan, and "1931" in a letter of March 1931 means no later than March.
+- Names that differ only in case or spacing are one name, printed as it was first spelled. Joint
+  owners have to be entered under one name.
+- Periods join if their ends could be the same day, or are consecutive days. So 1920..1931 joins
+  1931..1940, unless someone else had a turn in 1931, but it leaves a gap before 1932..1940.
+- An exact date absorbs a vague one. A vague mention that suits several spells is listed under one:
+  its original's if it's a copy, or else the best match, or else the first.
+- Of documents that cite each other in a circle, a witness is the original, or else the oldest.
+- A document counts as at most one source for a spell. If it's a witness to part of the spell, its
+  hearsay about the rest corroborates nothing.
+- If dates can't settle which firsthand record is the earliest, all that could be are printed. Any
+  claim that reaches further back than theirs is not a record of that time, and the oldest is shown.
+- A citation of a document that isn't in the dossier is refused. Only one mistake is reported a run.
