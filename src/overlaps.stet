@@ -26,10 +26,7 @@ pub fn find(found: [Spell]) -> List<(Size, Size)> {
 
   var pairs = List<(Size, Size)>()
   for b in 0..found.size {
-    invariant has_all_rivals(pairs, found, b)
-
     for a in 0..b {
-      invariant has_all_rivals(pairs, found, b)
       invariant every done in 0..a {
         if are_rivals(found[done], found[b]) { pairs.has((done, b)) }
       }
