@@ -64,7 +64,8 @@ Proved, for every input:
 - A loan is never read as evidence of an owner. Only `owner` and the named sides of a transfer are.
 - Joining periods into spells adds no day that none of them could include, and loses no period.
 - A secondhand account isn't taken as an original beside a document that it cites, unless they cite
-  each other. Following the citations and counting the sources are only tested.
+  each other, and an account that cites none of the others always is. Following the citations and
+  counting the sources are only tested.
 - Two spells are found to overlap exactly when their names differ and each certainly began before
   the other ended.
 - The earliest firsthand records are exactly those that no firsthand record certainly predates.

@@ -71,6 +71,13 @@ fn find_originals(dossier: Dossier, testimonies: [Testimony]) -> List<Testimony>
     }
   }
 
+  // An account that cites none of the others is always kept.
+  claim every teller in testimonies {
+    result.has(teller) or any other in testimonies {
+      other != teller and dossier.leads_to(teller.document, other.document)
+    }
+  }
+
   testimonies.filter(teller => not testimonies.any(other => repeats(dossier, teller, other)))
 }
 
