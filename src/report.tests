@@ -1,4 +1,5 @@
 import ./samples { dossier_of, dossier_of_mentions }
+import ./worlds { Choice, Kind, Said, World, days_of, sample_days }
 
 test "each kind of conflict is put into words" {
   (mentions, expected) = each(
@@ -40,57 +41,7 @@ test "one document is one source, even if it's partly hearsay" {
   expect text.contains("1920..1931 owner: Ana  not counted again")
 }
 
-// The tests below try the rules on generated dossiers. Those have few names and dates, so that
-// mentions often meet.
-type Choice = Int where 0 <= it < 8
-type Person = ana | bo | cy
-type Kind = owner | holder | sale | loan
-
-data Said {
-  document: Choice,
-  is_firsthand: Bool,
-  from: Choice,
-  to: Choice,
-  kind: Kind,
-  who: Person,
-  other: Person,
-}
-
-data World { sayings: List<Said>, citations: List<(Choice, Choice)> }
-
-// Each date, with the first and last days that it could mean.
-const calendar: [(Str, Str, Str); 8] = [
-  ("1929", "1929-01-01", "1929-12-31"),
-  ("1930", "1930-01-01", "1930-12-31"),
-  ("1931", "1931-01-01", "1931-12-31"),
-  ("1931-03", "1931-03-01", "1931-03-31"),
-  ("1931-03-10", "1931-03-10", "1931-03-10"),
-  ("1931-12-31", "1931-12-31", "1931-12-31"),
-  ("1932-01-01", "1932-01-01", "1932-01-01"),
-  ("1934", "1934-01-01", "1934-12-31"),
-]
-
-fn Said.ends(self) -> (Choice, Choice) {
-  if @kind == :sale { (@from, @from) } else { (min(@from, @to), max(@from, @to)) }
-}
-
-fn Said.dates(self) -> Text {
-  (start, end) = @ends()
-  if start == end { calendar[start].0 } else { "{calendar[start].0}..{calendar[end].0}" }
-}
-
-fn Said.line(self) -> Text {
-  other = if @other == @who { "?" } else { @other.name }
-  names: Text = if @kind is :sale | :loan { "{other} -> {@who.name}" } else { @who.name }
-  "{if @is_firsthand { "firsthand" } else { "secondhand" }} {@dates()} {@kind.name}: {names}"
-}
-
-fn World.documents(self) -> List<Text> {
-  var texts = List.filled_by(8, n => "document d{n} 195{n}:")
-  for said in @sayings { texts[said.document].add("; {said.line()}") }
-  for (citing, cited) in @citations { texts[citing].add("; cites: d{cited}") }
-  texts
-}
+// The tests below try the rules on generated dossiers.
 
 fn printed(documents: [Text]) -> Text { write(dossier_of(documents.join("; "))) }
 
@@ -120,7 +71,7 @@ test "ten catalogs that repeat a document change no spell, gap or count of sourc
   original: Choice,
 ) {
   copied = world.sayings
-    .filter(said => said.document == original)
+    .filter(said => world.teller(said) == original)
     .map(said => "; {Said { ..said, is_firsthand: false }.line()}")
     .join("")
 
@@ -137,19 +88,16 @@ test "loans change nothing about ownership" (world: World) {
     == printed_section(without.documents(), "OWNERSHIP")
 }
 
-fn days_of(label: Str) -> (Str, Str) {
-  (_, first, last) = calendar.first_where(date => date.0 == label) else panic("an invented date")
-  (first, last)
-}
-
 // Whether a printed gap could include a day, and whether it must.
-fn gap_includes(line: Str, day: Str) -> (Bool, Bool) {
+fn gap_includes(line: Str, day: Int) -> (Bool, Bool) {
   match line.words().list() {
     ["GAP", "throughout"] => (true, true)
-    ["GAP", "before", end] => (day <= days_of(end).1, day < days_of(end).0)
-    ["GAP", "after", start] => (days_of(start).0 <= day, days_of(start).1 < day)
-    ["GAP", "between", start, "and", end] =>
-      (days_of(start).0 <= day <= days_of(end).1, days_of(start).1 < day < days_of(end).0)
+    ["GAP", "before", end] => (day <= days_of(end).last, day < days_of(end).first)
+    ["GAP", "after", start] => (days_of(start).first <= day, days_of(start).last < day)
+    ["GAP", "between", start, "and", end] => (
+      days_of(start).first <= day <= days_of(end).last,
+      days_of(start).last < day < days_of(end).first,
+    )
     else => (false, false)
   }
 }
@@ -157,17 +105,14 @@ fn gap_includes(line: Str, day: Str) -> (Bool, Bool) {
 test "a day that nobody speaks of is in a gap, and a day in someone's time isn't" (world: World) {
   for (heading, kinds) in [("OWNERSHIP", [Kind.owner, :sale]), ("CUSTODY", [Kind.holder, :loan])] {
     lines = printed_section(world.documents(), heading)
-    spans = world.sayings.filter(said => kinds.has(said.kind)).map(said => said.ends())
-    for year in 1928..=1935 {
-      for rest in ["01-01", "03-09", "03-10", "07-01", "12-31"] {
-        day = "{year}-{rest}"
-        if not spans.any(((start, end)) => calendar[start].1 <= day <= calendar[end].2) {
-          expect lines.any(line => gap_includes(line, day).0)
-        }
+    spans = world.sayings.filter(said => kinds.has(said.kind)).map(said => world.span(said))
+    for day in sample_days {
+      if not spans.any(span => span.may_include(day)) {
+        expect lines.any(line => gap_includes(line, day).0)
+      }
 
-        if spans.any(((start, end)) => calendar[start].2 <= day <= calendar[end].1) {
-          expect not lines.any(line => gap_includes(line, day).1)
-        }
+      if spans.any(span => span.must_include(day)) {
+        expect not lines.any(line => gap_includes(line, day).1)
       }
     }
   }
@@ -199,8 +144,8 @@ test "two people who are said to have had it at once are reported" (world: World
   for a in world.sayings {
     for b in world.sayings {
       if a.kind != b.kind or a.who == b.who { continue }
-      if calendar[a.ends().0].2 < calendar[b.ends().1].1
-          and calendar[b.ends().0].2 < calendar[a.ends().1].1 {
+      if world.span(a).start.last < world.span(b).end.first
+          and world.span(b).start.last < world.span(a).end.first {
         expect conflicts.has("  Two {if a.kind == :owner { "owners" } else { "holders" }} at once:")
       }
     }

@@ -1,0 +1,114 @@
+// Generated dossiers, and what their mentions mean. They have few names and dates, so that mentions
+// often meet. This is the model that the program is held to, so it uses none of the program's code.
+
+// A date, with the first and last days that it could mean, as in 19310310.
+pub data Days { label: Text, first: Int, last: Int }
+
+pub const calendar: List<Days> = [
+  Days { label: "1929", first: 1929_01_01, last: 1929_12_31 },
+  Days { label: "1930", first: 1930_01_01, last: 1930_12_31 },
+  Days { label: "1931", first: 1931_01_01, last: 1931_12_31 },
+  Days { label: "1931-01", first: 1931_01_01, last: 1931_01_31 },
+  Days { label: "1931-03", first: 1931_03_01, last: 1931_03_31 },
+  Days { label: "1931-03-10", first: 1931_03_10, last: 1931_03_10 },
+  Days { label: "1931-12", first: 1931_12_01, last: 1931_12_31 },
+  Days { label: "1931-12-31", first: 1931_12_31, last: 1931_12_31 },
+  Days { label: "1932-01-01", first: 1932_01_01, last: 1932_01_01 },
+  Days { label: "1934", first: 1934_01_01, last: 1934_12_31 },
+]
+
+pub fn days_of(label: Str) -> Days {
+  calendar.first_where(date => date.label == label) else panic("an invented date")
+}
+
+// The days on and beside the ends of the calendar's dates, and some in between.
+pub const sample_days: List<Int> = List
+  .filled_by(8, n => 1928 + n)
+  .flat_map(
+    year => [
+      1_01, 1_31, 2_01, 2_28, 3_01, 3_09, 3_10, 3_11, 3_31, 4_01, 7_01, 11_30, 12_01, 12_31,
+    ].map(day => year * 1_00_00 + day)
+  )
+
+pub data Span { start: Days, end: Days }
+
+pub fn Span.may_include(self, day: Int) -> Bool { @start.first <= day <= @end.last }
+pub fn Span.must_include(self, day: Int) -> Bool { @start.last <= day <= @end.first }
+
+pub type Choice = Int where 0 <= it < 8
+pub type When = Int where 0 <= it < 10
+pub type Person = ana | bo | cy
+pub type Kind = owner | holder | sale | loan
+pub type Written = long_after | at_the_time(When) | undated
+
+pub data Said {
+  document: Choice,
+  is_firsthand: Bool,
+  from: When,
+  to: When,
+  kind: Kind,
+  who: Person,
+  other: Person,
+}
+
+fn Said.ends(self) -> (Days, Days) {
+  to = if @kind == :sale { @from } else { @to }
+  (calendar[min(@from, to)], calendar[max(@from, to)])
+}
+
+pub fn Said.event(self) -> Text {
+  other = if @other == @who { "?" } else { @other.name }
+  names: Text = if @kind is :sale | :loan { "{other} -> {@who.name}" } else { @who.name }
+  "{@kind.name}: {names}"
+}
+
+pub fn Said.line(self) -> Text {
+  (start, end) = @ends()
+  dates: Text = if start == end { start.label } else { "{start.label}..{end.label}" }
+  "{if @is_firsthand { "firsthand" } else { "secondhand" }} {dates} {@event()}"
+}
+
+// The documents are d0 to d7. The last is always written long after, so it can say anything.
+pub data World { sayings: List<Said>, citations: List<(Choice, Choice)>, written: [Written; 7] }
+
+pub fn World.date_of(self, document: Int) -> Days? {
+  year = 1950 + document
+  match @written.get(document) else :long_after {
+    :long_after => Days {
+      label: "{year}",
+      first: year * 1_00_00 + 1_01,
+      last: year * 1_00_00 + 12_31,
+    }
+    :at_the_time(when) => calendar[when]
+    :undated => none
+  }
+}
+
+// The document that says it. One that's undated, or too early, leaves that to the next.
+pub fn World.teller(self, said: Said) -> Int {
+  for document in said.document..7 {
+    if @date_of(document) is some(written) and said.ends().1.first <= written.last {
+      return document
+    }
+  }
+
+  7
+}
+
+// The time that a mention speaks for, which ends by the day that its document was written.
+pub fn World.span(self, said: Said) -> Span {
+  written = @date_of(@teller(said)) else panic("a teller is dated")
+  (from, end) = said.ends()
+  start = if end.last <= from.last { end } else { from }  // 1931..1931-03 is just 1931-03.
+  Span {
+    start: Days { ..start, last: min(start.last, written.last) },
+    end: Days { ..end, last: min(end.last, written.last) },
+  }
+}
+
+pub fn World.documents(self) -> List<Text> {
+  var texts = List.filled_by(8, n => "document d{n} {@date_of(n)?.label else ""}:")
+  for said in @sayings { texts[@teller(said)].add("; {said.line()}") }
+  for (citing, cited) in @citations { texts[citing].add("; cites: d{cited}") }
+  texts
+}
