@@ -67,6 +67,23 @@ pub fn Event.has_owner(self, name: Str) -> Bool {
   }
 }
 
+fn Parties.implies(self, other: Parties) -> Bool {
+  (other.giver is none or other.giver == @giver)
+    and (other.receiver is none or other.receiver == @receiver)
+}
+
+// Whether `other` adds nothing to this, as "owner: Bo" adds nothing to a sale to Bo.
+pub fn Event.implies(self, other: Event) -> Bool {
+  match other {
+    :owner(name) => @has_owner(name)
+    :holder(name) => @names(:holder).has(name)
+    :transfer(manner, sides) =>
+      self is :transfer(own_manner, own) and own_manner == manner and own.implies(sides)
+    :loan(sides) => self is :loan(own) and own.implies(sides)
+    :publication(_) | :sighting(_) => self == other
+  }
+}
+
 fn Parties.label(self) -> Text { "{@giver else "?"} -> {@receiver else "?"}" }
 
 // The event as a dossier spells it.

@@ -1,5 +1,5 @@
 import ./samples { dossier_of, dossier_of_mentions }
-import ./worlds { Choice, Kind, Said, World, days_of, sample_days }
+import ./worlds { Choice, Detail, Draw, Kind, Said, World, days_of, sample_days }
 
 test "each kind of conflict is put into words" {
   (mentions, expected) = each(
@@ -66,23 +66,50 @@ fn outline(lines: [Text]) -> List<Text> {
     .map(line => "{line.cut_text(" in ").0}")
 }
 
-test "ten catalogs that repeat a document change no spell, gap or count of sources" (
-  world: World,
-  original: Choice,
-) {
-  copied = world.sayings
-    .filter(said => world.teller(said) == original)
-    .map(said => "; {Said { ..said, is_firsthand: false }.line()}")
-    .join("")
+// How a catalog retells a document.
+data Retelling {
+  follows: Choice,  // It cites the catalog this far back, or else the document itself.
+  is_through_lost_note: Bool,
+  also_cites: Choice?,
+  leaves_out: Choice?,
+  gives_only_years: Bool,
+  detail: Detail,
+}
 
-  catalogs = List.filled_by(10, n => "document c{n} 197{n}:; cites: d{original}{copied}")
+fn Retelling.catalog(self, number: Int, original: Int, sayings: [Said]) -> Text {
+  cited = if @follows < number { "c{number - 1 - @follows}" } else { "d{original}" }
+  var text = if @is_through_lost_note {
+    "document lost{number}:; cites: {cited}; document c{number} 197{number}:; cites: lost{number}"
+  } else {
+    "document c{number} 197{number}:; cites: {cited}"
+  }
+
+  if @also_cites is some(other) { text.add(", d{other}") }
+  for at, said in sayings {
+    if @leaves_out == at { continue }
+    told = (if @gives_only_years { said.in_years() } else { said }).with_detail(@detail)
+    text.add("; {Said { ..told, is_firsthand: false }.line()}")
+  }
+
+  text
+}
+
+test "ten catalogs that repeat a document change no spell, gap or count of sources" (
+  draw: Draw,
+  original: Choice,
+  retellings: [Retelling; 10],
+) {
+  world = draw.world()
+  sayings = world.sayings.filter(said => world.teller(said) == original)
+  catalogs = List.filled_by(10, n => retellings[n].catalog(n, original, sayings))
   for heading in ["OWNERSHIP", "CUSTODY"] {
     expect outline(printed_section(world.documents() + catalogs, heading))
       == outline(printed_section(world.documents(), heading))
   }
 }
 
-test "loans change nothing about ownership" (world: World) {
+test "loans change nothing about ownership" (draw: Draw) {
+  world = draw.world()
   without = World { ..world, sayings: world.sayings.filter(said => said.kind != :loan) }
   expect printed_section(world.documents(), "OWNERSHIP")
     == printed_section(without.documents(), "OWNERSHIP")
@@ -102,7 +129,8 @@ fn gap_includes(line: Str, day: Int) -> (Bool, Bool) {
   }
 }
 
-test "a day that nobody speaks of is in a gap, and a day in someone's time isn't" (world: World) {
+test "a day that nobody speaks of is in a gap, and a day in someone's time isn't" (draw: Draw) {
+  world = draw.world()
   for (heading, kinds) in [("OWNERSHIP", [Kind.owner, :sale]), ("CUSTODY", [Kind.holder, :loan])] {
     lines = printed_section(world.documents(), heading)
     spans = world.sayings.filter(said => kinds.has(said.kind)).map(said => world.span(said))
@@ -118,7 +146,8 @@ test "a day that nobody speaks of is in a gap, and a day in someone's time isn't
   }
 }
 
-test "each mention is listed once for each name, in a spell that includes it" (world: World) {
+test "each mention is listed once for each name, in a spell that includes it" (draw: Draw) {
+  world = draw.world()
   dossier = dossier_of(world.documents().join("; "))
   for role in [Role.owner, :holder] {
     var listed = List<(Text, Mention)>()
@@ -139,7 +168,8 @@ test "each mention is listed once for each name, in a spell that includes it" (w
   }
 }
 
-test "two people who are said to have had it at once are reported" (world: World) {
+test "two people who are said to have had it at once are reported" (draw: Draw) {
+  world = draw.world()
   conflicts = printed_section(world.documents(), "CONFLICTS")
   for a in world.sayings {
     for b in world.sayings {
@@ -152,6 +182,7 @@ test "two people who are said to have had it at once are reported" (world: World
   }
 }
 
-test "the order of the documents doesn't matter" (world: World) {
+test "the order of the documents doesn't matter" (draw: Draw) {
+  world = draw.world()
   expect printed(world.documents().reversed()) == printed(world.documents())
 }

@@ -19,6 +19,26 @@ fn comes_between(turn: Period, earlier: Period, later: Period) -> Bool {
     and not later.can_precede(turn)
 }
 
+fn says_more(mention: Mention, than: Mention) -> Bool {
+  mention.period.implies(than.period) and not than.period.implies(mention.period)
+}
+
+// Whether `original` is behind `mention`, and says all that it does. Of equally exact mentions in
+// documents that cite each other, the oldest is the original, so copying never goes in a circle.
+fn copies(dossier: Dossier, mention: Mention, original: Mention) -> Bool {
+  dossier.leads_to(mention.document, original.document)
+    and original.period.implies(mention.period)
+    and original.event.implies(mention.event)
+    and (says_more(original, mention)
+      or original.document < mention.document
+      or not dossier.leads_to(original.document, mention.document))
+}
+
+// Hearsay that adds nothing to its original mustn't reshape the history.
+fn is_echo(dossier: Dossier, mention: Mention) -> Bool {
+  not mention.is_firsthand and dossier.mentions.any(original => copies(dossier, mention, original))
+}
+
 // Whether a sale would be at the end of its seller's period, or at the start of its buyer's.
 fn is_at_right_end(name: Str, mention: Mention, period: Period) -> Bool {
   (mention.event.former_owner() != name or period.can_precede(mention.period))
@@ -35,21 +55,23 @@ fn home(
 ) -> Period {
   candidates = periods.filter(period => period.implies(mention.period))
   if candidates is [only] { return only }
-  more_exact = others.filter(
-    other => other.period.implies(mention.period) and not mention.period.implies(other.period)
-  )
 
   // A copy stays with its original, since anywhere else it would pass for a new source.
-  cited = more_exact.filter(other => dossier.leads_to(mention.document, other.document))
-  if cited.first_where(other => other.event == mention.event) is some(original) {
-    return home(dossier, name, original, candidates, more_exact)
+  if others.first_where(other => copies(dossier, mention, other)) is some(original) {
+    return home(dossier, name, original, candidates, others)
   }
 
+  more_exact = others.filter(other => says_more(other, mention))
+  cited = more_exact.filter(other => dossier.leads_to(mention.document, other.document))
   candidates.max_by(
     period => (
       is_at_right_end(name, mention, period),
       cited.any(other => period.implies(other.period)),
-      more_exact.any(other => other.event == mention.event and period.implies(other.period)),
+      more_exact.any(
+        other => other.event == mention.event
+          and period.implies(other.period)
+          and not is_echo(dossier, other)
+      ),
     )
   ) else panic("merging loses no period")
 }
@@ -58,7 +80,9 @@ fn spells_of(dossier: Dossier, role: Role, name: Str, mentions: [Mention]) -> Li
   periods = coverage.merge(
     mentions.map(mention => mention.period),
     (earlier, later) => dossier.mentions.any(
-      other => comes_between(other.period, earlier, later) and other.event.shows_rival(name, role)
+      other => comes_between(other.period, earlier, later)
+        and other.event.shows_rival(name, role)
+        and not is_echo(dossier, other)
     ),
   )
 

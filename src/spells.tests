@@ -69,3 +69,36 @@ test "a copy stays with its original, even if another spell suits it better" {
 
   expect summary(:owner, text) == ["Bo 1930..1931 a,a,c", "Bo 1931-01..1931-03-10 b"]
 }
+
+test "a vague copy doesn't split a spell that its original leaves whole" {
+  original = each("1931-03-10:; firsthand 1931", "1950:; firsthand 1931-03")
+  text = """
+    document a {original} owner: Bo
+    document b 1951:; firsthand 1920..1931-06 owner: Cy; firsthand 1931-06..1940 owner: Cy
+    document c 1970:; cites: a; secondhand 1931 owner: Bo
+    """
+
+  expect summary(:owner, text)[1..] == ["Cy 1920..1940 b,b"]
+}
+
+test "a copy stays with an original that's just as vague" {
+  text = """
+    document a 1950:; firsthand 1931-01 owner: Bo
+    document b 1951:; firsthand 1931-12 sale: Ana -> Bo
+    document letter 1952:; secondhand 1931 sale: Ana -> Bo
+    document catalog 1970:; cites: letter
+    {each("secondhand 1931 owner: Bo", "cites: a; secondhand 1931 sale: Ana -> Bo")}
+    """
+
+  expect summary(:owner, text)[1..] == ["Bo 1931-01 a", "Bo 1931-12 b,letter,catalog"]
+}
+
+test "a copy doesn't draw someone else's vague mention into its spell" {
+  text = """
+    document a 1950:; firsthand 1931-01 sale: ? -> Bo; firsthand 1931-12 sale: Bo -> ?
+    document b 1951:; secondhand 1931 owner: Bo
+    document c 1970:; cites: a; secondhand 1931-12 owner: Bo
+    """
+
+  expect summary(:owner, text) == ["Bo 1931-01 a,b", "Bo 1931-12 a,c"]
+}

@@ -1,5 +1,6 @@
 // Generated dossiers, and what their mentions mean. They have few names and dates, so that mentions
 // often meet. This is the model that the program is held to, so it uses none of the program's code.
+import random
 
 // A date, with the first and last days that it could mean, as in 19310310.
 pub data Days { label: Text, first: Int, last: Int }
@@ -13,6 +14,7 @@ pub const calendar: List<Days> = [
   Days { label: "1931-03-10", first: 1931_03_10, last: 1931_03_10 },
   Days { label: "1931-12", first: 1931_12_01, last: 1931_12_31 },
   Days { label: "1931-12-31", first: 1931_12_31, last: 1931_12_31 },
+  Days { label: "1932", first: 1932_01_01, last: 1932_12_31 },
   Days { label: "1932-01-01", first: 1932_01_01, last: 1932_01_01 },
   Days { label: "1934", first: 1934_01_01, last: 1934_12_31 },
 ]
@@ -36,10 +38,14 @@ pub fn Span.may_include(self, day: Int) -> Bool { @start.first <= day <= @end.la
 pub fn Span.must_include(self, day: Int) -> Bool { @start.last <= day <= @end.first }
 
 pub type Choice = Int where 0 <= it < 8
-pub type When = Int where 0 <= it < 10
+pub type When = Int where 0 <= it < 11
 pub type Person = ana | bo | cy
 pub type Kind = owner | holder | sale | loan
 pub type Written = long_after | at_the_time(When) | undated
+
+pub fn Kind.role(self) -> Kind {
+  if self is :owner | :sale { :owner } else { :holder }
+}
 
 pub data Said {
   document: Choice,
@@ -54,6 +60,28 @@ pub data Said {
 fn Said.ends(self) -> (Days, Days) {
   to = if @kind == :sale { @from } else { @to }
   (calendar[min(@from, to)], calendar[max(@from, to)])
+}
+
+fn year_of(when: When) -> When {
+  calendar.find_where(date => date.label == calendar[when].label[..4])
+    else panic("the calendar has each date's year")
+}
+
+pub fn Said.in_years(self) -> Said { Said { ..self, from: year_of(@from), to: year_of(@to) } }
+
+// How much is told of a sale or a loan.
+pub type Detail = both_sides | no_giver | only_who_had_it
+
+pub fn Said.with_detail(self, detail: Detail) -> Said {
+  match detail {
+    :both_sides => self
+    :no_giver => Said { ..self, other: @who }
+    :only_who_had_it => Said {
+      ..self,
+      kind: @kind.role(),
+      to: if @kind == :sale { @from } else { @to },
+    }
+  }
 }
 
 pub fn Said.event(self) -> Text {
@@ -111,4 +139,43 @@ pub fn World.documents(self) -> List<Text> {
   for said in @sayings { texts[@teller(said)].add("; {said.line()}") }
   for (citing, cited) in @citations { texts[citing].add("; cites: d{cited}") }
   texts
+}
+
+// A generated World seldom has many mentions in one spell. A crowded one is nearly all about one
+// role, and mostly about Ana.
+pub type Draw = scattered(World) | crowded(seed: u64)
+
+pub fn Draw.world(self) -> World {
+  match self {
+    :scattered(world) => world
+    :crowded(seed) => crowded_world(seed)
+  }
+}
+
+fn pick<T: Copy>(edit rng: random.Rng, choices: [T]) -> T { choices[rng.below(choices.size)] }
+
+fn crowded_world(seed: u64) -> World {
+  var rng = random.new(seed)
+  kinds = pick(edit rng, [[Kind.owner, :owner, :sale], [Kind.holder, :holder, :loan]])
+  var world = World { sayings: [], citations: [], written: [Written.long_after; 7] }
+  for edit written in world.written {
+    at_the_time = Written.at_the_time(rng.below(calendar.size))
+    written = pick(edit rng, [at_the_time, at_the_time, :long_after, :undated])
+  }
+
+  for _ in 0..rng.below(9) { world.citations.push((rng.below(8), rng.below(8))) }
+  for _ in 0..3 + rng.below(8) {
+    from = rng.below(calendar.size)
+    world.sayings.push(Said {
+      document: rng.below(8),
+      is_firsthand: rng.below(2) == 0,
+      from,
+      to: if rng.below(3) == 0 { from } else { rng.below(calendar.size) },
+      kind: pick(edit rng, kinds),
+      who: pick(edit rng, [Person.ana, :ana, :ana, :bo]),
+      other: pick(edit rng, Person.all),
+    })
+  }
+
+  world
 }
