@@ -1,5 +1,6 @@
+import ./printouts { cells, printed, printed_section, span_of }
 import ./samples { dossier_of, dossier_of_mentions }
-import ./worlds { Choice, Detail, Draw, Kind, Said, World, days_of, sample_days }
+import ./worlds { Choice, Detail, Draw, Kind, Person, Said, Span, World, days_of, sample_days }
 
 test "each kind of conflict is put into words" {
   (mentions, expected) = each(
@@ -23,6 +24,20 @@ test "each kind of conflict is put into words" {
   expect write(dossier_of_mentions(mentions)).contains("CONFLICTS\n  {expected}\n")
 }
 
+test "a holder and a borrower at once are both named, and both keep their spells" {
+  documents: List<Text> = [
+    "document a 1950:; firsthand 1920..1940 holder: Cy",
+    "document b 1951:; secondhand 1930..1935 loan: Ana -> Bo",
+  ]
+
+  expect printed_section(documents, "CONFLICTS") == [
+    "  Two holders at once:",
+    "    1920..1940  Cy  according to a",
+    "    1930..1935  Bo  according to b",
+  ]
+  expect printed_section(documents, "CUSTODY").has(each("  1920..1940  Cy", "  1930..1935  Bo"))
+}
+
 expect write(dossier_of("document a 1931:; cites: b; document b 1970:"))
   .contains("a cites b, which was written later.")
 
@@ -42,22 +57,6 @@ test "one document is one source, even if it's partly hearsay" {
 }
 
 // The tests below try the rules on generated dossiers.
-
-fn printed(documents: [Text]) -> Text { write(dossier_of(documents.join("; "))) }
-
-// The lines under a heading, without the blank ones.
-fn printed_section(documents: [Text], heading: Str) -> List<Text> {
-  var lines = List<Text>(), is_inside = false
-  for line in printed(documents).lines() {
-    if line.starts_with(" ") {
-      if is_inside { lines.push(line) }
-    } else if not line.is_empty() {
-      is_inside = line == heading
-    }
-  }
-
-  lines
-}
 
 // The spells, the gaps and the number of sources for each spell.
 fn outline(lines: [Text]) -> List<Text> {
@@ -168,16 +167,41 @@ test "each mention is listed once for each name, in a spell that includes it" (d
   }
 }
 
-test "two people who are said to have had it at once are reported" (draw: Draw) {
+// Whether a row of a conflict gives this person, for this mention's time, and cites its document.
+fn is_row_for(row: Str, world: World, said: Said, person: Person) -> Bool {
+  [dates, name, documents] = cells(row) else return false
+  name == person.name
+    and span_of(dates).start.first <= world.span(said).start.last
+    and world.span(said).end.first <= span_of(dates).end.first
+    and documents.contains("d{world.teller(said)}")
+}
+
+test "two people who are said to have had it at once are both named" (draw: Draw) {
   world = draw.world()
-  conflicts = printed_section(world.documents(), "CONFLICTS")
-  for a in world.sayings {
-    for b in world.sayings {
-      if a.kind != b.kind or a.who == b.who { continue }
-      if world.span(a).start.last < world.span(b).end.first
-          and world.span(b).start.last < world.span(a).end.first {
-        expect conflicts.has("  Two {if a.kind == :owner { "owners" } else { "holders" }} at once:")
+  lines = printed_section(world.documents(), "CONFLICTS")
+  for role in [Kind.owner, :holder] {
+    var reported = List<(Text, Text)>()
+    for at, line in lines {
+      if line != "  Two {role.name}s at once:" { continue }
+      reported.push((lines[at + 1], lines[at + 2]))
+      reported.push((lines[at + 2], lines[at + 1]))
+    }
+
+    sayings = world.sayings.filter(said => said.kind.role() == role)
+    people = sayings.flat_map(said => said.people().map(person => (person, said)))
+    for (one, a) in people {
+      for (other, b) in people {
+        if one == other or not world.span(a).clashes_with(world.span(b)) { continue }
+        expect reported.any(
+          rows => is_row_for(rows.0, world, a, one) and is_row_for(rows.1, world, b, other)
+        )
       }
+    }
+
+    for (row, other_row) in reported {
+      expect people.any(((person, said)) => is_row_for(row, world, said, person))
+      expect cells(row)[1] != cells(other_row)[1]
+      expect span_of(cells(row)[0]).start.first < span_of(cells(other_row)[0]).end.first
     }
   }
 }

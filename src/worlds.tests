@@ -37,6 +37,10 @@ pub data Span { start: Days, end: Days }
 pub fn Span.may_include(self, day: Int) -> Bool { @start.first <= day <= @end.last }
 pub fn Span.must_include(self, day: Int) -> Bool { @start.last <= day <= @end.first }
 
+pub fn Span.clashes_with(self, other: Span) -> Bool {
+  @start.last < other.end.first and other.start.last < @end.first
+}
+
 pub type Choice = Int where 0 <= it < 8
 pub type When = Int where 0 <= it < 11
 pub type Person = ana | bo | cy
@@ -82,6 +86,11 @@ pub fn Said.with_detail(self, detail: Detail) -> Said {
       to: if @kind == :sale { @from } else { @to },
     }
   }
+}
+
+// Those whom it shows to have owned or held the object. A lender is neither.
+pub fn Said.people(self) -> List<Person> {
+  if @kind == :sale and @other != @who { [@other, @who] } else { [@who] }
 }
 
 pub fn Said.event(self) -> Text {
