@@ -1,7 +1,7 @@
 // Reads a printed history back, so that tests judge what the researcher sees.
 import ./report
 import ./samples { dossier_of }
-import ./worlds { Span, days_of }
+import ./worlds { Span, World, days_of }
 
 pub fn printed(documents: [Text]) -> Text { report.write(dossier_of(documents.join("; "))) }
 
@@ -27,4 +27,52 @@ pub fn cells(row: Str) -> List<Text> {
 pub fn span_of(label: Str) -> Span {
   (start, end) = label.cut_text("..")
   Span { start: days_of(start), end: days_of(end else start) }
+}
+
+// A mention as it's listed under a spell. A repeat has no `source`.
+pub data Row { document: Int, is_firsthand: Bool, span: Span, source: Int? }
+
+pub data PrintedSpell {
+  dates: Text,
+  source_count: Int,
+  document_count: Int,
+  firsthand: Text,
+  corroborated: Text,
+  rows: List<Row> = [],
+}
+
+fn leading_number(text: Str) -> Int {
+  text.cut(' ').0.cut(',').0.to_int() else panic("a number is printed here")
+}
+
+fn read_row(world: World, line: Str) -> Row? {
+  [id, basis, what, note] = cells(line) else return none
+  document = leading_number(id.trim_prefix("d"))
+  Row {
+    document,
+    is_firsthand: basis == "firsthand",
+    span: world.cut_short(span_of(what.cut(' ').0), document),
+    source: note.strip_prefix("source ").map(rest => leading_number(rest)),
+  }
+}
+
+// The spells of ownership, and then those of custody.
+pub fn printed_spells(world: World) -> List<PrintedSpell> {
+  lines = ["OWNERSHIP", "CUSTODY"].flat_map(heading => printed_section(world.documents(), heading))
+  var spells = List<PrintedSpell>()
+  for at, line in lines {
+    if line.trim().trim_suffix(".").split_text("; ").list() is [counts, firsthand, corroborated] {
+      spells.push(PrintedSpell {
+        dates: cells(lines[at - 1])[0],
+        source_count: leading_number(counts),
+        document_count: leading_number(counts.words().list()[4]),
+        firsthand,
+        corroborated,
+      })
+    } else if read_row(world, line) is some(row) {
+      spells[spells.size - 1].rows.push(row)
+    }
+  }
+
+  spells
 }

@@ -1,4 +1,4 @@
-import ./printouts { cells, printed, printed_section, span_of }
+import ./printouts { Row, cells, printed, printed_section, printed_spells, span_of }
 import ./samples { dossier_of, dossier_of_mentions }
 import ./worlds { Choice, Detail, Draw, Kind, Person, Said, Span, World, days_of, sample_days }
 
@@ -104,6 +104,58 @@ test "ten catalogs that repeat a document change no spell, gap or count of sourc
   for heading in ["OWNERSHIP", "CUSTODY"] {
     expect outline(printed_section(world.documents() + catalogs, heading))
       == outline(printed_section(world.documents(), heading))
+  }
+}
+
+fn share_a_document(world: World, a: Row, b: Row) -> Bool {
+  a.document == b.document
+    or (not a.is_firsthand
+      and not b.is_firsthand
+      and world.lineage(a.document).has_any(world.lineage(b.document)))
+}
+
+// The rows that share a document with `first`, and those that share one with them, and so on.
+fn kin_of(world: World, first: Row, rows: [Row]) -> List<Row> {
+  var kin: List<Row> = [first]
+  for _ in rows {
+    kin = rows.filter(row => kin.any(known => share_a_document(world, row, known)))
+  }
+
+  kin
+}
+
+test "the printed count is that of the independent sources" (draw: Draw) {
+  world = draw.world()
+  for spell in printed_spells(world) {
+    counted = spell.rows.filter(row => row.source is not none)
+    expect spell.source_count == Set.of(counted.map(row => row.source)).size
+    expect spell.document_count == Set.of(spell.rows.map(row => row.document)).size
+    for row in spell.rows {
+      lineage = world.lineage(row.document)
+      behind = spell.rows.filter(other => lineage.has(other.document))
+      if row.source is none {
+        // It goes back to a source, and a witness is only put down to another witness.
+        expect behind.any(
+          other => other.source is not none and (other.is_firsthand or not row.is_firsthand)
+        )
+        continue
+      }
+
+      expect counted.filter(other => other.source == row.source) == kin_of(world, row, counted)
+
+      // It isn't counted apart from a document behind it, unless it witnessed something more.
+      own = counted.filter(other => other.document == row.document)
+      for other in behind {
+        is_circle = world.lineage(other.document).has(row.document)
+        if other.document == row.document or (is_circle and other.source is none) { continue }
+        expect row.is_firsthand
+        expect not other.is_firsthand
+          or own.any(
+            seen => seen.span.start.last < other.span.start.last
+              or other.span.end.first < seen.span.end.first
+          )
+      }
+    }
   }
 }
 

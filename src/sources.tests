@@ -48,6 +48,16 @@ test "catalogs that draw on one lost letter are one source" {
   expect traced(["document x:; document y:", catalog("a", "x"), catalog("b", "y")]) == "a b"
 }
 
+test "accounts are one source if lost documents link them, however indirectly" {
+  lost = "document x:; document y:; document z:; cites: y"
+  expect traced([lost, catalog("a", "x"), catalog("b", "z"), catalog("c", "x, y")]) == "a+b+c"
+}
+
+test "witnesses stay apart, though they cite one lost letter" {
+  other = catalog("b", "lost", each("firsthand", "secondhand"))
+  expect traced(["document lost:", catalog("a", "lost", "firsthand"), other]) == "a b"
+}
+
 test "documents that cite each other are one source, and a witness comes before hearsay" {
   expect traced([catalog("a", "b"), catalog("b", "c"), catalog("c", "a")]) == "a b<a c<a"
   expect traced([catalog("a", "b"), catalog("b", "a", "firsthand")]) == "b a<b"

@@ -132,15 +132,32 @@ pub fn World.teller(self, said: Said) -> Int {
   7
 }
 
-// The time that a mention speaks for, which ends by the day that its document was written.
+// A document speaks for no day after it was written.
+pub fn World.cut_short(self, span: Span, document: Int) -> Span {
+  written = @date_of(document) else panic("a teller is dated")
+  Span {
+    start: Days { ..span.start, last: min(span.start.last, written.last) },
+    end: Days { ..span.end, last: min(span.end.last, written.last) },
+  }
+}
+
+// The time that a mention speaks for.
 pub fn World.span(self, said: Said) -> Span {
-  written = @date_of(@teller(said)) else panic("a teller is dated")
   (from, end) = said.ends()
   start = if end.last <= from.last { end } else { from }  // 1931..1931-03 is just 1931-03.
-  Span {
-    start: Days { ..start, last: min(start.last, written.last) },
-    end: Days { ..end, last: min(end.last, written.last) },
+  @cut_short(Span { start, end }, @teller(said))
+}
+
+// A document, and all that it draws on.
+pub fn World.lineage(self, document: Int) -> Set<Int> {
+  var lineage = Set.of([document])
+  for _ in 0..8 {
+    for (citing, cited) in @citations {
+      if lineage.has(citing) { lineage.add(cited) }
+    }
   }
+
+  lineage
 }
 
 pub fn World.documents(self) -> List<Text> {
