@@ -7,6 +7,9 @@
   years are a gap until a document speaks of them.
 - **What makes a record firsthand?** The researcher marks it so. A document that cites nothing may
   still be hearsay. A record counts from when it was written, and not from the date that it recalls.
+- **Are witnesses to 1920..1931 and to 1931..1940 "firsthand throughout"?** Taken as no, since
+  neither need speak for June 1931. They make one spell, but it's "firsthand only for" those two
+  periods. The same goes for "corroborated".
 - **Are dates such as "the 1960s" or "about 1930" needed?** Only a year, a month or a day is read.
 
 ## Rules that must always hold
@@ -16,6 +19,8 @@
 4. Every spell lists the documents behind it, and no mention is left out.
 5. If two people are said to own it, or to hold it, at once, I'm told, and neither is dropped.
 6. Neither hearsay nor a later recollection makes the earliest firsthand record look older.
+7. No day is called firsthand unless a witness certainly speaks for it, or corroborated unless two
+   independent sources do.
 
 ## Other rules
 - A document can't speak for a time after it was written. Such a mention is refused, even the agreed

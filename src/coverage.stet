@@ -52,3 +52,9 @@ pub fn merge(periods: [Period], is_interrupted: pure fn(Period, Period) -> Bool)
 }
 
 pub fn union(periods: [Period]) -> List<Period> { merge(periods, (_, _) => false) }
+
+// Joins periods only if no day can lie between them. So 1920..1931 stays apart from 1931..1940,
+// since neither need include June 1931.
+pub fn certain_union(periods: [Period]) -> List<Period> {
+  merge(periods, (earlier, later) => earlier.end.first + 1 < later.start.last)
+}

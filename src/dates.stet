@@ -76,7 +76,7 @@ pub fn Period.implies(self, other: Period) -> Bool {
   @start.last <= other.start.last and other.end.first <= @end.first
 }
 
-// The part that the two agree on, which is no more exact than the vaguer of them.
+// The part that the two agree on. It stays vague, unless there's a day that both must include.
 pub fn Period.common_part(self, other: Period) -> Period? {
   claim if result is some(common) { @implies(common) and other.implies(common) }
 
@@ -87,7 +87,14 @@ pub fn Period.common_part(self, other: Period) -> Period? {
   }
 
   end = if @end.contains(other.end) or @end.first < other.end.first { @end } else { other.end }
-  if start.contains(end) { return Period.at(start) }
-  if end.contains(start) { return Period.at(end) }
-  if start.is_before(end) { Period { start, end } } else { none }
+  is_certain = start.last <= end.first
+  if start.contains(end) {
+    return Period.at(if is_certain { end } else { start })
+  }
+
+  if end.contains(start) {
+    return Period.at(if is_certain { start } else { end })
+  }
+
+  if is_certain { Period { start, end } } else { none }
 }

@@ -31,6 +31,7 @@ test "two periods agree only on what both say" {
     ("1920..1940", "1930..1950", "1930..1940"),
     ("1920..1931", "1931-05-02", "1931"),
     ("1920..1940", "1931-05-02", "1931-05-02"),
+    ("1920..1931-12-31", "1931..1940", "1931-12-31"),
     ("1920..1931-04", "1931-05..1940", "nothing"),
   )
 

@@ -25,15 +25,15 @@ pub data Support { sources: List<Source>, repeats: List<Repeat> }
 pub fn Support.corroborated(self) -> List<Period> {
   var attested = List<Period>(), confirmed = List<Period>()
   for source in @sources {
-    own = periods_of(source.origins.flat_map(origin => origin.testimony.mentions))
+    own = certain_periods(source.origins.flat_map(origin => origin.testimony.mentions))
     for period in own {
       confirmed.append(attested.filter_map(other => other.common_part(period)))
     }
 
-    attested = coverage.union(attested + own)
+    attested = coverage.certain_union(attested + own)
   }
 
-  coverage.union(confirmed)
+  coverage.certain_union(confirmed)
 }
 
 // Whether the story has grown in the retelling.
@@ -45,8 +45,13 @@ fn periods_of(mentions: [Mention]) -> List<Period> {
   coverage.union(mentions.map(mention => mention.period))
 }
 
+// A researcher will quote these, so a vague end doesn't get the benefit of the doubt.
+fn certain_periods(mentions: [Mention]) -> List<Period> {
+  coverage.certain_union(mentions.map(mention => mention.period))
+}
+
 pub fn witnessed_periods(mentions: [Mention]) -> List<Period> {
-  periods_of(mentions.filter(mention => mention.is_firsthand))
+  certain_periods(mentions.filter(mention => mention.is_firsthand))
 }
 
 // Whether `teller` cites `other`, directly or not, and witnessed nothing that `other` didn't.
@@ -115,7 +120,7 @@ pub fn weigh(dossier: Dossier, mentions: [Mention]) -> Support {
     .map(((document, _), own) => Testimony {
       document,
       mentions: own,
-      witnessed: witnessed_periods(own),
+      witnessed: periods_of(own.filter(mention => mention.is_firsthand)),
     })
 
   originals = find_originals(dossier, testimonies)

@@ -32,10 +32,19 @@ pub const sample_days: List<Int> = List
     ].map(day => year * 1_00_00 + day)
   )
 
+// Each sample day, and each of the calendar's years and months.
+pub const sample_dates: List<Days> =
+  calendar + sample_days.map(day => Days { label: "{day}", first: day, last: day })
+
 pub data Span { start: Days, end: Days }
 
 pub fn Span.may_include(self, day: Int) -> Bool { @start.first <= day <= @end.last }
 pub fn Span.must_include(self, day: Int) -> Bool { @start.last <= day <= @end.first }
+
+// Whether it must include some day of the date.
+pub fn Span.must_touch(self, date: Days) -> Bool {
+  @start.last <= date.last and date.first <= @end.first
+}
 
 pub fn Span.clashes_with(self, other: Span) -> Bool {
   @start.last < other.end.first and other.start.last < @end.first
