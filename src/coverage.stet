@@ -9,6 +9,22 @@ pub spec fn may_include(periods: [Period], day: Int) -> Bool {
   any period in periods { period.start.first <= day <= period.end.last }
 }
 
+pub spec fn speak_for(periods: [Period], date: Date) -> Bool {
+  any period in periods { period.speaks_for(date) }
+}
+
+// Whether another period says all that this one does, and more, as 1931-01 does of "1931".
+pub spec fn is_absorbed(period: Period, periods: [Period]) -> Bool {
+  any other in periods { other.covers(period) and not period.covers(other) }
+}
+
+// Whether `date` lies between the vague ends of two periods, where those could be the same day.
+spec fn is_in_seam(date: Date, earlier: Period, later: Period) -> Bool {
+  later.start.first <= earlier.end.last
+    and earlier.end.first < date.first
+    and date.last < later.start.last
+}
+
 // Joins the periods that meet, unless `is_interrupted` objects to a pair. The result is in order.
 pub fn merge(periods: [Period], is_interrupted: pure fn(Period, Period) -> Bool) -> List<Period> {
   // No gap is filled.
@@ -16,9 +32,31 @@ pub fn merge(periods: [Period], is_interrupted: pure fn(Period, Period) -> Bool)
     if may_include(result, day) { may_include(periods, day) }
   }
 
+  // Nor is one filled by a period that's absorbed, as if "1931" could bridge 1931-01 and 1931-12.
+  claim every day: Int {
+    if may_include(result, day) {
+      any period in periods {
+        period.start.first <= day <= period.end.last and not is_absorbed(period, periods)
+      }
+    }
+  }
+
+  // All that joining makes certain is the seam between two periods that aren't absorbed.
+  claim every date: Date {
+    if speak_for(result, date) and not speak_for(periods, date) {
+      any earlier in periods {
+        any later in periods {
+          is_in_seam(date, earlier, later)
+            and not is_absorbed(earlier, periods)
+            and not is_absorbed(later, periods)
+        }
+      }
+    }
+  }
+
   // No period is lost.
   claim every period in periods {
-    any whole in result { whole.implies(period) }
+    any whole in result { whole.covers(period) }
   }
 
   // Sorting by what's certain lets an exact date absorb a vague one. Otherwise "1931" would bridge
@@ -30,13 +68,24 @@ pub fn merge(periods: [Period], is_interrupted: pure fn(Period, Period) -> Bool)
   var merged = List<Period>()
   for at, next in in_order {
     invariant every period in in_order[..at] {
-      any whole in merged { whole.implies(period) }
+      any whole in merged { whole.covers(period) }
     }
 
     invariant if merged.last() is some(latest) {
       every later in at..in_order.size { latest.start.last <= in_order[later].start.last }
     }
 
+    invariant if merged.last() is some(latest) {
+      (every done in 0..at { in_order[done].end.first <= latest.end.first })
+        and any period in periods {
+          period.end == latest.end and not is_absorbed(period, periods)
+        }
+    } else {
+      at == 0
+    }
+
+    prove (merged.last() is some(latest) and latest.covers(next)) or not is_absorbed(next, in_order)
+    prove is_absorbed(next, in_order) == is_absorbed(next, periods)
     if merged.last() is some(current) {
       if current.implies(next) { continue }
       if meets(current.end, next.start) and not is_interrupted(current, next) {

@@ -70,6 +70,17 @@ pub fn Period.may_overlap(self, other: Period) -> Bool {
   not @end.is_before(other.start) and not other.end.is_before(@start)
 }
 
+// Whether this must include some day of `date`, whichever days its own ends mean. 1920..1931 speaks
+// for 1925-06-01 and for "1931", but not for 1931-06.
+pub spec fn Period.speaks_for(self, date: Date) -> Bool {
+  @start.last <= date.last and date.first <= @end.first
+}
+
+// What claims mean by `implies`.
+pub spec fn Period.covers(self, other: Period) -> Bool {
+  @start.last <= other.start.last and other.end.first <= @end.first
+}
+
 // Whether `other` adds nothing to this. Whoever owned it in 1920..1940, or on 1931-05-02, also
 // owned it "in 1931".
 pub fn Period.implies(self, other: Period) -> Bool {

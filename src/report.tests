@@ -267,6 +267,20 @@ test "a day that nobody speaks of is in a gap, and a day in someone's time isn't
   }
 }
 
+test "a vague date bridges no gap beside an exact one" (draw: Draw) {
+  world = draw.world()
+  for (heading, role) in [("OWNERSHIP", Kind.owner), ("CUSTODY", Kind.holder)] {
+    lines = printed_section(world.documents(), heading)
+    spans = world.sayings.filter(said => said.kind.role() == role).map(said => world.span(said))
+    needed =
+      spans.filter(span => span.start != span.end or not spans.any(other => other.says_more(span)))
+    for day in sample_days {
+      expect needed.any(span => span.may_include(day))
+        or lines.any(line => gap_includes(line, day).0)
+    }
+  }
+}
+
 test "each mention is listed once for each name, in a spell that includes it" (draw: Draw) {
   world = draw.world()
   dossier = dossier_of(world.documents().join("; "))

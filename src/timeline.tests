@@ -28,6 +28,11 @@ test "a vague spell closes no gap" {
     == "(,1931-01) Ana (1931-01,1931-11) Cy Bo (1931-11,)"
 }
 
+test "a bare year doesn't bridge its January and its December" {
+  expect owners("1931-01 owner: Ana; 1931 owner: Ana; 1931-12 owner: Ana")
+    == "(,1931-01) Ana (1931-01,1931-12) Ana (1931-12,)"
+}
+
 test "sales on one date are chained from seller to buyer" {
   expect owners("1931 sale: Bo -> Ana; 1931 sale: Cy -> Bo") == "(,1931) Cy Bo Ana (1931,)"
   expect owners("1931 sale: Bo -> Ana; 1931 sale: Ana -> Bo; 1931..1940 owner: Cy")

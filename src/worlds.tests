@@ -46,6 +46,12 @@ pub fn Span.must_touch(self, date: Days) -> Bool {
   @start.last <= date.last and date.first <= @end.first
 }
 
+pub fn Span.says_more(self, than: Span) -> Bool {
+  @start.last <= than.start.last
+    and than.end.first <= @end.first
+    and (@start.last, @end.first) != (than.start.last, than.end.first)
+}
+
 pub fn Span.clashes_with(self, other: Span) -> Bool {
   @start.last < other.end.first and other.start.last < @end.first
 }
