@@ -1,6 +1,6 @@
 // All that a researcher has gathered about one object: documents, their mentions of it, and which
 // documents cite which.
-import graph
+import ./citations
 import ./dates { Date, Period }
 import ./events { Event }
 import ./lines { Line, Mistake, Spellings }
@@ -19,9 +19,18 @@ pub type Dossier {
   pub readonly mentions: List<Mention>,    // In the order of their documents.
   lineages: List<List<Bool>>,
 }
+  claim @lineages.size == @documents.size
+  claim every from in 0..@lineages.size { citations.is_lineage(@lineages[from], @documents, from) }
+
+// What claims mean by `leads_to`. It's defined by the citations, and not by the stored lineages.
+pub spec fn Dossier.draws_on(self, from: Int, to: Int) -> Bool {
+  citations.leads(@documents, from, to)
+}
 
 // Whether a chain of citations leads from one document to the other. Each leads to itself.
 pub fn Dossier.leads_to(self, from: DocumentIndex, to: DocumentIndex) -> Bool {
+  claim result == @draws_on(from, to)
+
   @lineages[from][to]
 }
 
@@ -115,11 +124,7 @@ fn link(object: Str, take entries: List<Entry>) -> Dossier {
     }
   }
 
-  citations = graph.Graph.of(documents, (edges, document) => {
-    for cited in document.cites { edges.add(cited) }
-  })
-
-  lineages = List.filled_by(documents.size, document => citations.reached([document]))
+  lineages = citations.lineages(documents)
   Dossier { object, documents, mentions, lineages }
 }
 
