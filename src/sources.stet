@@ -1,8 +1,8 @@
 // Traces the documents behind a spell back to their independent sources.
-import graph
 import ./coverage
 import ./dates { Period }
 import ./dossier { DocumentIndex, Dossier, Mention }
+import ./grouping { group_into_sources }
 
 // What one document says of a spell, either at first hand or not. The two are kept apart, so that
 // a witness to one thing doesn't count as a witness to what it copied. Hearsay has no `witnessed`.
@@ -70,8 +70,8 @@ fn find_originals(dossier: Dossier, testimonies: [Testimony]) -> List<Testimony>
   // A secondhand account is never counted beside a document that it cites.
   claim every teller in result {
     every other in testimonies {
-      if teller.witnessed.is_empty() and dossier.leads_to(teller.document, other.document) {
-        dossier.leads_to(other.document, teller.document) and teller.document <= other.document
+      if teller.witnessed.is_empty() and dossier.draws_on(teller.document, other.document) {
+        dossier.draws_on(other.document, teller.document) and teller.document <= other.document
       }
     }
   }
@@ -79,39 +79,11 @@ fn find_originals(dossier: Dossier, testimonies: [Testimony]) -> List<Testimony>
   // An account that cites none of the others is always kept.
   claim every teller in testimonies {
     result.has(teller) or any other in testimonies {
-      other != teller and dossier.leads_to(teller.document, other.document)
+      other != teller and dossier.draws_on(teller.document, other.document)
     }
   }
 
   testimonies.filter(teller => not testimonies.any(other => repeats(dossier, teller, other)))
-}
-
-// Secondhand accounts that lead to the same document are one source, even if the dossier doesn't
-// record what that document says, as with a lost letter.
-fn group_into_sources(dossier: Dossier, originals: [Testimony]) -> List<Source> {
-  var origins = originals.map(testimony => Origin { testimony, shares: [] })
-  var groups = graph.UnionFind()
-  for cited in 0..dossier.documents.size {
-    var readers = List<Size>()
-    for at, testimony in originals {
-      if testimony.witnessed.is_empty() and dossier.leads_to(testimony.document, cited) {
-        readers.push(at)
-      }
-    }
-
-    if readers.size < 2 { continue }
-    for reader in readers {
-      _ = groups.union(readers[0], reader)
-      origins[reader].shares.push(cited)
-    }
-  }
-
-  var sources = Map<Size, Source>()
-  for at, origin in origins {
-    sources.get_or_insert(groups.find(at), Source { origins: [] }).origins.push(origin)
-  }
-
-  sources.values()
 }
 
 pub fn weigh(dossier: Dossier, mentions: [Mention]) -> Support {

@@ -1,0 +1,183 @@
+// Groups the original accounts of a spell into independent sources.
+import graph
+import ./dossier { DocumentIndex, Dossier }
+import ./sources { Origin, Source, Testimony }
+
+spec fn reads(dossier: Dossier, testimony: Testimony, cited: Int) -> Bool {
+  testimony.witnessed.is_empty() and dossier.draws_on(testimony.document, cited)
+}
+
+// Whether two accounts are secondhand, and lead to the same document.
+pub spec fn are_kin(dossier: Dossier, a: Testimony, b: Testimony) -> Bool {
+  any cited in 0..dossier.documents.size { reads(dossier, a, cited) and reads(dossier, b, cited) }
+}
+
+// Whether no account in `family` shares a document with one outside it.
+spec fn keeps_to_itself(dossier: Dossier, family: [Testimony], originals: [Testimony]) -> Bool {
+  every a in originals {
+    every b in originals {
+      if are_kin(dossier, a, b) { family.has(a) == family.has(b) }
+    }
+  }
+}
+
+// The positions of the secondhand accounts that lead to a document.
+fn readers_of(dossier: Dossier, originals: [Testimony], cited: DocumentIndex) -> List<Size> {
+  claim every at in result { at < originals.size and reads(dossier, originals[at], cited) }
+  claim every at in 0..originals.size {
+    if reads(dossier, originals[at], cited) { result.has(at) }
+  }
+
+  var readers = List<Size>()
+  for at, testimony in originals {
+    invariant every done in 0..at {
+      if reads(dossier, originals[done], cited) { readers.has(done) }
+    }
+
+    if testimony.witnessed.is_empty() and dossier.leads_to(testimony.document, cited) {
+      readers.push(at)
+    }
+  }
+
+  readers
+}
+
+// Makes one source of the origins that have the same root.
+fn gather(origins: [Origin], roots: [Size]) -> List<Source> {
+  require roots.size == origins.size
+  claim every source in result {
+    not source.origins.is_empty() and every origin in source.origins { origins.has(origin) }
+  }
+
+  claim every origin in origins {
+    any source in result { source.origins.has(origin) }
+  }
+
+  claim every one in 0..result.size {
+    every other in 0..result.size {
+      every a in result[one].origins {
+        every b in result[other].origins {
+          any x in 0..origins.size {
+            any y in 0..origins.size {
+              origins[x] == a and origins[y] == b and (roots[x] == roots[y]) == (one == other)
+            }
+          }
+        }
+      }
+    }
+  }
+
+  var sources = Map<Size, Source>()
+  for at, origin in origins {
+    invariant every root, source in sources {
+      not source.origins.is_empty() and every member in source.origins {
+        any done in 0..at { origins[done] == member and roots[done] == root }
+      }
+    }
+
+    invariant every done in 0..at {
+      sources.get(roots[done]) is some(source) and source.origins.has(origins[done])
+    }
+
+    sources.get_or_insert(roots[at], Source { origins: [] }).origins.push(origin)
+  }
+
+  sources.values()
+}
+
+// Secondhand accounts that lead to the same document are one source, even if the dossier doesn't
+// record what that document says, as with a lost letter.
+pub fn group_into_sources(dossier: Dossier, originals: [Testimony]) -> List<Source> {
+  // The sources are made of all the originals, and nothing else.
+  claim every source in result {
+    not source.origins.is_empty()
+      and every origin in source.origins { originals.has(origin.testimony) }
+  }
+
+  claim every original in originals {
+    any source in result {
+      any origin in source.origins { origin.testimony == original }
+    }
+  }
+
+  // Accounts that share a document are never counted apart.
+  claim every one in 0..result.size {
+    every other in 0..result.size {
+      every a in result[one].origins {
+        every b in result[other].origins {
+          one == other or not are_kin(dossier, a.testimony, b.testimony)
+        }
+      }
+    }
+  }
+
+  // Accounts are only counted together if shared documents link them.
+  claim every family: List<Testimony> {
+    if keeps_to_itself(dossier, family, originals) {
+      every source in result {
+        every a in source.origins {
+          every b in source.origins { family.has(a.testimony) == family.has(b.testimony) }
+        }
+      }
+    }
+  }
+
+  var origins = originals.map(testimony => Origin { testimony, shares: [] })
+  var groups = graph.UnionFind()
+  for cited in 0..dossier.documents.size {
+    invariant are_origins_of(origins, originals), joins_only_kin(groups, dossier, originals)
+    invariant joins_readers(groups, dossier, originals, cited)
+
+    readers = readers_of(dossier, originals, cited)
+    if readers.size < 2 { continue }
+    for at, reader in readers {
+      invariant are_origins_of(origins, originals), joins_only_kin(groups, dossier, originals)
+      invariant joins_readers(groups, dossier, originals, cited)
+      invariant every done in 0..at {
+        groups.smallest_in_set(readers[done]) == groups.smallest_in_set(readers[0])
+      }
+
+      prove are_kin(dossier, originals[readers[0]], originals[reader])
+      _ = groups.union(readers[0], reader)
+      origins[reader].shares.push(cited)
+    }
+  }
+
+  gather(origins, groups.labels(origins.size))
+}
+
+spec fn are_origins_of(origins: [Origin], originals: [Testimony]) -> Bool {
+  origins.size == originals.size
+    and every at in 0..origins.size { origins[at].testimony == originals[at] }
+}
+
+// Whether the readers of each of the first `count` documents are in one group.
+spec fn joins_readers(
+  groups: graph.UnionFind,
+  dossier: Dossier,
+  originals: [Testimony],
+  count: Int,
+) -> Bool {
+  every cited in 0..count {
+    every a in 0..originals.size {
+      every b in 0..originals.size {
+        if reads(dossier, originals[a], cited) and reads(dossier, originals[b], cited) {
+          groups.smallest_in_set(a) == groups.smallest_in_set(b)
+        }
+      }
+    }
+  }
+}
+
+spec fn joins_only_kin(groups: graph.UnionFind, dossier: Dossier, originals: [Testimony]) -> Bool {
+  every family: List<Testimony> {
+    every a in 0..originals.size {
+      every b in 0..originals.size {
+        if keeps_to_itself(dossier, family, originals)
+            and groups.smallest_in_set(a) == groups.smallest_in_set(b) {
+          family.has(originals[a]) == family.has(originals[b])
+        }
+      }
+    }
+  }
+}
