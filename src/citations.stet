@@ -67,6 +67,26 @@ pub proof fn chains_join(documents: [Document], from: Int, via: Int, to: Int) {
   }
 }
 
+pub proof fn chain_starts_inside(documents: [Document], from: Int, to: Int) {
+  claim if leads(documents, from, to) { from == to or 0 <= from < documents.size }
+  prove every chain: Chain {
+    if leads_within(documents, from, to, chain.links) { from == to or 0 <= from < documents.size }
+  } by {
+    starts_inside(documents, from, to, chain.links)
+  }
+}
+
+proof fn starts_inside(documents: [Document], from: Int, to: Int, links: Int) {
+  require leads_within(documents, from, to, links)
+  decreases max(links, 0)
+  claim from == to or 0 <= from < documents.size
+  prove every via in 0..documents.size {
+    if links > 0 and leads_within(documents, from, via, links - 1) { 0 <= from < documents.size }
+  } by {
+    starts_inside(documents, from, via, links - 1)
+  }
+}
+
 // Whether `flags` marks just the documents that `from` leads to.
 pub spec fn is_lineage(flags: [Bool], documents: [Document], from: Int) -> Bool {
   flags.size == documents.size

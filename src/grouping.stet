@@ -21,6 +21,12 @@ spec fn keeps_to_itself(dossier: Dossier, family: [Testimony], originals: [Testi
   }
 }
 
+pub spec fn are_distinct(testimonies: [Testimony]) -> Bool {
+  every one in 0..testimonies.size {
+    every other in 0..one { testimonies[one] != testimonies[other] }
+  }
+}
+
 // The positions of the secondhand accounts that lead to a document.
 fn readers_of(dossier: Dossier, originals: [Testimony], cited: DocumentIndex) -> List<Size> {
   claim every at in result { at < originals.size and reads(dossier, originals[at], cited) }
@@ -88,6 +94,8 @@ fn gather(origins: [Origin], roots: [Size]) -> List<Source> {
 // Secondhand accounts that lead to the same document are one source, even if the dossier doesn't
 // record what that document says, as with a lost letter.
 pub fn group_into_sources(dossier: Dossier, originals: [Testimony]) -> List<Source> {
+  proved require are_distinct(originals)
+
   // The sources are made of all the originals, and nothing else.
   claim every source in result {
     not source.origins.is_empty()
@@ -105,7 +113,9 @@ pub fn group_into_sources(dossier: Dossier, originals: [Testimony]) -> List<Sour
     every other in 0..result.size {
       every a in result[one].origins {
         every b in result[other].origins {
-          one == other or not are_kin(dossier, a.testimony, b.testimony)
+          if a.testimony == b.testimony or are_kin(dossier, a.testimony, b.testimony) {
+            one == other
+          }
         }
       }
     }

@@ -1,8 +1,11 @@
 // Traces the documents behind a spell back to their independent sources.
+part proofs/sources
+
+import ./citations
 import ./coverage
 import ./dates { Period }
 import ./dossier { DocumentIndex, Dossier, Mention }
-import ./grouping { group_into_sources }
+import ./grouping { are_distinct, are_kin, group_into_sources }
 
 // What one document says of a spell, either at first hand or not. The two are kept apart, so that
 // a witness to one thing doesn't count as a witness to what it copied. Hearsay has no `witnessed`.
@@ -19,6 +22,44 @@ pub data Source { origins: List<Origin> }
 pub data Repeat { testimony: Testimony, originals: List<DocumentIndex>, backed: List<Period> }
 
 pub data Support { sources: List<Source>, repeats: List<Repeat> }
+
+pub spec fn Source.has(self, mention: Mention) -> Bool {
+  any origin in @origins { origin.testimony.mentions.has(mention) }
+}
+
+// Whether two mentions are in different documents, neither is hearsay that goes back to the other,
+// and they aren't both hearsay that goes back to a third.
+pub spec fn are_independent(dossier: Dossier, a: Mention, b: Mention) -> Bool {
+  a.document != b.document
+    and (a.is_firsthand or not dossier.draws_on(a.document, b.document))
+    and (b.is_firsthand or not dossier.draws_on(b.document, a.document))
+    and (a.is_firsthand or b.is_firsthand or every third in 0..dossier.documents.size {
+      not (dossier.draws_on(a.document, third) and dossier.draws_on(b.document, third))
+    })
+}
+
+// Whether each mention is in one letter, or is hearsay that goes back to it. The letter may be
+// lost.
+pub spec fn repeat_one_letter(dossier: Dossier, mentions: [Mention]) -> Bool {
+  any letter in 0..dossier.documents.size {
+    every mention in mentions {
+      mention.document == letter
+        or (not mention.is_firsthand and dossier.draws_on(mention.document, letter))
+    }
+  }
+}
+
+spec fn are_all_independent(dossier: Dossier, sources: [Source]) -> Bool {
+  every one in 0..sources.size {
+    every other in 0..one {
+      every a: Mention {
+        every b: Mention {
+          if sources[one].has(a) and sources[other].has(b) { are_independent(dossier, a, b) }
+        }
+      }
+    }
+  }
+}
 
 // The periods that at least two independent sources speak for. Two sources for different parts of
 // a spell don't confirm each other.
@@ -42,6 +83,10 @@ pub fn Repeat.adds_dates(self, mention: Mention) -> Bool {
 }
 
 fn periods_of(mentions: [Mention]) -> List<Period> {
+  claim every mention in mentions {
+    any period in result { period.covers(mention.period) }
+  }
+
   coverage.union(mentions.map(mention => mention.period))
 }
 
@@ -62,6 +107,8 @@ fn relies_on(dossier: Dossier, teller: Testimony, other: Testimony) -> Bool {
 
 // Of documents that rely on each other in a circle, the oldest is taken as the original.
 fn repeats(dossier: Dossier, teller: Testimony, other: Testimony) -> Bool {
+  claim result == retells(dossier, teller, other)
+
   relies_on(dossier, teller, other)
     and (other.document < teller.document or not relies_on(dossier, other, teller))
 }
@@ -83,28 +130,140 @@ fn find_originals(dossier: Dossier, testimonies: [Testimony]) -> List<Testimony>
     }
   }
 
-  testimonies.filter(teller => not testimonies.any(other => repeats(dossier, teller, other)))
+  // Each account is an original, or goes back to one.
+  claim every original in result {
+    testimonies.has(original)
+      and every other in testimonies { not retells(dossier, original, other) }
+  }
+
+  claim if are_distinct(testimonies) { are_distinct(result) }
+  claim every teller in testimonies {
+    any original in result { original == teller or retells(dossier, teller, original) }
+  }
+
+  originals =
+    testimonies.filter(teller => not testimonies.any(other => repeats(dossier, teller, other)))
+  prove every teller in testimonies {
+    any original in originals { original == teller or retells(dossier, teller, original) }
+  } by {
+    tracing_ends(dossier, testimonies, teller)
+    prove originals.has(traced_back(dossier, testimonies, teller))
+  }
+
+  originals
 }
 
-pub fn weigh(dossier: Dossier, mentions: [Mention]) -> Support {
-  testimonies = mentions
+fn testimonies_of(mentions: [Mention]) -> List<Testimony> {
+  claim are_distinct(result)
+  claim every mention in mentions {
+    any testimony in result { testimony.mentions.has(mention) }
+  }
+
+  claim every testimony in result {
+    testimony.is_faithful() and every mention in testimony.mentions { mentions.has(mention) }
+  }
+
+  claim every a in result {
+    every b in result {
+      if a.document == b.document and a.witnessed.is_empty() == b.witnessed.is_empty() { a == b }
+    }
+  }
+
+  mentions
     .group_by(mention => (mention.document, mention.is_firsthand))
-    .map(((document, _), own) => Testimony {
+    .map(((document, is_firsthand), own) => Testimony {
       document,
       mentions: own,
-      witnessed: periods_of(own.filter(mention => mention.is_firsthand)),
+      witnessed: if is_firsthand { periods_of(own) } else { [] },
     })
+}
 
-  originals = find_originals(dossier, testimonies)
-  var support = Support { sources: group_into_sources(dossier, originals), repeats: [] }
-  for testimony in testimonies {
+fn find_repeats(
+  dossier: Dossier,
+  mentions: [Mention],
+  testimonies: [Testimony],
+  originals: [Testimony],
+) -> List<Repeat> {
+  claim every testimony in testimonies {
+    if any original in originals { retells(dossier, testimony, original) } {
+      any repeat in result { repeat.testimony == testimony }
+    }
+  }
+
+  var found = List<Repeat>()
+  for at, testimony in testimonies {
+    invariant every done in testimonies[..at] {
+      if any original in originals { retells(dossier, done, original) } {
+        any repeat in found { repeat.testimony == done }
+      }
+    }
+
     repeated = originals.filter(original => repeats(dossier, testimony, original))
     if repeated.is_empty() { continue }
     others =
       repeated.map(original => original.document).filter(document => document != testimony.document)
     backed = periods_of(mentions.filter(mention => others.has(mention.document)))
-    support.repeats.push(Repeat { testimony, originals: others, backed })
+    found.push(Repeat { testimony, originals: others, backed })
   }
 
-  support
+  found
+}
+
+pub fn weigh(dossier: Dossier, mentions: [Mention]) -> Support {
+  // Ten catalogs repeating one letter count as one source.
+  claim if repeat_one_letter(dossier, mentions) and not mentions.is_empty() {
+    result.sources.size == 1
+  }
+
+  // Nothing is counted twice, and no source is made up.
+  claim are_all_independent(dossier, result.sources)
+  claim every source in result.sources {
+    (any mention in mentions { source.has(mention) }) and every mention: Mention {
+      if source.has(mention) { mentions.has(mention) }
+    }
+  }
+
+  // Each mention is listed, with a source or as a repeat.
+  claim every mention in mentions {
+    (any source in result.sources { source.has(mention) })
+      or any repeat in result.repeats { repeat.testimony.mentions.has(mention) }
+  }
+
+  testimonies = testimonies_of(mentions)
+  originals = find_originals(dossier, testimonies)
+  prove every one in originals {
+    every other in originals {
+      every a in one.mentions {
+        every b in other.mentions {
+          one == other or are_kin(dossier, one, other) or are_independent(dossier, a, b)
+        }
+      }
+    }
+  } by {
+    originals_are_independent(dossier, one, other)
+  }
+
+  sources = group_into_sources(dossier, originals)
+  prove are_all_independent(dossier, sources)
+  prove every source in sources { source.has(source.origins[0].testimony.mentions[0]) }
+  prove every source in sources {
+    every mention: Mention {
+      if source.has(mention) { mentions.has(mention) }
+    }
+  }
+
+  prove if sources.size > 1 {
+    are_independent(
+      dossier,
+      sources[1].origins[0].testimony.mentions[0],
+      sources[0].origins[0].testimony.mentions[0],
+    )
+  }
+
+  prove if sources.size > 1 { not repeat_one_letter(dossier, mentions) }
+  prove if not mentions.is_empty() {
+    any testimony in testimonies { testimony.mentions.has(mentions[0]) }
+  }
+
+  Support { sources, repeats: find_repeats(dossier, mentions, testimonies, originals) }
 }

@@ -1,0 +1,82 @@
+// Why every account goes back to an original, and why originals are independent.
+part of sources
+
+spec fn leans_on(dossier: Dossier, teller: Testimony, other: Testimony) -> Bool {
+  dossier.draws_on(teller.document, other.document) and every period in teller.witnessed {
+    any seen in other.witnessed { seen.covers(period) }
+  }
+}
+
+// What `repeats` works out.
+spec fn retells(dossier: Dossier, teller: Testimony, other: Testimony) -> Bool {
+  leans_on(dossier, teller, other)
+    and (other.document < teller.document or not leans_on(dossier, other, teller))
+}
+
+proof fn leaning_chains(dossier: Dossier, a: Testimony, b: Testimony, c: Testimony) {
+  claim if leans_on(dossier, a, b) and leans_on(dossier, b, c) { leans_on(dossier, a, c) }
+
+  if leans_on(dossier, a, b) and leans_on(dossier, b, c) {
+    citations.chains_join(dossier.documents, a.document, b.document, c.document)
+  }
+}
+
+proof fn retelling_chains(dossier: Dossier, a: Testimony, b: Testimony, c: Testimony) {
+  claim if retells(dossier, a, b) and retells(dossier, b, c) { retells(dossier, a, c) }
+
+  leaning_chains(dossier, a, b, c)
+  leaning_chains(dossier, b, c, a)
+  leaning_chains(dossier, c, a, b)
+}
+
+spec fn traced_back(dossier: Dossier, testimonies: [Testimony], teller: Testimony) -> Testimony {
+  last = testimonies.last() else return teller
+  so_far = traced_back(dossier, testimonies[..testimonies.size - 1], teller)
+  if retells(dossier, so_far, last) { last } else { so_far }
+}
+
+proof fn tracing_ends(dossier: Dossier, testimonies: [Testimony], teller: Testimony) {
+  spec original = traced_back(dossier, testimonies, teller)
+  claim original == teller or (testimonies.has(original) and retells(dossier, teller, original))
+  claim every other in testimonies { not retells(dossier, original, other) }
+  if testimonies.last() is some(last) {
+    before = testimonies[..testimonies.size - 1]
+    so_far = traced_back(dossier, before, teller)
+    tracing_ends(dossier, before, teller)
+    retelling_chains(dossier, teller, so_far, last)
+    prove every other in before { not retells(dossier, original, other) } by {
+      retelling_chains(dossier, so_far, last, other)
+    }
+  }
+}
+
+// Whether a testimony has mentions, which are all from its document and on the same footing.
+spec fn Testimony.is_faithful(self) -> Bool {
+  not @mentions.is_empty() and every mention in @mentions {
+    mention.document == @document and mention.is_firsthand != @witnessed.is_empty()
+  }
+}
+
+proof fn originals_are_independent(dossier: Dossier, one: Testimony, other: Testimony) {
+  require one.is_faithful(), other.is_faithful()
+  require not retells(dossier, one, other), not retells(dossier, other, one)
+  require one == other
+    or one.document != other.document
+    or one.witnessed.is_empty() != other.witnessed.is_empty()
+  claim every a in one.mentions {
+    every b in other.mentions {
+      one == other or are_kin(dossier, one, other) or are_independent(dossier, a, b)
+    }
+  }
+
+  citations.leads_to_itself(dossier.documents, one.document)
+  citations.leads_to_itself(dossier.documents, other.document)
+  citations.chain_starts_inside(dossier.documents, one.document, other.document)
+  prove if leans_on(dossier, one, other) and not one.witnessed.is_empty() {
+    any seen in other.witnessed { seen.covers(one.witnessed[0]) }
+  }
+
+  prove if leans_on(dossier, other, one) and not other.witnessed.is_empty() {
+    any seen in one.witnessed { seen.covers(other.witnessed[0]) }
+  }
+}
