@@ -54,6 +54,17 @@ pub fn merge(periods: [Period], is_interrupted: pure fn(Period, Period) -> Bool)
     }
   }
 
+  // If every seam is objected to, nothing is made certain.
+  claim if every earlier: Period {
+    every later: Period {
+      later.start.last <= earlier.end.first + 1 or is_interrupted(earlier, later)
+    }
+  } {
+    every date: Date {
+      if speak_for(result, date) { speak_for(periods, date) }
+    }
+  }
+
   // No period is lost.
   claim every period in periods {
     any whole in result { whole.covers(period) }
@@ -105,5 +116,20 @@ pub fn union(periods: [Period]) -> List<Period> { merge(periods, (_, _) => false
 // Joins periods only if no day can lie between them. So 1920..1931 stays apart from 1931..1940,
 // since neither need include June 1931.
 pub fn certain_union(periods: [Period]) -> List<Period> {
+  claim every date: Date { speak_for(result, date) == speak_for(periods, date) }
+
   merge(periods, (earlier, later) => earlier.end.first + 1 < later.start.last)
+}
+
+// The times that both lists speak for, in no particular order.
+pub fn intersection(ours: [Period], theirs: [Period]) -> List<Period> {
+  claim every date: Date {
+    if speak_for(result, date) { speak_for(ours, date) and speak_for(theirs, date) }
+  }
+
+  claim every day: Date {
+    if day.is_day() and speak_for(ours, day) and speak_for(theirs, day) { speak_for(result, day) }
+  }
+
+  theirs.flat_map(their => ours.filter_map(our => our.common_part(their)))
 }

@@ -24,6 +24,8 @@ pub fn Date.parse(text: Str) -> Date? {
 // Whether this is the earlier date, whichever days the two mean.
 pub fn Date.is_before(self, other: Date) -> Bool { @last < other.first }
 
+pub spec fn Date.is_day(self) -> Bool { @first == @last }
+
 fn Date.contains(self, other: Date) -> Bool { @first <= other.first and other.last <= @last }
 
 // Leaves out the days after `limit`: in a letter of March 1931, "1931" can't mean December.
@@ -90,6 +92,11 @@ pub fn Period.implies(self, other: Period) -> Bool {
 // The part that the two agree on. It stays vague, unless there's a day that both must include.
 pub fn Period.common_part(self, other: Period) -> Period? {
   claim if result is some(common) { @implies(common) and other.implies(common) }
+  claim every day: Date {
+    if day.is_day() and @speaks_for(day) and other.speaks_for(day) {
+      result is some(common) and common.speaks_for(day)
+    }
+  }
 
   start = if @start.contains(other.start) or other.start.last < @start.last {
     @start

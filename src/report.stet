@@ -10,6 +10,7 @@ import ./overlaps
 import ./sources { Repeat, Support }
 import ./spells { Spell }
 import ./timeline { Gap }
+import ./verdicts { Verdict }
 
 fn indented(lines: [Text]) -> List<Text> {
   lines.map(line => if line.is_empty() { "" } else { "  {line}" })
@@ -67,22 +68,25 @@ fn evidence_lines(dossier: Dossier, support: Support) -> List<Text> {
   aligned(rows)
 }
 
-// Says how much of a spell has some quality, given the parts that do.
-fn extent(quality: Str, parts: [Period], spell: Spell) -> Text {
-  if parts.is_empty() { return "not {quality}" }
-  if parts.any(period => period.implies(spell.period)) { return "{quality} throughout" }
-  "{quality} only for {parts.map(period => period.label()).join(", ")}"
-}
-
 fn spell_lines(dossier: Dossier, role: Role, spell: Spell) -> List<Text> {
-  support = sources.weigh(dossier, spell.mentions)
+  // The count that's printed is that of the sources, which is 1 for ten catalogs and their letter.
+  claim result.size >= 2
+  claim (
+    "  "
+      + decimal_with_commas(sources.weigh(dossier, spell.mentions).sources.size)
+      + " independent source"
+  ).is_prefix_of(result[1])
+  claim if sources.repeat_one_letter(dossier, spell.mentions) {
+    result[1].starts_with("  1 independent source in ")
+  }
+
+  Verdict { support, firsthand, corroborated } = verdicts.judge(dossier, spell)
   source_count = support.sources.size.with_noun("independent source", "independent sources")
   document_count = spell.documents().size.with_noun("document", "documents")
-  firsthand = extent("firsthand", sources.witnessed_periods(spell.mentions), spell)
-  corroborated = extent("corroborated", support.corroborated(), spell)
+  extents = "{firsthand.label("firsthand")}; {corroborated.label("corroborated")}"
   var lines: List<Text> = [
     "{spell.period.label()}  {spell.name}",
-    "  {source_count} in {document_count}; {firsthand}; {corroborated}.",
+    "  {source_count} in {document_count}; {extents}.",
   ]
 
   if role == :owner and not spell.mentions.any(mention => mention.event.new_owner() == spell.name) {

@@ -2,8 +2,8 @@
 part proofs/sources
 
 import ./citations
-import ./coverage
-import ./dates { Period }
+import ./coverage { speak_for }
+import ./dates { Date, Period }
 import ./dossier { DocumentIndex, Dossier, Mention }
 import ./grouping { are_distinct, are_kin, group_into_sources }
 
@@ -30,6 +30,7 @@ pub spec fn Source.has(self, mention: Mention) -> Bool {
 // Whether two mentions are in different documents, neither is hearsay that goes back to the other,
 // and they aren't both hearsay that goes back to a third.
 pub spec fn are_independent(dossier: Dossier, a: Mention, b: Mention) -> Bool {
+  opaque
   a.document != b.document
     and (a.is_firsthand or not dossier.draws_on(a.document, b.document))
     and (b.is_firsthand or not dossier.draws_on(b.document, a.document))
@@ -61,16 +62,61 @@ spec fn are_all_independent(dossier: Dossier, sources: [Source]) -> Bool {
   }
 }
 
+spec fn Source.speaks_for(self, date: Date) -> Bool {
+  any origin in @origins {
+    any mention in origin.testimony.mentions { mention.period.speaks_for(date) }
+  }
+}
+
+fn Source.periods(self) -> List<Period> {
+  claim every date: Date { speak_for(result, date) == @speaks_for(date) }
+
+  certain_periods(@origins.flat_map(origin => origin.testimony.mentions))
+}
+
+pub spec fn is_corroborated(dossier: Dossier, mentions: [Mention], date: Date) -> Bool {
+  any a in mentions {
+    any b in mentions {
+      a.period.speaks_for(date) and b.period.speaks_for(date) and are_independent(dossier, a, b)
+    }
+  }
+}
+
+// Whether two of the first `count` sources speak for a date.
+pub spec fn Support.two_speak_for(self, date: Date, count: Int) -> Bool {
+  any one in 0..min(count, @sources.size) {
+    @sources[one].speaks_for(date) and any other in 0..one { @sources[other].speaks_for(date) }
+  }
+}
+
 // The periods that at least two independent sources speak for. Two sources for different parts of
 // a spell don't confirm each other.
 pub fn Support.corroborated(self) -> List<Period> {
+  claim every date: Date {
+    if speak_for(result, date) { @two_speak_for(date, @sources.size) }
+  }
+
+  // The reverse holds only for days, as 1931-01 and 1931-12 don't confirm "1931".
+  claim every day: Date {
+    if day.is_day() and @two_speak_for(day, @sources.size) { speak_for(result, day) }
+  }
+
   var attested = List<Period>(), confirmed = List<Period>()
-  for source in @sources {
-    own = certain_periods(source.origins.flat_map(origin => origin.testimony.mentions))
-    for period in own {
-      confirmed.append(attested.filter_map(other => other.common_part(period)))
+  for at, source in @sources {
+    invariant every date: Date {
+      speak_for(attested, date) == any done in 0..at { @sources[done].speaks_for(date) }
     }
 
+    invariant every date: Date {
+      if speak_for(confirmed, date) { @two_speak_for(date, at) }
+    }
+
+    invariant every day: Date {
+      if day.is_day() and @two_speak_for(day, at) { speak_for(confirmed, day) }
+    }
+
+    own = source.periods()
+    confirmed.append(coverage.intersection(attested, own))
     attested = coverage.certain_union(attested + own)
   }
 
@@ -92,10 +138,20 @@ fn periods_of(mentions: [Mention]) -> List<Period> {
 
 // A researcher will quote these, so a vague end doesn't get the benefit of the doubt.
 fn certain_periods(mentions: [Mention]) -> List<Period> {
+  claim every date: Date {
+    speak_for(result, date) == any mention in mentions { mention.period.speaks_for(date) }
+  }
+
   coverage.certain_union(mentions.map(mention => mention.period))
 }
 
+pub spec fn is_witnessed(mentions: [Mention], date: Date) -> Bool {
+  any mention in mentions { mention.is_firsthand and mention.period.speaks_for(date) }
+}
+
 pub fn witnessed_periods(mentions: [Mention]) -> List<Period> {
+  claim every date: Date { speak_for(result, date) == is_witnessed(mentions, date) }
+
   certain_periods(mentions.filter(mention => mention.is_firsthand))
 }
 

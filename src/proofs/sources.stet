@@ -80,3 +80,31 @@ proof fn originals_are_independent(dossier: Dossier, one: Testimony, other: Test
     any seen in one.witnessed { seen.covers(other.witnessed[0]) }
   }
 }
+
+pub proof fn two_sources_corroborate(
+  dossier: Dossier,
+  mentions: [Mention],
+  support: Support,
+  date: Date,
+) {
+  require are_all_independent(dossier, support.sources),
+    support.two_speak_for(date, support.sources.size)
+  require every source in support.sources {
+    every mention: Mention {
+      if source.has(mention) { mentions.has(mention) }
+    }
+  }
+
+  claim is_corroborated(dossier, mentions, date)
+  prove every source in support.sources {
+    every origin in source.origins {
+      every mention in origin.testimony.mentions { source.has(mention) and mentions.has(mention) }
+    }
+  }
+
+  prove every source in support.sources {
+    if source.speaks_for(date) {
+      any mention in mentions { source.has(mention) and mention.period.speaks_for(date) }
+    }
+  }
+}
