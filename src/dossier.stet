@@ -22,6 +22,20 @@ pub type Dossier {
   claim @lineages.size == @documents.size
   claim every from in 0..@lineages.size { citations.is_lineage(@lineages[from], @documents, from) }
 
+  // No document speaks for a day after it was written.
+  claim are_in_time(@mentions, @documents)
+
+spec fn ends_by(period: Period, written: Date?) -> Bool {
+  written is some(date) and period.end.last <= date.last
+}
+
+spec fn are_in_time(mentions: [Mention], documents: [Document]) -> Bool {
+  every mention in mentions {
+    mention.document < documents.size
+      and ends_by(mention.period, documents[mention.document].written)
+  }
+}
+
 // What claims mean by `leads_to`. It's defined by the citations, and not by the stored lineages.
 pub spec fn Dossier.draws_on(self, from: Int, to: Int) -> Bool {
   citations.leads(@documents, from, to)
@@ -37,13 +51,14 @@ pub fn Dossier.leads_to(self, from: DocumentIndex, to: DocumentIndex) -> Bool {
 pub data Invalid { line_number: Int, message: Text }
 
 // A document as it's read. It may cite one further down, so indexes are given out at the end.
-data Entry {
+type Entry {
   id: Text,
   written: Date?,
   title: Text,
   citations: List<Citation> = [],
   statements: List<Statement> = [],
 }
+  claim every statement in @statements { ends_by(statement.period, @written) }
 
 data Citation { id: Text, line_number: Int }
 data Statement { is_firsthand: Bool, period: Period, event: Event }
@@ -107,6 +122,8 @@ fn link(object: Str, take entries: List<Entry>) -> Dossier {
 
   var documents = List<Document>(), mentions = List<Mention>()
   for document, entry in entries {
+    invariant documents.size == document, are_in_time(mentions, documents)
+
     cites = entry.citations.map(citation => indexes.get(citation.id) else fail Invalid {
       line_number: citation.line_number,
       message: "there's no document '{citation.id}'",
@@ -120,6 +137,8 @@ fn link(object: Str, take entries: List<Entry>) -> Dossier {
     })
 
     for Statement { is_firsthand, period, event } in entry.statements {
+      invariant are_in_time(mentions, documents)
+
       mentions.push(Mention { document, is_firsthand, period, event })
     }
   }

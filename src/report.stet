@@ -163,7 +163,7 @@ fn earliest_lines(dossier: Dossier) -> List<Text> {
   )
   if records.is_empty() { lines.push("None.") }
 
-  older = earliest.older_claims(dossier, records)
+  older = earliest.older_claims(dossier)
   if not older.is_empty() {
     lines.push("The oldest claim, with no firsthand record from its time:")
     lines.append(indented(aligned(older.map(mention => mention_row(dossier, mention)))))

@@ -38,6 +38,10 @@ pub const sample_dates: List<Days> =
 
 pub data Span { start: Days, end: Days }
 
+pub fn Span.label(self) -> Text {
+  if @start == @end { @start.label } else { "{@start.label}..{@end.label}" }
+}
+
 pub fn Span.may_include(self, day: Int) -> Bool { @start.first <= day <= @end.last }
 pub fn Span.must_include(self, day: Int) -> Bool { @start.last <= day <= @end.first }
 
@@ -116,7 +120,7 @@ pub fn Said.event(self) -> Text {
 
 pub fn Said.line(self) -> Text {
   (start, end) = @ends()
-  dates: Text = if start == end { start.label } else { "{start.label}..{end.label}" }
+  dates = Span { start, end }.label()
   "{if @is_firsthand { "firsthand" } else { "secondhand" }} {dates} {@event()}"
 }
 
