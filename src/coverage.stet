@@ -6,7 +6,7 @@ import ./dates { Date, Period }
 fn meets(end: Date, start: Date) -> Bool { not end.is_before(start) or start.last == end.first + 1 }
 
 pub spec fn may_include(periods: [Period], day: Int) -> Bool {
-  any period in periods { period.start.first <= day <= period.end.last }
+  any period in periods { period.may_include(day) }
 }
 
 pub spec fn speak_for(periods: [Period], date: Date) -> Bool {
@@ -35,9 +35,7 @@ pub fn merge(periods: [Period], is_interrupted: pure fn(Period, Period) -> Bool)
   // Nor is one filled by a period that's absorbed, as if "1931" could bridge 1931-01 and 1931-12.
   claim every day: Int {
     if may_include(result, day) {
-      any period in periods {
-        period.start.first <= day <= period.end.last and not is_absorbed(period, periods)
-      }
+      any period in periods { period.may_include(day) and not is_absorbed(period, periods) }
     }
   }
 

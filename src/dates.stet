@@ -78,6 +78,8 @@ pub spec fn Period.speaks_for(self, date: Date) -> Bool {
   @start.last <= date.last and date.first <= @end.first
 }
 
+pub spec fn Period.may_include(self, day: Int) -> Bool { @start.first <= day <= @end.last }
+
 // What claims mean by `implies`.
 pub spec fn Period.covers(self, other: Period) -> Bool {
   @start.last <= other.start.last and other.end.first <= @end.first

@@ -20,6 +20,17 @@ fn listed(name: Text?) -> List<Text> {
   if name is some(known) { [known] } else { [] }
 }
 
+// README.md's table of what each kind of mention is evidence for.
+pub spec fn Event.shows(self, name: Text, role: Role) -> Bool {
+  match self {
+    :owner(who) => role == :owner and who == name
+    :holder(who) => role == :holder and who == name
+    :transfer(_, sides) => role == :owner and (sides.giver == name or sides.receiver == name)
+    :loan(sides) => role == :holder and sides.receiver == name
+    :publication(place) | :sighting(place) => role == :venue and place == name
+  }
+}
+
 // The names that this event is evidence for in a role. A sale needn't move the object, and a
 // lender needn't own it.
 pub fn Event.names(self, role: Role) -> List<Text> {
@@ -30,6 +41,8 @@ pub fn Event.names(self, role: Role) -> List<Text> {
   claim if role == :owner {
     every name: Text { result.has(name) == @has_owner(name) }
   }
+
+  claim every name: Text { result.has(name) == @shows(name, role) }
 
   match (self, role) {
     (:owner(name), :owner) | (:holder(name), :holder) => [name]

@@ -1,4 +1,6 @@
 // Finds spells that can't both be true, since only one name has a role at a time.
+import ./dossier { Dossier, Mention }
+import ./events { Role }
 import ./spells { Spell }
 
 spec fn are_rivals(a: Spell, b: Spell) -> Bool {
@@ -38,4 +40,25 @@ pub fn find(found: [Spell]) -> List<(Size, Size)> {
   }
 
   pairs
+}
+
+// If mentions give two people the same role at once, a pair of spells names them both.
+pub proof fn rivals_are_both_named(
+  dossier: Dossier,
+  role: Role,
+  one: Text,
+  a: Mention,
+  other: Text,
+  b: Mention,
+) {
+  require dossier.mentions.has(a), a.event.shows(one, role)
+  require dossier.mentions.has(b), b.event.shows(other, role), one != other
+  require a.period.start.last < b.period.end.first, b.period.start.last < a.period.end.first
+
+  claim if spells.find(dossier, role) returns found and find(found) returns pairs {
+    any pair in pairs {
+      (found[pair.0].lists(one, a) and found[pair.1].lists(other, b))
+        or (found[pair.0].lists(other, b) and found[pair.1].lists(one, a))
+    }
+  }
 }

@@ -10,6 +10,10 @@ pub fn Spell.documents(self) -> List<DocumentIndex> {
   Set.of(@mentions.map(mention => mention.document)).keys()
 }
 
+pub spec fn Spell.lists(self, name: Text, mention: Mention) -> Bool {
+  @name == name and @mentions.has(mention) and @period.covers(mention.period)
+}
+
 // Whether someone else may have had a turn between two periods whose vague ends meet, as when a
 // museum holds it in 1950..1960 and 1960..1970, and an exhibition has it in 1960.
 fn comes_between(turn: Period, earlier: Period, later: Period) -> Bool {
@@ -53,6 +57,8 @@ fn home(
   periods: [Period],
   others: [Mention],
 ) -> Period {
+  claim periods.has(result) and result.covers(mention.period)
+
   candidates = periods.filter(period => period.implies(mention.period))
   if candidates is [only] { return only }
 
@@ -76,8 +82,19 @@ fn home(
   ) else panic("merging loses no period")
 }
 
-fn spells_of(dossier: Dossier, role: Role, name: Str, mentions: [Mention]) -> List<Spell> {
-  periods = coverage.merge(
+// Whether each day that a period could include is one that some mention could.
+spec fn stays_within(period: Period, mentions: [Mention]) -> Bool {
+  every day: Int {
+    if period.may_include(day) {
+      any mention in mentions { mention.period.may_include(day) }
+    }
+  }
+}
+
+fn periods_of(dossier: Dossier, role: Role, name: Str, mentions: [Mention]) -> List<Period> {
+  claim every period in result { stays_within(period, mentions) }
+
+  coverage.merge(
     mentions.map(mention => mention.period),
     (earlier, later) => dossier.mentions.any(
       other => comes_between(other.period, earlier, later)
@@ -85,19 +102,116 @@ fn spells_of(dossier: Dossier, role: Role, name: Str, mentions: [Mention]) -> Li
         and not is_echo(dossier, other)
     ),
   )
+}
 
-  by_home = mentions.group_by(mention => home(dossier, name, mention, periods, mentions))
+fn spells_of(dossier: Dossier, role: Role, name: Str, mentions: [Mention]) -> List<Spell> {
+  claim every mention in mentions {
+    any spell in result { spell.lists(name, mention) }
+  }
+
+  claim every spell in result {
+    spell.name == name and every mention in spell.mentions { mentions.has(mention) }
+  }
+
+  claim every spell in result { stays_within(spell.period, mentions) }
+
+  periods = periods_of(dossier, role, name, mentions)
+  var by_home = Map<Period, List<Mention>>()
+  for at, mention in mentions {
+    invariant every period, group in by_home {
+      periods.has(period)
+        and every member in group { mentions.has(member) and period.covers(member.period) }
+    }
+
+    invariant every done in mentions[..at] {
+      any period in periods { by_home.get(period) is some(group) and group.has(done) }
+    }
+
+    by_home.get_or_insert(home(dossier, name, mention, periods, mentions), []).push(mention)
+  }
+
   by_home.map((period, group) => Spell { name, period, mentions: group })
+}
+
+fn mentions_by_name(mentions: [Mention], role: Role) -> Map<Text, List<Mention>> {
+  claim are_all_filed(result, mentions, role), has_only_evidence(result, mentions, role)
+
+  var by_name = Map<Text, List<Mention>>()
+  for at, mention in mentions {
+    invariant are_all_filed(by_name, mentions[..at], role),
+      has_only_evidence(by_name, mentions, role)
+
+    names = mention.event.names(role)
+    for next, name in names {
+      invariant are_all_filed(by_name, mentions[..at], role),
+        has_only_evidence(by_name, mentions, role)
+      invariant every done in names[..next] { by_name.get(done) is some(own) and own.has(mention) }
+
+      by_name.get_or_insert(name, []).push(mention)
+    }
+  }
+
+  by_name
+}
+
+spec fn are_all_filed(by_name: Map<Text, List<Mention>>, mentions: [Mention], role: Role) -> Bool {
+  every mention in mentions {
+    every name: Text {
+      if mention.event.shows(name, role) { by_name.get(name) is some(own) and own.has(mention) }
+    }
+  }
+}
+
+spec fn has_only_evidence(
+  by_name: Map<Text, List<Mention>>,
+  mentions: [Mention],
+  role: Role,
+) -> Bool {
+  every name, own in by_name {
+    every mention in own { mentions.has(mention) and mention.event.shows(name, role) }
+  }
+}
+
+// Whether all that a spell lists, and each day that it could include, is evidence for its name in
+// that role. So no loan is behind a spell of ownership, and no owner is assumed to have kept it.
+spec fn Spell.is_documented(self, dossier: Dossier, role: Role) -> Bool {
+  (every mention in @mentions {
+    dossier.mentions.has(mention) and mention.event.shows(@name, role)
+  })
+    and every day: Int {
+      if @period.may_include(day) {
+        any mention in dossier.mentions {
+          mention.event.shows(@name, role) and mention.period.may_include(day)
+        }
+      }
+    }
 }
 
 // All the spells in a role, in no particular order.
 pub fn find(dossier: Dossier, role: Role) -> List<Spell> {
-  var by_name = Map<Text, List<Mention>>()
-  for mention in dossier.mentions {
-    for name in mention.event.names(role) { by_name.get_or_insert(name, []).push(mention) }
+  // No mention is left out.
+  claim every mention in dossier.mentions {
+    every name: Text {
+      if mention.event.shows(name, role) {
+        any spell in result { spell.lists(name, mention) }
+      }
+    }
   }
 
+  claim every spell in result { spell.is_documented(dossier, role) }
+
+  by_name = mentions_by_name(dossier.mentions, role)
   var spells = List<Spell>()
-  for name, mentions in by_name { spells.append(spells_of(dossier, role, name, mentions)) }
+  for name, mentions in by_name {
+    invariant every spell in spells { spell.is_documented(dossier, role) }
+    invariant every done, own in by_name {
+      _rest.has(done) or every mention in own {
+        any spell in spells { spell.lists(done, mention) }
+      }
+    }
+
+    spells.append(spells_of(dossier, role, name, mentions))
+  }
+
   spells
 }
