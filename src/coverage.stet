@@ -13,9 +13,12 @@ pub spec fn speak_for(periods: [Period], date: Date) -> Bool {
   any period in periods { period.speaks_for(date) }
 }
 
-// Whether another period says all that this one does, and more, as 1931-01 does of "1931".
-pub spec fn is_absorbed(period: Period, periods: [Period]) -> Bool {
-  any other in periods { other.covers(period) and not period.covers(other) }
+spec fn is_absorbed(period: Period, periods: [Period]) -> Bool {
+  any other in periods { other.absorbs(period) }
+}
+
+pub spec fn may_include_unabsorbed(periods: [Period], day: Int) -> Bool {
+  any period in periods { period.may_include(day) and not is_absorbed(period, periods) }
 }
 
 // Whether `date` lies between the vague ends of two periods, where those could be the same day.
@@ -25,8 +28,19 @@ spec fn is_in_seam(date: Date, earlier: Period, later: Period) -> Bool {
     and date.last < later.start.last
 }
 
-// Joins the periods that meet, unless `is_interrupted` objects to a pair. The result is in order.
+pub spec fn are_in_order(periods: [Period]) -> Bool {
+  every later in 0..periods.size {
+    every earlier in 0..later {
+      periods[earlier].start.last <= periods[later].start.last
+        and periods[earlier].end.first < periods[later].end.first
+    }
+  }
+}
+
+// Joins the periods that meet, unless `is_interrupted` objects to a pair.
 pub fn merge(periods: [Period], is_interrupted: pure fn(Period, Period) -> Bool) -> List<Period> {
+  claim are_in_order(result)
+
   // No gap is filled.
   claim every day: Int {
     if may_include(result, day) { may_include(periods, day) }
@@ -34,9 +48,7 @@ pub fn merge(periods: [Period], is_interrupted: pure fn(Period, Period) -> Bool)
 
   // Nor is one filled by a period that's absorbed, as if "1931" could bridge 1931-01 and 1931-12.
   claim every day: Int {
-    if may_include(result, day) {
-      any period in periods { period.may_include(day) and not is_absorbed(period, periods) }
-    }
+    if may_include(result, day) { may_include_unabsorbed(periods, day) }
   }
 
   // All that joining makes certain is the seam between two periods that aren't absorbed.
@@ -76,6 +88,7 @@ pub fn merge(periods: [Period], is_interrupted: pure fn(Period, Period) -> Bool)
 
   var merged = List<Period>()
   for at, next in in_order {
+    invariant are_in_order(merged)
     invariant every period in in_order[..at] {
       any whole in merged { whole.covers(period) }
     }
@@ -109,7 +122,18 @@ pub fn merge(periods: [Period], is_interrupted: pure fn(Period, Period) -> Bool)
   merged
 }
 
-pub fn union(periods: [Period]) -> List<Period> { merge(periods, (_, _) => false) }
+pub fn union(periods: [Period]) -> List<Period> {
+  claim are_in_order(result)
+  claim every period in periods {
+    any whole in result { whole.covers(period) }
+  }
+
+  claim every day: Int {
+    if may_include(result, day) { may_include_unabsorbed(periods, day) }
+  }
+
+  merge(periods, (_, _) => false)
+}
 
 // Joins periods only if no day can lie between them. So 1920..1931 stays apart from 1931..1940,
 // since neither need include June 1931.

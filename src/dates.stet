@@ -85,6 +85,11 @@ pub spec fn Period.covers(self, other: Period) -> Bool {
   @start.last <= other.start.last and other.end.first <= @end.first
 }
 
+// Whether this says all that `other` does, and more, as 1931-01 does of "1931".
+pub spec fn Period.absorbs(self, other: Period) -> Bool {
+  @covers(other) and not other.covers(self)
+}
+
 // Whether `other` adds nothing to this. Whoever owned it in 1920..1940, or on 1931-05-02, also
 // owned it "in 1931".
 pub fn Period.implies(self, other: Period) -> Bool {

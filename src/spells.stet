@@ -82,11 +82,15 @@ fn home(
   ) else panic("merging loses no period")
 }
 
-// Whether each day that a period could include is one that some mention could.
+// Whether each day that a period could include is one that some mention could, not counting those
+// that a more exact one absorbs.
 spec fn stays_within(period: Period, mentions: [Mention]) -> Bool {
   every day: Int {
     if period.may_include(day) {
-      any mention in mentions { mention.period.may_include(day) }
+      any mention in mentions {
+        mention.period.may_include(day)
+          and every other in mentions { not other.period.absorbs(mention.period) }
+      }
     }
   }
 }

@@ -23,6 +23,8 @@ fn passes_to(seller: Spell, buyer: Spell) -> Bool {
 
 // Sorts by date. Where the dates leave the order open, a seller comes before the buyer.
 fn in_order(spells: [Spell]) -> List<Size> {
+  claim every at in 0..spells.size { result.has(at) }
+
   var waiting = List.filled_by(spells.size, at => Size(at))
   waiting.sort_by(at => (sort_key(spells[at].period), spells[at].name[..]))
   sellers = spells.map(
@@ -33,6 +35,8 @@ fn in_order(spells: [Spell]) -> List<Size> {
 
   var order = List<Size>(), is_placed = List.filled(spells.size, false)
   while not waiting.is_empty() {
+    invariant every at in 0..spells.size { order.has(at) or waiting.has(at) }
+
     earliest = spells[waiting[0]].period
     ready = waiting.find_where(
       at => (at == waiting[0] or spells[at].period.can_precede(earliest))
@@ -48,11 +52,20 @@ fn in_order(spells: [Spell]) -> List<Size> {
   order
 }
 
-pub fn arrange(spells: [Spell]) -> List<Entry> {
-  // A stretch is an unbroken time for which someone or other is documented.
-  stretches = coverage.union(spells.map(spell => spell.period))
-  var members = List.filled(stretches.size, List<Entry>()), current = 0
-  for at in in_order(spells) {
+// The spells of each stretch, in order.
+fn members_of(stretches: [Period], spells: [Spell]) -> List<List<Spell>> {
+  claim result.size == stretches.size
+  claim every spell in spells {
+    any members in result { members.has(spell) }
+  }
+
+  order = in_order(spells)
+  var members = List.filled(stretches.size, List<Spell>()), current = 0
+  for placed, at in order {
+    invariant every done in order[..placed] {
+      any group in members { group.has(spells[done]) }
+    }
+
     spell = spells[at]
 
     // A vague spell can suit several stretches, and stays with the spell before it if it can.
@@ -61,16 +74,84 @@ pub fn arrange(spells: [Spell]) -> List<Entry> {
         else panic("merging loses no period")
     }
 
-    members[current].push(:spell(spell))
+    members[current].push(spell)
+  }
+
+  members
+}
+
+// Whether a gap includes a day, whichever days its ends mean.
+spec fn is_in_a_gap(entries: [Entry], day: Int) -> Bool {
+  any entry in entries {
+    entry is :gap(gap)
+      and is_past(gap.after, day)
+      and not (gap.before is some(end) and end.first <= day)
+  }
+}
+
+spec fn is_past(start: Date?, day: Int) -> Bool { not (start is some(date) and day <= date.last) }
+
+spec fn must_include(period: Period, day: Int) -> Bool {
+  period.start.last <= day <= period.end.first
+}
+
+fn with_gaps(stretches: [Period], members: [List<Spell>]) -> List<Entry> {
+  proved require members.size == stretches.size, coverage.are_in_order(stretches)
+  claim every day: Int {
+    is_in_a_gap(result, day) or coverage.may_include(stretches, day)
+  }
+
+  claim every day: Int {
+    every stretch in stretches {
+      not (must_include(stretch, day) and is_in_a_gap(result, day))
+    }
+  }
+
+  claim every group in members {
+    every spell in group { result.has(:spell(spell)) }
   }
 
   var entries = List<Entry>(), after: Date? = none
   for at, stretch in stretches {
+    invariant if at == 0 { after is none } else { after == stretches[at - 1].end }
+    invariant every day: Int {
+      is_past(after, day) or is_in_a_gap(entries, day) or coverage.may_include(stretches, day)
+    }
+
+    invariant every day: Int {
+      every other in stretches { not (must_include(other, day) and is_in_a_gap(entries, day)) }
+    }
+
+    invariant every group in members[..at] {
+      every spell in group { entries.has(:spell(spell)) }
+    }
+
     entries.push(:gap(Gap { after, before: stretch.start }))
-    entries.extend(members[at])
+    entries.append(members[at].map(spell => Entry.spell(spell)))
     after = stretch.end
   }
 
   entries.push(:gap(Gap { after, before: none }))
   entries
+}
+
+pub fn arrange(spells: [Spell]) -> List<Entry> {
+  // A day is in a gap unless a spell could include it, and a vague spell closes no gap.
+  claim every day: Int {
+    is_in_a_gap(result, day)
+      or coverage.may_include_unabsorbed(spells.map(spell => spell.period), day)
+  }
+
+  // No gap is made up, and no spell is dropped.
+  claim every day: Int {
+    every spell in spells {
+      not (must_include(spell.period, day) and is_in_a_gap(result, day))
+    }
+  }
+
+  claim every spell in spells { result.has(:spell(spell)) }
+
+  // A stretch is an unbroken time for which someone or other is documented.
+  stretches = coverage.union(spells.map(spell => spell.period))
+  with_gaps(stretches, members_of(stretches, spells))
 }
