@@ -38,6 +38,17 @@ fn copies(dossier: Dossier, mention: Mention, original: Mention) -> Bool {
       or not dossier.leads_to(original.document, mention.document))
 }
 
+// Goes to the far end of a chain of copies in one pass, since a step at a time would take minutes
+// on a long chain.
+fn find_original(dossier: Dossier, mention: Mention, others: [Mention]) -> Size? {
+  var furthest = try others.find_where(other => copies(dossier, mention, other))
+  for at, other in others {
+    if copies(dossier, others[furthest], other) { furthest = at }
+  }
+
+  furthest
+}
+
 // Hearsay that adds nothing to its original mustn't reshape the history.
 fn is_echo(dossier: Dossier, mention: Mention) -> Bool {
   not mention.is_firsthand and dossier.mentions.any(original => copies(dossier, mention, original))
@@ -63,8 +74,8 @@ fn home(
   if candidates is [only] { return only }
 
   // A copy stays with its original, since anywhere else it would pass for a new source.
-  if others.first_where(other => copies(dossier, mention, other)) is some(original) {
-    return home(dossier, name, original, candidates, others)
+  if find_original(dossier, mention, others) is some(at) {
+    return home(dossier, name, others[at], candidates, others)
   }
 
   more_exact = others.filter(other => says_more(other, mention))
