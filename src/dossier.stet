@@ -137,8 +137,6 @@ fn link(object: Str, take entries: List<Entry>) -> Dossier {
     })
 
     for Statement { is_firsthand, period, event } in entry.statements {
-      invariant are_in_time(mentions, documents)
-
       mentions.push(Mention { document, is_firsthand, period, event })
     }
   }

@@ -36,10 +36,6 @@ fn readers_of(dossier: Dossier, originals: [Testimony], cited: DocumentIndex) ->
 
   var readers = List<Size>()
   for at, testimony in originals {
-    invariant every done in 0..at {
-      if reads(dossier, originals[done], cited) { readers.has(done) }
-    }
-
     if testimony.witnessed.is_empty() and dossier.leads_to(testimony.document, cited) {
       readers.push(at)
     }

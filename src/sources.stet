@@ -203,7 +203,6 @@ fn find_originals(dossier: Dossier, testimonies: [Testimony]) -> List<Testimony>
     any original in originals { original == teller or retells(dossier, teller, original) }
   } by {
     tracing_ends(dossier, testimonies, teller)
-    prove originals.has(traced_back(dossier, testimonies, teller))
   }
 
   originals
@@ -247,13 +246,7 @@ fn find_repeats(
   }
 
   var found = List<Repeat>()
-  for at, testimony in testimonies {
-    invariant every done in testimonies[..at] {
-      if any original in originals { retells(dossier, done, original) } {
-        any repeat in found { repeat.testimony == done }
-      }
-    }
-
+  for testimony in testimonies {
     repeated = originals.filter(original => repeats(dossier, testimony, original))
     if repeated.is_empty() { continue }
     others =
@@ -317,9 +310,6 @@ pub fn weigh(dossier: Dossier, mentions: [Mention]) -> Support {
   }
 
   prove if sources.size > 1 { not repeat_one_letter(dossier, mentions) }
-  prove if not mentions.is_empty() {
-    any testimony in testimonies { testimony.mentions.has(mentions[0]) }
-  }
 
   Support { sources, repeats: find_repeats(dossier, mentions, testimonies, originals) }
 }

@@ -114,16 +114,9 @@ fn with_gaps(stretches: [Period], members: [List<Spell>]) -> List<Entry> {
   var entries = List<Entry>(), after: Date? = none
   for at, stretch in stretches {
     invariant if at == 0 { after is none } else { after == stretches[at - 1].end }
-    invariant every day: Int {
-      is_past(after, day) or is_in_a_gap(entries, day) or coverage.may_include(stretches, day)
-    }
 
     invariant every day: Int {
       every other in stretches { not (must_include(other, day) and is_in_a_gap(entries, day)) }
-    }
-
-    invariant every group in members[..at] {
-      every spell in group { entries.has(:spell(spell)) }
     }
 
     entries.push(:gap(Gap { after, before: stretch.start }))

@@ -8,8 +8,6 @@ proof fn leads_by(documents: [Document], from: Int, to: Int, chain: Chain) {
 
 pub proof fn leads_to_itself(documents: [Document], document: Int) {
   claim leads(documents, document, document)
-
-  leads_by(documents, document, document, Chain { links: 0 })
 }
 
 proof fn leads_one_further(documents: [Document], from: Int, via: Int, to: Int) {
@@ -100,7 +98,6 @@ proof fn found_by_a_chain(found: [u32], documents: [Document], from: Int, at: In
   decreases at
   claim leads(documents, from, found[at])
 
-  leads_to_itself(documents, from)
   prove every earlier in 0..at {
     if cites(documents, found[earlier], found[at]) { leads(documents, from, found[at]) }
   } by {

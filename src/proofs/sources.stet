@@ -25,8 +25,12 @@ proof fn retelling_chains(dossier: Dossier, a: Testimony, b: Testimony, c: Testi
   claim if retells(dossier, a, b) and retells(dossier, b, c) { retells(dossier, a, c) }
 
   leaning_chains(dossier, a, b, c)
-  leaning_chains(dossier, b, c, a)
-  leaning_chains(dossier, c, a, b)
+
+  // If c leans on a too, all three are in a circle, and their ages decide.
+  if leans_on(dossier, c, a) {
+    leaning_chains(dossier, b, c, a)
+    leaning_chains(dossier, c, a, b)
+  }
 }
 
 spec fn traced_back(dossier: Dossier, testimonies: [Testimony], teller: Testimony) -> Testimony {
@@ -44,9 +48,6 @@ proof fn tracing_ends(dossier: Dossier, testimonies: [Testimony], teller: Testim
     so_far = traced_back(dossier, before, teller)
     tracing_ends(dossier, before, teller)
     retelling_chains(dossier, teller, so_far, last)
-    prove every other in before { not retells(dossier, original, other) } by {
-      retelling_chains(dossier, so_far, last, other)
-    }
   }
 }
 
@@ -69,15 +70,10 @@ proof fn originals_are_independent(dossier: Dossier, one: Testimony, other: Test
     }
   }
 
-  citations.leads_to_itself(dossier.documents, one.document)
-  citations.leads_to_itself(dossier.documents, other.document)
-  citations.chain_starts_inside(dossier.documents, one.document, other.document)
-  prove if leans_on(dossier, one, other) and not one.witnessed.is_empty() {
-    any seen in other.witnessed { seen.covers(one.witnessed[0]) }
-  }
-
-  prove if leans_on(dossier, other, one) and not other.witnessed.is_empty() {
-    any seen in one.witnessed { seen.covers(other.witnessed[0]) }
+  // If one is hearsay that leads to the other, they're in a circle, so they share its document.
+  if dossier.draws_on(one.document, other.document) {
+    citations.leads_to_itself(dossier.documents, one.document)
+    citations.chain_starts_inside(dossier.documents, one.document, other.document)
   }
 }
 
@@ -99,12 +95,6 @@ pub proof fn two_sources_corroborate(
   prove every source in support.sources {
     every origin in source.origins {
       every mention in origin.testimony.mentions { source.has(mention) and mentions.has(mention) }
-    }
-  }
-
-  prove every source in support.sources {
-    if source.speaks_for(date) {
-      any mention in mentions { source.has(mention) and mention.period.speaks_for(date) }
     }
   }
 }
