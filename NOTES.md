@@ -10,6 +10,8 @@
 - **Are witnesses to 1920..1931 and to 1931..1940 "firsthand throughout"?** Taken as no, since
   neither need speak for June 1931. They make one spell, but it's "firsthand only for" those two
   periods. The same goes for "corroborated".
+- **What is "its time", for the oldest claim with no firsthand record from its time?** Taken as the
+  time when it begins. So 1910..1931 is listed there, even beside a letter written in 1931.
 - **Are dates such as "the 1960s" or "about 1930" needed?** Only a year, a month or a day is read.
 
 ## Rules that must always hold
@@ -31,6 +33,10 @@
   1931..1940, unless someone else had a turn in 1931, but it leaves a gap before 1932..1940.
 - An exact date absorbs a vague one. A vague mention that suits several spells is listed under one:
   its original's if it's a copy, or else the best match, or else the first.
+- A copy cites its original, directly or not, and says no more than it does: "1931 owner: Bo" copies
+  a sale to Bo in 1931. Secondhand copies change no spell, gap or count of sources.
+- To tell whether one witness saw more than another, each one's periods are joined as a spell's are,
+  but without regard to anyone else's turn.
 - Of documents that cite each other in a circle, a witness is the original, or else the oldest.
 - A document counts as at most one source for a spell. If it's a witness to part of the spell, its
   hearsay about the rest corroborates nothing.

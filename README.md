@@ -52,7 +52,8 @@ For that dossier, the spell of ownership is:
 - A document **repeats** another behind the same spell if it cites it, directly or through others,
   and witnessed no more of the spell than that one did.
 - Secondhand accounts **sharing** a cited document are one source, even if that document is lost.
-- A time is **corroborated** if two independent sources both speak for it.
+- A time is **firsthand** if a witness speaks for it, and **corroborated** if two independent
+  sources both do. Only what's certain counts: `1920..1931` speaks for 1925, but not for June 1931.
 - A **gap** is a time for which no owner, or no holder, is documented.
 - **Conflicts** are two owners or holders at once, owning it after parting with it or before
   acquiring it, rival accounts of a transfer, lending what someone else owned without holding it,
@@ -60,19 +61,49 @@ For that dossier, the spell of ownership is:
 
 ## How far it's checked
 
-Proved, for every input:
-- A loan is never read as evidence of an owner. Only `owner` and the named sides of a transfer are.
-- Joining periods into spells adds no day that none of them could include, and loses no period.
-- A secondhand account isn't taken as an original beside a document that it cites, unless they cite
-  each other, and an account that cites none of the others always is. Following the citations and
-  counting the sources are only tested.
-- Two spells are found to overlap exactly when their names differ and each certainly began before
-  the other ended.
-- The earliest firsthand records are exactly those that no firsthand record certainly predates.
+The proofs start from the dossier as it was read, and stop before the printed text, except for the
+count of sources. They cover every run that finishes.
 
-Checked on every run: no spell is without a document.
+**Sources.** Proved:
+- One document leads to another exactly when a chain of citations does.
+- If each mention in a spell is in one letter, or is secondhand and leads to it, the spell's line
+  says "1 independent source". The letter may be lost.
+- For any spell, that line gives the number of its sources. No two of those are in one document,
+  neither is hearsay that leads to the other, and they aren't both hearsay that leads to a third.
+- An account that cites none of the others is always in a source, and accounts are counted as one
+  only if they're hearsay that shared documents link.
 
-Only tested: reading the dossier, listing each mention under its spell, placing the gaps,
-corroboration, the other conflicts and the printed text. On generated dossiers, the tests check that
-ten copies change no spell or count of sources, that loans leave the ownership section the same, and
-that each day that nobody speaks of is in a printed gap.
+Only tested: that a vague copy goes in its original's spell, that copies change no spell, and when a
+witness who cites another counts as a repeat.
+
+**Spells and gaps.** Proved:
+- Each mention is in a spell for each name that it's evidence for, with a source or as a repeat. A
+  spell has no other mentions, so no loan is behind a spell of ownership.
+- A spell has no day that none of that name's mentions could include. A vague mention that an exact
+  one absorbs doesn't count, so a bare 1931 can't bridge 1931-01 and 1931-12. All that joining makes
+  certain is the time between two vague ends that could be the same day.
+- A day that no spell could include is in a gap, a day that one must include isn't, and the timeline
+  drops no spell.
+
+Only tested: that periods which meet do join, that someone else's turn keeps them apart, the order
+of the spells, and that loans leave the whole ownership section the same. Checked on every run: no
+spell is without a document.
+
+**What a researcher quotes.** Proved:
+- No date is found to be firsthand unless a witness speaks for it, or corroborated unless two
+  independent sources do. No day of a spell that has such support is left out.
+- No mention runs past its document's date.
+- The earliest firsthand records are exactly those whose documents' dates aren't certainly after
+  another firsthand record's.
+- The oldest claims are exactly those that certainly begin before all that those records tell of,
+  and that no other mention certainly begins before. Every witness wrote after such a claim begins.
+
+**Conflicts.** Proved: two spells are found to overlap exactly when their names differ and each
+certainly began before the other ended. So if two mentions give two owners at once, or two holders
+or borrowers, a pair of spells is found that names both. The other conflicts are only tested.
+
+Reading the dossier, which includes looking up the cited ids, and printing the report are only
+tested. Generated dossiers have undated documents, dates cut short by their document's own, and
+citations in circles. Tests read their reports back, and compare the counts of sources, the gaps,
+what's firsthand or corroborated, the overlaps and the oldest claim with a plain model. They also
+add ten catalogs, which copy through each other and through lost notes, and blur what they copy.
