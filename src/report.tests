@@ -91,6 +91,16 @@ test "witnesses whose days follow on are firsthand throughout" {
   expect text.contains("firsthand throughout; corroborated throughout.")
 }
 
+test "a sale or a loan that names no owner or holder is still printed" {
+  told = each("1970 sale: ? -> ?", "1960..1965 loan: Ana -> ?", "1960 loan: ? -> ?")
+  documents: List<Text> = [
+    "document letter 1925:; firsthand 1920..1925 owner: Ana",
+    "document catalog 1970:; firsthand {told}",
+  ]
+
+  expect printed(documents).contains("  catalog  firsthand  {told}\n")
+}
+
 // The tests below try the rules on generated dossiers.
 
 // The spells, the gaps and the number of sources for each spell.
