@@ -34,11 +34,6 @@ fn date_written(world: World, said: Said) -> Days {
   world.date_of(world.teller(said)) else panic("a teller is dated")
 }
 
-fn row_of(world: World, said: Said) -> Text {
-  basis = if said.is_firsthand { "firsthand" } else { "secondhand" }
-  "d{world.teller(said)}|{basis}|{world.span(said).label()} {said.event()}"
-}
-
 test "the earliest records and the oldest claim are printed as a plain search finds them" (
   draw: Draw,
 ) {
@@ -59,11 +54,11 @@ test "the earliest records and the oldest claim are printed as a plain search fi
     .map(line => cells(line).join("|"))
   heading = lines.find("The oldest claim, with no firsthand record from its time:")
   var expected =
-    records.map(said => "Written {date_written(world, said).label}|{row_of(world, said)}")
+    records.map(said => "Written {date_written(world, said).label}|{world.row_of(said)}")
   if records.is_empty() { expected.push("None.") }
   expect Set.of(lines[..heading else lines.size]) == Set.of(expected)
   expect (heading is none) == oldest.is_empty()
   if heading is some(at) {
-    expect Set.of(lines[at + 1..]) == Set.of(oldest.map(said => row_of(world, said)))
+    expect Set.of(lines[at + 1..]) == Set.of(oldest.map(said => world.row_of(said)))
   }
 }

@@ -262,9 +262,9 @@ fn gap_includes(line: Str, day: Int) -> (Bool, Bool) {
 
 test "a day that nobody speaks of is in a gap, and a day in someone's time isn't" (draw: Draw) {
   world = draw.world()
-  for (heading, kinds) in [("OWNERSHIP", [Kind.owner, :sale]), ("CUSTODY", [Kind.holder, :loan])] {
+  for (heading, role) in [("OWNERSHIP", Kind.owner), ("CUSTODY", Kind.holder)] {
     lines = printed_section(world.documents(), heading)
-    spans = world.sayings.filter(said => kinds.has(said.kind)).map(said => world.span(said))
+    spans = world.spans_in(role)
     for day in sample_days {
       if not spans.any(span => span.may_include(day)) {
         expect lines.any(line => gap_includes(line, day).0)
@@ -281,7 +281,7 @@ test "a vague date bridges no gap beside an exact one" (draw: Draw) {
   world = draw.world()
   for (heading, role) in [("OWNERSHIP", Kind.owner), ("CUSTODY", Kind.holder)] {
     lines = printed_section(world.documents(), heading)
-    spans = world.sayings.filter(said => said.kind.role() == role).map(said => world.span(said))
+    spans = world.spans_in(role)
     needed =
       spans.filter(span => span.start != span.end or not spans.any(other => other.says_more(span)))
     for day in sample_days {
@@ -311,6 +311,12 @@ test "each mention is listed once for each name, in a spell that includes it" (d
       for name in mention.event.names(role) { expect listed.has((name, mention)) }
     }
   }
+}
+
+test "every mention is printed, beside its document" (draw: Draw) {
+  world = draw.world()
+  rows = printed(world.documents()).lines().map(line => cells(line).first_items(3).join("|"))
+  for said in world.sayings { expect rows.has(world.row_of(said)) }
 }
 
 // Whether a row of a conflict gives this person, for this mention's time, and cites its document.

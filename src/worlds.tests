@@ -78,7 +78,11 @@ pub data Said {
   kind: Kind,
   who: Person,
   other: Person,
+  omits_receiver: Bool,
 }
+
+// Whether it's a sale or a loan to "?".
+pub fn Said.is_to_unnamed(self) -> Bool { @omits_receiver and @kind is :sale | :loan }
 
 fn Said.ends(self) -> (Days, Days) {
   to = if @kind == :sale { @from } else { @to }
@@ -93,12 +97,14 @@ fn year_of(when: When) -> When {
 pub fn Said.in_years(self) -> Said { Said { ..self, from: year_of(@from), to: year_of(@to) } }
 
 // How much is told of a sale or a loan.
-pub type Detail = both_sides | no_giver | only_who_had_it
+pub type Detail = both_sides | no_giver | no_receiver | only_who_had_it
 
 pub fn Said.with_detail(self, detail: Detail) -> Said {
   match detail {
     :both_sides => self
     :no_giver => Said { ..self, other: @who }
+    :no_receiver => Said { ..self, omits_receiver: true }
+    :only_who_had_it if @is_to_unnamed() => self
     :only_who_had_it => Said {
       ..self,
       kind: @kind.role(),
@@ -109,12 +115,16 @@ pub fn Said.with_detail(self, detail: Detail) -> Said {
 
 // Those whom it shows to have owned or held the object. A lender is neither.
 pub fn Said.people(self) -> List<Person> {
-  if @kind == :sale and @other != @who { [@other, @who] } else { [@who] }
+  var people = List<Person>()
+  if @kind == :sale and @other != @who { people.push(@other) }
+  if not @is_to_unnamed() { people.push(@who) }
+  people
 }
 
 pub fn Said.event(self) -> Text {
   other = if @other == @who { "?" } else { @other.name }
-  names: Text = if @kind is :sale | :loan { "{other} -> {@who.name}" } else { @who.name }
+  who = if @is_to_unnamed() { "?" } else { @who.name }
+  names: Text = if @kind is :sale | :loan { "{other} -> {who}" } else { who }
   "{@kind.name}: {names}"
 }
 
@@ -165,6 +175,19 @@ pub fn World.span(self, said: Said) -> Span {
   (from, end) = said.ends()
   start = if end.last <= from.last { end } else { from }  // 1931..1931-03 is just 1931-03.
   @cut_short(Span { start, end }, @teller(said))
+}
+
+// The cells that a mention is printed as, with "|" between them.
+pub fn World.row_of(self, said: Said) -> Text {
+  basis = if said.is_firsthand { "firsthand" } else { "secondhand" }
+  "d{@teller(said)}|{basis}|{@span(said).label()} {said.event()}"
+}
+
+// The times for which someone is named in a role.
+pub fn World.spans_in(self, role: Kind) -> List<Span> {
+  @sayings
+    .filter(said => said.kind.role() == role and not said.people().is_empty())
+    .map(said => @span(said))
 }
 
 // A document, and all that it draws on.
@@ -219,6 +242,7 @@ fn crowded_world(seed: u64) -> World {
       kind: pick(edit rng, kinds),
       who: pick(edit rng, [Person.ana, :ana, :ana, :bo]),
       other: pick(edit rng, Person.all),
+      omits_receiver: rng.below(4) == 0,
     })
   }
 
