@@ -53,6 +53,18 @@ pub fn Event.names(self, role: Role) -> List<Text> {
   }
 }
 
+pub spec fn Event.shows_nobody(self) -> Bool {
+  every role: Role {
+    every name: Text { not @shows(name, role) }
+  }
+}
+
+pub fn Event.names_nobody(self) -> Bool {
+  claim result == @shows_nobody()
+
+  Role.all.all(role => @names(role).is_empty())
+}
+
 // Whether this shows someone other than `name` in a role that only one can have at a time.
 pub fn Event.shows_rival(self, name: Str, role: Role) -> Bool {
   match role {

@@ -20,8 +20,10 @@ fn aligned(rows: [List<Text>]) -> List<Text> {
   unicode.format_table(rows, []).lines().map(line => "{line.trim_end()}")
 }
 
-// Puts a blank line between each two.
-fn paragraphs(parts: [List<Text>]) -> List<Text> { parts.join([""]) }
+// Puts a blank line between each two that aren't empty.
+fn paragraphs(parts: [List<Text>]) -> List<Text> {
+  parts.filter(part => not part.is_empty()).join([""])
+}
 
 fn section(heading: Str, body: [Text]) -> List<Text> {
   var lines: List<Text> = [heading]
@@ -172,6 +174,16 @@ fn earliest_lines(dossier: Dossier) -> List<Text> {
   lines
 }
 
+// Few dossiers have any, so the section is left out if it's empty.
+fn left_over_section(dossier: Dossier) -> List<Text> {
+  rows = spells.left_over(dossier).map(mention => mention_row(dossier, mention))
+  if rows.is_empty() {
+    []
+  } else {
+    section("DEALS WITH NO NAMED OWNER OR HOLDER", aligned(rows))
+  }
+}
+
 fn document_lines(dossier: Dossier) -> List<Text> {
   var rows = List<List<Text>>()
   for document in dossier.documents {
@@ -195,6 +207,7 @@ pub fn write(dossier: Dossier) -> Text {
     section("EARLIEST FIRSTHAND RECORD", earliest_lines(dossier)),
     section("OWNERSHIP", timeline_lines(dossier, :owner, owners)),
     section("CUSTODY", timeline_lines(dossier, :holder, holders)),
+    left_over_section(dossier),
     section("PUBLICATIONS AND SIGHTINGS", timeline_lines(dossier, :venue, venues)),
     section("CONFLICTS", conflicts),
     section("DOCUMENTS", document_lines(dossier)),

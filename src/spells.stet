@@ -230,3 +230,12 @@ pub fn find(dossier: Dossier, role: Role) -> List<Spell> {
 
   spells
 }
+
+// The mentions that no spell lists, such as an anonymous sale.
+pub fn left_over(dossier: Dossier) -> List<Mention> {
+  claim every mention: Mention {
+    result.has(mention) == (dossier.mentions.has(mention) and mention.event.shows_nobody())
+  }
+
+  dossier.mentions.filter(mention => mention.event.names_nobody())
+}
