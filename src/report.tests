@@ -101,6 +101,25 @@ test "a sale or a loan that names no owner or holder is still printed" {
   expect printed(documents).contains("  catalog  firsthand  {told}\n")
 }
 
+test "a conflict doesn't put a catalog's dates in the mouth of the letter that it cites" {
+  documents: List<Text> = [
+    "document letter 1925:; firsthand 1920..1925 owner: Ana",
+    "document invoice 1931:; firsthand 1931 sale: Ana -> ?",
+    "document will 1945:; firsthand 1940 owner: Bo",
+    "document catalog 1970:; cites: letter; secondhand 1920..1950 owner: Ana",
+  ]
+
+  expect printed_section(documents, "CONFLICTS") == [
+    "  Two owners at once:",
+    "    1920..1950  Ana  according to catalog",
+    "    1940        Bo   according to will",
+    "  Ana is said to have owned it after parting with it:",
+    "    1931        sale: Ana -> ?  according to invoice",
+    "    1920..1925  owner: Ana      according to letter",
+    "    1920..1950  owner: Ana      according to catalog",
+  ]
+}
+
 // The tests below try the rules on generated dossiers.
 
 // The spells, the gaps and the number of sources for each spell.
