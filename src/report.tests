@@ -377,6 +377,20 @@ test "two people who are said to have had it at once are both named" (draw: Draw
   }
 }
 
+test "a conflict quotes a document only for what that document says" (draw: Draw) {
+  world = draw.world()
+  for line in printed_section(world.documents(), "CONFLICTS") {
+    [dates, what, documents] = cells(line) else continue
+    for id in documents.trim_prefix("according to ").split_text(", ") {
+      expect world.sayings.any(
+        said => "d{world.teller(said)}" == id
+          and world.span(said).label() == dates
+          and (said.event() == what or said.people().any(person => person.name == what))
+      )
+    }
+  }
+}
+
 test "the order of the documents doesn't matter" (draw: Draw) {
   world = draw.world()
   expect printed(world.documents().reversed()) == printed(world.documents())
