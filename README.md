@@ -59,7 +59,8 @@ For that dossier, the spell of ownership is:
   closes no gap. It's listed in a section of its own.
 - **Conflicts** are two owners or holders at once, owning it after parting with it or before
   acquiring it, rival accounts of a transfer, lending what someone else owned without holding it,
-  and citing a later document. A missing document may explain some. The program never picks a side.
+  and citing a later document. A missing document may explain some. The program never picks a side,
+  and quotes each document with its own dates.
 
 ## How far it's checked
 

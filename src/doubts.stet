@@ -1,11 +1,11 @@
 // Finds mentions that don't fit together even where no spells overlap, such as selling it twice.
 import ./coverage
 import ./dates { Period }
-import ./dossier { DocumentIndex, Dossier }
+import ./dossier { DocumentIndex, Dossier, Mention }
 import ./events { Event }
 
-// One version of an event, however many documents tell it.
-pub data Account { period: Period, event: Event, documents: List<DocumentIndex> }
+// One version of an event, however many documents tell it. Some of them may tell less of it.
+pub data Account { period: Period, event: Event, mentions: List<Mention> }
 
 pub type Reason =
   | owner_after_parting(name: Text)
@@ -21,13 +21,8 @@ fn accounts_of(dossier: Dossier) -> List<Account> {
   for event, mentions in dossier.mentions.group_by(mention => mention.event) {
     // Nothing is joined here: a period only absorbs those that it implies.
     for period in coverage.merge(mentions.map(mention => mention.period), (_, _) => true) {
-      var documents = List<DocumentIndex>()
-      for mention in mentions {
-        if period.implies(mention.period) { documents.push(mention.document) }
-      }
-
-      documents.dedup()
-      accounts.push(Account { period, event, documents })
+      told = mentions.filter(mention => period.implies(mention.period))
+      accounts.push(Account { period, event, mentions: told })
     }
   }
 

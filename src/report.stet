@@ -119,24 +119,34 @@ fn timeline_lines(dossier: Dossier, role: Role, found: [Spell]) -> List<Text> {
   paragraphs(parts)
 }
 
-fn attributed_row(
+// Documents share a row only if they give the same dates, so that none seems to say more than it
+// does.
+fn quoted_rows(
   dossier: Dossier,
-  period: Period,
-  what: Str,
-  documents: [DocumentIndex],
-) -> List<Text> {
-  [period.label(), what, "according to {ids(dossier, documents)}"]
+  mentions: [Mention],
+  what: fn(Mention) -> Text,
+) -> List<List<Text>> {
+  mentions
+    .group_by(mention => (mention.period.label(), what(mention)))
+    .map(((dates, told), own) => {
+      documents = Set.of(own.map(mention => mention.document)).keys()
+      [dates, told, "according to {ids(dossier, documents)}"]
+    })
 }
 
-fn spell_row(dossier: Dossier, spell: Spell) -> List<Text> {
-  attributed_row(dossier, spell.period, spell.name, spell.documents())
+// What a spell's documents say of the time of its rival.
+fn rival_rows(dossier: Dossier, spell: Spell, rival: Period) -> List<List<Text>> {
+  meanwhile = spell.mentions.filter(mention => mention.period.may_overlap(rival))
+  quoted_rows(dossier, meanwhile, _ => spell.name)
 }
 
 fn overlap_lines(dossier: Dossier, role: Role, found: [Spell]) -> List<Text> {
   var lines = List<Text>()
   for (a, b) in overlaps.find(found) {
     lines.push("Two {role.name}s at once:")
-    lines.append(indented(aligned([spell_row(dossier, found[a]), spell_row(dossier, found[b])])))
+    rows = rival_rows(dossier, found[a], found[b].period)
+      + rival_rows(dossier, found[b], found[a].period)
+    lines.append(indented(aligned(rows)))
   }
 
   lines
@@ -152,8 +162,8 @@ fn doubt_lines(dossier: Dossier, doubt: Doubt) -> List<Text> {
       "{ids(dossier, [citing])} cites {ids(dossier, [cited])}, which was written later."
   }
 
-  rows = doubt.accounts.map(
-    account => attributed_row(dossier, account.period, account.event.label(), account.documents)
+  rows = doubt.accounts.flat_map(
+    account => quoted_rows(dossier, account.mentions, mention => mention.event.label())
   )
   [heading] + indented(aligned(rows))
 }

@@ -342,37 +342,49 @@ test "every mention is printed, beside its document" (draw: Draw) {
 fn is_row_for(row: Str, world: World, said: Said, person: Person) -> Bool {
   [dates, name, documents] = cells(row) else return false
   name == person.name
-    and span_of(dates).start.first <= world.span(said).start.last
-    and world.span(said).end.first <= span_of(dates).end.first
+    and dates == world.span(said).label()
     and documents.contains("d{world.teller(said)}")
+}
+
+// The rows of each conflict that has this heading.
+fn conflicts_headed(lines: [Text], heading: Str) -> List<List<Text>> {
+  var conflicts = List<List<Text>>()
+  for at, line in lines {
+    if line.trim() != heading { continue }
+    rest = lines[at + 1..]
+    conflicts.push(copy rest[..rest.find_where(row => not row.starts_with("    ")) else rest.size])
+  }
+
+  conflicts
 }
 
 test "two people who are said to have had it at once are both named" (draw: Draw) {
   world = draw.world()
   lines = printed_section(world.documents(), "CONFLICTS")
   for role in [Kind.owner, :holder] {
-    var reported = List<(Text, Text)>()
-    for at, line in lines {
-      if line != "  Two {role.name}s at once:" { continue }
-      reported.push((lines[at + 1], lines[at + 2]))
-      reported.push((lines[at + 2], lines[at + 1]))
-    }
-
+    reported = conflicts_headed(lines, "Two {role.name}s at once:")
     sayings = world.sayings.filter(said => said.kind.role() == role)
     people = sayings.flat_map(said => said.people().map(person => (person, said)))
     for (one, a) in people {
       for (other, b) in people {
         if one == other or not world.span(a).clashes_with(world.span(b)) { continue }
         expect reported.any(
-          rows => is_row_for(rows.0, world, a, one) and is_row_for(rows.1, world, b, other)
+          rows => rows.any(row => is_row_for(row, world, a, one))
+            and rows.any(row => is_row_for(row, world, b, other))
         )
       }
     }
 
-    for (row, other_row) in reported {
-      expect people.any(((person, said)) => is_row_for(row, world, said, person))
-      expect cells(row)[1] != cells(other_row)[1]
-      expect span_of(cells(row)[0]).start.first < span_of(cells(other_row)[0]).end.first
+    for rows in reported {
+      expect rows.all(row => people.any(((person, said)) => is_row_for(row, world, said, person)))
+      sides =
+        rows.group_by(row => cells(row)[1]).map((_, own) => own.map(row => span_of(cells(row)[0])))
+      expect sides.size == 2
+      for side in 0..2 {
+        expect sides[side].any(
+          span => sides[1 - side].any(other => span.start.first < other.end.first)
+        )
+      }
     }
   }
 }
