@@ -8,6 +8,14 @@ test "each kind of conflict is put into words" {
   (mentions, expected) = each(
     ("1931 owner: Ana", "None."),
     ("1920..1940 holder: Ana; 1930 holder: Bo", "Two holders at once:"),
+    ("1920..1940 holder: Ana; 1930..1935 loan: Ana -> ?", "Two holders at once:"),
+    ("1920..1940 holder: Cy; 1930..1935 loan: Ana -> ?", "None."),
+    ("1920..1940 owner: Ana; 1930..1935 loan: Ana -> ?", "None."),
+    ("1920..1940 owner: Ana; 1940 sale: ? -> ?", "None."),
+    (
+      "1920..1940 owner: Ana; 1930 sale: ? -> ?",
+      "Two owners at once:\n    1920..1940  Ana           according to a\n    1930        sale: ? -> ?  according to a",
+    ),
     (
       "1931 sale: Ana -> Bo; 1950 owner: Ana",
       "Ana is said to have owned it after parting with it:",

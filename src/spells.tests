@@ -48,6 +48,8 @@ test "a spell doesn't run on through someone else's turn" {
   expect summary(:holder, text) == ["Ana 1950..1970 a,a"]
   expect summary(:holder, "{text}; firsthand 1960 loan: Ana -> Bo")
     == ["Ana 1950..1960 a", "Ana 1960..1970 a", "Bo 1960 a"]
+  expect summary(:holder, "{text}; firsthand 1960 loan: Ana -> ?")
+    == ["Ana 1950..1960 a", "Ana 1960..1970 a"]
 }
 
 test "a vague date doesn't carry an owner past the day that the document was written" {
