@@ -76,3 +76,18 @@ pub fn printed_spells(world: World) -> List<PrintedSpell> {
 
   spells
 }
+
+pub data Conflict { heading: Text, rows: List<Text> = [] }
+
+pub fn printed_conflicts(documents: [Text]) -> List<Conflict> {
+  var conflicts = List<Conflict>()
+  for line in printed_section(documents, "CONFLICTS") {
+    if line.starts_with("    ") {
+      conflicts[conflicts.size - 1].rows.push(line)
+    } else if line != "  None." {
+      conflicts.push(Conflict { heading: line.trim() })
+    }
+  }
+
+  conflicts
+}

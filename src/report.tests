@@ -1,4 +1,6 @@
-import ./printouts { PrintedSpell, Row, cells, printed, printed_section, printed_spells, span_of }
+import ./printouts {
+  PrintedSpell, Row, cells, printed, printed_conflicts, printed_section, printed_spells, span_of,
+}
 import ./samples { dossier_of, dossier_of_mentions }
 import ./worlds {
   Choice, Detail, Draw, Kind, Person, Said, Span, World, days_of, sample_dates, sample_days,
@@ -354,23 +356,12 @@ fn is_row_for(row: Str, world: World, said: Said, person: Person) -> Bool {
     and documents.contains("d{world.teller(said)}")
 }
 
-// The rows of each conflict that has this heading.
-fn conflicts_headed(lines: [Text], heading: Str) -> List<List<Text>> {
-  var conflicts = List<List<Text>>()
-  for at, line in lines {
-    if line.trim() != heading { continue }
-    rest = lines[at + 1..]
-    conflicts.push(copy rest[..rest.find_where(row => not row.starts_with("    ")) else rest.size])
-  }
-
-  conflicts
-}
-
 test "two people who are said to have had it at once are both named" (draw: Draw) {
   world = draw.world()
-  lines = printed_section(world.documents(), "CONFLICTS")
   for role in [Kind.owner, :holder] {
-    reported = conflicts_headed(lines, "Two {role.name}s at once:")
+    reported = printed_conflicts(world.documents())
+      .filter(conflict => conflict.heading == "Two {role.name}s at once:")
+      .map(conflict => conflict.rows)
     sayings = world.sayings.filter(said => said.kind.role() == role)
     people = sayings.flat_map(said => said.people().map(person => (person, said)))
     for (one, a) in people {
@@ -391,6 +382,33 @@ test "two people who are said to have had it at once are both named" (draw: Draw
       for side in 0..2 {
         expect sides[side].any(
           span => sides[1 - side].any(other => span.start.first < other.end.first)
+        )
+      }
+    }
+  }
+}
+
+fn is_quoted(rows: [Text], world: World, said: Said) -> Bool {
+  rows.any(
+    row => cells(row)[0] == world.span(said).label()
+      and cells(row)[2].contains("d{world.teller(said)}")
+  )
+}
+
+test "a sale in someone's time, or a holder's own loan, is a conflict whoever is named" (
+  draw: Draw,
+) {
+  world = draw.world()
+  conflicts = printed_conflicts(world.documents())
+  for kept in world.sayings {
+    for deal in world.sayings {
+      takes_it_away = kept.people().any(person => deal.kind == :sale or deal.lender() == person)
+      if takes_it_away
+          and deal.kind.role() == kept.kind.role()
+          and world.span(deal).clashes_with(world.span(kept)) {
+        expect conflicts.any(
+          conflict => is_quoted(conflict.rows, world, kept)
+            and is_quoted(conflict.rows, world, deal)
         )
       }
     }

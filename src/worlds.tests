@@ -121,6 +121,10 @@ pub fn Said.people(self) -> List<Person> {
   people
 }
 
+pub fn Said.lender(self) -> Person? {
+  if @kind == :loan and @other != @who { @other } else { none }
+}
+
 pub fn Said.event(self) -> Text {
   other = if @other == @who { "?" } else { @other.name }
   who = if @is_to_unnamed() { "?" } else { @who.name }
