@@ -56,7 +56,8 @@ For that dossier, the spell of ownership is:
   sources both do. Only what's certain counts: `1920..1931` speaks for 1925, but not for June 1931.
 - A **gap** is a time for which no owner, or no holder, is documented.
 - A deal that names no owner or holder, such as `sale: ? -> ?` or `loan: A -> ?`, is in no spell and
-  closes no gap. It's listed in a section of its own.
+  closes no gap. It's listed in a section of its own, and it's still a conflict to find such a sale
+  in the middle of an owner's spell, or such a loan in the middle of the lender's custody.
 - **Conflicts** are two owners or holders at once, owning it after parting with it or before
   acquiring it, rival accounts of a transfer, lending what someone else owned without holding it,
   and citing a later document. A missing document may explain some. The program never picks a side,

@@ -69,6 +69,7 @@ pub fn Event.names_nobody(self) -> Bool {
 pub fn Event.shows_rival(self, name: Str, role: Role) -> Bool {
   match role {
     :owner if self is :transfer(_, _) => true  // Even if the other side is unnamed.
+    :holder if self is :loan(parties) and parties.giver == name => true  // Or the borrower is.
     :owner | :holder => @names(role).any(other => other != name)
     :venue => false
   }

@@ -1,6 +1,7 @@
 // Finds spells that can't both be true, since only one name has a role at a time.
+import ./dates { Period }
 import ./dossier { Dossier, Mention }
-import ./events { Role }
+import ./events { Event, Role }
 import ./spells { Spell }
 
 spec fn are_rivals(a: Spell, b: Spell) -> Bool {
@@ -40,6 +41,12 @@ pub fn find(found: [Spell]) -> List<(Size, Size)> {
   }
 
   pairs
+}
+
+// Whether an event gives the role to someone else in the middle of a spell. That needs no name: a
+// sale changes the owner, and nobody lends to themselves.
+pub fn cuts_into(event: Event, period: Period, spell: Spell, role: Role) -> Bool {
+  period.clashes_with(spell.period) and event.shows_rival(spell.name, role)
 }
 
 // If mentions give two people the same role at once, a pair of spells names them both.

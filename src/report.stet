@@ -141,15 +141,22 @@ fn rival_rows(dossier: Dossier, spell: Spell, rival: Period) -> List<List<Text>>
 }
 
 fn overlap_lines(dossier: Dossier, role: Role, found: [Spell]) -> List<Text> {
-  var lines = List<Text>()
-  for (a, b) in overlaps.find(found) {
-    lines.push("Two {role.name}s at once:")
-    rows = rival_rows(dossier, found[a], found[b].period)
+  var conflicts = overlaps.find(found).map(
+    ((a, b)) => rival_rows(dossier, found[a], found[b].period)
       + rival_rows(dossier, found[b], found[a].period)
-    lines.append(indented(aligned(rows)))
+  )
+
+  deals = spells.left_over(dossier).group_by(mention => (mention.period, mention.event))
+  for (period, event), told in deals {
+    for spell in found {
+      if not overlaps.cuts_into(event, period, spell, role) { continue }
+      conflicts.push(
+        rival_rows(dossier, spell, period) + quoted_rows(dossier, told, _ => event.label())
+      )
+    }
   }
 
-  lines
+  conflicts.flat_map(rows => ["Two {role.name}s at once:"] + indented(aligned(rows)))
 }
 
 fn doubt_lines(dossier: Dossier, doubt: Doubt) -> List<Text> {

@@ -375,7 +375,11 @@ test "two people who are said to have had it at once are both named" (draw: Draw
     }
 
     for rows in reported {
-      expect rows.all(row => people.any(((person, said)) => is_row_for(row, world, said, person)))
+      for row in rows {
+        expect people.any(((person, said)) => is_row_for(row, world, said, person))
+          or sayings.any(said => said.people().is_empty() and is_quoted([row], world, said))
+      }
+
       sides =
         rows.group_by(row => cells(row)[1]).map((_, own) => own.map(row => span_of(cells(row)[0])))
       expect sides.size == 2
