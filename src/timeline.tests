@@ -1,8 +1,10 @@
-import ./samples { dossier_of_mentions }
+import ./dossier { Dossier }
+import ./samples { dossier_of, dossier_of_mentions }
 
 // The owners in order, with each gap in parentheses.
-fn owners(mentions: Str) -> Text {
-  dossier = dossier_of_mentions(mentions)
+fn owners(mentions: Str) -> Text { owners_in(dossier_of_mentions(mentions)) }
+
+fn owners_in(dossier: Dossier) -> Text {
   arrange(spells.find(dossier, :owner))
     .map(entry => match entry {
       :spell(spell) => spell.name
@@ -31,6 +33,16 @@ test "a vague spell closes no gap" {
 test "a bare year doesn't bridge its January and its December" {
   expect owners("1931-01 owner: Ana; 1931 owner: Ana; 1931-12 owner: Ana")
     == "(,1931-01) Ana (1931-01,1931-12) Ana (1931-12,)"
+}
+
+test "a year that's cut short by its letter's date bridges no gap either" {
+  end = each("1931-03", "1940")
+  dossier = dossier_of("""
+    document letter {each("1950", "1931-03-10")}:; firsthand 1931 owner: Cy
+    document b 1950:; firsthand 1931-01 owner: Ana; firsthand 1931-03..{end} owner: Cy
+    """)
+
+  expect owners_in(dossier) == "(,1931-01) Ana (1931-01,1931-03) Cy ({end},)"
 }
 
 test "sales on one date are chained from seller to buyer" {
