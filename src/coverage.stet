@@ -5,6 +5,12 @@ import ./dates { Date, Period }
 // leads to the next, but 1931 doesn't lead to 1932, since nearly two years may lie between them.
 fn meets(end: Date, start: Date) -> Bool { not end.is_before(start) or start.last == end.first + 1 }
 
+// Where two starts could be the same day, they're taken to be. Otherwise "1931" in a letter of 10
+// March would pull 1931-03..1940 back to January.
+fn narrowed(start: Date, later: Date) -> Date {
+  if start.first < later.first <= start.last { later.no_later_than(start) } else { start }
+}
+
 pub spec fn may_include(periods: [Period], day: Int) -> Bool {
   any period in periods { period.may_include(day) }
 }
@@ -111,7 +117,11 @@ pub fn merge(periods: [Period], is_interrupted: pure fn(Period, Period) -> Bool)
     if merged.last() is some(current) {
       if current.implies(next) { continue }
       if meets(current.end, next.start) and not is_interrupted(current, next) {
-        merged[merged.size - 1] = Period { start: current.start, end: next.end }
+        merged[merged.size - 1] = Period {
+          start: narrowed(current.start, next.start),
+          end: next.end,
+        }
+
         continue
       }
     }
