@@ -16,6 +16,23 @@ test "a story that hangs together raises no doubt" {
   expect reasons(mentions).is_empty()
 }
 
+test "a dealer may buy it, sell it and buy it back" {
+  deals = "1931 sale: Ana -> Dealer; 1931-03 sale: Dealer -> Bo; 1931-06 sale: Bo -> Dealer"
+  expect reasons(deals).is_empty()
+}
+
+test "telling a sale again without one of its names raises no doubt" {
+  deals = "1931 sale: Ana -> Bo; 1931 sale: Bo -> Ana; 1920..1931 owner: Ana; 1940 owner: Ana"
+  expect reasons("{deals}; 1931 sale: {each("Ana -> ?", "? -> Ana")}").is_empty()
+}
+
+test "a lender may have held it until the day before the loan" {
+  held = "1920..1940 owner: Ana; 1925..1930-05-01 holder: Dealer"
+  expect reasons("{held}; 1930-05-02..1931 loan: Dealer -> Museum").is_empty()
+  expect reasons("{held}; 1930-05-03..1931 loan: Dealer -> Museum")
+    == [:unexplained_lender("Dealer")]
+}
+
 test "owning it after selling it is doubted once, however often the sale is told" {
   mentions = each(
     "1931 sale: Ana -> Bo; 1935 sale: Ana -> Cy",

@@ -52,6 +52,25 @@ test "a spell doesn't run on through someone else's turn" {
     == ["Ana 1950..1960 a", "Ana 1960..1970 a"]
 }
 
+test "a spell doesn't run on through its owner's own sale" {
+  (mentions, expected) = each(
+    (
+      "1931-05-02 sale: Ana -> Bo; firsthand 1931-05-03 sale: Bo -> Ana",
+      "Ana 1931-05-02 a|Ana 1931-05-03 a|Bo 1931-05-02..1931-05-03 a,a",
+    ),
+    (
+      "1931-03 sale: Ana -> Bo; firsthand 1931 sale: Bo -> Ana; firsthand 1931..1940 owner: Ana",
+      "Ana 1931-03 a|Ana 1931..1940 a,a|Bo 1931-03 a,a",
+    ),
+    (
+      "1920..1931 owner: Ana; firsthand 1931 sale: Ana -> Bo; firsthand 1931-06 sale: Bo -> Ana",
+      "Ana 1920..1931 a,a|Ana 1931-06 a|Bo 1931-06 a,a",
+    ),
+  )
+
+  expect summary(:owner, "document a 1970:; firsthand {mentions}").join("|") == expected
+}
+
 test "a vague date doesn't carry an owner past the day that the document was written" {
   text = """
     document a 1931-03-10:; firsthand 1925..1931 owner: Ana
