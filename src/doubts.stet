@@ -101,8 +101,9 @@ fn transfers_disagree(a: Account, b: Account, accounts: [Account]) -> Bool {
   share_a_side
     and differ
     and not accounts.any(
-      back => (back.reverses(a) and back.period.fits_between(a.period, b.period))
-        or (back.reverses(b) and back.period.fits_between(b.period, a.period))
+      back => (back.reverses(a) or back.reverses(b))
+        and (back.period.fits_between(a.period, b.period)
+          or back.period.fits_between(b.period, a.period))
     )
 }
 
