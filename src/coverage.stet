@@ -3,7 +3,9 @@ import ./dates { Date, Period }
 
 // Whether something that starts at `start` carries on from something that ends at `end`. One day
 // leads to the next, but 1931 doesn't lead to 1932, since nearly two years may lie between them.
-fn meets(end: Date, start: Date) -> Bool { not end.is_before(start) or start.last == end.first + 1 }
+pub fn meets(end: Date, start: Date) -> Bool {
+  not end.is_before(start) or start.last == end.first + 1
+}
 
 // Where two starts could be the same day, they're taken to be. Otherwise "1931" in a letter of 10
 // March would pull 1931-03..1940 back to January.

@@ -112,9 +112,15 @@ fn unexplained_lender(loan: Account, accounts: [Account]) -> Doubt? {
   :loan(parties) = loan.event else return none
   name = try parties.giver
   meanwhile = accounts.filter(other => other.period.may_overlap(loan.period))
-  if meanwhile.any(other => other.event.has_owner(name) or other.event.names(:holder).has(name)) {
-    return none
-  }
+  if meanwhile.any(other => other.event.has_owner(name)) { return none }
+
+  // A lender gives up custody, so theirs may end the day before the loan.
+  had_custody = accounts.any(
+    other => coverage.meets(other.period.end, loan.period.start)
+      and not loan.period.end.is_before(other.period.start)
+      and other.event.names(:holder).has(name)
+  )
+  if had_custody { return none }
 
   owners = meanwhile.filter(other => not other.event.names(:owner).is_empty())
   raise(:unexplained_lender(name), loan, owners)
