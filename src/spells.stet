@@ -16,11 +16,14 @@ pub spec fn Spell.lists(self, name: Text, mention: Mention) -> Bool {
 
 // Whether someone else may have had a turn between two periods whose vague ends meet, as when a
 // museum holds it in 1950..1960 and 1960..1970, and an exhibition has it in 1960.
-fn comes_between(turn: Period, earlier: Period, later: Period) -> Bool {
-  earlier.can_precede(later)
-    and turn.fits_between(earlier, later)
-    and not turn.can_precede(earlier)
-    and not later.can_precede(turn)
+fn comes_between(name: Str, other: Mention, earlier: Period, later: Period) -> Bool {
+  turn = other.period
+  if not (earlier.can_precede(later) and turn.fits_between(earlier, later)) { return false }
+
+  // Where the dates can't tell, a buyer's turn still follows the seller's.
+  ends_earlier = other.event.former_owner() == name and turn.implies(earlier)
+  starts_later = other.event.new_owner() == name and turn.implies(later)
+  (ends_earlier or not turn.can_precede(earlier)) and (starts_later or not later.can_precede(turn))
 }
 
 fn says_more(mention: Mention, than: Mention) -> Bool {
@@ -112,7 +115,7 @@ fn periods_of(dossier: Dossier, role: Role, name: Str, mentions: [Mention]) -> L
   coverage.merge(
     mentions.map(mention => mention.period),
     (earlier, later) => dossier.mentions.any(
-      other => comes_between(other.period, earlier, later)
+      other => comes_between(name, other, earlier, later)
         and other.event.shows_rival(name, role)
         and not is_echo(dossier, other)
     ),

@@ -60,7 +60,7 @@ test "a spell doesn't run on through its owner's own sale" {
     ),
     (
       "1931-03 sale: Ana -> Bo; firsthand 1931 sale: Bo -> Ana; firsthand 1931..1940 owner: Ana",
-      "Ana 1931-03 a|Ana 1931..1940 a,a|Bo 1931-03 a,a",
+      "Ana 1931-03 a,a|Ana 1931..1940 a|Bo 1931-03 a,a",
     ),
     (
       "1920..1931 owner: Ana; firsthand 1931 sale: Ana -> Bo; firsthand 1931-06 sale: Bo -> Ana",
