@@ -139,6 +139,14 @@ fn outline(lines: [Text]) -> List<Text> {
     .map(line => "{line.cut_text(" in ").0}")
 }
 
+// The headings of the conflicts other than overlaps, which follow from the spells.
+fn doubts_in(documents: [Text]) -> List<Text> {
+  printed_conflicts(documents)
+    .map(conflict => conflict.heading)
+    .filter(heading => not heading.ends_with(" at once:"))
+    .sorted()
+}
+
 // How a catalog retells a document.
 data Retelling {
   follows: Choice,  // It cites the catalog this far back, or else the document itself.
@@ -167,7 +175,7 @@ fn Retelling.catalog(self, number: Int, original: Int, sayings: [Said]) -> Text 
   text
 }
 
-test "ten catalogs that repeat a document change no spell, gap or count of sources" (
+test "ten catalogs that repeat a document change no spell, gap, count of sources or doubt" (
   draw: Draw,
   original: Choice,
   retellings: [Retelling; 10],
@@ -179,6 +187,8 @@ test "ten catalogs that repeat a document change no spell, gap or count of sourc
     expect outline(printed_section(world.documents() + catalogs, heading))
       == outline(printed_section(world.documents(), heading))
   }
+
+  expect doubts_in(world.documents() + catalogs) == doubts_in(world.documents())
 }
 
 fn share_a_document(world: World, a: Row, b: Row) -> Bool {
