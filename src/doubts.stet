@@ -5,7 +5,12 @@ import ./dossier { DocumentIndex, Dossier, Mention }
 import ./events { Event }
 
 // One version of an event, however many documents tell it. Some of them may tell less of it.
-pub data Account { period: Period, event: Event, mentions: List<Mention> }
+pub data Account {
+  period: Period,
+  event: Event,
+  mentions: List<Mention>,
+  readings: List<Event>,  // A transfer as it's told here, and as vaguer accounts fill in its names.
+}
 
 pub type Reason =
   | owner_after_parting(name: Text)
@@ -16,14 +21,35 @@ pub type Reason =
 
 pub data Doubt { reason: Reason, accounts: List<Account> }
 
+data Version { period: Period, event: Event }
+
+fn Version.implies(self, period: Period, event: Event) -> Bool {
+  @period.implies(period) and @event.implies(event)
+}
+
+// A mention that adds nothing to another is part of that one's account, so a copy that's vaguer, or
+// leaves out a name, neither raises a doubt nor settles one.
 fn accounts_of(dossier: Dossier) -> List<Account> {
-  var accounts = List<Account>()
+  var versions = List<Version>()
   for event, mentions in dossier.mentions.group_by(mention => mention.event) {
     // Nothing is joined here: a period only absorbs those that it implies.
-    for period in coverage.merge(mentions.map(mention => mention.period), (_, _) => true) {
-      told = mentions.filter(mention => period.implies(mention.period))
-      accounts.push(Account { period, event, mentions: told })
-    }
+    periods = coverage.merge(mentions.map(mention => mention.period), (_, _) => true)
+    versions.append(periods.map(period => Version { period, event }))
+  }
+
+  var accounts = List<Account>()
+  for version in versions {
+    Version { period, event } = version
+    if versions.any(other => other.implies(period, event) and other != version) { continue }
+    mentions = dossier.mentions.filter(mention => version.implies(mention.period, mention.event))
+    readings = versions
+      .filter(
+        other => event is :transfer(_, _)
+          and period.implies(other.period)
+          and other.event.implies(event)
+      )
+      .map(other => other.event)
+    accounts.push(Account { period, event, mentions, readings })
   }
 
   accounts
@@ -34,8 +60,12 @@ fn are_same(a: Str?, b: Str?) -> Bool { a is not none and a == b }
 fn are_different(a: Str?, b: Str?) -> Bool { a is not none and b is not none and a != b }
 
 fn Account.reverses(self, other: Account) -> Bool {
-  are_same(@event.former_owner(), other.event.new_owner())
-    and are_same(@event.new_owner(), other.event.former_owner())
+  @readings.any(
+    one => other.readings.any(
+      another => are_same(one.former_owner(), another.new_owner())
+        and are_same(one.new_owner(), another.former_owner())
+    )
+  )
 }
 
 // Whether someone who parted with the object in `away` got it again in `back`. If the dates leave

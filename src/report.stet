@@ -169,9 +169,8 @@ fn doubt_lines(dossier: Dossier, doubt: Doubt) -> List<Text> {
       "{ids(dossier, [citing])} cites {ids(dossier, [cited])}, which was written later."
   }
 
-  rows = doubt.accounts.flat_map(
-    account => quoted_rows(dossier, account.mentions, mention => mention.event.label())
-  )
+  mentions = doubt.accounts.flat_map(account => account.mentions)
+  rows = quoted_rows(dossier, mentions, mention => mention.event.label())
   [heading] + indented(aligned(rows))
 }
 
