@@ -52,6 +52,15 @@ test "a spell doesn't run on through someone else's turn" {
     == ["Ana 1950..1960 a", "Ana 1960..1970 a"]
 }
 
+test "joining leaves room for a turn that fits in only one place" {
+  text = """
+    document a 1970:; firsthand 1920..1931 holder: Ana; firsthand 1931-06..1931-12 holder: Ana
+    firsthand 1931-09..1940 holder: Ana; firsthand 1931 loan: Ana -> Bo
+    """
+
+  expect summary(:holder, text) == ["Ana 1920..1931 a", "Ana 1931-06..1940 a,a", "Bo 1931 a"]
+}
+
 test "a spell doesn't run on through its owner's own sale" {
   (mentions, expected) = each(
     (
