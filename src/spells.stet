@@ -112,8 +112,14 @@ spec fn stays_within(period: Period, mentions: [Mention]) -> Bool {
 fn periods_of(dossier: Dossier, role: Role, name: Str, mentions: [Mention]) -> List<Period> {
   claim every period in result { stays_within(period, mentions) }
 
-  coverage.merge(
+  // Periods that certainly overlap are joined first. Otherwise a turn might seem to fit after one
+  // of them, and lose its place before it.
+  unbroken = coverage.merge(
     mentions.map(mention => mention.period),
+    (earlier, later) => earlier.can_precede(later),
+  )
+  coverage.merge(
+    unbroken,
     (earlier, later) => dossier.mentions.any(
       other => comes_between(name, other, earlier, later)
         and other.event.shows_rival(name, role)
