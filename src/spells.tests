@@ -61,6 +61,16 @@ test "joining leaves room for a turn that fits in only one place" {
   expect summary(:holder, text) == ["Ana 1920..1931 a", "Ana 1931-06..1940 a,a", "Bo 1931 a"]
 }
 
+test "handing it over for one night isn't two holders at once" {
+  text = """
+    document a 1931:; firsthand 1931-03-10 holder: Ana; firsthand 1931-03-11 holder: Ana
+    document b 1931:; firsthand 1931-03-10 holder: Bo; firsthand 1931-03-11 holder: Bo
+    """
+
+  expect summary(:holder, text)
+    == ["Ana 1931-03-10 a", "Ana 1931-03-11 a", "Bo 1931-03-10 b", "Bo 1931-03-11 b"]
+}
+
 test "a spell doesn't run on through its owner's own sale" {
   (mentions, expected) = each(
     (
