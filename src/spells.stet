@@ -14,18 +14,6 @@ pub spec fn Spell.lists(self, name: Text, mention: Mention) -> Bool {
   @name == name and @mentions.has(mention) and @period.covers(mention.period)
 }
 
-// Whether someone else may have had a turn between two periods whose vague ends meet, as when a
-// museum holds it in 1950..1960 and 1960..1970, and an exhibition has it in 1960.
-fn comes_between(name: Str, other: Mention, earlier: Period, later: Period) -> Bool {
-  turn = other.period
-  if not (earlier.can_precede(later) and turn.fits_between(earlier, later)) { return false }
-
-  // Where the dates can't tell, a buyer's turn still follows the seller's.
-  ends_earlier = other.event.former_owner() == name and turn.implies(earlier)
-  starts_later = other.event.new_owner() == name and turn.implies(later)
-  (ends_earlier or not turn.can_precede(earlier)) and (starts_later or not later.can_precede(turn))
-}
-
 fn says_more(mention: Mention, than: Mention) -> Bool {
   mention.period.implies(than.period) and not than.period.implies(mention.period)
 }
@@ -55,6 +43,35 @@ fn find_original(dossier: Dossier, mention: Mention, others: [Mention]) -> Size?
 // Hearsay that adds nothing to its original mustn't reshape the history.
 fn is_echo(dossier: Dossier, mention: Mention) -> Bool {
   not mention.is_firsthand and dossier.mentions.any(original => copies(dossier, mention, original))
+}
+
+// Whether someone else may have had a turn between two periods whose ends meet, as when a museum
+// holds it in 1950..1960 and 1960..1970, and an exhibition has it in 1960.
+fn is_interrupted(dossier: Dossier, role: Role, name: Str, earlier: Period, later: Period) -> Bool {
+  if not earlier.can_precede(later) { return false }
+  turns = dossier.mentions.filter(
+    turn => turn.period.fits_between(earlier, later)
+      and turn.event.shows_rival(name, role)
+      and not is_echo(dossier, turn)
+  )
+
+  // Where the dates can't tell, a buyer's turn still follows the seller's.
+  after_earlier = turns.filter(
+    turn => not turn.period.can_precede(earlier)
+      or (turn.event.former_owner() == name and turn.period.implies(earlier))
+  )
+  before_later = turns.filter(
+    turn => not later.can_precede(turn.period)
+      or (turn.event.new_owner() == name and turn.period.implies(later))
+  )
+
+  // A turn may be told by one mention, or by two that name the same person.
+  after_earlier.any(
+    one => before_later.any(
+      other => one == other
+        or one.event.names(role).any(rival => rival != name and other.event.names(role).has(rival))
+    )
+  )
 }
 
 // Whether a sale would be at the end of its seller's period, or at the start of its buyer's.
@@ -118,14 +135,7 @@ fn periods_of(dossier: Dossier, role: Role, name: Str, mentions: [Mention]) -> L
     mentions.map(mention => mention.period),
     (earlier, later) => earlier.can_precede(later),
   )
-  coverage.merge(
-    unbroken,
-    (earlier, later) => dossier.mentions.any(
-      other => comes_between(name, other, earlier, later)
-        and other.event.shows_rival(name, role)
-        and not is_echo(dossier, other)
-    ),
-  )
+  coverage.merge(unbroken, (earlier, later) => is_interrupted(dossier, role, name, earlier, later))
 }
 
 fn spells_of(dossier: Dossier, role: Role, name: Str, mentions: [Mention]) -> List<Spell> {

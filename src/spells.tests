@@ -75,7 +75,7 @@ test "a spell doesn't run on through its owner's own sale" {
   (mentions, expected) = each(
     (
       "1931-05-02 sale: Ana -> Bo; firsthand 1931-05-03 sale: Bo -> Ana",
-      "Ana 1931-05-02 a|Ana 1931-05-03 a|Bo 1931-05-02..1931-05-03 a,a",
+      "Ana 1931-05-02 a|Ana 1931-05-03 a|Bo 1931-05-02 a|Bo 1931-05-03 a",
     ),
     (
       "1931-03 sale: Ana -> Bo; firsthand 1931 sale: Bo -> Ana; firsthand 1931..1940 owner: Ana",
