@@ -53,6 +53,17 @@ test "a holder and a borrower at once are both named, and both keep their spells
 expect write(dossier_of("document a 1931:; cites: b; document b 1970:"))
   .contains("a cites b, which was written later.")
 
+test "citing a later document through a lost one is a conflict too" {
+  documents: List<Text> = [
+    "document a 1931-03:; cites: note; secondhand 1930 owner: Ana",
+    "document note {each("", "1931")}:; cites: b",
+    "document b 1931-09:; firsthand 1930 owner: Ana",
+  ]
+
+  expect printed_section(documents, "CONFLICTS")
+    == ["  a indirectly cites b, which was written later."]
+}
+
 test "a dossier with no documents is all gap" {
   expect write(dossier_of(""))
     .starts_with("Head\n\nEARLIEST FIRSTHAND RECORD\n  None.\n\nOWNERSHIP\n  GAP throughout\n")
