@@ -454,6 +454,31 @@ test "a conflict quotes a document only for what that document says" (draw: Draw
   }
 }
 
+fn draws_on_later(world: World, from: Int, to: Int) -> Bool {
+  world.lineage(from).has(to)
+    and world.date_of(from) is some(written)
+    and world.date_of(to) is some(later)
+    and written.last < later.first
+}
+
+test "each chain of citations that runs forward in time has a part reported" (draw: Draw) {
+  world = draw.world()
+  reported = printed_conflicts(world.documents()).filter_map(conflict => {
+    words = (try conflict.heading.strip_suffix(", which was written later.")).words().list()
+    (try words[0][1..].to_int(), try words[words.size - 1][1..].to_int())
+  })
+
+  expect reported.all(((citing, cited)) => draws_on_later(world, citing, cited))
+  for from in 0..8 {
+    for to in 0..8 {
+      if not draws_on_later(world, from, to) { continue }
+      expect reported.any(
+        ((citing, cited)) => world.lineage(from).has(citing) and world.lineage(cited).has(to)
+      )
+    }
+  }
+}
+
 test "the order of the documents doesn't matter" (draw: Draw) {
   world = draw.world()
   expect printed(world.documents().reversed()) == printed(world.documents())
