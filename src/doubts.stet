@@ -156,14 +156,31 @@ fn unexplained_lender(loan: Account, accounts: [Account]) -> Doubt? {
   raise(:unexplained_lender(name), loan, owners)
 }
 
+// The later documents that one cites, directly or through others that could be of its own date. A
+// document that's certainly older answers for its own citations.
+fn later_sources(dossier: Dossier, citing: DocumentIndex) -> List<DocumentIndex> {
+  written = dossier.documents[citing].written else return []
+  var later = List<DocumentIndex>(), waiting: List<DocumentIndex> = [citing]
+  var is_seen = List.filled(dossier.documents.size, false)
+  while waiting.pop() is some(via) {
+    for cited in dossier.documents[via].cites {
+      if replace(edit is_seen[cited], true) { continue }
+      match dossier.documents[cited].written {
+        some(date) if written.is_before(date) => later.push(cited)
+        some(date) if date.is_before(written) => {}
+        else => waiting.push(cited)
+      }
+    }
+  }
+
+  later
+}
+
 fn late_citations(dossier: Dossier) -> List<Doubt> {
   var doubts = List<Doubt>()
-  for citing, document in dossier.documents {
-    written = document.written else continue
-    for cited in document.cites {
-      if dossier.documents[cited].written is some(later) and written.is_before(later) {
-        doubts.push(Doubt { reason: :cites_later_document(citing, cited), accounts: [] })
-      }
+  for citing in 0..dossier.documents.size {
+    for cited in later_sources(dossier, citing) {
+      doubts.push(Doubt { reason: :cites_later_document(citing, cited), accounts: [] })
     }
   }
 

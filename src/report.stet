@@ -165,8 +165,10 @@ fn doubt_lines(dossier: Dossier, doubt: Doubt) -> List<Text> {
     :owner_before_acquiring(name) => "{name} is said to have owned it before acquiring it:"
     :transfers_disagree => "Accounts of a transfer disagree:"
     :unexplained_lender(name) => "{name} is said to have lent it while someone else owned it:"
-    :cites_later_document(citing, cited) =>
-      "{ids(dossier, [citing])} cites {ids(dossier, [cited])}, which was written later."
+    :cites_later_document(citing, cited) => {
+      verb = if dossier.documents[citing].cites.has(cited) { "cites" } else { "indirectly cites" }
+      "{ids(dossier, [citing])} {verb} {ids(dossier, [cited])}, which was written later."
+    }
   }
 
   mentions = doubt.accounts.flat_map(account => account.mentions)
