@@ -50,3 +50,9 @@ test "sales on one date are chained from seller to buyer" {
   expect owners("1931 sale: Bo -> Ana; 1931 sale: Ana -> Bo; 1931..1940 owner: Cy")
     == "(,1931) Ana Bo Cy (1940,)"
 }
+
+test "a chain of sales puts no spell ahead of one that's certainly earlier" {
+  sales = "1931 sale: Ana -> Bo; 1931 sale: Bo -> Cy"
+  expect owners("{sales}; 1931-06 owner: Ana; 1931-03..1931-06 owner: Cy")
+    == "(,1931-03) Bo Cy Ana (1931-06,)"
+}
