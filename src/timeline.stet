@@ -13,6 +13,19 @@ fn sort_key(period: Period) -> (Int, Int) {
   (min(period.start.last, period.end.first), max(period.start.last, period.end.first))
 }
 
+fn has_to_precede(a: Spell, b: Spell) -> Bool {
+  a.period.can_precede(b.period) and not b.period.can_precede(a.period)
+}
+
+// Whether no spell comes after one that it has to precede.
+spec fn is_by_date(order: [Size], spells: [Spell]) -> Bool {
+  every later in 0..order.size {
+    every earlier in 0..later {
+      not has_to_precede(spells[order[later]], spells[order[earlier]])
+    }
+  }
+}
+
 fn passes_to(seller: Spell, buyer: Spell) -> Bool {
   seller.period.can_precede(buyer.period)
     and buyer.mentions.any(
@@ -24,6 +37,7 @@ fn passes_to(seller: Spell, buyer: Spell) -> Bool {
 // Sorts by date. Where the dates leave the order open, a seller comes before the buyer.
 fn in_order(spells: [Spell]) -> List<Size> {
   claim every at in 0..spells.size { result.has(at) }
+  claim (every at in result { at < spells.size }) and is_by_date(result, spells)
 
   var waiting = List.filled_by(spells.size, at => Size(at))
   waiting.sort_by(at => (sort_key(spells[at].period), spells[at].name[..]))
