@@ -50,14 +50,20 @@ fn in_order(spells: [Spell]) -> List<Size> {
   var order = List<Size>(), is_placed = List.filled(spells.size, false)
   while not waiting.is_empty() {
     invariant every at in 0..spells.size { order.has(at) or waiting.has(at) }
+    invariant every at in waiting { at < spells.size }, every at in order { at < spells.size }
+    invariant is_by_date(waiting, spells), is_by_date(order, spells)
+    invariant every placed in order {
+      every at in waiting { not has_to_precede(spells[at], spells[placed]) }
+    }
 
     earliest = spells[waiting[0]].period
     ready = waiting.find_where(
       at => (at == waiting[0] or spells[at].period.can_precede(earliest))
         and sellers[at].all(seller => is_placed[seller])
+        and not waiting.any(other => has_to_precede(spells[other], spells[at]))
     )
 
-    // If the sales go in a circle then none is ready, and the dates decide.
+    // If the sales go in a circle, or against the dates, then none is ready, and the dates decide.
     next = waiting.remove(ready else 0)
     is_placed[next] = true
     order.push(next)
