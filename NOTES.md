@@ -12,6 +12,19 @@
   periods. The same goes for "corroborated".
 - **What is "its time", for the oldest claim with no firsthand record from its time?** Taken as the
   time when it begins. So 1910..1931 is listed there, even beside a letter written in 1931.
+- **Should a sale be doubted if every day that it could mean fails, each for its own reason?** Taken
+  as no. "1931 sale: Ana -> Bo", with Bo the owner in 1931-03 and Ana in 1931-09, raises no conflict.
+  Finding it would take a search of all the orders that the dates allow.
+- **Should a circle of sales within one year be doubted?** Taken as yes. If Ana sells to Bo, Bo to Cy
+  and Cy to Ana, all "in 1931", she's taken to have bought and then sold, so owning it in 1940 is a
+  conflict. So may be a second sale between the same two, as "1931" is taken for that of 1931-03.
+- **When must a lender have had it?** Taken as at any time during the loan. So Bo's loan of
+  1930..1950 passes if he owned it in 1950, though Ana did until 1940. And with no record of Bo, a
+  loan from 1931 is doubted beside Ana's 1920..1931. The alternative is to judge the loan's start.
+- **Is a witness to 1920..1940 a source, if it cites one to 1920..1931 and 1931..1940?** Taken as no,
+  though it alone speaks for June 1931. Nor is a copy of 1920..1940 said to add dates to those.
+- **Are "J.P. Morgan" and "J. P. Morgan" one name?** Taken as no, so they can conflict. Ignoring all
+  spaces would make one person of Ann Aross and Anna Ross, with no warning.
 - **Are dates such as "the 1960s" or "about 1930" needed?** Only a year, a month or a day is read.
 
 ## Rules that must always hold
@@ -23,18 +36,23 @@
 6. Neither hearsay nor a later recollection makes the earliest firsthand record look older.
 7. No day is called firsthand unless a witness certainly speaks for it, or corroborated unless two
    independent sources do.
+8. No conflict quotes a document for dates that it doesn't give.
 
 ## Other rules
 - A document can't speak for a time after it was written. Such a mention is refused, even the agreed
-  end of a loan, and "1931" in a letter of March 1931 means no later than March.
-- Names that differ only in case or spacing are one name, printed as it was first spelled. Joint
-  owners have to be entered under one name.
+  end of a loan, and "1931" in a letter of March 1931 means no later than March, though it's still
+  printed as "1931". A period with one end inside the other, as in 1931..1931-05, is read as 1931-05.
+- Names that differ only in case, or in how wide their spaces are, are one name, printed as it was
+  first spelled. Joint owners have to be entered under one name.
 - Periods join if their ends could be the same day, or are consecutive days. So 1920..1931 joins
   1931..1940, unless someone else had a turn in 1931, but it leaves a gap before 1932..1940.
+  An unnamed buyer or borrower has a turn too, and a buyer's turn follows the seller's.
 - An exact date absorbs a vague one. A vague mention that suits several spells is listed under one:
   its original's if it's a copy, or else the best match, or else the first.
 - A copy cites its original, directly or not, and says no more than it does: "1931 owner: Bo" copies
   a sale to Bo in 1931. Secondhand copies change no spell, gap or count of sources.
+- In a conflict, a mention that says no more than another is taken to tell of the same event, whether
+  or not it cites it. So "sale: Ana -> ?" beside "sale: Ana -> Bo" isn't a second sale.
 - To tell whether one witness saw more than another, each one's periods are joined as a spell's are,
   but without regard to anyone else's turn.
 - Of documents that cite each other in a circle, a witness is the original, or else the oldest.
@@ -42,4 +60,5 @@
   hearsay about the rest corroborates nothing.
 - If dates can't settle which firsthand record is the earliest, all that could be are printed. Any
   claim that reaches further back than theirs is not a record of that time, and the oldest is shown.
+- A line ends with LF or CR LF. Any other break, such as a lone CR, is read as a space.
 - A citation of a document that isn't in the dossier is refused. Only one mistake is reported a run.

@@ -56,12 +56,12 @@ For that dossier, the spell of ownership is:
   sources both do. Only what's certain counts: `1920..1931` speaks for 1925, but not for June 1931.
 - A **gap** is a time for which no owner, or no holder, is documented.
 - A deal that names no owner or holder, such as `sale: ? -> ?` or `loan: A -> ?`, is in no spell and
-  closes no gap. It's listed in a section of its own, and it's still a conflict to find such a sale
-  in the middle of an owner's spell, or such a loan in the middle of the lender's custody.
-- **Conflicts** are two owners or holders at once, owning it after parting with it or before
-  acquiring it, rival accounts of a transfer, lending what someone else owned without holding it,
-  and citing a later document. A missing document may explain some. The program never picks a side,
-  and quotes each document with its own dates.
+  closes no gap. It's listed in a section of its own.
+- **Conflicts** are two owners or holders at once, even if one is unnamed, owning it after parting
+  with it or before acquiring it, rival accounts of a transfer, lending what someone else owned
+  without holding it, and citing a later document, even through others. A missing document may
+  explain some. The program never picks a side, and quotes each document with its own dates.
+  "None" doesn't show that the dates can all be true: see the questions in [NOTES.md](NOTES.md).
 
 ## How far it's checked
 
@@ -74,24 +74,28 @@ count of sources. They cover every run that finishes.
   says "1 independent source". The letter may be lost.
 - For any spell, that line gives the number of its sources. No two of those are in one document,
   neither is hearsay that leads to the other, and they aren't both hearsay that leads to a third.
-- An account that cites none of the others is always in a source, and accounts are counted as one
-  only if they're hearsay that shared documents link.
+- The search for originals keeps every account that cites none of the others, and the step that
+  groups them joins only hearsay that shared documents link.
 
-Only tested: that a vague copy goes in its original's spell, that copies change no spell, and when a
-witness who cites another counts as a repeat.
+Only tested: that the count comes from those two steps, and so isn't too low, that a vague copy goes
+in its original's spell, that copies change no spell, and when a witness who cites another counts as
+a repeat.
 
 **Spells and gaps.** Proved:
 - Each mention is in a spell for each name that it's evidence for, with a source or as a repeat. A
-  spell has no other mentions, so no loan is behind a spell of ownership.
-- A spell has no day that none of that name's mentions could include. A vague mention that an exact
-  one absorbs doesn't count, so a bare 1931 can't bridge 1931-01 and 1931-12. All that joining makes
-  certain is the time between two vague ends that could be the same day.
+  spell has no other mentions, so no loan is behind a spell of ownership. The deals that are listed
+  apart are exactly those that are evidence for no name.
+- A spell has no day that none of that name's mentions could include. A vague mention doesn't count
+  if an exact one for that name absorbs it, so a bare 1931 can't bridge 1931-01 and 1931-12.
+- Joining periods makes no time certain, except between two vague ends that could be the same day.
 - A day that no spell could include is in a gap, a day that one must include isn't, and the timeline
   drops no spell.
+- Sorting puts no spell after one that it has to precede.
 
-Only tested: that periods which meet do join, that someone else's turn keeps them apart, the order
-of the spells, and that loans leave the whole ownership section the same. Checked on every run: no
-spell is without a document.
+Only tested: that periods which meet do join, that someone else's turn keeps them apart, that one
+name's vague date bridges no gap beside another's exact one, which gaps a spell is printed between,
+and that loans leave the whole ownership section the same. Checked on every run: no spell is without
+a document.
 
 **What a researcher quotes.** Proved:
 - No date is found to be firsthand unless a witness speaks for it, or corroborated unless two
@@ -104,10 +108,13 @@ spell is without a document.
 
 **Conflicts.** Proved: two spells are found to overlap exactly when their names differ and each
 certainly began before the other ended. So if two mentions give two owners at once, or two holders
-or borrowers, a pair of spells is found that names both. The other conflicts are only tested.
+or borrowers, a pair of spells is found that names both. The other conflicts, including those with
+someone unnamed, are only tested.
 
 Reading the dossier, which includes looking up the cited ids, and printing the report are only
-tested. Generated dossiers have undated documents, dates cut short by their document's own, and
-citations in circles. Tests read their reports back, and compare the counts of sources, the gaps,
-what's firsthand or corroborated, the overlaps and the oldest claim with a plain model. They also
-add ten catalogs, which copy through each other and through lost notes, and blur what they copy.
+tested. Generated dossiers have undated documents, unnamed sides, dates cut short by their
+document's own, and citations in circles. Tests read their reports back, and compare the counts of
+sources, the gaps, what's firsthand or corroborated, the overlaps, what conflicts quote and the
+oldest claim with a plain model. They also add ten catalogs, which copy through each other and
+through lost notes, and blur what they copy. Other dossiers are written from a true history of
+sales, and must show no conflict.
