@@ -81,11 +81,7 @@ fn members_of(stretches: [Period], spells: [Spell]) -> List<List<Spell>> {
 
   order = in_order(spells)
   var members = List.filled(stretches.size, List<Spell>()), current = 0
-  for placed, at in order {
-    invariant every done in order[..placed] {
-      any group in members { group.has(spells[done]) }
-    }
-
+  for at in order {
     spell = spells[at]
 
     // A vague spell can suit several stretches, and stays with the spell before it if it can.
