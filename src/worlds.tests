@@ -224,7 +224,7 @@ pub fn Draw.world(self) -> World {
   }
 }
 
-fn pick<T: Copy>(edit rng: random.Rng, choices: [T]) -> T { choices[rng.below(choices.size)] }
+pub fn pick<T: Copy>(edit rng: random.Rng, choices: [T]) -> T { choices[rng.below(choices.size)] }
 
 fn crowded_world(seed: u64) -> World {
   var rng = random.new(seed)

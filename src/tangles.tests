@@ -1,0 +1,153 @@
+// Small dossiers whose mentions often contradict each other, and a plain model of the doubts that
+// they should raise. Like worlds.tests, the model uses none of the program's code.
+import random
+import ./printouts { cells, printed_conflicts, printed_section, span_of }
+import ./worlds { Days, Kind, Person, Said, Span, World, Written, calendar, pick, sample_days }
+
+// Most doubts take three or four mentions that line up, so each seed gives many dossiers.
+fn tangles(seed: u64, kinds: [Kind]) -> List<World> {
+  var rng = random.new(seed), worlds = List<World>()
+  for _ in 0..20 {
+    var world = World { sayings: [], citations: [], written: [Written.long_after; 7] }
+    for _ in 0..3 + rng.below(4) {
+      world.sayings.push(Said {
+        document: 0,
+        is_firsthand: rng.below(2) == 0,
+        from: rng.below(calendar.size),
+        to: rng.below(calendar.size),
+        kind: pick(edit rng, kinds),
+        who: pick(edit rng, Person.all),
+        other: pick(edit rng, Person.all),
+        omits_receiver: rng.below(8) == 0,
+      })
+    }
+
+    worlds.push(world)
+  }
+
+  worlds
+}
+
+// What a mention tells. The receiver of an "owner:" or a "holder:" is the one that it names.
+data Told { span: Span, kind: Kind, giver: Person?, receiver: Person?, row: Text }
+
+fn all_told(world: World) -> List<Told> {
+  world.sayings.map(said => Told {
+    span: world.span(said),
+    kind: said.kind,
+    giver: if said.kind is :sale | :loan and said.other != said.who { said.other } else { none },
+    receiver: if said.is_to_unnamed() { none } else { said.who },
+    row: "{world.span(said).label()} {said.event()}",
+  })
+}
+
+fn Told.shows(self, person: Person, role: Kind) -> Bool {
+  @kind.role() == role and (@receiver == person or (@kind == :sale and @giver == person))
+}
+
+fn Told.shows_an_owner(self) -> Bool { Person.all.any(person => @shows(person, :owner)) }
+
+fn Told.names_all_of(self, other: Told) -> Bool {
+  if other.kind is :owner | :holder and other.receiver is some(person) {
+    return @shows(person, other.kind)
+  }
+
+  @kind == other.kind
+    and (other.giver is none or other.giver == @giver)
+    and (other.receiver is none or other.receiver == @receiver)
+}
+
+fn Told.says_all_of(self, other: Told) -> Bool {
+  @names_all_of(other)
+    and @span.start.last <= other.span.start.last
+    and other.span.end.first <= @span.end.first
+}
+
+// Of two that say the same, the one with the more exact dates stands for both.
+fn Told.absorbs(self, other: Told) -> Bool {
+  is_more_exact =
+    (-@span.start.first, @span.end.last) < (-other.span.start.first, other.span.end.last)
+  @says_all_of(other) and (is_more_exact or not other.says_all_of(self))
+}
+
+// The mentions that the rest add nothing to.
+fn fullest(world: World) -> List<Told> {
+  told = all_told(world)
+  Set.of(told.filter(one => not told.any(other => other.absorbs(one)))).keys()
+}
+
+fn Span.may_share_a_day(self, other: Span) -> Bool {
+  sample_days.any(day => @may_include(day) and other.may_include(day))
+}
+
+// A conflict, with the dates and the event of each row, sorted.
+data Finding { heading: Text, rows: List<Text> }
+
+Finding is Ordered
+
+// Each mention is quoted along with those that add nothing to it.
+fn finding(world: World, heading: Str, quoted: [Told]) -> Finding {
+  rows = all_told(world).filter(told => quoted.any(full => full.says_all_of(told)))
+  Finding { heading, rows: Set.of(rows.map(told => told.row)).keys().sorted() }
+}
+
+fn printed_findings(world: World, ending: Str) -> List<Finding> {
+  printed_conflicts(world.documents())
+    .filter(conflict => conflict.heading.ends_with(ending))
+    .map(conflict => Finding {
+      heading: conflict.heading,
+      rows: conflict.rows.map(row => cells(row).first_items(2).join(" ")).sorted(),
+    })
+    .sorted()
+}
+
+// New Year is the only turn of a month at which two of the calendar's dates meet.
+fn day_before(day: Int) -> Int {
+  if day % 1_00_00 == 1_01 { day - 1_00_00 + 11_30 } else { day - 1 }
+}
+
+// Whether a printed spell of someone else's certainly began before a date and ended after it.
+fn was_anothers(world: World, lender: Person, date: Days) -> Bool {
+  printed_section(world.documents(), "OWNERSHIP").any(line => {
+    [dates, name] = cells(line) else return false
+    span = span_of(dates)
+    name != lender.name and span.start.last < date.first and date.last < span.end.first
+  })
+}
+
+// The owners that a loan is quoted against, which are none if it isn't doubted.
+fn owners_against(world: World, loan: Told, lender: Person) -> List<Told> {
+  told = fullest(world)
+  owned = told.filter(one => one.shows(lender, :owner)).map(one => one.span)
+  held = told.filter(one => one.shows(lender, :holder)).map(one => one.span)
+  start = loan.span.start
+  owners = told.filter(one => one.shows_an_owner() and one.span.may_share_a_day(loan.span))
+  if not (owned + held).any(span => span.may_share_a_day(loan.span))
+      and not held.any(span => span.end.first == day_before(start.last)) {
+    return owners
+  }
+
+  outset = Span { start, end: start }
+  may_have_had_it = (owned + held).any(span => span.may_share_a_day(outset))
+    or held.any(span => span.may_include(day_before(start.first)))
+  if may_have_had_it or not was_anothers(world, lender, start) { return [] }
+  owners.filter(one => one.span.may_share_a_day(outset))
+}
+
+test "a loan is doubted if the lender never had it, or if it was another's at the start" (
+  seed: u64,
+) {
+  ending = "is said to have lent it while someone else owned it:"
+  for world in tangles(seed, [:loan, :loan, :owner, :owner, :owner, :holder, :sale]) {
+    var expected = List<Finding>()
+    for loan in fullest(world) {
+      (:loan, some(lender)) = (loan.kind, loan.giver) else continue
+      owners = owners_against(world, loan, lender)
+      if not owners.is_empty() {
+        expected.push(finding(world, "{lender.name} {ending}", [loan] + owners))
+      }
+    }
+
+    expect printed_findings(world, ending) == expected.sorted()
+  }
+}
