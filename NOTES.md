@@ -1,6 +1,10 @@
 # Notes
 
 ## Open questions
+- **Does custody until 1964 excuse the start of a loan from 1965?** Taken as yes, since it could have
+  ended the day before. But a loan with no other record of its lender is doubted unless those two are
+  exact days. So Bo's loan of 1965..1974 can be doubted where one of 1965..1980 passes, if he bought
+  it in 1975. Asking for exact days in both rules would close that.
 - **Is a lender the owner?** Taken as no, since a dealer can lend what a client owns. If a credit
   line shows ownership too, the researcher enters that as a mention of its own.
 - **Do a purchase and a later sale by one person document the years between?** Taken as no. Those
@@ -18,9 +22,6 @@
 - **Should a circle of sales within one year be doubted?** Taken as yes. If Ana sells to Bo, Bo to Cy
   and Cy to Ana, all "in 1931", she's taken to have bought and then sold, so owning it in 1940 is a
   conflict. So may be a second sale between the same two, as "1931" is taken for that of 1931-03.
-- **When must a lender have had it?** Taken as at any time during the loan. So Bo's loan of
-  1930..1950 passes if he owned it in 1950, though Ana did until 1940. And with no record of Bo, a
-  loan from 1931 is doubted beside Ana's 1920..1931. The alternative is to judge the loan's start.
 - **Is a witness to 1920..1940 a source, if it cites one to 1920..1931 and 1931..1940?** Taken as no,
   though it alone speaks for June 1931. Nor is a copy of 1920..1940 said to add dates to those.
 - **Are "J.P. Morgan" and "J. P. Morgan" one name?** Taken as no, so they can conflict. Ignoring all
@@ -37,6 +38,8 @@
 7. No day is called firsthand unless a witness certainly speaks for it, or corroborated unless two
    independent sources do.
 8. No conflict quotes a document for dates that it doesn't give.
+9. If someone is said to have lent it from a time when it was certainly another's, with no record
+   that they had it then, I'm told, however long the loan ran.
 
 ## Other rules
 - A document can't speak for a time after it was written. Such a mention is refused, even the agreed
@@ -53,6 +56,15 @@
   a sale to Bo in 1931. Secondhand copies change no spell, gap or count of sources.
 - In a conflict, a mention that says no more than another is taken to tell of the same event, whether
   or not it cites it. So "sale: Ana -> ?" beside "sale: Ana -> Bo" isn't a second sale.
+- A loan is doubted if someone else could have owned it during the loan, and no mention could have
+  the lender owning or holding it during the loan, or certainly has them holding it the day before.
+  So with no record of Bo, his loan from 1931 is doubted beside Ana's 1920..1931. The rows are the
+  loan, and the mentions of an owner that could share a day with it.
+- Any other loan is doubted if someone else's spell of ownership certainly began before its first
+  date and ended after it, and no mention could have the lender owning or holding it on a day that
+  the first date could mean, or holding it the day before. The rows are the loan, and the mentions of
+  an owner that could include its first date. A loan within a longer one between the same two counts
+  as that one, so only the longer one's first date is judged.
 - To tell whether one witness saw more than another, each one's periods are joined as a spell's are,
   but without regard to anyone else's turn.
 - Of documents that cite each other in a circle, a witness is the original, or else the oldest.

@@ -59,7 +59,7 @@ For that dossier, the spell of ownership is:
   closes no gap. It's listed in a section of its own.
 - **Conflicts** are two owners or holders at once, even if one is unnamed, owning it after parting
   with it or before acquiring it, rival accounts of a transfer, lending what someone else owned
-  without holding it, and citing a later document, even through others. A missing document may
+  without holding it, even if the lender got it later in the loan, and citing a later document, even through others. A missing document may
   explain some. The program never picks a side, and quotes each document with its own dates.
   "None" doesn't show that the dates can all be true: see the questions in [NOTES.md](NOTES.md).
 

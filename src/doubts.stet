@@ -3,6 +3,7 @@ import ./coverage
 import ./dates { Period }
 import ./dossier { DocumentIndex, Dossier, Mention }
 import ./events { Event }
+import ./spells { Spell }
 
 // One version of an event, however many documents tell it. Some of them may tell less of it.
 pub data Account {
@@ -156,6 +157,31 @@ fn unexplained_lender(loan: Account, accounts: [Account]) -> Doubt? {
   raise(:unexplained_lender(name), loan, owners)
 }
 
+// A loan begins in the middle of another's spell of ownership. That the lender had it later in the
+// loan is no excuse.
+fn back_dated_loan(loan: Account, accounts: [Account], ownership: [Spell]) -> Doubt? {
+  :loan(parties) = loan.event else return none
+  name = try parties.giver
+  outset = Period.at(loan.period.start)
+  if not ownership.any(spell => spell.period.clashes_with(outset) and spell.name != name) {
+    return none
+  }
+
+  at_outset = accounts.filter(other => other.period.may_overlap(outset))
+  if at_outset.any(other => other.event.has_owner(name)) { return none }
+
+  // Unlike `coverage.meets`, this lets custody until 1964 lead to a loan from 1965.
+  may_have_held_it = accounts.any(
+    other => outset.start.first <= other.period.end.last + 1
+      and not outset.end.is_before(other.period.start)
+      and other.event.names(:holder).has(name)
+  )
+  if may_have_held_it { return none }
+
+  owners = at_outset.filter(other => not other.event.names(:owner).is_empty())
+  raise(:unexplained_lender(name), loan, owners)
+}
+
 // The later documents that one cites, directly or through others that could be of its own date. A
 // document that's certainly older answers for its own citations.
 fn later_sources(dossier: Dossier, citing: DocumentIndex) -> List<DocumentIndex> {
@@ -187,13 +213,16 @@ fn late_citations(dossier: Dossier) -> List<Doubt> {
   doubts
 }
 
-pub fn find(dossier: Dossier) -> List<Doubt> {
+// `ownership` is the dossier's spells of ownership.
+pub fn find(dossier: Dossier, ownership: [Spell]) -> List<Doubt> {
   accounts = accounts_of(dossier)
   var doubts = List<Doubt>()
   for at, account in accounts {
     if owner_after_parting(account, accounts) is some(doubt) { doubts.push(doubt) }
     if owner_before_acquiring(account, accounts) is some(doubt) { doubts.push(doubt) }
-    if unexplained_lender(account, accounts) is some(doubt) { doubts.push(doubt) }
+    lending =
+      unexplained_lender(account, accounts) else back_dated_loan(account, accounts, ownership)
+    if lending is some(doubt) { doubts.push(doubt) }
     versions = accounts[at + 1..].filter(other => transfers_disagree(account, other, accounts))
     if raise(:transfers_disagree, account, versions) is some(doubt) { doubts.push(doubt) }
   }

@@ -1,8 +1,10 @@
 import ./samples { dossier_of, dossier_of_mentions }
 
-fn reasons(mentions: Str) -> List<Reason> {
-  find(dossier_of_mentions(mentions)).map(doubt => doubt.reason)
+fn reasons_in(dossier: Dossier) -> List<Reason> {
+  find(dossier, spells.find(dossier, :owner)).map(doubt => doubt.reason)
 }
+
+fn reasons(mentions: Str) -> List<Reason> { reasons_in(dossier_of_mentions(mentions)) }
 
 test "a story that hangs together raises no doubt" {
   mentions = each(
@@ -31,6 +33,46 @@ test "a lender may have held it until the day before the loan" {
   expect reasons("{held}; 1930-05-02..1931 loan: Dealer -> Museum").is_empty()
   expect reasons("{held}; 1930-05-03..1931 loan: Dealer -> Museum")
     == [:unexplained_lender("Dealer")]
+}
+
+// Bo has it by the end of the loan, so only its start can be doubted.
+fn is_back_dated(start: Str, others: Str) -> Bool {
+  reasons("{start}..1980 loan: Bo -> Museum; 1980 holder: Bo; {others}")
+    .has(:unexplained_lender("Bo"))
+}
+
+test "a loan is back-dated only if another's spell certainly began before it and ended after" {
+  expect is_back_dated("1965", "1964-12-31..1966-01-01 owner: Ana")
+  expect is_back_dated("1965-03-10", "1965-03-09..1965-03-11 owner: Ana")
+  expect not is_back_dated("1965", "{each("1965-01-01..1975", "1960..1965-12-31")} owner: Ana")
+  expect not is_back_dated("1965-03-10", "{each("1965..1975", "1960..1965")} owner: Ana")
+  expect not is_back_dated("1965", each("1960..1975 holder: Ana", "1966..1975 owner: Ana"))
+}
+
+test "a loan isn't back-dated if the lender could have had it on its first date" {
+  had_it = each(
+    "1965 owner: Bo",
+    "1965-03-01 sale: Bo -> ?",
+    "1965-03-31 gift: ? -> Bo",
+    "1965-03-31 holder: Bo",
+    "1962..1965-02-28 holder: Bo",
+    "1962..1965-02 loan: Ana -> Bo",
+  )
+
+  expect not is_back_dated("1965-03", "1960..1975 owner: Ana; {had_it}")
+}
+
+test "a loan is back-dated though the lender had it just before its first date, or just after" {
+  had_it = each(
+    "1965-02-28 owner: Bo",
+    "1965-04-01 owner: Bo",
+    "1962..1965-02-27 holder: Bo",
+    "1965-04-01 holder: Bo",
+    "1965-03 holder: Cy",
+    "1965 owner: Bo; 1965-12 sale: Ana -> Bo",  // The vague mention counts as the exact one.
+  )
+
+  expect is_back_dated("1965-03", "1960..1975 owner: Ana; {had_it}")
 }
 
 test "owning it after selling it is doubted once, however often the sale is told" {
@@ -63,5 +105,5 @@ test "a dealer's purchase in the year of a sale doesn't count as buying it back"
 
 expect reasons("1920..1940 owner: Ana; 1930 loan: Bo -> Museum") == [:unexplained_lender("Bo")]
 
-expect find(dossier_of("document a 1931:; cites: b; document b 1970:")).map(doubt => doubt.reason)
+expect reasons_in(dossier_of("document a 1931:; cites: b; document b 1970:"))
   == [:cites_later_document(0, 1)]

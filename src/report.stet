@@ -218,7 +218,7 @@ pub fn write(dossier: Dossier) -> Text {
   venues = spells.find(dossier, :venue)
   conflicts = overlap_lines(dossier, :owner, owners)
     + overlap_lines(dossier, :holder, holders)
-    + doubts.find(dossier).flat_map(doubt => doubt_lines(dossier, doubt))
+    + doubts.find(dossier, owners).flat_map(doubt => doubt_lines(dossier, doubt))
 
   lines = paragraphs([
     [dossier.object],

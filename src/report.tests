@@ -169,6 +169,24 @@ test "a loan from the middle of a spell is doubted, though no one mention spans 
   ]
 }
 
+test "a doubted loan is printed once, with the owners of all its time if the lender never had it" {
+  documents: List<Text> = [
+    "document a 1990:; firsthand 1960..1975 owner: Ana; firsthand 1978 owner: Cy",
+    "document b 1990:; secondhand 1965..1980 loan: Bo -> Museum; secondhand 1970 owner: Ana",
+  ]
+
+  at_outset: List<Text> = [
+    "  Bo is said to have lent it while someone else owned it:",
+    "    1965..1980  loan: Bo -> Museum  according to b",
+    "    1960..1975  owner: Ana          according to a",
+    "    1970        owner: Ana          according to b",
+  ]
+
+  expect printed_section(documents, "CONFLICTS")
+    == at_outset + ["    1978        owner: Cy           according to a"]
+  expect printed_section(documents + ["secondhand 1980 owner: Bo"], "CONFLICTS") == at_outset
+}
+
 test "a loan may begin in the year that someone else's spell ends" {
   documents: List<Text> = [
     "document letter 1965:; firsthand 1960..1965 owner: Ana",
