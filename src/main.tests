@@ -44,3 +44,34 @@ test "a damaged dossier is refused or reported on, without a panic" (position: u
   parsed = Dossier.parse(input) catch _ { return }
   expect report.write(parsed).contains("\nOWNERSHIP\n")
 }
+
+test "a pasted dossier loses no line, whichever breaks it has" with scenarios {
+  pasted = "object: Bronze mirror\r# Pasted from several places.\u{2028}"
+    + "document letter 1931: Ana to her brother\u{B}firsthand 1925..1931 owner: Ana\r\n"
+    + "document catalog 1985: Sale catalog\u{85}cites: letter\u{C}"
+    + "secondhand 1931 owner: Ana\u{2029}firsthand 1985 sighting: Marlow's rooms\r"
+  typed = """
+    object: Bronze mirror
+    document letter 1931: Ana to her brother
+    firsthand 1925..1931 owner: Ana
+    document catalog 1985: Sale catalog
+    cites: letter
+    secondhand 1931 owner: Ana
+    firsthand 1985 sighting: Marlow's rooms
+    """
+
+  with_tool(() => {
+    expect run_command("", input: pasted) == run_command("", input: typed)
+    expect run_command("", input: example.utf8_lossy().replace("\n", "\r"))
+      == CommandResult { stdout: example_report.utf8_lossy() }
+  })
+}
+
+test "every break counts toward a mistake's line number" with scenarios {
+  input = "object: Bronze mirror\r\n\rdocument letter 1931: A letter\u{2028}"
+    + "firsthand 1950 owner: Ana\n"
+  stderr = "provenance: line 4: a document of 1931 can't be evidence for 1950\n"
+  with_tool(() => {
+    expect run_command("", input) == CommandResult { exit_code: 1, stderr }
+  })
+}
