@@ -38,3 +38,44 @@ test "a document can't speak for a time after it was written" {
   expect complaint("{start}; firsthand 1949..1950-04 loan: Ana -> Bo")
     == "3: a document of 1950-03 can't be evidence for 1950-04"
 }
+
+table Break           | text: Str {
+  lf                  | "\n"
+  cr_lf               | "\r\n"
+  cr                  | "\r"
+  vertical_tab        | "\u{B}"
+  form_feed           | "\u{C}"
+  next_line           | "\u{85}"
+  line_separator      | "\u{2028}"
+  paragraph_separator | "\u{2029}"
+}
+
+type Filling = empty | comment | document
+
+// These share bytes with a break, or are next to one in Unicode, but end no line.
+const near_breaks = "Å…\u{E}\u{1E}\u{84}\u{86}\u{2027}\u{202A}\u{2128}"
+
+test "each break ends one line, and nothing else does" (drawn: List<(Filling, Break)>) {
+  var input = "object: Head\n", ids = List<Text>(), line_count = 1
+  for at, (filling, ending) in drawn {
+    id = at.zero_pad(9)
+    match filling {
+      :empty => {}
+      :comment => input.add("# A note")
+      :document => {
+        input.add("document {id}: {near_breaks}")
+        ids.push(id)
+      }
+    }
+
+    completes_cr_lf = input.ends_with("\r") and ending == :lf
+    if not completes_cr_lf { line_count += 1 }
+    input.add(ending.text)
+  }
+
+  documents = Dossier.parse(input).documents
+  expect documents.map(document => document.id) == ids
+  expect documents.all(document => document.title == near_breaks)
+  expect complaint(input + "nonsense") == "{line_count + 1}: the line has no ':'"
+  expect complaint(concat([input, [0x85]])) == "{line_count + 1}: the line isn't UTF-8"
+}
