@@ -40,6 +40,7 @@
 8. No conflict quotes a document for dates that it doesn't give.
 9. If someone is said to have lent it from a time when it was certainly another's, with no record
    that they had it then, I'm told, however long the loan ran.
+10. The same lines give the same history, whichever breaks end them.
 
 ## Other rules
 - A document can't speak for a time after it was written. Such a mention is refused, even the agreed
@@ -72,5 +73,6 @@
   hearsay about the rest corroborates nothing.
 - If dates can't settle which firsthand record is the earliest, all that could be are printed. Any
   claim that reaches further back than theirs is not a record of that time, and the oldest is shown.
-- A line ends with LF or CR LF. Any other break, such as a lone CR, is read as a space.
+- A line ends with LF, CR LF, a lone CR, a vertical tab, a form feed, U+0085, U+2028 or U+2029. Each
+  is one break, and counts toward a mistake's line number.
 - A citation of a document that isn't in the dossier is refused. Only one mistake is reported a run.

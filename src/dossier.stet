@@ -147,9 +147,19 @@ fn link(object: Str, take entries: List<Entry>) -> Dossier {
 
 const byte_order_mark: [u8; 3] = [0xEF, 0xBB, 0xBF]
 
+// What ends a line besides LF. CR LF goes first, since it's one break and not two.
+const other_breaks: List<Text> = ["\r\n", "\r", "\u{B}", "\u{C}", "\u{85}", "\u{2028}", "\u{2029}"]
+
+fn with_lf_breaks(input: [u8]) -> List<u8> {
+  var bytes = copy input
+  for line_break in other_breaks { bytes = bytes.replace(line_break, "\n") }
+  bytes
+}
+
 pub fn Dossier.parse(input: [u8]) -> Dossier {
   var draft = Draft {}, spellings = Spellings()
-  for index, bytes in (input.strip_prefix(byte_order_mark) else input).split('\n').list() {
+  contents = with_lf_breaks(input.strip_prefix(byte_order_mark) else input)
+  for index, bytes in contents.split('\n').list() {
     line_number = index + 1
     text = bytes.utf8() else fail Invalid { line_number, message: "the line isn't UTF-8" }
     draft.add(lines.parse(text, edit spellings), line_number) catch mistake {
