@@ -40,7 +40,7 @@ OWNERSHIP
 
   1960..1985  Edward Hale
     1 independent source in 1 document; not firsthand; not corroborated.
-    No record of how it was acquired.
+    No record of how it was acquired, except in an earlier spell.
     catalog  secondhand  1960..1985 owner: Edward Hale  source 1
 
   1968..1974  Clara Voss

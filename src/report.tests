@@ -197,6 +197,32 @@ test "a loan may begin in the year that someone else's spell ends" {
   expect printed_section(documents, "CONFLICTS") == ["  None."]
 }
 
+test "a spell's note allows for a purchase above it, and the years between stay a gap" {
+  documents: List<Text> = [
+    "document a 1990:; firsthand 1920 owner: Bo; firsthand 1931 gift: ? -> Bo",
+    "firsthand 1950 owner: Cy; firsthand 1960 owner: Bo; firsthand 1970 owner: Bo",
+  ]
+
+  lines = printed_section(documents, "OWNERSHIP").map(line => "{line.trim()}")
+  expect lines.filter(line => not line.contains("source")) == [
+    "GAP before 1920",
+    "1920  Bo",
+    "No record of how it was acquired.",
+    "GAP between 1920 and 1931",
+    "1931  Bo",
+    "GAP between 1931 and 1950",
+    "1950  Cy",
+    "No record of how it was acquired.",
+    "GAP between 1950 and 1960",
+    "1960  Bo",
+    "No record of how it was acquired, except in an earlier spell.",
+    "GAP between 1960 and 1970",
+    "1970  Bo",
+    "No record of how it was acquired, except in an earlier spell.",
+    "GAP after 1970",
+  ]
+}
+
 // The tests below try the rules on generated dossiers.
 
 // The spells, the gaps and the number of sources for each spell.
