@@ -30,14 +30,16 @@ pub fn span_of(label: Str) -> Span {
 }
 
 // A mention as it's listed under a spell. A repeat has no `source`.
-pub data Row { document: Int, is_firsthand: Bool, span: Span, source: Int? }
+pub data Row { document: Int, is_firsthand: Bool, span: Span, event: Text, source: Int? }
 
 pub data PrintedSpell {
   dates: Text,
+  name: Text,
   source_count: Int,
   document_count: Int,
   firsthand: Text,
   corroborated: Text,
+  notes: List<Text> = [],
   rows: List<Row> = [],
 }
 
@@ -52,6 +54,7 @@ fn read_row(world: World, line: Str) -> Row? {
     document,
     is_firsthand: basis == "firsthand",
     span: world.cut_short(span_of(what.cut(' ').0), document),
+    event: what.cut(' ').1 else panic("an event follows the dates"),
     source: note.strip_prefix("source ").map(rest => leading_number(rest)),
   }
 }
@@ -64,6 +67,7 @@ pub fn printed_spells(world: World) -> List<PrintedSpell> {
     if line.trim().trim_suffix(".").split_text("; ").list() is [counts, firsthand, corroborated] {
       spells.push(PrintedSpell {
         dates: cells(lines[at - 1])[0],
+        name: cells(lines[at - 1])[1],
         source_count: leading_number(counts),
         document_count: leading_number(counts.words().list()[4]),
         firsthand,
@@ -71,6 +75,8 @@ pub fn printed_spells(world: World) -> List<PrintedSpell> {
       })
     } else if read_row(world, line) is some(row) {
       spells[spells.size - 1].rows.push(row)
+    } else if line.starts_with("    ") {
+      spells[spells.size - 1].notes.push(line.trim())
     }
   }
 

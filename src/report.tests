@@ -371,6 +371,28 @@ test "a time is called corroborated just when two sources speak for it" (draw: D
   }
 }
 
+test "a spell's note says whether its owner's purchase is listed there, above, or neither" (
+  draw: Draw,
+) {
+  all_spells = printed_spells(draw.world())
+  for at, spell in all_spells {
+    purchases = all_spells.map(
+      other => other.name == spell.name
+        and other.rows.any(
+          row => row.event.starts_with("sale:") and row.event.ends_with("-> {spell.name}")
+        )
+    )
+    is_custody = spell.rows[0].event.cut(':').0 is "holder" | "loan"
+    if is_custody or purchases[at] {
+      expect spell.notes.is_empty()
+    } else if purchases[..at].has(true) {
+      expect spell.notes == ["No record of how it was acquired, except in an earlier spell."]
+    } else {
+      expect spell.notes == ["No record of how it was acquired."]
+    }
+  }
+}
+
 test "loans change nothing about ownership" (draw: Draw) {
   world = draw.world()
   without = World { ..world, sayings: world.sayings.filter(said => said.kind != :loan) }
