@@ -54,6 +54,8 @@ For that dossier, the spell of ownership is:
 - Secondhand accounts **sharing** a cited document are one source, even if that document is lost.
 - A time is **firsthand** if a witness speaks for it, and **corroborated** if two independent
   sources both do. Only what's certain counts: `1920..1931` speaks for 1925, but not for June 1931.
+- A spell of ownership that lists no sale, gift or bequest to its owner says "No record of how it
+  was acquired". It adds "except in an earlier spell" if a spell of that name above it lists one.
 - A **gap** is a time for which no owner, or no holder, is documented.
 - A deal that names no owner or holder, such as `sale: ? -> ?` or `loan: A -> ?`, is in no spell and
   closes no gap. It's listed in a section of its own.

@@ -70,7 +70,7 @@ fn evidence_lines(dossier: Dossier, support: Support) -> List<Text> {
   aligned(rows)
 }
 
-fn spell_lines(dossier: Dossier, role: Role, spell: Spell) -> List<Text> {
+fn spell_lines(dossier: Dossier, role: Role, spell: Spell, is_acquired_above: Bool) -> List<Text> {
   // The count that's printed is that of the sources, which is 1 for ten catalogs and their letter.
   claim result.size >= 2
   claim (
@@ -91,8 +91,9 @@ fn spell_lines(dossier: Dossier, role: Role, spell: Spell) -> List<Text> {
     "  {source_count} in {document_count}; {extents}.",
   ]
 
-  if role == :owner and not spell.mentions.any(mention => mention.event.new_owner() == spell.name) {
-    lines.push("  No record of how it was acquired.")
+  if role == :owner and not spell.lists_acquisition() {
+    exception = if is_acquired_above { ", except in an earlier spell" } else { "" }
+    lines.push("  No record of how it was acquired{exception}.")
   }
 
   lines + indented(evidence_lines(dossier, support))
@@ -108,10 +109,13 @@ fn gap_line(gap: Gap) -> Text {
 }
 
 fn timeline_lines(dossier: Dossier, role: Role, found: [Spell]) -> List<Text> {
-  var parts = List<List<Text>>()
+  var parts = List<List<Text>>(), acquirers = Set<Text>()
   for entry in timeline.arrange(found) {
     match entry {
-      :spell(spell) => parts.push(spell_lines(dossier, role, spell))
+      :spell(spell) => {
+        parts.push(spell_lines(dossier, role, spell, acquirers.has(spell.name)))
+        if spell.lists_acquisition() { acquirers.add(spell.name) }
+      }
       :gap(gap) => if role != :venue { parts.push([gap_line(gap)]) }
     }
   }

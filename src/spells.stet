@@ -10,6 +10,10 @@ pub fn Spell.documents(self) -> List<DocumentIndex> {
   Set.of(@mentions.map(mention => mention.document)).keys()
 }
 
+pub fn Spell.lists_acquisition(self) -> Bool {
+  @mentions.any(mention => mention.event.new_owner() == @name)
+}
+
 pub spec fn Spell.lists(self, name: Text, mention: Mention) -> Bool {
   @name == name and @mentions.has(mention) and @period.covers(mention.period)
 }
