@@ -35,6 +35,15 @@ test "a lender may have held it until the day before the loan" {
     == [:unexplained_lender("Dealer")]
 }
 
+test "having it at another time doesn't excuse a lender" {
+  lent = "1930 owner: Ana; 1930 loan: Bo -> Museum"
+  had_it = each("owner: Bo", "holder: Bo", "loan: ? -> Bo")
+  expect reasons("{lent}; {each("1915", "1929", "1931", "1945")} {had_it}")
+    == [:unexplained_lender("Bo")]
+  expect reasons("{lent}; 1915 owner: Bo; 1945 holder: Bo") == [:unexplained_lender("Bo")]
+  expect reasons("{lent}; 1930 {had_it}").is_empty()
+}
+
 // Bo has it by the end of the loan, so only its start can be doubted.
 fn is_back_dated(start: Str, others: Str) -> Bool {
   reasons("{start}..1980 loan: Bo -> Museum; 1980 holder: Bo; {others}")
