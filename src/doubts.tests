@@ -100,6 +100,15 @@ test "owning it before buying it is doubted" {
   expect reasons(mentions) == [:owner_before_acquiring("Bo")]
 }
 
+test "buying it back doesn't excuse owning it in between" {
+  deals = "1931 sale: Ana -> Bo; 1940 sale: Bo -> Ana"
+  expect reasons("{deals}; {each("1935", "1932..1939")} owner: Ana")
+    == [:owner_after_parting("Ana"), :owner_before_acquiring("Ana")]
+  expect reasons("{deals}; 1935..1950 owner: Ana") == [:owner_after_parting("Ana")]
+  expect reasons("{deals}; 1920..1935 owner: Ana") == [:owner_before_acquiring("Ana")]
+  expect reasons("{deals}; 1920..1931 owner: Ana; 1940..1950 owner: Ana").is_empty()
+}
+
 test "two versions of one transfer are doubted" {
   other = each("sale: Ana -> Cy", "sale: Cy -> Bo", "gift: Ana -> Bo")
   expect reasons("1931-05-02 sale: Ana -> Bo; 1931 {other}") == [:transfers_disagree]

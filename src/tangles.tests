@@ -151,3 +151,86 @@ test "a loan is doubted if the lender never had it, or if it was another's at th
     expect printed_findings(world, ending) == expected.sorted()
   }
 }
+
+// Whether this could have been over by the day that `other` began.
+fn Told.may_lead_to(self, other: Told) -> Bool { @span.end.first <= other.span.start.last }
+
+fn sales_in(world: World) -> List<Told> { fullest(world).filter(told => told.kind == :sale) }
+
+// Whether one sale undoes another. A vaguer telling of either may supply a name that it leaves out.
+fn is_reversal(world: World, a: Told, b: Told) -> Bool {
+  told = all_told(world)
+  versions =
+    told.filter(one => not told.any(other => other.absorbs(one) and one.names_all_of(other)))
+  versions.any(
+    one => one.fills_in(a)
+      and one.giver is not none
+      and one.receiver is not none
+      and versions.any(
+        other => other.fills_in(b) and other.giver == one.receiver and other.receiver == one.giver
+      )
+  )
+}
+
+fn Told.fills_in(self, sale: Told) -> Bool {
+  @names_all_of(sale) and sale.span.must_touch(@span.start)
+}
+
+// The sales in which someone parts with it, each with one in which they could have got it back.
+fn round_trips(world: World, person: Person) -> List<(Told, Told)> {
+  var trips = List<(Told, Told)>()
+  for away in sales_in(world) {
+    for back in sales_in(world) {
+      if away.giver != person or back.receiver != person or not away.may_lead_to(back) { continue }
+      if not back.may_lead_to(away) or is_reversal(world, away, back) { trips.push((away, back)) }
+    }
+  }
+
+  trips
+}
+
+test "owning it after parting with it is doubted, unless it could have come back first" (
+  seed: u64,
+) {
+  ending = "is said to have owned it after parting with it:"
+  for world in tangles(seed, [:sale, :sale, :owner]) {
+    var expected = List<Finding>()
+    for sale in sales_in(world) {
+      seller = sale.giver else continue
+      trips = round_trips(world, seller)
+      against = fullest(world).filter(told => {
+        if not told.shows(seller, :owner) or told.may_lead_to(sale) { return false }
+        if not sale.may_lead_to(told) { return sale.receiver is none }  // Or it's an overlap.
+        not trips.any(((away, back)) => away == sale and back.may_lead_to(told))
+      })
+
+      if not against.is_empty() {
+        expected.push(finding(world, "{seller.name} {ending}", [sale] + against))
+      }
+    }
+
+    expect printed_findings(world, ending) == expected.sorted()
+  }
+}
+
+test "owning it before acquiring it is doubted, unless it could have gone in between" (seed: u64) {
+  ending = "is said to have owned it before acquiring it:"
+  for world in tangles(seed, [:sale, :sale, :owner]) {
+    var expected = List<Finding>()
+    for sale in sales_in(world) {
+      buyer = sale.receiver else continue
+      trips = round_trips(world, buyer)
+      against = fullest(world).filter(told => {
+        if not told.shows(buyer, :owner) or sale.may_lead_to(told) { return false }
+        if not told.may_lead_to(sale) { return sale.giver is none }  // Or it's an overlap.
+        not trips.any(((away, back)) => back == sale and told.may_lead_to(away))
+      })
+
+      if not against.is_empty() {
+        expected.push(finding(world, "{buyer.name} {ending}", [sale] + against))
+      }
+    }
+
+    expect printed_findings(world, ending) == expected.sorted()
+  }
+}
