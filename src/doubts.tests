@@ -114,6 +114,21 @@ test "two versions of one transfer are doubted" {
   expect reasons("1931-05-02 sale: Ana -> Bo; 1931 {other}") == [:transfers_disagree]
 }
 
+test "only a return between two rival sales reconciles them" {
+  rivals = each(
+    "1931-03 sale: Ana -> Bo; 1931 sale: Ana -> Cy",
+    "1931 sale: Ana -> Cy; 1931-03 sale: Ana -> Bo",
+    "1931 sale: Ana -> Bo; 1931 sale: Ana -> Cy",
+  )
+
+  returned = "sale: {each("Bo", "Cy")} -> Ana"
+  expect reasons("{rivals}; {each("1920", "1940")} {returned}").has(:transfers_disagree)
+  expect not reasons("{rivals}; 1931-03 {returned}").has(:transfers_disagree)
+}
+
+expect reasons("1931 sale: Ana -> Bo; 1940 sale: Bo -> Ana; 1931 sale: Ana -> Cy")
+  == [:transfers_disagree]
+
 test "a dealer's purchase in the year of a sale doesn't count as buying it back" {
   deals = "1931 sale: Ana -> Dealer; 1931 sale: Dealer -> Bo"
   expect reasons("{deals}; 1931 sale: Dealer -> Cy") == [:transfers_disagree]

@@ -234,3 +234,30 @@ test "owning it before acquiring it is doubted, unless it could have gone in bet
     expect printed_findings(world, ending) == expected.sorted()
   }
 }
+
+fn are_rival_sales(world: World, a: Told, b: Told) -> Bool {
+  named_sides = [(a.giver, b.giver), (a.receiver, b.receiver)].filter(
+    ((one, other)) => one is not none and other is not none
+  )
+  went_back = sales_in(world).any(
+    back => (is_reversal(world, a, back) or is_reversal(world, b, back))
+      and [(a, b), (b, a)].any(
+        ((first, second)) => first.may_lead_to(back) and back.may_lead_to(second)
+      )
+  )
+
+  named_sides.count(((one, other)) => one == other) == 1
+    and named_sides.size == 2
+    and a.span.may_share_a_day(b.span)
+    and not went_back
+}
+
+test "two sales of one date disagree, unless it could have gone back between them" (seed: u64) {
+  heading = "Accounts of a transfer disagree:"
+  for world in tangles(seed, [:sale]) {
+    sales = sales_in(world)
+    disputed = sales.filter(sale => sales.any(other => are_rival_sales(world, sale, other)))
+    quoted = printed_findings(world, heading).flat_map(found => found.rows)
+    expect Set.of(quoted) == Set.of(finding(world, heading, disputed).rows)
+  }
+}
