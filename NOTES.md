@@ -1,32 +1,10 @@
 # Notes
 
 ## Open questions
-- **Does custody until 1964 excuse the start of a loan from 1965?** Taken as yes, since it could have
-  ended the day before. But a loan with no other record of its lender is doubted unless those two are
-  exact days. So Bo's loan of 1965..1974 can be doubted where one of 1965..1980 passes, if he bought
-  it in 1975. Asking for exact days in both rules would close that.
-- **Is a lender the owner?** Taken as no, since a dealer can lend what a client owns. If a credit
-  line shows ownership too, the researcher enters that as a mention of its own.
-- **Do a purchase and a later sale by one person document the years between?** Taken as no. Those
-  years are a gap until a document speaks of them.
-- **What makes a record firsthand?** The researcher marks it so. A document that cites nothing may
-  still be hearsay. A record counts from when it was written, and not from the date that it recalls.
-- **Are witnesses to 1920..1931 and to 1931..1940 "firsthand throughout"?** Taken as no, since
-  neither need speak for June 1931. They make one spell, but it's "firsthand only for" those two
-  periods. The same goes for "corroborated".
-- **What is "its time", for the oldest claim with no firsthand record from its time?** Taken as the
-  time when it begins. So 1910..1931 is listed there, even beside a letter written in 1931.
-- **Should a sale be doubted if every day that it could mean fails, each for its own reason?** Taken
-  as no. "1931 sale: Ana -> Bo", with Bo the owner in 1931-03 and Ana in 1931-09, raises no conflict.
-  Finding it would take a search of all the orders that the dates allow.
-- **Should a circle of sales within one year be doubted?** Taken as yes. If Ana sells to Bo, Bo to Cy
-  and Cy to Ana, all "in 1931", she's taken to have bought and then sold, so owning it in 1940 is a
-  conflict. So may be a second sale between the same two, as "1931" is taken for that of 1931-03.
-- **Is a witness to 1920..1940 a source, if it cites one to 1920..1931 and 1931..1940?** Taken as no,
-  though it alone speaks for June 1931. Nor is a copy of 1920..1940 said to add dates to those.
-- **Are "J.P. Morgan" and "J. P. Morgan" one name?** Taken as no, so they can conflict. Ignoring all
-  spaces would make one person of Ann Aross and Anna Ross, with no warning.
-- **Are dates such as "the 1960s" or "about 1930" needed?** Only a year, a month or a day is read.
+- **Does custody until 1964 excuse the start of a loan from 1965?** Taken as yes, since it could
+  have ended the day before. But a loan with no other record of its lender is doubted unless those
+  two are exact days. So Bo's loan of 1965..1974 can be doubted where one of 1965..1980 passes, if
+  he bought it in 1975. Asking for exact days in both rules would close that.
 
 ## Rules that must always hold
 1. Ten catalogs repeating one letter count as one source.
@@ -43,11 +21,21 @@
 10. The same lines give the same history, whichever breaks end them.
 
 ## Other rules
+- A lender isn't taken to be the owner, since a dealer can lend what a client owns. If a credit line
+  shows ownership too, the researcher enters that as a mention of its own.
+- A purchase and a later sale by one person don't document the years between. Those years are a gap
+  until a document speaks of them.
+- A record is firsthand only if the researcher marks it so, since a document that cites nothing may
+  still be hearsay. It counts from when it was written, and not from the date that it recalls.
+- Witnesses to 1920..1931 and to 1931..1940 make one spell, but it's "firsthand only for" those two
+  periods, since neither need speak for June 1931. The same goes for "corroborated".
+- Only a year, a month or a day is read as a date, and not "the 1960s" or "about 1930".
 - A document can't speak for a time after it was written. Such a mention is refused, even the agreed
   end of a loan, and "1931" in a letter of March 1931 means no later than March, though it's still
   printed as "1931". A period with one end inside the other, as in 1931..1931-05, is read as 1931-05.
 - Names that differ only in case, or in how wide their spaces are, are one name, printed as it was
-  first spelled. Joint owners have to be entered under one name.
+  first spelled. Joint owners have to be entered under one name. "J.P. Morgan" and "J. P. Morgan"
+  are two names, and can conflict, since ignoring all spaces would join Ann Aross and Anna Ross.
 - Periods join if their ends could be the same day, or are consecutive days. So 1920..1931 joins
   1931..1940, unless someone else had a turn in 1931, but it leaves a gap before 1932..1940.
   An unnamed buyer or borrower has a turn too, and a buyer's turn follows the seller's.
@@ -57,22 +45,31 @@
   a sale to Bo in 1931. Secondhand copies change no spell, gap or count of sources.
 - In a conflict, a mention that says no more than another is taken to tell of the same event, whether
   or not it cites it. So "sale: Ana -> ?" beside "sale: Ana -> Bo" isn't a second sale.
+- A sale isn't doubted just because every day that it could mean fails, each for its own reason.
+  "1931 sale: Ana -> Bo", with Bo the owner in 1931-03 and Ana in 1931-09, raises no conflict.
+- A circle of sales within one year is doubted. If Ana sells to Bo, Bo to Cy and Cy to Ana, all "in
+  1931", she's taken to have bought and then sold, so owning it in 1940 is a conflict. So may be a
+  second sale between the same two, as "1931" is taken for that of 1931-03.
 - A loan is doubted if someone else could have owned it during the loan, and no mention could have
   the lender owning or holding it during the loan, or certainly has them holding it the day before.
   So with no record of Bo, his loan from 1931 is doubted beside Ana's 1920..1931. The rows are the
   loan, and the mentions of an owner that could share a day with it.
 - Any other loan is doubted if someone else's spell of ownership certainly began before its first
   date and ended after it, and no mention could have the lender owning or holding it on a day that
-  the first date could mean, or holding it the day before. The rows are the loan, and the mentions of
-  an owner that could include its first date. A loan within a longer one between the same two counts
-  as that one, so only the longer one's first date is judged.
+  the first date could mean, or holding it the day before. The rows are the loan, and the mentions
+  of an owner that could include its first date. A spell that begins or ends on that very day isn't
+  enough, since it may have changed hands that day. A loan within a longer one between the same two
+  counts as that one, so only the longer one's first date is judged.
 - To tell whether one witness saw more than another, each one's periods are joined as a spell's are,
-  but without regard to anyone else's turn.
+  but without regard to anyone else's turn. So a witness to 1920..1940 isn't a source if it cites
+  one to 1920..1931 and 1931..1940, though it alone speaks for June 1931. Nor is a copy of
+  1920..1940 said to add dates to those.
 - Of documents that cite each other in a circle, a witness is the original, or else the oldest.
 - A document counts as at most one source for a spell. If it's a witness to part of the spell, its
   hearsay about the rest corroborates nothing.
 - If dates can't settle which firsthand record is the earliest, all that could be are printed. Any
   claim that reaches further back than theirs is not a record of that time, and the oldest is shown.
+  A claim's time is when it begins, so 1910..1931 is listed even beside a letter written in 1931.
 - A line ends with LF, CR LF, a lone CR, a vertical tab, a form feed, U+0085, U+2028 or U+2029. Each
   is one break, and counts toward a mistake's line number.
 - A citation of a document that isn't in the dossier is refused. Only one mistake is reported a run.

@@ -25,7 +25,8 @@ arguments or a file that can't be read, and 3 if output was lost.
 Each document has an id, the date it was written and a title. Under it go the ids that it `cites`,
 with commas between, and its mentions of the object. A mention is `firsthand` if the writer saw it
 or took part, and otherwise `secondhand`. A document with no mentions, such as a lost letter, needs
-no date. Indenting is optional, and a line that begins with `#` is a comment.
+no date. Indenting is optional, and a line that begins with `#` is a comment. Lines may end with LF,
+CR LF, CR or any other of Unicode's line breaks.
 
 | After the dates | Is evidence that |
 |-|-|
@@ -61,9 +62,11 @@ For that dossier, the spell of ownership is:
   closes no gap. It's listed in a section of its own.
 - **Conflicts** are two owners or holders at once, even if one is unnamed, owning it after parting
   with it or before acquiring it, rival accounts of a transfer, lending what someone else owned
-  without holding it, even if the lender got it later in the loan, and citing a later document, even through others. A missing document may
-  explain some. The program never picks a side, and quotes each document with its own dates.
-  "None" doesn't show that the dates can all be true: see the questions in [NOTES.md](NOTES.md).
+  without holding it, even if the lender got it later in the loan, and citing a later document, even
+  through others. A missing document may explain some. The program never picks a side, and quotes
+  each document with its own dates. Dates that are vague within one year can hide a conflict, or
+  raise a false one, so "None" doesn't show that the dates can all be true. [NOTES.md](NOTES.md) has
+  examples, and the rules for loans.
 
 ## How far it's checked
 
@@ -96,8 +99,8 @@ a repeat.
 
 Only tested: that periods which meet do join, that someone else's turn keeps them apart, that one
 name's vague date bridges no gap beside another's exact one, which gaps a spell is printed between,
-and that loans leave the whole ownership section the same. Checked on every run: no spell is without
-a document.
+the note on how it was acquired, and that loans leave the whole ownership section the same. Checked
+on every run: no spell is without a document.
 
 **What a researcher quotes.** Proved:
 - No date is found to be firsthand unless a witness speaks for it, or corroborated unless two
@@ -119,4 +122,5 @@ document's own, and citations in circles. Tests read their reports back, and com
 sources, the gaps, what's firsthand or corroborated, the overlaps, what conflicts quote and the
 oldest claim with a plain model. They also add ten catalogs, which copy through each other and
 through lost notes, and blur what they copy. Other dossiers are written from a true history of
-sales, and must show no conflict.
+sales, and must show no conflict. Small, tangled ones compare the doubts about loans, about owning
+it out of turn and about rival sales with a plain model. Line breaks are tested in drawn mixtures.
