@@ -1,10 +1,11 @@
 # Notes
 
 ## Open questions
-- **Does custody until 1964 excuse the start of a loan from 1965?** Taken as yes, since it could
-  have ended the day before. But a loan with no other record of its lender is doubted unless those
-  two are exact days. So Bo's loan of 1965..1974 can be doubted where one of 1965..1980 passes, if
-  he bought it in 1975. Asking for exact days in both rules would close that.
+- **Should `origin: Italy, Greece` be refused, or split?** It's taken as one country, since a name may
+  have a comma. Italy and Greece then both count as abroad, and the statement's "Origin:" line looks
+  just as it would for two. For now, each needs a line of its own.
+- **Does `1931-05..1931 location: Italy` keep it there until December?** Taken as no, since such a
+  period is read, and printed, as 1931-05. So a mention abroad in 1931-08 can stand beside it.
 
 ## Rules that must always hold
 1. Ten catalogs repeating one letter count as one source.
@@ -19,6 +20,10 @@
 9. If someone is said to have lent it from a time when it was certainly another's, with no record
    that they had it then, I'm told, however long the loan ran.
 10. The same lines give the same history, whichever breaks end them.
+11. It's never "Documented at the time" unless a witness, writing before the cutoff, had it abroad
+    later than anyone has it in a country of origin.
+12. Hearsay, however often it's repeated, never earns more than "Hearsay only".
+13. Locations and the cutoff change no spell or gap of ownership or custody.
 
 ## Other rules
 - A lender isn't taken to be the owner, since a dealer can lend what a client owns. If a credit line
@@ -36,6 +41,8 @@
 - Names that differ only in case, or in how wide their spaces are, are one name, printed as it was
   first spelled. Joint owners have to be entered under one name. "J.P. Morgan" and "J. P. Morgan"
   are two names, and can conflict, since ignoring all spaces would join Ann Aross and Anna Ross.
+- Countries are matched in the same way, but apart from other names. So `location: ITALY` doesn't
+  change how `owner: Italy` is printed.
 - Periods join if their ends could be the same day, or are consecutive days. So 1920..1931 joins
   1931..1940, unless someone else had a turn in 1931, but it leaves a gap before 1932..1940.
   An unnamed buyer or borrower has a turn too, and a buyer's turn follows the seller's.
@@ -56,10 +63,12 @@
   loan, and the mentions of an owner that could share a day with it.
 - Any other loan is doubted if someone else's spell of ownership certainly began before its first
   date and ended after it, and no mention could have the lender owning or holding it on a day that
-  the first date could mean, or holding it the day before. The rows are the loan, and the mentions
-  of an owner that could include its first date. A spell that begins or ends on that very day isn't
-  enough, since it may have changed hands that day. A loan within a longer one between the same two
-  counts as that one, so only the longer one's first date is judged.
+  the first date could mean, or certainly has them holding it the day before. The rows are the loan,
+  and the mentions of an owner that could include its first date. A spell that begins or ends on
+  that very day isn't enough, since it may have changed hands that day. A loan within a longer one
+  between the same two counts as that one, so only the longer one's first date is judged.
+- In both rules for loans, "the day before" takes two exact days. Custody until 1964, or even until
+  1964-12-31, doesn't excuse a loan from 1965.
 - To tell whether one witness saw more than another, each one's periods are joined as a spell's are,
   but without regard to anyone else's turn. So a witness to 1920..1940 isn't a source if it cites
   one to 1920..1931 and 1931..1940, though it alone speaks for June 1931. Nor is a copy of
@@ -70,6 +79,8 @@
 - If dates can't settle which firsthand record is the earliest, all that could be are printed. Any
   claim that reaches further back than theirs is not a record of that time, and the oldest is shown.
   A claim's time is when it begins, so 1910..1931 is listed even beside a letter written in 1931.
+- Every mention in a country of origin tells against the earlier ones abroad, even one after the
+  cutoff, or a vague copy of an exact one. So a loan back to Italy in 1990 makes 1930 "Contested".
 - A line ends with LF, CR LF, a lone CR, a vertical tab, a form feed, U+0085, U+2028 or U+2029. Each
   is one break, and counts toward a mistake's line number.
 - A citation of a document that isn't in the dossier is refused. Only one mistake is reported a run.
