@@ -67,6 +67,9 @@ For that dossier, the spell of ownership is:
   each document with its own dates. Dates that are vague within one year can hide a conflict, or
   raise a false one, so "None" doesn't show that the dates can all be true. [NOTES.md](NOTES.md) has
   examples, and the rules for loans.
+- A **back-dated loan** is judged by its first date alone. If the lender had it by the end, a loan
+  that begins in a gap, or on the first or last day of another's spell, passes even though it runs
+  through that spell.
 
 ## How far it's checked
 

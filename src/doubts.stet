@@ -138,20 +138,23 @@ fn transfers_disagree(a: Account, b: Account, accounts: [Account]) -> Bool {
     )
 }
 
+// Whether someone could have held it during `period`, or certainly did on the day before. A lender
+// gives up custody, so theirs may end then.
+fn had_custody(name: Str, period: Period, accounts: [Account]) -> Bool {
+  accounts.any(
+    other => coverage.meets(other.period.end, period.start)
+      and not period.end.is_before(other.period.start)
+      and other.event.names(:holder).has(name)
+  )
+}
+
 // Someone lends what another owns, without being on record as an owner or a holder then.
 fn unexplained_lender(loan: Account, accounts: [Account]) -> Doubt? {
   :loan(parties) = loan.event else return none
   name = try parties.giver
   meanwhile = accounts.filter(other => other.period.may_overlap(loan.period))
   if meanwhile.any(other => other.event.has_owner(name)) { return none }
-
-  // A lender gives up custody, so theirs may end the day before the loan.
-  had_custody = accounts.any(
-    other => coverage.meets(other.period.end, loan.period.start)
-      and not loan.period.end.is_before(other.period.start)
-      and other.event.names(:holder).has(name)
-  )
-  if had_custody { return none }
+  if had_custody(name, loan.period, accounts) { return none }
 
   owners = meanwhile.filter(other => not other.event.names(:owner).is_empty())
   raise(:unexplained_lender(name), loan, owners)
@@ -169,14 +172,7 @@ fn back_dated_loan(loan: Account, accounts: [Account], ownership: [Spell]) -> Do
 
   at_outset = accounts.filter(other => other.period.may_overlap(outset))
   if at_outset.any(other => other.event.has_owner(name)) { return none }
-
-  // Unlike `coverage.meets`, this lets custody until 1964 lead to a loan from 1965.
-  may_have_held_it = accounts.any(
-    other => outset.start.first <= other.period.end.last + 1
-      and not outset.end.is_before(other.period.start)
-      and other.event.names(:holder).has(name)
-  )
-  if may_have_held_it { return none }
+  if had_custody(name, outset, accounts) { return none }
 
   owners = at_outset.filter(other => not other.event.names(:owner).is_empty())
   raise(:unexplained_lender(name), loan, owners)

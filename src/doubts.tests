@@ -64,8 +64,8 @@ test "a loan isn't back-dated if the lender could have had it on its first date"
     "1965-03-01 sale: Bo -> ?",
     "1965-03-31 gift: ? -> Bo",
     "1965-03-31 holder: Bo",
-    "1962..1965-02-28 holder: Bo",
-    "1962..1965-02 loan: Ana -> Bo",
+    "1962..1965-03-01 holder: Bo",
+    "1962..1965 loan: Ana -> Bo",
   )
 
   expect not is_back_dated("1965-03", "1960..1975 owner: Ana; {had_it}")
@@ -76,12 +76,30 @@ test "a loan is back-dated though the lender had it just before its first date, 
     "1965-02-28 owner: Bo",
     "1965-04-01 owner: Bo",
     "1962..1965-02-27 holder: Bo",
+    "1962..1965-02-28 holder: Bo",
+    "1962..1965-02 loan: Ana -> Bo",
     "1965-04-01 holder: Bo",
     "1965-03 holder: Cy",
     "1965 owner: Bo; 1965-12 sale: Ana -> Bo",  // The vague mention counts as the exact one.
   )
 
   expect is_back_dated("1965-03", "1960..1975 owner: Ana; {had_it}")
+}
+
+test "earlier custody excuses a loan only if it certainly ran to the day before" {
+  (held_until, lent_from, is_excused) = each(
+    ("1964-12-31", "1965-01-01", true),
+    ("1964-12-30", "1965-01-01", false),
+    ("1964", "1965-01-01", false),
+    ("1964-12-31", "1965", false),
+    ("1964", "1965", false),
+  )
+
+  // Bo has bought it by 1980 but not by 1974, so this tries both rules.
+  lent = "{lent_from}..{each("1974", "1980")} loan: Bo -> Museum"
+  owned = "1960..1975 owner: Ana; 1975 sale: Ana -> Bo"
+  expect reasons("{owned}; 1962..{held_until} holder: Bo; {lent}")
+    == if is_excused { [] } else { [:unexplained_lender("Bo")] }
 }
 
 test "owning it after selling it is doubted once, however often the sale is told" {

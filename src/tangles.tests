@@ -121,15 +121,15 @@ fn owners_against(world: World, loan: Told, lender: Person) -> List<Told> {
   owned = told.filter(one => one.shows(lender, :owner)).map(one => one.span)
   held = told.filter(one => one.shows(lender, :holder)).map(one => one.span)
   start = loan.span.start
-  owners = told.filter(one => one.shows_an_owner() and one.span.may_share_a_day(loan.span))
-  if not (owned + held).any(span => span.may_share_a_day(loan.span))
-      and not held.any(span => span.end.first == day_before(start.last)) {
-    return owners
+  if held.any(span => [start.first, start.last].all(day => span.must_include(day_before(day)))) {
+    return []
   }
+
+  owners = told.filter(one => one.shows_an_owner() and one.span.may_share_a_day(loan.span))
+  if not (owned + held).any(span => span.may_share_a_day(loan.span)) { return owners }
 
   outset = Span { start, end: start }
   may_have_had_it = (owned + held).any(span => span.may_share_a_day(outset))
-    or held.any(span => span.may_include(day_before(start.first)))
   if may_have_had_it or not was_anothers(world, lender, start) { return [] }
   owners.filter(one => one.span.may_share_a_day(outset))
 }
