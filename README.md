@@ -1,8 +1,8 @@
 # provenance
 
-Builds an antiquity's history from a dossier of dated documents. It prints spells of ownership and
-of custody with the documents behind each, collapses claims that were copied from one source, and
-shows the gaps, the conflicts and the earliest firsthand record.
+Builds an antiquity's history from a dossier of dated documents. It prints spells of ownership,
+custody and location with the documents behind each, collapses claims that were copied from one
+source, and shows the gaps, the conflicts and the earliest firsthand record.
 
     stet build
     tmp/main examples/head.txt
@@ -34,6 +34,7 @@ CR LF, CR or any other of Unicode's line breaks.
 | `holder: A` | A physically had it |
 | `sale: A -> B`, `gift: A -> B`, `bequest: A -> B` | A and then B owned it, on that one date |
 | `loan: A -> B` | B physically had it |
+| `location: COUNTRY` | it was physically in that country |
 | `publication: WHERE`, `sighting: WHERE` | it was published or seen there |
 
 A date is `1931`, `1931-05` or `1931-05-02`, where `1931` means some time in that year. A period
@@ -57,16 +58,18 @@ For that dossier, the spell of ownership is:
   sources both do. Only what's certain counts: `1920..1931` speaks for 1925, but not for June 1931.
 - A spell of ownership that lists no sale, gift or bequest to its owner says "No record of how it
   was acquired". It adds "except in an earlier spell" if a spell of that name above it lists one.
-- A **gap** is a time for which no owner, or no holder, is documented.
+- A **gap** is a time for which no owner, no holder or no location is documented.
+- **Locations** have a section if the dossier gives any, which follows custody's rules. A location
+  shows no owner or holder, and no other mention shows a location, not even a sighting.
 - A deal that names no owner or holder, such as `sale: ? -> ?` or `loan: A -> ?`, is in no spell and
   closes no gap. It's listed in a section of its own.
-- **Conflicts** are two owners or holders at once, even if one is unnamed, owning it after parting
-  with it or before acquiring it, rival accounts of a transfer, lending what someone else owned
-  without holding it, even if the lender got it later in the loan, and citing a later document, even
-  through others. A missing document may explain some. The program never picks a side, and quotes
-  each document with its own dates. Dates that are vague within one year can hide a conflict, or
-  raise a false one, so "None" doesn't show that the dates can all be true. [NOTES.md](NOTES.md) has
-  examples, and the rules for loans.
+- **Conflicts** are two owners or holders at once, even if one is unnamed, two locations at once,
+  owning it after parting with it or before acquiring it, rival accounts of a transfer, lending what
+  someone else owned without holding it, even if the lender got it later in the loan, and citing a
+  later document, even through others. A missing document may explain some. The program never picks
+  a side, and quotes each document with its own dates. Dates that are vague within one year can hide
+  a conflict, or raise a false one, so "None" doesn't show that the dates can all be true.
+  [NOTES.md](NOTES.md) has examples, and the rules for loans.
 - A **back-dated loan** is judged by its first date alone. If the lender had it by the end, a loan
   that begins in a gap, or on the first or last day of another's spell, passes even though it runs
   through that spell.

@@ -3,7 +3,7 @@
 import ./citations
 import ./dates { Date, Period }
 import ./events { Event }
-import ./lines { Line, Mistake, Spellings }
+import ./lines { Line, Mistake, Vocabulary }
 
 // A position in `Dossier.documents`.
 pub type DocumentIndex = Size
@@ -157,12 +157,12 @@ fn with_lf_breaks(input: [u8]) -> List<u8> {
 }
 
 pub fn Dossier.parse(input: [u8]) -> Dossier {
-  var draft = Draft {}, spellings = Spellings()
+  var draft = Draft {}, vocabulary = Vocabulary()
   contents = with_lf_breaks(input.strip_prefix(byte_order_mark) else input)
   for index, bytes in contents.split('\n').list() {
     line_number = index + 1
     text = bytes.utf8() else fail Invalid { line_number, message: "the line isn't UTF-8" }
-    draft.add(lines.parse(text, edit spellings), line_number) catch mistake {
+    draft.add(lines.parse(text, edit vocabulary), line_number) catch mistake {
       fail Invalid { line_number, message: mistake.message }
     }
   }

@@ -1,7 +1,8 @@
 // What a document can say happened, and whom that shows to have owned or held the object.
 
-// What a name can be to the object. A venue is where it was published or seen.
-pub type Role = owner | holder | venue
+// What a name can be to the object. A location is the country that it was in, and a venue is where
+// it was published or seen.
+pub type Role = owner | holder | location | venue
 
 // The two sides of a deal. A side is none if the document doesn't name it.
 pub data Parties { giver: Text?, receiver: Text? }
@@ -13,6 +14,7 @@ pub type Event =
   | holder(Text)
   | transfer(Manner, Parties)
   | loan(Parties)
+  | location(Text)
   | publication(Text)
   | sighting(Text)
 
@@ -27,6 +29,7 @@ pub spec fn Event.shows(self, name: Text, role: Role) -> Bool {
     :holder(who) => role == :holder and who == name
     :transfer(_, sides) => role == :owner and (sides.giver == name or sides.receiver == name)
     :loan(sides) => role == :holder and sides.receiver == name
+    :location(country) => role == :location and country == name
     :publication(place) | :sighting(place) => role == :venue and place == name
   }
 }
@@ -45,7 +48,7 @@ pub fn Event.names(self, role: Role) -> List<Text> {
   claim every name: Text { result.has(name) == @shows(name, role) }
 
   match (self, role) {
-    (:owner(name), :owner) | (:holder(name), :holder) => [name]
+    (:owner(name), :owner) | (:holder(name), :holder) | (:location(name), :location) => [name]
     (:transfer(_, parties), :owner) => listed(parties.giver) + listed(parties.receiver)
     (:loan(parties), :holder) => listed(parties.receiver)
     (:publication(name), :venue) | (:sighting(name), :venue) => [name]
@@ -70,7 +73,7 @@ pub fn Event.shows_rival(self, name: Str, role: Role) -> Bool {
   match role {
     :owner if self is :transfer(_, _) => true  // Even if the other side is unnamed.
     :holder if self is :loan(parties) and parties.giver == name => true  // Or the borrower is.
-    :owner | :holder => @names(role).any(other => other != name)
+    :owner | :holder | :location => @names(role).any(other => other != name)
     :venue => false
   }
 }
@@ -106,7 +109,7 @@ pub fn Event.implies(self, other: Event) -> Bool {
     :transfer(manner, sides) =>
       self is :transfer(own_manner, own) and own_manner == manner and own.implies(sides)
     :loan(sides) => self is :loan(own) and own.implies(sides)
-    :publication(_) | :sighting(_) => self == other
+    :location(_) | :publication(_) | :sighting(_) => self == other
   }
 }
 
@@ -119,6 +122,7 @@ pub fn Event.label(self) -> Text {
     :holder(name) => "holder: {name}"
     :transfer(manner, parties) => "{manner.name}: {parties.label()}"
     :loan(parties) => "loan: {parties.label()}"
+    :location(country) => "location: {country}"
     :publication(name) => "publication: {name}"
     :sighting(name) => "sighting: {name}"
   }
@@ -127,6 +131,8 @@ pub fn Event.label(self) -> Text {
 test "a sale is evidence of ownership alone, and a loan of custody alone" {
   parties = Parties { giver: "Ana", receiver: "Bo" }
   expect Role.all.map(role => Event.transfer(:sale, parties).names(role).join(" "))
-    == ["Ana Bo", "", ""]
-  expect Role.all.map(role => Event.loan(parties).names(role).join(" ")) == ["", "Bo", ""]
+    == ["Ana Bo", "", "", ""]
+  expect Role.all.map(role => Event.loan(parties).names(role).join(" ")) == ["", "Bo", "", ""]
 }
+
+expect Role.all.map(role => Event.location("Italy").names(role).join(" ")) == ["", "", "Italy", ""]

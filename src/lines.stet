@@ -14,9 +14,14 @@ pub type Line =
 pub data Mistake { message: Text }
 
 // The first spelling of each name, so that case and spacing don't make one person into two.
-pub type Spellings { by_key: Map<Text, Text> }
+type Spellings { by_key: Map<Text, Text> = Map() }
 
-pub fn Spellings.new() -> Spellings { Spellings { by_key: Map() } }
+// Countries are kept apart, so that a location can't change how an owner is spelled.
+pub type Vocabulary { names: Spellings, countries: Spellings }
+
+pub fn Vocabulary.new() -> Vocabulary {
+  Vocabulary { names: Spellings {}, countries: Spellings {} }
+}
 
 // Returns none for "?", which stands for someone unnamed.
 fn Spellings.optional_name(edit self, text: Str) -> Text? {
@@ -44,16 +49,20 @@ fn Spellings.parties(edit self, text: Str) -> Parties {
   Parties { giver, receiver }
 }
 
-fn parse_event(kind: Str, text: Str, edit spellings: Spellings) -> Event {
-  if Manner.from_name(kind) is some(manner) { return :transfer(manner, spellings.parties(text)) }
+fn parse_event(kind: Str, text: Str, edit vocabulary: Vocabulary) -> Event {
+  if Manner.from_name(kind) is some(manner) {
+    return :transfer(manner, vocabulary.names.parties(text))
+  }
+
   match kind {
-    "owner" => :owner(spellings.name(text))
-    "holder" => :holder(spellings.name(text))
-    "loan" => :loan(spellings.parties(text))
-    "publication" => :publication(spellings.name(text))
-    "sighting" => :sighting(spellings.name(text))
+    "owner" => :owner(vocabulary.names.name(text))
+    "holder" => :holder(vocabulary.names.name(text))
+    "loan" => :loan(vocabulary.names.parties(text))
+    "location" => :location(vocabulary.countries.name(text))
+    "publication" => :publication(vocabulary.names.name(text))
+    "sighting" => :sighting(vocabulary.names.name(text))
     else => fail Mistake {
-      message: "'{kind}' isn't owner, holder, sale, gift, bequest, loan, publication or sighting",
+      message: "'{kind}' isn't owner, holder, sale, gift, bequest, loan, location, publication or sighting",
     }
   }
 }
@@ -77,7 +86,7 @@ fn parse_id(text: Str) -> Text {
   text
 }
 
-pub fn parse(text: Str, edit spellings: Spellings) -> Line {
+pub fn parse(text: Str, edit vocabulary: Vocabulary) -> Line {
   line = unicode.words(text).list().join(" ")
   if line.is_empty() or line.starts_with("#") { return :blank }
   (head, some(tail)) = line.cut(':') else fail Mistake { message: "the line has no ':'" }
@@ -89,7 +98,7 @@ pub fn parse(text: Str, edit spellings: Spellings) -> Line {
     ["document", id, date] => :document(parse_id(id), parse_date(date), value)
     ["cites"] => :cites(value.split(',').map(id => parse_id(id.trim())))
     [basis, dates, kind] if basis is "firsthand" | "secondhand" => {
-      event = parse_event(kind, value, edit spellings)
+      event = parse_event(kind, value, edit vocabulary)
 
       // A sale over a period would make both sides owners for all of it.
       period = if event is :transfer(_, _) {

@@ -1,6 +1,6 @@
 fn parse_alone(text: Str) -> Line {
-  var spellings = Spellings()
-  parse(text, edit spellings)
+  var vocabulary = Vocabulary()
+  parse(text, edit vocabulary)
 }
 
 test "every kind of event reads back as it was written" {
@@ -12,6 +12,7 @@ test "every kind of event reads back as it was written" {
     "bequest: Ana -> ?",
     "sale: ? -> ?",
     "loan: Ana -> Bo",
+    "location: Italy",
     "publication: Heads: A Survey, #4",
     "sighting: Rome",
   )
@@ -25,10 +26,19 @@ expect parse_alone("document a: A lost letter") == :document("a", none, "A lost 
 expect parse_alone("secondhand 1920..1931 owner: Ana") is :mention(false, _, _)
 
 test "case and spacing don't make a new name" {
-  var spellings = Spellings()
-  _ = parse("firsthand 1931 owner: Émile Roux", edit spellings)
-  expect parse("firsthand 1931 owner:  éMILE \t roux", edit spellings)
+  var vocabulary = Vocabulary()
+  _ = parse("firsthand 1931 owner: Émile Roux", edit vocabulary)
+  expect parse("firsthand 1931 owner:  éMILE \t roux", edit vocabulary)
     is :mention(_, _, :owner("Émile Roux"))
+}
+
+test "countries are matched as names are, but don't respell them" {
+  var vocabulary = Vocabulary()
+  _ = parse("firsthand 1931 location: SAN MARINO", edit vocabulary)
+  expect parse("firsthand 1931 location: san \t marino", edit vocabulary)
+    is :mention(_, _, :location("SAN MARINO"))
+  expect parse("firsthand 1931 owner: San Marino", edit vocabulary)
+    is :mention(_, _, :owner("San Marino"))
 }
 
 test "a line that can't be understood is refused" {
@@ -44,6 +54,9 @@ test "a line that can't be understood is refused" {
     "firsthand 1931 owner:",
     "firsthand 1931 owner: ?",
     "firsthand 1931 owner: Ana -> Bo",
+    "firsthand 1931 location:",
+    "firsthand 1931 location: ?",
+    "firsthand 1931 location: Italy -> France",
     "firsthand 1931 theft: Ana",
     "firsthand 1931 sale: Ana",
     "firsthand 1931 sale: Ana ->",

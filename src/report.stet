@@ -196,6 +196,11 @@ fn earliest_lines(dossier: Dossier) -> List<Text> {
   lines
 }
 
+fn location_section(dossier: Dossier, locations: [Spell]) -> List<Text> {
+  if locations.is_empty() { return [] }
+  section("LOCATION", timeline_lines(dossier, :location, locations))
+}
+
 // Few dossiers have any, so the section is left out if it's empty.
 fn left_over_section(dossier: Dossier) -> List<Text> {
   rows = spells.left_over(dossier).map(mention => mention_row(dossier, mention))
@@ -219,9 +224,11 @@ fn document_lines(dossier: Dossier) -> List<Text> {
 pub fn write(dossier: Dossier) -> Text {
   owners = spells.find(dossier, :owner)
   holders = spells.find(dossier, :holder)
+  locations = spells.find(dossier, :location)
   venues = spells.find(dossier, :venue)
   conflicts = overlap_lines(dossier, :owner, owners)
     + overlap_lines(dossier, :holder, holders)
+    + overlap_lines(dossier, :location, locations)
     + doubts.find(dossier, owners).flat_map(doubt => doubt_lines(dossier, doubt))
 
   lines = paragraphs([
@@ -229,6 +236,7 @@ pub fn write(dossier: Dossier) -> Text {
     section("EARLIEST FIRSTHAND RECORD", earliest_lines(dossier)),
     section("OWNERSHIP", timeline_lines(dossier, :owner, owners)),
     section("CUSTODY", timeline_lines(dossier, :holder, holders)),
+    location_section(dossier, locations),
     left_over_section(dossier),
     section("PUBLICATIONS AND SIGHTINGS", timeline_lines(dossier, :venue, venues)),
     section("CONFLICTS", conflicts),

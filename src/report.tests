@@ -223,6 +223,28 @@ test "a spell's note allows for a purchase above it, and the years between stay 
   ]
 }
 
+test "locations follow custody, and their conflicts follow those of holders" {
+  lines = write(
+    dossier_of_mentions(
+      "1920..1940 location: Italy; 1930 location: France; 1920..1940 holder: Ana; 1930 holder: Bo; "
+        + "1950 sale: ? -> ?; 1960 owner: Cy; 1960 loan: Bo -> Ana"
+    )
+  ).lines()
+
+  expect lines.filter(line => not line.is_empty() and not line.starts_with(" "))[3..6]
+    == ["CUSTODY", "LOCATION", "DEALS WITH NO NAMED OWNER OR HOLDER"]
+  expect lines.filter(line => line.ends_with(":")) == [
+    "  Two holders at once:",
+    "  Two locations at once:",
+    "  Bo is said to have lent it while someone else owned it:",
+  ]
+}
+
+test "only a location shows where it was" {
+  mentions = "1931 owner: Italy; 1931 holder: Italy; 1931 sighting: Italy; 1931 publication: Italy"
+  expect not write(dossier_of_mentions(mentions)).contains("LOCATION")
+}
+
 // The tests below try the rules on generated dossiers.
 
 // The spells, the gaps and the number of sources for each spell.
@@ -276,7 +298,7 @@ test "ten catalogs that repeat a document change no spell, gap, count of sources
   world = draw.world()
   sayings = world.sayings.filter(said => world.teller(said) == original)
   catalogs = List.filled_by(10, n => retellings[n].catalog(n, original, sayings))
-  for heading in ["OWNERSHIP", "CUSTODY"] {
+  for heading in ["OWNERSHIP", "CUSTODY", "LOCATION"] {
     expect outline(printed_section(world.documents() + catalogs, heading))
       == outline(printed_section(world.documents(), heading))
   }
@@ -400,6 +422,35 @@ test "loans change nothing about ownership" (draw: Draw) {
     == printed_section(without.documents(), "OWNERSHIP")
 }
 
+test "locations are reported just as holders would be" (draw: Draw) {
+  world = draw.world()
+  if world.sayings.is_empty() { return }
+  located = world.with_only(:location).documents()
+  held = world.with_only(:holder).documents()
+  for (heading, counterpart) in [
+    ("LOCATION", "CUSTODY"),
+    ("CONFLICTS", "CONFLICTS"),
+    ("EARLIEST FIRSTHAND RECORD", "EARLIEST FIRSTHAND RECORD"),
+  ] {
+    expect printed_section(located, heading)
+      == printed_section(held, counterpart).map(line => line.replace("holder", "location"))
+  }
+}
+
+test "locations change nothing about ownership or custody, and no doubt" (draw: Draw, other: Draw) {
+  world = draw.world()
+  without = World { ..world, sayings: world.sayings.filter(said => said.kind != :location) }
+  located = World { ..world, sayings: other.world().with_only(:location).sayings + world.sayings }
+
+  // The countries have the people's names, in another spelling.
+  documents = located.documents().map(text => text.replace("location: ana", "location: ANA"))
+  for heading in ["OWNERSHIP", "CUSTODY"] {
+    expect printed_section(documents, heading) == printed_section(without.documents(), heading)
+  }
+
+  expect doubts_in(documents) == doubts_in(without.documents())
+}
+
 // Whether a printed gap could include a day, and whether it must.
 fn gap_includes(line: Str, day: Int) -> (Bool, Bool) {
   match line.words().list() {
@@ -448,7 +499,7 @@ test "a vague date bridges no gap beside an exact one" (draw: Draw) {
 test "each mention is listed once for each name, in a spell that includes it" (draw: Draw) {
   world = draw.world()
   dossier = dossier_of(world.documents().join("; "))
-  for role in [Role.owner, :holder] {
+  for role in [Role.owner, :holder, :location] {
     var listed = List<(Text, Mention)>()
     for entry in timeline.arrange(spells.find(dossier, role)) {
       :spell(spell) = entry else continue
@@ -483,7 +534,7 @@ fn is_row_for(row: Str, world: World, said: Said, person: Person) -> Bool {
 
 test "two people who are said to have had it at once are both named" (draw: Draw) {
   world = draw.world()
-  for role in [Kind.owner, :holder] {
+  for role in [Kind.owner, :holder, :location] {
     reported = printed_conflicts(world.documents())
       .filter(conflict => conflict.heading == "Two {role.name}s at once:")
       .map(conflict => conflict.rows)

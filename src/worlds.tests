@@ -63,11 +63,15 @@ pub fn Span.clashes_with(self, other: Span) -> Bool {
 pub type Choice = Int where 0 <= it < 8
 pub type When = Int where 0 <= it < 11
 pub type Person = ana | bo | cy
-pub type Kind = owner | holder | sale | loan
+pub type Kind = owner | holder | sale | loan | location
 pub type Written = long_after | at_the_time(When) | undated
 
 pub fn Kind.role(self) -> Kind {
-  if self is :owner | :sale { :owner } else { :holder }
+  match self {
+    :owner | :sale => :owner
+    :holder | :loan => :holder
+    :location => :location
+  }
 }
 
 pub data Said {
@@ -211,6 +215,11 @@ pub fn World.documents(self) -> List<Text> {
   for said in @sayings { texts[@teller(said)].add("; {said.line()}") }
   for (citing, cited) in @citations { texts[citing].add("; cites: d{cited}") }
   texts
+}
+
+// The same world, with every mention of one kind. A location's country has a person's name.
+pub fn World.with_only(self, kind: Kind) -> World {
+  World { ..self, sayings: @sayings.map(said => Said { ..said, kind }) }
 }
 
 // A generated World seldom has many mentions in one spell. A crowded one is nearly all about one
