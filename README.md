@@ -41,6 +41,13 @@ A date is `1931`, `1931-05` or `1931-05-02`, where `1931` means some time in tha
 such as `1925..1931` means all the time from one date to the other. Write `?` for a side of `->`
 that isn't named, and give each anonymous collection a name of its own.
 
+A line `origin: Italy`, anywhere in the dossier, names a country where the object may have been
+found. Give each such country a line of its own. Any other location is *abroad*.
+
+**Spell each country one way.** Countries are matched as names are, ignoring only case and the width
+of spaces. "Rome" isn't Italy, and nor is "Italia" or "Italy, Greece", so beside `origin: Italy`,
+`location: Rome` counts as abroad.
+
 ## The history
 
 For that dossier, the spell of ownership is:

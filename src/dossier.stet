@@ -15,8 +15,9 @@ pub data Mention { document: DocumentIndex, is_firsthand: Bool, period: Period, 
 
 pub type Dossier {
   pub readonly object: Text,
+  pub readonly origins: List<Text>,  // The countries where it may have been found, as entered.
   pub readonly documents: List<Document>,  // The oldest first, and undated ones last.
-  pub readonly mentions: List<Mention>,    // In the order of their documents.
+  pub readonly mentions: List<Mention>,  // In the order of their documents.
   lineages: List<List<Bool>>,
 }
   claim @lineages.size == @documents.size
@@ -62,7 +63,7 @@ type Entry {
 
 data Citation { id: Text, line_number: Int }
 data Statement { is_firsthand: Bool, period: Period, event: Event }
-data Draft { object: Text? = none, entries: List<Entry> = [] }
+data Draft { object: Text? = none, origins: List<Text> = [], entries: List<Entry> = [] }
 
 fn Entry.add_statement(edit self, take statement: Statement) {
   written = @written else fail Mistake { message: "'{@id}' needs a date, since it has a mention" }
@@ -101,6 +102,7 @@ fn Draft.add(edit self, line: Line, line_number: Int) {
       if name.is_empty() { fail Mistake { message: "the object needs a name" } }
       @object = name
     }
+    :origin(country) => @origins.push_unique(country)
     :document(id, written, title) => {
       if @entries.any(entry => entry.id == id) {
         fail Mistake { message: "there's already a document '{id}'" }
@@ -115,7 +117,7 @@ fn Draft.add(edit self, line: Line, line_number: Int) {
 }
 
 // Sorts the entries, so that their order in the file doesn't matter, and follows their citations.
-fn link(object: Str, take entries: List<Entry>) -> Dossier {
+fn link(object: Str, origins: [Text], take entries: List<Entry>) -> Dossier {
   entries.sort_by(entry => (entry.written is none, entry.written?.first else 0, entry.id[..]))
   var indexes = Map<Text, DocumentIndex>()
   for index, entry in entries { indexes[entry.id] = index }
@@ -142,7 +144,7 @@ fn link(object: Str, take entries: List<Entry>) -> Dossier {
   }
 
   lineages = citations.lineages(documents)
-  Dossier { object, documents, mentions, lineages }
+  Dossier { object, origins, documents, mentions, lineages }
 }
 
 const byte_order_mark: [u8; 3] = [0xEF, 0xBB, 0xBF]
@@ -168,5 +170,5 @@ pub fn Dossier.parse(input: [u8]) -> Dossier {
   }
 
   object = draft.object else fail Invalid { line_number: 1, message: "'object: NAME' is missing" }
-  link(object, draft.entries)
+  link(object, draft.origins, draft.entries)
 }

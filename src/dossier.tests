@@ -14,6 +14,21 @@ test "documents are sorted by date, and keep their mentions and citations" {
   expect dossier.leads_to(1, 2) and not dossier.leads_to(0, 1)
 }
 
+test "an origin may stand anywhere, and a repeat counts once" {
+  dossier = Dossier.parse("""
+    origin: Italy
+    object: Head
+    document letter 1931:
+    firsthand 1920 location: GREECE
+    origin: greece
+    firsthand 1931 location: italy
+    origin: ITALY
+    """)
+
+  expect dossier.origins == ["Italy", "GREECE"]
+  expect dossier.mentions.map(mention => mention.event) == [:location("GREECE"), :location("Italy")]
+}
+
 expect Dossier.parse("\u{FEFF}object: Head\r\ndocument a 1931: A\r\n").object == "Head"
 
 fn complaint(input: [u8]) -> Text {

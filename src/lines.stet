@@ -6,6 +6,7 @@ import ./events { Event, Manner, Parties }
 pub type Line =
   | blank
   | object(Text)
+  | origin(Text)
   | document(id: Text, written: Date?, title: Text)
   | cites(List<Text>)
   | mention(is_firsthand: Bool, period: Period, event: Event)
@@ -94,6 +95,7 @@ pub fn parse(text: Str, edit vocabulary: Vocabulary) -> Line {
 
   match head.words().list() {
     ["object"] => :object(value)
+    ["origin"] => :origin(vocabulary.countries.name(value))
     ["document", id] => :document(parse_id(id), none, value)
     ["document", id, date] => :document(parse_id(id), parse_date(date), value)
     ["cites"] => :cites(value.split(',').map(id => parse_id(id.trim())))
@@ -110,7 +112,7 @@ pub fn parse(text: Str, edit vocabulary: Vocabulary) -> Line {
       :mention(basis == "firsthand", period, event)
     }
     else => fail Mistake {
-      message: "expected 'object:', 'document ID DATE:', 'cites:', 'firsthand DATES KIND:' or 'secondhand DATES KIND:'",
+      message: "expected 'object:', 'origin:', 'document ID DATE:', 'cites:', 'firsthand DATES KIND:' or 'secondhand DATES KIND:'",
     }
   }
 }

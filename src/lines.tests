@@ -45,6 +45,8 @@ test "a line that can't be understood is refused" {
   text = each(
     "object",
     "title: x",
+    "origin:",
+    "origin: ?",
     "document: x",
     "document a,b 1931: x",
     "document a 31: x",
