@@ -8,8 +8,8 @@ source, and shows the gaps, the conflicts and the earliest firsthand record.
     tmp/main examples/head.txt
 
 That prints [examples/head.out](examples/head.out). With no file, it reads standard input. It exits
-with 0 if it printed a history, even one with conflicts, 1 for a mistake in the dossier, 2 for bad
-arguments or a file that can't be read, and 3 if output was lost.
+with 0 if it printed a history, even one with conflicts, 1 for a mistake in the dossier or a cutoff
+with no origin, 2 for bad arguments or a file that can't be read, and 3 if output was lost.
 
 ## The dossier
 
@@ -80,6 +80,36 @@ For that dossier, the spell of ownership is:
 - A **back-dated loan** is judged by its first date alone. If the lender had it by the end, a loan
   that begins in a gap, or on the first or last day of another's spell, passes even though it runs
   through that spell.
+
+## Before a cutoff
+
+`--cutoff 1970` puts a statement under the object's name, and changes nothing else. It takes a single
+date, and the dossier needs an `origin`. "Before the cutoff" means before that date's first day, and
+"certainly" means whichever days the dates mean.
+
+    ABROAD BEFORE 1970
+      Origin: Italy
+      Documented at the time: 2 independent sources in 2 documents.
+        letter  firsthand  1925..1931 location: Switzerland  source 1
+        survey  firsthand  1962 location: France             source 2
+      Last said to be in a country of origin:
+        diary  firsthand  1924 location: Italy
+
+A mention is *early* if it certainly has the object abroad before the cutoff. It *stands* if it
+certainly has it abroad on some day that's before the cutoff, and later than every mention of it in a
+country of origin, even hearsay. The verdict is the first of these that has any mentions, or else
+"Not shown."
+
+| Verdict | Its mentions |
+|-|-|
+| Documented at the time | firsthand ones that stand, in documents that were certainly written before the cutoff and cite nothing certainly later than themselves, even through others |
+| Recalled later | other firsthand ones that stand |
+| Hearsay only | secondhand ones that stand |
+| Contested | early ones |
+
+Only that verdict's mentions are listed, and they're counted as if they were behind one spell, even
+if their countries differ. Every verdict exits with 0. The last mentions in a country of origin are
+those that no other such mention certainly ends after.
 
 ## How far it's checked
 

@@ -75,3 +75,36 @@ test "every break counts toward a mistake's line number" with scenarios {
     expect run_command("", input) == CommandResult { exit_code: 1, stderr }
   })
 }
+
+test "a cutoff adds the verdict under the object's name" with scenarios {
+  input = "object: Bowl\norigin: Italy\ndocument letter 1950:\nfirsthand 1950 location: France\n"
+  with_tool(() => {
+    expect run_command("--cutoff 1970-11", input).stdout.starts_with("""
+      Bowl
+
+      ABROAD BEFORE 1970-11
+        Origin: Italy
+        Documented at the time: 1 independent source in 1 document.
+          letter  firsthand  1950 location: France  source 1
+
+      """)
+  })
+}
+
+test "a cutoff has to be a single date" with scenarios {
+  cutoff = each("", "70", "1970s", "1970..1980", "1970..1970", "1970-13", "1970-02-30", "19701114")
+  with_tool(() => {
+    refused = run_command("--cutoff={cutoff}", input: "object: Bowl\norigin: Italy\n")
+    expect refused.exit_code == 2 and refused.stdout.is_empty()
+    expect refused.stderr.contains("--cutoff has to be a single date")
+  })
+}
+
+test "a cutoff needs an origin" with scenarios {
+  input = "object: Bronze mirror\ndocument letter 1950: Ana to her brother\n"
+    + "firsthand 1950 location: France\n"
+  stderr = "provenance: --cutoff needs an 'origin: COUNTRY' line in the dossier\n"
+  with_tool(() => {
+    expect run_command("--cutoff 1970", input) == CommandResult { exit_code: 1, stderr }
+  })
+}

@@ -1,7 +1,8 @@
 // Writes an object's history for the researcher to read.
 import printf
 import unicode
-import ./dates { Period }
+import ./abroad
+import ./dates { Date, Period }
 import ./dossier { DocumentIndex, Dossier, Mention }
 import ./doubts { Doubt }
 import ./earliest
@@ -70,6 +71,11 @@ fn evidence_lines(dossier: Dossier, support: Support) -> List<Text> {
   aligned(rows)
 }
 
+fn tally(source_count: Size, document_count: Size) -> Text {
+  counted = source_count.with_noun("independent source", "independent sources")
+  "{counted} in {document_count.with_noun("document", "documents")}"
+}
+
 fn spell_lines(dossier: Dossier, role: Role, spell: Spell, is_acquired_above: Bool) -> List<Text> {
   // The count that's printed is that of the sources, which is 1 for ten catalogs and their letter.
   claim result.size >= 2
@@ -83,12 +89,10 @@ fn spell_lines(dossier: Dossier, role: Role, spell: Spell, is_acquired_above: Bo
   }
 
   Verdict { support, firsthand, corroborated } = verdicts.judge(dossier, spell)
-  source_count = support.sources.size.with_noun("independent source", "independent sources")
-  document_count = spell.documents().size.with_noun("document", "documents")
   extents = "{firsthand.label("firsthand")}; {corroborated.label("corroborated")}"
   var lines: List<Text> = [
     "{spell.period.label()}  {spell.name}",
-    "  {source_count} in {document_count}; {extents}.",
+    "  {tally(support.sources.size, spell.documents().size)}; {extents}.",
   ]
 
   if role == :owner and not spell.lists_acquisition() {
@@ -180,6 +184,13 @@ fn doubt_lines(dossier: Dossier, doubt: Doubt) -> List<Text> {
   [heading] + indented(aligned(rows))
 }
 
+// Mentions under a heading, which is left out if there are none.
+fn captioned(dossier: Dossier, heading: Str, mentions: [Mention]) -> List<Text> {
+  if mentions.is_empty() { return [] }
+  var lines: List<Text> = [heading]
+  lines + indented(aligned(mentions.map(mention => mention_row(dossier, mention))))
+}
+
 fn earliest_lines(dossier: Dossier) -> List<Text> {
   records = earliest.find(dossier)
   var lines = aligned(
@@ -188,12 +199,23 @@ fn earliest_lines(dossier: Dossier) -> List<Text> {
   if records.is_empty() { lines.push("None.") }
 
   older = earliest.older_claims(dossier)
-  if not older.is_empty() {
-    lines.push("The oldest claim, with no firsthand record from its time:")
-    lines.append(indented(aligned(older.map(mention => mention_row(dossier, mention)))))
-  }
+  lines + captioned(dossier, "The oldest claim, with no firsthand record from its time:", older)
+}
 
-  lines
+fn verdict_lines(dossier: Dossier, cutoff: Date) -> List<Text> {
+  finding = abroad.judge(dossier, cutoff) else return ["Not shown."]
+  support = sources.weigh(dossier, finding.mentions)
+  documents = Set.of(finding.mentions.map(mention => mention.document))
+  ["{finding.grade.label}: {tally(support.sources.size, documents.size)}."]
+    + indented(evidence_lines(dossier, support))
+}
+
+// The sections that a cutoff adds.
+fn statement(dossier: Dossier, cutoff: Date) -> List<Text> {
+  whereabouts = ["Origin: {dossier.origins.join(", ")}"]
+    + verdict_lines(dossier, cutoff)
+    + captioned(dossier, "Last said to be in a country of origin:", abroad.last_at_origin(dossier))
+  section("ABROAD BEFORE {cutoff.label}", whereabouts)
 }
 
 fn location_section(dossier: Dossier, locations: [Spell]) -> List<Text> {
@@ -221,7 +243,9 @@ fn document_lines(dossier: Dossier) -> List<Text> {
   aligned(rows)
 }
 
-pub fn write(dossier: Dossier) -> Text {
+pub fn write(dossier: Dossier, cutoff: Date? = none) -> Text {
+  require cutoff is none or not dossier.origins.is_empty()
+
   owners = spells.find(dossier, :owner)
   holders = spells.find(dossier, :holder)
   locations = spells.find(dossier, :location)
@@ -233,6 +257,7 @@ pub fn write(dossier: Dossier) -> Text {
 
   lines = paragraphs([
     [dossier.object],
+    if cutoff is some(date) { statement(dossier, date) } else { [] },
     section("EARLIEST FIRSTHAND RECORD", earliest_lines(dossier)),
     section("OWNERSHIP", timeline_lines(dossier, :owner, owners)),
     section("CUSTODY", timeline_lines(dossier, :holder, holders)),
