@@ -95,6 +95,10 @@ date, and the dossier needs an `origin`. "Before the cutoff" means before that d
       Last said to be in a country of origin:
         diary  firsthand  1924 location: Italy
 
+    OWNERS SINCE 1970
+      1960..1985  Edward Hale; firsthand only for 1960..1962; according to survey, catalog
+      GAP after 1985
+
 A mention is *early* if it certainly has the object abroad before the cutoff. It *stands* if it
 certainly has it abroad on some day that's before the cutoff, and later than every mention of it in a
 country of origin, even hearsay. The verdict is the first of these that has any mentions, or else
@@ -110,6 +114,9 @@ country of origin, even hearsay. The verdict is the first of these that has any 
 Only that verdict's mentions are listed, and they're counted as if they were behind one spell, even
 if their countries differ. Every verdict exits with 0. The last mentions in a country of origin are
 those that no other such mention certainly ends after.
+
+The owners are the spells and gaps of OWNERSHIP, except those whose last date is certainly before the
+cutoff. Each spell keeps its whole period, and names all its documents.
 
 ## How far it's checked
 

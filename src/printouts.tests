@@ -1,14 +1,18 @@
 // Reads a printed history back, so that tests judge what the researcher sees.
+import ./dates { Date }
 import ./report
 import ./samples { dossier_of }
 import ./worlds { Span, World, days_of }
 
-pub fn printed(documents: [Text]) -> Text { report.write(dossier_of(documents.join("; "))) }
+pub fn printed(documents: [Text], cutoff: Str? = none) -> Text {
+  date = cutoff.map(text => Date.parse(text) else panic("a cutoff is a date"))
+  report.write(dossier_of(documents.join("; ")), date)
+}
 
 // The lines under a heading, without the blank ones.
-pub fn printed_section(documents: [Text], heading: Str) -> List<Text> {
+pub fn printed_section(documents: [Text], heading: Str, cutoff: Str? = none) -> List<Text> {
   var lines = List<Text>(), is_inside = false
-  for line in printed(documents).lines() {
+  for line in printed(documents, cutoff).lines() {
     if line.starts_with(" ") {
       if is_inside { lines.push(line) }
     } else if not line.is_empty() {

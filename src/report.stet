@@ -210,12 +210,26 @@ fn verdict_lines(dossier: Dossier, cutoff: Date) -> List<Text> {
     + indented(evidence_lines(dossier, support))
 }
 
+fn owner_line(dossier: Dossier, spell: Spell) -> Text {
+  firsthand = verdicts.judge(dossier, spell).firsthand.label("firsthand")
+  documents = ids(dossier, spell.documents())
+  "{spell.period.label()}  {spell.name}; {firsthand}; according to {documents}"
+}
+
 // The sections that a cutoff adds.
-fn statement(dossier: Dossier, cutoff: Date) -> List<Text> {
+fn statement(dossier: Dossier, owners: [Spell], cutoff: Date) -> List<Text> {
   whereabouts = ["Origin: {dossier.origins.join(", ")}"]
     + verdict_lines(dossier, cutoff)
     + captioned(dossier, "Last said to be in a country of origin:", abroad.last_at_origin(dossier))
-  section("ABROAD BEFORE {cutoff.label}", whereabouts)
+  ownership = timeline.since(timeline.arrange(owners), cutoff).map(entry => match entry {
+    :spell(spell) => owner_line(dossier, spell)
+    :gap(gap) => gap_line(gap)
+  })
+
+  paragraphs([
+    section("ABROAD BEFORE {cutoff.label}", whereabouts),
+    section("OWNERS SINCE {cutoff.label}", ownership),
+  ])
 }
 
 fn location_section(dossier: Dossier, locations: [Spell]) -> List<Text> {
@@ -257,7 +271,7 @@ pub fn write(dossier: Dossier, cutoff: Date? = none) -> Text {
 
   lines = paragraphs([
     [dossier.object],
-    if cutoff is some(date) { statement(dossier, date) } else { [] },
+    if cutoff is some(date) { statement(dossier, owners, date) } else { [] },
     section("EARLIEST FIRSTHAND RECORD", earliest_lines(dossier)),
     section("OWNERSHIP", timeline_lines(dossier, :owner, owners)),
     section("CUSTODY", timeline_lines(dossier, :holder, holders)),

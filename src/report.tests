@@ -245,6 +245,28 @@ test "only a location shows where it was" {
   expect not write(dossier_of_mentions(mentions)).contains("LOCATION")
 }
 
+test "the owners since a cutoff leave out only what certainly ended before it" {
+  documents: List<Text> = [
+    "origin: Italy",
+    "document catalog 1985:; cites: survey; secondhand 1960..1970 owner: Bo",
+    "document survey 1962:; firsthand 1920..1931 owner: Ana; firsthand 1960..1962 owner: Bo",
+  ]
+
+  all_lines: List<Text> = [
+    "  GAP before 1920",
+    "  1920..1931  Ana; firsthand throughout; according to survey",
+    "  GAP between 1931 and 1960",
+    "  1960..1970  Bo; firsthand only for 1960..1962; according to survey, catalog",
+    "  GAP after 1970",
+  ]
+
+  (cutoff, left_out) =
+    each(("1920-12-31", 0), ("1921", 1), ("1932", 2), ("1960", 2), ("1970-12-31", 3), ("1971", 4))
+  expect printed_section(documents, "OWNERS SINCE {cutoff}", cutoff) == all_lines[left_out..]
+}
+
+expect printed_section(["origin: Italy"], "OWNERS SINCE 1970", "1970") == ["  GAP throughout"]
+
 // The tests below try the rules on generated dossiers.
 
 // The spells, the gaps and the number of sources for each spell.

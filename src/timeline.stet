@@ -164,3 +164,11 @@ pub fn arrange(spells: [Spell]) -> List<Entry> {
   stretches = coverage.union(spells.map(spell => spell.period))
   with_gaps(stretches, members_of(stretches, spells))
 }
+
+// Leaves out the spells and gaps whose last date is certainly before the cutoff.
+pub fn since(entries: [Entry], cutoff: Date) -> List<Entry> {
+  entries.filter(entry => match entry {
+    :spell(spell) => not spell.period.end.is_before(cutoff)
+    :gap(gap) => not (gap.before is some(end) and end.is_before(cutoff))
+  })
+}
