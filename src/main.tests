@@ -3,6 +3,12 @@ import server/scenarios { CommandResult, run_command }
 
 const example: [u8] = embed "../examples/head.txt"
 const example_report: [u8] = embed "../examples/head.out"
+const golden = embed "golden/"
+
+fn golden_text(name: Str) -> Text {
+  file = golden.first_where(file => file.0 == name) else panic("the file is in golden/")
+  file.1.utf8_lossy()
+}
 
 fn with_tool(scene: fn()) {
   scenarios.run(main, autostart: false, files: [("head.txt", example.utf8_lossy())], scene)
@@ -106,5 +112,23 @@ test "a cutoff needs an origin" with scenarios {
   stderr = "provenance: --cutoff needs an 'origin: COUNTRY' line in the dossier\n"
   with_tool(() => {
     expect run_command("--cutoff 1970", input) == CommandResult { exit_code: 1, stderr }
+  })
+}
+
+test "the owner's dossiers with countries are reported as the owner wrote them out" with scenarios {
+  (name, args) = each(
+    ("locations", ""),
+    ("documented", "--cutoff 1970 dossier.txt"),
+    ("hearsay", "--cutoff 1970"),
+    ("recalled", "--cutoff 1970"),
+    ("contested", "--cutoff 1970"),
+    ("exact-day", "--cutoff 1970-11-14"),
+    ("not-shown", "--cutoff 1983"),
+  )
+
+  text = golden_text("{name}.txt")
+  scenarios.run(main, autostart: false, files: [("dossier.txt", text)], () => {
+    expect run_command(args, input: if args.ends_with(".txt") { "" } else { text })
+      == CommandResult { stdout: golden_text("{name}.out") }
   })
 }
