@@ -47,11 +47,11 @@ pub data PrintedSpell {
   rows: List<Row> = [],
 }
 
-fn leading_number(text: Str) -> Int {
+pub fn leading_number(text: Str) -> Int {
   text.cut(' ').0.cut(',').0.to_int() else panic("a number is printed here")
 }
 
-fn read_row(world: World, line: Str) -> Row? {
+pub fn read_row(world: World, line: Str) -> Row? {
   [id, basis, what, note] = cells(line) else return none
   document = leading_number(id.trim_prefix("d"))
   Row {

@@ -1,5 +1,6 @@
 import ./printouts {
-  PrintedSpell, Row, cells, printed, printed_conflicts, printed_section, printed_spells, span_of,
+  PrintedSpell, Row, cells, leading_number, printed, printed_conflicts, printed_section,
+  printed_spells, read_row, span_of,
 }
 import ./samples { dossier_of, dossier_of_mentions }
 import ./worlds {
@@ -345,38 +346,53 @@ fn kin_of(world: World, first: Row, rows: [Row]) -> List<Row> {
   kin
 }
 
+fn check_count(world: World, rows: [Row], source_count: Int, document_count: Int) {
+  counted = rows.filter(row => row.source is not none)
+  expect source_count == Set.of(counted.map(row => row.source)).size
+  expect document_count == Set.of(rows.map(row => row.document)).size
+  for row in rows {
+    lineage = world.lineage(row.document)
+    behind = rows.filter(other => lineage.has(other.document))
+    if row.source is none {
+      // It goes back to a source, and a witness is only put down to another witness.
+      expect behind.any(
+        other => other.source is not none and (other.is_firsthand or not row.is_firsthand)
+      )
+      continue
+    }
+
+    expect counted.filter(other => other.source == row.source) == kin_of(world, row, counted)
+
+    // It isn't counted apart from a document behind it, unless it witnessed something more.
+    own = counted.filter(other => other.document == row.document)
+    for other in behind {
+      is_circle = world.lineage(other.document).has(row.document)
+      if other.document == row.document or (is_circle and other.source is none) { continue }
+      expect row.is_firsthand
+      expect not other.is_firsthand
+        or own.any(
+          seen => seen.span.start.last < other.span.start.last
+            or other.span.end.first < seen.span.end.first
+        )
+    }
+  }
+}
+
 test "the printed count is that of the independent sources" (draw: Draw) {
   world = draw.world()
   for spell in printed_spells(world) {
-    counted = spell.rows.filter(row => row.source is not none)
-    expect spell.source_count == Set.of(counted.map(row => row.source)).size
-    expect spell.document_count == Set.of(spell.rows.map(row => row.document)).size
-    for row in spell.rows {
-      lineage = world.lineage(row.document)
-      behind = spell.rows.filter(other => lineage.has(other.document))
-      if row.source is none {
-        // It goes back to a source, and a witness is only put down to another witness.
-        expect behind.any(
-          other => other.source is not none and (other.is_firsthand or not row.is_firsthand)
-        )
-        continue
-      }
+    check_count(world, spell.rows, spell.source_count, spell.document_count)
+  }
+}
 
-      expect counted.filter(other => other.source == row.source) == kin_of(world, row, counted)
-
-      // It isn't counted apart from a document behind it, unless it witnessed something more.
-      own = counted.filter(other => other.document == row.document)
-      for other in behind {
-        is_circle = world.lineage(other.document).has(row.document)
-        if other.document == row.document or (is_circle and other.source is none) { continue }
-        expect row.is_firsthand
-        expect not other.is_firsthand
-          or own.any(
-            seen => seen.span.start.last < other.span.start.last
-              or other.span.end.first < seen.span.end.first
-          )
-      }
-    }
+test "a verdict's sources are counted as a spell's are, whatever their countries" (draw: Draw) {
+  world = draw.world().with_only(:location)
+  for cutoff in ["1931-12", "1970"] {
+    documents = world.documents() + ["origin: cy"]
+    lines = printed_section(documents, "ABROAD BEFORE {cutoff}", cutoff)
+    counts = lines[1].cut_text(": ").1 else continue
+    rows = lines.filter_map(line => read_row(world, line))
+    check_count(world, rows, leading_number(counts), leading_number(counts.words().list()[4]))
   }
 }
 
