@@ -35,3 +35,23 @@ awk 'BEGIN {
 
 timeout 60 "$PROGRAM" in > out
 test "$(grep -c '2 independent sources in 4,\{0,1\}001 documents' out)" = 1
+
+# 1,000 witnesses see it abroad, in a chain of citations that has to be searched for a later
+# document. 4,000 catalogs repeat a lost note, which takes it back before all of them.
+awk 'BEGIN {
+  print "object: Head\norigin: Italy\ndocument dig 0900:\nfirsthand 0900 location: Italy"
+  for (n = 1000; n < 2000; n++) {
+    print "document d" n " " n ":\ncites: " (n == 1000 ? "dig" : "d" (n - 1))
+    print "firsthand " n " location: Country " (n % 7) "\nfirsthand " n " owner: Owner " n
+  }
+  print "document d2000: A lost note"
+  for (n = 2001; n <= 6000; n++) {
+    print "document d" n " 2020:\ncites: d" (n - 1) "\nsecondhand 0950 location: Country " (n % 7)
+  }
+}' > in
+
+timeout 60 "$PROGRAM" --cutoff 1970 in > out
+grep -q '^  Documented at the time: 970 independent sources in 970 documents\.$' out
+test "$(grep -c '; firsthand throughout; according to' out)" = 30
+timeout 60 "$PROGRAM" --cutoff 1000 in > out
+grep -q '^  Hearsay only: 1 independent source in 4,000 documents\.$' out
