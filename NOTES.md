@@ -1,9 +1,9 @@
 # Notes
 
 ## Open questions
-- **Should `origin: Italy, Greece` be refused, or split?** It's taken as one country, since a name may
-  have a comma. Italy and Greece then both count as abroad, and the statement's "Origin:" line looks
-  just as it would for two. For now, each needs a line of its own.
+- **Should `origin: Italy, Greece` be refused, or split?** It's taken as one country, since a name
+  may have a comma. Italy and Greece then both count as abroad, and the statement's "Origin:" line
+  looks just as it would for two. For now, each needs a line of its own.
 - **Does `1931-05..1931 location: Italy` keep it there until December?** Taken as no, since such a
   period is read, and printed, as 1931-05. So a mention abroad in 1931-08 can stand beside it.
 

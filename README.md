@@ -83,9 +83,9 @@ For that dossier, the spell of ownership is:
 
 ## Before a cutoff
 
-`--cutoff 1970` puts a statement under the object's name, and changes nothing else. It takes a single
-date, and the dossier needs an `origin`. "Before the cutoff" means before that date's first day, and
-"certainly" means whichever days the dates mean.
+`--cutoff 1970` puts a statement under the object's name, and changes nothing else. It takes a
+single date, and the dossier needs an `origin`. "Before the cutoff" means before that date's first
+day, and "certainly" means whichever days the dates mean.
 
     ABROAD BEFORE 1970
       Origin: Italy
@@ -100,8 +100,8 @@ date, and the dossier needs an `origin`. "Before the cutoff" means before that d
       GAP after 1985
 
 A mention is *early* if it certainly has the object abroad before the cutoff. It *stands* if it
-certainly has it abroad on some day that's before the cutoff, and later than every mention of it in a
-country of origin, even hearsay. The verdict is the first of these that has any mentions, or else
+certainly has it abroad on some day that's before the cutoff, and later than every mention of it in
+a country of origin, even hearsay. The verdict is the first of these that has any mentions, or else
 "Not shown."
 
 | Verdict | Its mentions |
@@ -115,13 +115,13 @@ Only that verdict's mentions are listed, and they're counted as if they were beh
 if their countries differ. Every verdict exits with 0. The last mentions in a country of origin are
 those that no other such mention certainly ends after.
 
-The owners are the spells and gaps of OWNERSHIP, except those whose last date is certainly before the
-cutoff. Each spell keeps its whole period, and names all its documents.
+The owners are the spells and gaps of OWNERSHIP, except those whose last date is certainly before
+the cutoff. Each spell keeps its whole period, and names all its documents.
 
 ## How far it's checked
 
-The proofs start from the dossier as it was read, and stop before the printed text, except for the
-count of sources. They cover every run that finishes.
+The proofs start from the dossier as it was read, and stop before the printed text, except for a
+spell's count of sources. They cover every run that finishes.
 
 **Sources.** Proved:
 - One document leads to another exactly when a chain of citations does.
@@ -138,8 +138,9 @@ a repeat.
 
 **Spells and gaps.** Proved:
 - Each mention is in a spell for each name that it's evidence for, with a source or as a repeat. A
-  spell has no other mentions, so no loan is behind a spell of ownership. The deals that are listed
-  apart are exactly those that are evidence for no name.
+  spell has no other mentions, so no loan or location is behind a spell of ownership, and no
+  location behind one of custody. The deals that are listed apart are exactly those that are
+  evidence for no name.
 - A spell has no day that none of that name's mentions could include. A vague mention doesn't count
   if an exact one for that name absorbs it, so a bare 1931 can't bridge 1931-01 and 1931-12.
 - Joining periods makes no time certain, except between two vague ends that could be the same day.
@@ -149,8 +150,8 @@ a repeat.
 
 Only tested: that periods which meet do join, that someone else's turn keeps them apart, that one
 name's vague date bridges no gap beside another's exact one, which gaps a spell is printed between,
-the note on how it was acquired, and that loans leave the whole ownership section the same. Checked
-on every run: no spell is without a document.
+the note on how it was acquired, that loans leave the whole ownership section the same, and that
+locations leave both it and custody the same. Checked on every run: no spell is without a document.
 
 **What a researcher quotes.** Proved:
 - No date is found to be firsthand unless a witness speaks for it, or corroborated unless two
@@ -161,10 +162,23 @@ on every run: no spell is without a document.
 - The oldest claims are exactly those that certainly begin before all that those records tell of,
   and that no other mention certainly begins before. Every witness wrote after such a claim begins.
 
+**Before a cutoff.** Proved:
+- The verdict is the first in the table that has any mentions, and its mentions are exactly those.
+  It's "Not shown" exactly when none is early.
+- It's never "Documented at the time" unless a witness, writing before the cutoff, had it abroad
+  later than anyone has it in a country of origin.
+- No hearsay is behind "Documented at the time" or "Recalled later".
+- The last mentions in a country of origin are exactly those that no other certainly ends after.
+- Shortening the ownership timeline keeps exactly the spells whose last date isn't certainly before
+  the cutoff, and hides no day of a gap from the cutoff on.
+
+Only tested: which spellings are one country, the verdict's wording, counts and rows, the owners'
+order and wording, that earlier gaps are left out, and that the cutoff changes nothing else.
+
 **Conflicts.** Proved: two spells are found to overlap exactly when their names differ and each
-certainly began before the other ended. So if two mentions give two owners at once, or two holders
-or borrowers, a pair of spells is found that names both. The other conflicts, including those with
-someone unnamed, are only tested.
+certainly began before the other ended. So if two mentions give two owners at once, two holders or
+borrowers, or two locations, a pair of spells is found that names both. The other conflicts,
+including those with someone unnamed, are only tested.
 
 Reading the dossier, which includes looking up the cited ids, and printing the report are only
 tested. Generated dossiers have undated documents, unnamed sides, dates cut short by their
@@ -174,3 +188,5 @@ oldest claim with a plain model. They also add ten catalogs, which copy through 
 through lost notes, and blur what they copy. Other dossiers are written from a true history of
 sales, and must show no conflict. Small, tangled ones compare the doubts about loans, about owning
 it out of turn and about rival sales with a plain model. Line breaks are tested in drawn mixtures.
+A cutoff's two sections are compared with a plain model, and locations with the same mentions given
+as holders.

@@ -13,6 +13,49 @@ pub table Grade | label: Str {
 // The best grade that any mention earns, and the mentions that earn it.
 pub data Finding { grade: Grade, mentions: List<Mention> }
 
+spec fn is_at_origin(dossier: Dossier, mention: Mention) -> Bool {
+  mention.event is :location(country) and dossier.origins.has(country)
+}
+
+spec fn is_abroad(dossier: Dossier, mention: Mention) -> Bool {
+  mention.event is :location(country) and not dossier.origins.has(country)
+}
+
+spec fn is_early(dossier: Dossier, mention: Mention, cutoff: Date) -> Bool {
+  is_abroad(dossier, mention) and mention.period.start.last < cutoff.first
+}
+
+// If the mention ends as early as it can, its last day before the cutoff is later than all at home.
+spec fn stands(dossier: Dossier, mention: Mention, cutoff: Date) -> Bool {
+  is_early(dossier, mention, cutoff) and every home in dossier.mentions {
+    if is_at_origin(dossier, home) {
+      home.period.end.last < min(mention.period.end.first, cutoff.first - 1)
+    }
+  }
+}
+
+spec fn was_written_in_time(dossier: Dossier, document: Int, cutoff: Date) -> Bool {
+  dossier.documents.get(document)?.written is some(written)
+    and written.last < cutoff.first
+    and every cited in 0..dossier.documents.size {
+      if dossier.draws_on(document, cited) and dossier.documents[cited].written is some(date) {
+        date.first <= written.last
+      }
+    }
+}
+
+// README.md's table of verdicts. A mention may qualify for several, and the first counts.
+spec fn qualifies(dossier: Dossier, mention: Mention, cutoff: Date, grade: Grade) -> Bool {
+  match grade {
+    :documented => mention.is_firsthand
+      and stands(dossier, mention, cutoff)
+      and was_written_in_time(dossier, mention.document, cutoff)
+    :recalled => mention.is_firsthand and stands(dossier, mention, cutoff)
+    :hearsay => not mention.is_firsthand and stands(dossier, mention, cutoff)
+    :contested => is_early(dossier, mention, cutoff)
+  }
+}
+
 fn mentions_at_origin(dossier: Dossier) -> List<Mention> {
   dossier.mentions.filter(
     mention => mention.event is :location(country) and dossier.origins.has(country)
@@ -27,6 +70,8 @@ fn has_day_between(period: Period, after: Date, before: Date) -> Bool {
 
 // Citing a later document shows that one wasn't written when it says it was.
 fn is_of_the_time(dossier: Dossier, document: DocumentIndex, cutoff: Date) -> Bool {
+  claim result == was_written_in_time(dossier, document, cutoff)
+
   written = dossier.documents[document].written else return false
   if not written.is_before(cutoff) { return false }
   for cited, other in dossier.documents {
@@ -56,6 +101,34 @@ fn grade_of(dossier: Dossier, mention: Mention, last_home: Date?, cutoff: Date) 
 pub fn judge(dossier: Dossier, cutoff: Date) -> Finding? {
   require not dossier.origins.is_empty()  // Or every country would be abroad.
 
+  // The verdict is the first that has any mentions, and it lists just those.
+  claim (result is none)
+    == every mention in dossier.mentions { not is_early(dossier, mention, cutoff) }
+
+  claim if result is some(finding) {
+    not finding.mentions.is_empty() and every mention: Mention {
+      finding.mentions.has(mention)
+        == (dossier.mentions.has(mention) and qualifies(dossier, mention, cutoff, finding.grade))
+    }
+  }
+
+  claim if result is some(finding) {
+    every mention in dossier.mentions {
+      if qualifies(dossier, mention, cutoff, :documented) {
+        finding.grade is :documented
+      } else if qualifies(dossier, mention, cutoff, :recalled) {
+        finding.grade is :documented | :recalled
+      } else if qualifies(dossier, mention, cutoff, :hearsay) {
+        finding.grade is not :contested
+      }
+    }
+  }
+
+  // Hearsay, however often it's repeated, earns no more than "Hearsay only".
+  claim if result is some(finding) and finding.grade is :documented | :recalled {
+    every witness in finding.mentions { witness.is_firsthand and is_abroad(dossier, witness) }
+  }
+
   at_origin = mentions_at_origin(dossier)
   last_home = at_origin.max_by(mention => mention.period.end.last)?.period.end
   for grade in Grade.all {
@@ -69,7 +142,42 @@ pub fn judge(dossier: Dossier, cutoff: Date) -> Finding? {
 
 // The mentions in a country of origin that no other such mention certainly ends after.
 pub fn last_at_origin(dossier: Dossier) -> List<Mention> {
+  claim every mention: Mention {
+    result.has(mention)
+      == (dossier.mentions.has(mention)
+        and is_at_origin(dossier, mention)
+        and every other in dossier.mentions {
+          if is_at_origin(dossier, other) { other.period.end.first <= mention.period.end.last }
+        })
+  }
+
   at_origin = mentions_at_origin(dossier)
   latest = at_origin.max_by(mention => mention.period.end.first) else return []
   at_origin.filter(mention => not mention.period.end.is_before(latest.period.end))
+}
+
+// A mention that's "Documented at the time" is that of a witness who wrote before the cutoff.
+// Whichever day it ends on, that day is before the cutoff, and after anyone has it at home.
+pub proof fn documented_means_witnessed(
+  dossier: Dossier,
+  cutoff: Date,
+  witness: Mention,
+  day: Int,
+) {
+  require not dossier.origins.is_empty()
+  require witness.period.end.first <= day <= witness.period.end.last
+
+  claim if judge(dossier, cutoff) is some(finding)
+      and finding.grade == :documented
+      and finding.mentions.has(witness) {
+    dossier.mentions.has(witness)
+      and witness.is_firsthand
+      and is_abroad(dossier, witness)
+      and dossier.documents[witness.document].written is some(written)
+      and written.last < cutoff.first
+      and day < cutoff.first
+      and every home in dossier.mentions {
+        if is_at_origin(dossier, home) { home.period.end.last < day }
+      }
+  }
 }

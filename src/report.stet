@@ -203,6 +203,14 @@ fn earliest_lines(dossier: Dossier) -> List<Text> {
 }
 
 fn verdict_lines(dossier: Dossier, cutoff: Date) -> List<Text> {
+  require not dossier.origins.is_empty()
+
+  // The verdict that's printed is the one that was found.
+  claim not result.is_empty() and match abroad.judge(dossier, cutoff) {
+    some(finding) => result[0].starts_with(finding.grade.label)
+    none => result == ["Not shown."]
+  }
+
   finding = abroad.judge(dossier, cutoff) else return ["Not shown."]
   support = sources.weigh(dossier, finding.mentions)
   documents = Set.of(finding.mentions.map(mention => mention.document))

@@ -167,6 +167,16 @@ pub fn arrange(spells: [Spell]) -> List<Entry> {
 
 // Leaves out the spells and gaps whose last date is certainly before the cutoff.
 pub fn since(entries: [Entry], cutoff: Date) -> List<Entry> {
+  // From the cutoff on, no gap is hidden, and nor is anyone who could have had it.
+  claim every day: Int {
+    if cutoff.first <= day { is_in_a_gap(result, day) == is_in_a_gap(entries, day) }
+  }
+
+  claim every spell: Spell {
+    result.has(:spell(spell))
+      == (entries.has(:spell(spell)) and cutoff.first <= spell.period.end.last)
+  }
+
   entries.filter(entry => match entry {
     :spell(spell) => not spell.period.end.is_before(cutoff)
     :gap(gap) => not (gap.before is some(end) and end.is_before(cutoff))
