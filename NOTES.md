@@ -52,6 +52,8 @@
   a sale to Bo in 1931. Secondhand copies change no spell, gap or count of sources.
 - In a conflict, a mention that says no more than another is taken to tell of the same event, whether
   or not it cites it. So "sale: Ana -> ?" beside "sale: Ana -> Bo" isn't a second sale.
+- Two at once are quoted by the mentions that could share a day with the other's time. If those
+  alone would read as a handover, the mentions that they join are quoted too.
 - A sale isn't doubted just because every day that it could mean fails, each for its own reason.
   "1931 sale: Ana -> Bo", with Bo the owner in 1931-03 and Ana in 1931-09, raises no conflict.
 - A circle of sales within one year is doubted. If Ana sells to Bo, Bo to Cy and Cy to Ana, all "in

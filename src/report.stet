@@ -2,6 +2,7 @@
 import printf
 import unicode
 import ./abroad
+import ./coverage
 import ./dates { Date, Period }
 import ./dossier { DocumentIndex, Dossier, Mention }
 import ./doubts { Doubt }
@@ -145,7 +146,19 @@ fn quoted_rows(
 // What a spell's documents say of the time of its rival.
 fn rival_rows(dossier: Dossier, spell: Spell, rival: Period) -> List<List<Text>> {
   meanwhile = spell.mentions.filter(mention => mention.period.may_overlap(rival))
-  quoted_rows(dossier, meanwhile, _ => spell.name)
+  if meanwhile.any(mention => not mention.period.can_precede(rival))
+      and meanwhile.any(mention => not rival.can_precede(mention.period)) {
+    return quoted_rows(dossier, meanwhile, _ => spell.name)
+  }
+
+  // Those alone would read as a handover, so the mentions that carry the spell on are quoted too.
+  adjoining = spell.mentions.filter(
+    mention => meanwhile.any(
+      other => coverage.meets(other.period.end, mention.period.start)
+        and coverage.meets(mention.period.end, other.period.start)
+    )
+  )
+  quoted_rows(dossier, adjoining, _ => spell.name)
 }
 
 fn overlap_lines(dossier: Dossier, role: Role, found: [Spell]) -> List<Text> {

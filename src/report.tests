@@ -142,6 +142,22 @@ test "a conflict doesn't put a catalog's dates in the mouth of the letter that i
   ]
 }
 
+test "a conflict where two of a spell's mentions join quotes both" {
+  (before, after, lent) = each(
+    ("1929..1931-12-31", "1932-01-01", "1929..1931-12-31"),
+    ("1931-12-30", "1931-12-31..1934", "1931-12-31..1934"),
+  )
+
+  // The loan to "?" copies the longer one, so it doesn't split Ana's spell.
+  documents: List<Text> = [
+    "document a 1950:; secondhand {before} holder: Ana; secondhand {after} holder: Ana",
+    "secondhand {lent} loan: Ana -> Bo; secondhand 1931-12-31 loan: Ana -> ?",
+  ]
+
+  expect printed_conflicts(documents).map(conflict => conflict.rows.map(row => cells(row)[0]))[1]
+    == [before, after, "1931-12-31"]
+}
+
 test "a loan from before the lender bought it is doubted, though it runs on past the sale" {
   documents: List<Text> = [
     "document invoice 1975:; firsthand 1960..1975 owner: Ana; firsthand 1975 sale: Ana -> Bo",
