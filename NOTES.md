@@ -1,14 +1,18 @@
 # Notes
 
 ## Open questions
-- **Should `origin: Italy, Greece` be refused, or split?** It's taken as one country, since a name
-  may have a comma. Italy and Greece then both count as abroad, and the statement's "Origin:" line
-  looks just as it would for two. For now, each needs a line of its own.
-- **Does `1931-05..1931 location: Italy` keep it there until December?** Taken as no, since such a
-  period is read, and printed, as 1931-05. So a mention abroad in 1931-08 can stand beside it.
+- **Do a set-aside document's date and citations still count against others?** Taken as yes, since
+  only its mentions are set aside. So a witness that cites it is still reported if it's dated later.
+  And a witness of 1950 that cites a forged card of 1930, which cites a book of 1975, is still only
+  "Recalled later", though the conflict that showed why was the card's, and is no longer printed.
+- **Should witnesses who cite a set-aside letter count as one source?** Taken as no, as with a lost
+  letter, since each saw it for themselves. So two that were repeats of the letter become two
+  sources, and can make a spell "corroborated" that wasn't before.
 
 ## Rules that must always hold
-1. Ten catalogs repeating one letter count as one source.
+Rules 5, 9 and 11 are about what's said by the documents that aren't set aside.
+
+1. Ten catalogs repeating one letter count as one source, even if the letter is set aside.
 2. A loan never changes the owner.
 3. A gap is never filled by assuming that the last owner, or holder, kept the object.
 4. Every spell lists the documents behind it, and no mention is left out.
@@ -24,6 +28,8 @@
     later than anyone has it in a country of origin.
 12. Hearsay, however often it's repeated, never earns more than "Hearsay only".
 13. Locations and the cutoff change no spell or gap of ownership or custody.
+14. Nothing that a set-aside document says is evidence for a spell or a verdict, and all of it is
+    listed under SET ASIDE.
 
 ## Other rules
 - A lender isn't taken to be the owner, since a dealer can lend what a client owns. If a credit line
@@ -43,6 +49,7 @@
   are two names, and can conflict, since ignoring all spaces would join Ann Aross and Anna Ross.
 - Countries are matched in the same way, but apart from other names. So `location: ITALY` doesn't
   change how `owner: Italy` is printed.
+- Only "," is refused in a country. "Italy and Greece" and "Italy; Greece" are each one country.
 - Periods join if their ends could be the same day, or are consecutive days. So 1920..1931 joins
   1931..1940, unless someone else had a turn in 1931, but it leaves a gap before 1932..1940.
   An unnamed buyer or borrower has a turn too, and a buyer's turn follows the seller's.
@@ -83,6 +90,9 @@
   A claim's time is when it begins, so 1910..1931 is listed even beside a letter written in 1931.
 - Every mention in a country of origin tells against the earlier ones abroad, even one after the
   cutoff, or a vague copy of an exact one. So a loan back to Italy in 1990 makes 1930 "Contested".
+- A set-aside document may still give a name its first spelling, and an `origin` line under it still
+  counts. If it cites itself, it's in its own "Cited by".
+- `--without` takes one id, spelled exactly. Of several that aren't in the dossier, the first is named.
 - A line ends with LF, CR LF, a lone CR, a vertical tab, a form feed, U+0085, U+2028 or U+2029. Each
   is one break, and counts toward a mistake's line number.
 - A citation of a document that isn't in the dossier is refused. Only one mistake is reported a run.
