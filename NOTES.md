@@ -43,7 +43,7 @@ Rules 5, 9 and 11 are about what's said by the documents that aren't set aside.
 - Only a year, a month or a day is read as a date, and not "the 1960s" or "about 1930".
 - A document can't speak for a time after it was written. Such a mention is refused, even the agreed
   end of a loan, and "1931" in a letter of March 1931 means no later than March, though it's still
-  printed as "1931". A period with one end inside the other, as in 1931..1931-05, is read as 1931-05.
+  printed as "1931".
 - Names that differ only in case, or in how wide their spaces are, are one name, printed as it was
   first spelled. Joint owners have to be entered under one name. "J.P. Morgan" and "J. P. Morgan"
   are two names, and can conflict, since ignoring all spaces would join Ann Aross and Anna Ross.

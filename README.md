@@ -38,15 +38,17 @@ CR LF, CR or any other of Unicode's line breaks.
 | `publication: WHERE`, `sighting: WHERE` | it was published or seen there |
 
 A date is `1931`, `1931-05` or `1931-05-02`, where `1931` means some time in that year. A period
-such as `1925..1931` means all the time from one date to the other. Write `?` for a side of `->`
-that isn't named, and give each anonymous collection a name of its own.
+such as `1925..1931` means all the time from one date to the other. If one end is inside the other,
+only that end is certain, so `1931-05..1931` is read as 1931-05, and not as May to December. Write
+`?` for a side of `->` that isn't named, and give each anonymous collection a name of its own.
 
 A line `origin: Italy`, anywhere in the dossier, names a country where the object may have been
-found. Give each such country a line of its own. Any other location is *abroad*.
+found. Give each such country a line of its own. Any other location is *abroad*. A comma in the
+country of an `origin` or a `location` is a mistake, though other names may have commas.
 
 **Spell each country one way.** Countries are matched as names are, ignoring only case and the width
-of spaces. "Rome" isn't Italy, and nor is "Italia" or "Italy, Greece", so beside `origin: Italy`,
-`location: Rome` counts as abroad.
+of spaces. "Rome" isn't Italy, and nor is "Italia", so beside `origin: Italy`, `location: Rome`
+counts as abroad.
 
 ## The history
 

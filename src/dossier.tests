@@ -54,6 +54,14 @@ test "a document can't speak for a time after it was written" {
     == "3: a document of 1950-03 can't be evidence for 1950-04"
 }
 
+test "a country has no comma, even if an owner of that name does" {
+  start = "object: A; document a 1950:; firsthand 1930 owner: Rome, Italy"
+  country = each("Italy, Greece", "Rome, Italy", "Italy,", ",")
+  line = each("origin", "firsthand 1930 location", "secondhand 1920..1930 location")
+  expect complaint("{start}; {line}: {country}")
+    == "4: '{country}' has a comma: give one country on a line"
+}
+
 table Break           | text: Str {
   lf                  | "\n"
   cr_lf               | "\r\n"

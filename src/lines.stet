@@ -50,6 +50,15 @@ fn Spellings.parties(edit self, text: Str) -> Parties {
   Parties { giver, receiver }
 }
 
+// Both "Italy, Greece" and "Rome, Italy" would make Italy count as abroad.
+fn Vocabulary.country(edit self, text: Str) -> Text {
+  if text.has(',') {
+    fail Mistake { message: "'{text}' has a comma: give one country on a line" }
+  }
+
+  @countries.name(text)
+}
+
 fn parse_event(kind: Str, text: Str, edit vocabulary: Vocabulary) -> Event {
   if Manner.from_name(kind) is some(manner) {
     return :transfer(manner, vocabulary.names.parties(text))
@@ -59,7 +68,7 @@ fn parse_event(kind: Str, text: Str, edit vocabulary: Vocabulary) -> Event {
     "owner" => :owner(vocabulary.names.name(text))
     "holder" => :holder(vocabulary.names.name(text))
     "loan" => :loan(vocabulary.names.parties(text))
-    "location" => :location(vocabulary.countries.name(text))
+    "location" => :location(vocabulary.country(text))
     "publication" => :publication(vocabulary.names.name(text))
     "sighting" => :sighting(vocabulary.names.name(text))
     else => fail Mistake {
@@ -95,7 +104,7 @@ pub fn parse(text: Str, edit vocabulary: Vocabulary) -> Line {
 
   match head.words().list() {
     ["object"] => :object(value)
-    ["origin"] => :origin(vocabulary.countries.name(value))
+    ["origin"] => :origin(vocabulary.country(value))
     ["document", id] => :document(parse_id(id), none, value)
     ["document", id, date] => :document(parse_id(id), parse_date(date), value)
     ["cites"] => :cites(value.split(',').map(id => parse_id(id.trim())))

@@ -15,6 +15,11 @@ test "every kind of event reads back as it was written" {
     "location: Italy",
     "publication: Heads: A Survey, #4",
     "sighting: Rome",
+    "owner: Hale, Edward",
+    "holder: Weiss, Roux & Co.",
+    "sale: Rossi, Ana -> Hale, Edward",
+    "loan: Hale, Edward -> City Museum, Rome",
+    "sighting: Rome, Italy",
   )
 
   expect parse_alone("firsthand 1931 {text}") is :mention(true, _, event) and event.label() == text

@@ -115,6 +115,15 @@ test "a cutoff needs an origin" with scenarios {
   })
 }
 
+test "two countries of origin on one line are refused" with scenarios {
+  input = "object: Krater\norigin: Italy, Greece\n\ndocument diary 1930: Diary\n"
+    + "  firsthand 1930 location: Italy\n"
+  stderr = "provenance: line 2: 'Italy, Greece' has a comma: give one country on a line\n"
+  with_tool(() => {
+    expect run_command(each("", "--cutoff 1970"), input) == CommandResult { exit_code: 1, stderr }
+  })
+}
+
 test "the owner's dossiers with countries are reported as the owner wrote them out" with scenarios {
   (name, args) = each(
     ("locations", ""),
