@@ -17,7 +17,9 @@ pub type Dossier {
   pub readonly object: Text,
   pub readonly origins: List<Text>,  // The countries where it may have been found, as entered.
   pub readonly documents: List<Document>,  // The oldest first, and undated ones last.
-  pub readonly mentions: List<Mention>,  // In the order of their documents.
+  pub readonly mentions: List<Mention>,  // The evidence, in the order of its documents.
+  pub readonly mentions_aside: List<Mention> = [],  // What the set-aside documents say.
+  documents_aside: Set<DocumentIndex> = Set(),
   lineages: List<List<Bool>>,
 }
   claim @lineages.size == @documents.size
@@ -47,6 +49,27 @@ pub fn Dossier.leads_to(self, from: DocumentIndex, to: DocumentIndex) -> Bool {
   claim result == @draws_on(from, to)
 
   @lineages[from][to]
+}
+
+pub fn Dossier.is_set_aside(self, document: DocumentIndex) -> Bool {
+  @documents_aside.has(document)
+}
+
+pub data UnknownDocument { id: Text }
+
+// Takes these documents' mentions out of the evidence. Each stays in the chains of citations, as a
+// lost letter does, or ten catalogs that repeat a forgery would become ten sources.
+pub fn Dossier.set_aside(edit self, ids: [Text]) {
+  for id in ids {
+    if not @documents.any(document => document.id == id) { fail UnknownDocument { id } }
+  }
+
+  for index, document in @documents {
+    if ids.has(document.id) { @documents_aside.add(index) }
+  }
+
+  @mentions_aside.append(@mentions.filter(mention => @documents_aside.has(mention.document)))
+  @mentions.retain(mention => not @documents_aside.has(mention.document))
 }
 
 pub data Invalid { line_number: Int, message: Text }

@@ -201,6 +201,7 @@ fn later_sources(dossier: Dossier, citing: DocumentIndex) -> List<DocumentIndex>
 fn late_citations(dossier: Dossier) -> List<Doubt> {
   var doubts = List<Doubt>()
   for citing in 0..dossier.documents.size {
+    if dossier.is_set_aside(citing) { continue }
     for cited in later_sources(dossier, citing) {
       doubts.push(Doubt { reason: :cites_later_document(citing, cited), accounts: [] })
     }

@@ -158,3 +158,11 @@ expect reasons("1920..1940 owner: Ana; 1930 loan: Bo -> Museum") == [:unexplaine
 
 expect reasons_in(dossier_of("document a 1931:; cites: b; document b 1970:"))
   == [:cites_later_document(0, 1)]
+
+test "a set-aside document isn't doubted for what it cites, but others are for citing it" {
+  var dossier =
+    dossier_of("document a 1931:; cites: b; document b 1950:; cites: c; document c 1970:")
+  expect reasons_in(dossier) == [:cites_later_document(0, 1), :cites_later_document(1, 2)]
+  dossier.set_aside(["b"])
+  expect reasons_in(dossier) == [:cites_later_document(0, 1)]
+}
