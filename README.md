@@ -8,8 +8,9 @@ source, and shows the gaps, the conflicts and the earliest firsthand record.
     tmp/main examples/head.txt
 
 That prints [examples/head.out](examples/head.out). With no file, it reads standard input. It exits
-with 0 if it printed a history, even one with conflicts, 1 for a mistake in the dossier or a cutoff
-with no origin, 2 for bad arguments or a file that can't be read, and 3 if output was lost.
+with 0 if it printed a history, even one with conflicts, 1 for a mistake in the dossier, a cutoff
+with no origin or an unknown id after `--without`, 2 for bad arguments or a file that can't be read,
+and 3 if output was lost.
 
 ## The dossier
 
@@ -119,6 +120,26 @@ those that no other such mention certainly ends after.
 
 The owners are the spells and gaps of OWNERSHIP, except those whose last date is certainly before
 the cutoff. Each spell keeps its whole period, and names all its documents.
+
+## Setting a document aside
+
+`--without letter` shows what's left of the history if that document is discredited. Give it once
+for each document, with or without `--cutoff`. The whole dossier is still checked for mistakes. A
+section under the object's name, above any statement, keeps the record of what each one said and of
+which documents cite it directly.
+
+    SET ASIDE
+      letter 1931-03-10: Ana Rossi to her brother
+        Cited by survey, catalog
+        letter  firsthand  1925..1931 owner: Ana Rossi
+
+Its mentions are behind nothing else in the report, it isn't reported for citing a later document,
+and DOCUMENTS neither lists it nor shows it as cited.
+
+**The documents that cite it keep their own mentions,** so a forger's story can live on in its
+copies. The document still links them, as a lost letter does: ten catalogs that repeat it are one
+source, "sharing letter". Its date and its citations still count against those that cite it, so a
+witness that draws on a later document through it isn't "Documented at the time".
 
 ## How far it's checked
 

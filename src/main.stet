@@ -1,4 +1,4 @@
-// provenance [--cutoff DATE] [DOSSIER]
+// provenance [--cutoff DATE] [--without ID]... [DOSSIER]
 import cli
 import io
 import system
@@ -9,10 +9,13 @@ import ./report
 // Prints an object's documented history from a dossier, or from standard input if none is named.
 data Options {
   file: cli.File?,
-  cutoff: Text?,  // say whether it was abroad before DATE
+  cutoff: Text?,             // say whether it was abroad before DATE
+  without: List<Text> = [],  // set the document ID aside, and give this again for each other one
 }
 
-Options is cli.Cli { file as "DOSSIER", cutoff as "--cutoff DATE" }
+Options is cli.Cli {
+  file as "DOSSIER", cutoff as "--cutoff DATE", without as "--without ID"
+}
 
 fn parse_cutoff(text: Str) -> Date {
   Date.parse(text) else fail cli.invalid(
@@ -28,8 +31,12 @@ fn main() -> u8 {
     return io.report(2, "provenance: {e}")
   }
 
-  parsed = Dossier.parse(input) catch e {
+  var parsed = Dossier.parse(input) catch e {
     return io.report(1, "provenance: line {e.line_number}: {system.unquoted_line(e.message)}")
+  }
+
+  parsed.set_aside(options.without) catch e {
+    return io.report(1, "provenance: --without: there's no document '{system.unquoted_line(e.id)}'")
   }
 
   if cutoff is not none and parsed.origins.is_empty() {

@@ -124,7 +124,7 @@ test "two countries of origin on one line are refused" with scenarios {
   })
 }
 
-test "the owner's dossiers with countries are reported as the owner wrote them out" with scenarios {
+test "the owner's dossiers are reported as the owner wrote them out" with scenarios {
   (name, args) = each(
     ("locations", ""),
     ("documented", "--cutoff 1970 dossier.txt"),
@@ -133,11 +133,53 @@ test "the owner's dossiers with countries are reported as the owner wrote them o
     ("contested", "--cutoff 1970"),
     ("exact-day", "--cutoff 1970-11-14"),
     ("not-shown", "--cutoff 1983"),
+    ("without-letter", "--without letter dossier.txt"),
+    ("without-license", "--cutoff 1970 --without license"),
+    ("without-two", "--without note --without receipt --without note"),
+    ("without-card", "--without card"),
+    ("without-all", "--without label --cutoff 1970"),
   )
 
   text = golden_text("{name}.txt")
   scenarios.run(main, autostart: false, files: [("dossier.txt", text)], () => {
     expect run_command(args, input: if args.ends_with(".txt") { "" } else { text })
       == CommandResult { stdout: golden_text("{name}.out") }
+  })
+}
+
+test "only a document that's in the dossier can be set aside" with scenarios {
+  input = golden_text("without-letter.txt")
+  id = each("diary", "Letter", "letter,survey", "")
+  stderr = "provenance: --without: there's no document '{id}'\n"
+  with_tool(() => {
+    expect run_command("--without letter --without={id}", input)
+      == CommandResult { exit_code: 1, stderr }
+  })
+}
+
+test "a mistake is refused even in a document that's set aside" with scenarios {
+  start = "object: Krater\norigin: Italy\n\ndocument diary 1930: Diary\n"
+  (line, message) = each(
+    (
+      "firsthand 1930 location: Rome, Italy",
+      "'Rome, Italy' has a comma: give one country on a line",
+    ),
+    ("firsthand 1950 owner: Ana", "a document of 1930 can't be evidence for 1950"),
+    ("cites: note", "there's no document 'note'"),
+  )
+
+  with_tool(() => {
+    expect run_command("--without diary", input: "{start}  {line}\n")
+      == CommandResult { exit_code: 1, stderr: "provenance: line 5: {message}\n" }
+  })
+}
+
+test "a set-aside document, or its id, can't send control characters either" with scenarios {
+  input = "object: A\ndocument \u{1B} 1931: \u{1B}[2J\ncites: \u{1B}\nfirsthand 1931 owner: \u{1B}"
+  with_tool(() => {
+    printed = run_command("--without \u{1B}", input)
+    expect printed.exit_code == 0 and not printed.stdout.has(0x1B)
+    refused = run_command("--without \u{1B}[31m", input)
+    expect refused.exit_code == 1 and not refused.stderr.has(0x1B)
   })
 }

@@ -4,7 +4,7 @@ import unicode
 import ./abroad
 import ./coverage
 import ./dates { Date, Period }
-import ./dossier { DocumentIndex, Dossier, Mention }
+import ./dossier { Document, DocumentIndex, Dossier, Mention }
 import ./doubts { Doubt }
 import ./earliest
 import ./events { Role }
@@ -197,11 +197,15 @@ fn doubt_lines(dossier: Dossier, doubt: Doubt) -> List<Text> {
   [heading] + indented(aligned(rows))
 }
 
+fn mention_lines(dossier: Dossier, mentions: [Mention]) -> List<Text> {
+  indented(aligned(mentions.map(mention => mention_row(dossier, mention))))
+}
+
 // Mentions under a heading, which is left out if there are none.
 fn captioned(dossier: Dossier, heading: Str, mentions: [Mention]) -> List<Text> {
   if mentions.is_empty() { return [] }
   var lines: List<Text> = [heading]
-  lines + indented(aligned(mentions.map(mention => mention_row(dossier, mention))))
+  lines + mention_lines(dossier, mentions)
 }
 
 fn earliest_lines(dossier: Dossier) -> List<Text> {
@@ -268,11 +272,38 @@ fn left_over_section(dossier: Dossier) -> List<Text> {
   }
 }
 
+fn date_label(document: Document) -> Text { document.written?.label else "undated" }
+
+fn set_aside_lines(dossier: Dossier, index: DocumentIndex) -> List<Text> {
+  var citing = List<DocumentIndex>()
+  for at, other in dossier.documents {
+    if other.cites.has(index) { citing.push(at) }
+  }
+
+  document = dossier.documents[index]
+  heading = "{document.id} {date_label(document)}: {document.title}"
+  var lines: List<Text> = [heading.trim_end()]
+  if not citing.is_empty() { lines.push("  Cited by {ids(dossier, citing)}") }
+  mentions = dossier.mentions_aside.filter(mention => mention.document == index)
+  lines + mention_lines(dossier, mentions)
+}
+
+fn set_aside_section(dossier: Dossier) -> List<Text> {
+  var lines = List<Text>()
+  for index in 0..dossier.documents.size {
+    if dossier.is_set_aside(index) { lines.append(set_aside_lines(dossier, index)) }
+  }
+
+  if lines.is_empty() { [] } else { section("SET ASIDE", lines) }
+}
+
 fn document_lines(dossier: Dossier) -> List<Text> {
   var rows = List<List<Text>>()
-  for document in dossier.documents {
-    cites = if document.cites.is_empty() { "" } else { "cites {ids(dossier, document.cites)}" }
-    rows.push([document.id, document.written?.label else "undated", document.title, cites])
+  for index, document in dossier.documents {
+    if dossier.is_set_aside(index) { continue }
+    cited = document.cites.filter(other => not dossier.is_set_aside(other))
+    cites = if cited.is_empty() { "" } else { "cites {ids(dossier, cited)}" }
+    rows.push([document.id, date_label(document), document.title, cites])
   }
 
   aligned(rows)
@@ -292,6 +323,7 @@ pub fn write(dossier: Dossier, cutoff: Date? = none) -> Text {
 
   lines = paragraphs([
     [dossier.object],
+    set_aside_section(dossier),
     if cutoff is some(date) { statement(dossier, owners, date) } else { [] },
     section("EARLIEST FIRSTHAND RECORD", earliest_lines(dossier)),
     section("OWNERSHIP", timeline_lines(dossier, :owner, owners)),
