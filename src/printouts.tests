@@ -4,15 +4,22 @@ import ./report
 import ./samples { dossier_of }
 import ./worlds { Span, World, days_of }
 
-pub fn printed(documents: [Text], cutoff: Str? = none) -> Text {
+pub fn printed(documents: [Text], cutoff: Str? = none, without: [Text] = []) -> Text {
   date = cutoff.map(text => Date.parse(text) else panic("a cutoff is a date"))
-  report.write(dossier_of(documents.join("; ")), date)
+  var dossier = dossier_of(documents.join("; "))
+  dossier.set_aside(without)
+  report.write(dossier, date)
 }
 
 // The lines under a heading, without the blank ones.
-pub fn printed_section(documents: [Text], heading: Str, cutoff: Str? = none) -> List<Text> {
+pub fn printed_section(
+  documents: [Text],
+  heading: Str,
+  cutoff: Str? = none,
+  without: [Text] = [],
+) -> List<Text> {
   var lines = List<Text>(), is_inside = false
-  for line in printed(documents, cutoff).lines() {
+  for line in printed(documents, cutoff, without).lines() {
     if line.starts_with(" ") {
       if is_inside { lines.push(line) }
     } else if not line.is_empty() {
