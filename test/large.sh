@@ -55,3 +55,13 @@ grep -q '^  Documented at the time: 970 independent sources in 970 documents\.$'
 test "$(grep -c '; firsthand throughout; according to' out)" = 30
 timeout 60 "$PROGRAM" --cutoff 1000 in > out
 grep -q '^  Hearsay only: 1 independent source in 4,000 documents\.$' out
+
+# Setting the note aside leaves its 4,000 catalogs one source.
+timeout 60 "$PROGRAM" --cutoff 1000 --without d2000 in > out
+grep -q '^  Hearsay only: 1 independent source in 4,000 documents\.$' out
+
+# Every document but the dig's is set aside.
+timeout 60 "$PROGRAM" --cutoff 1970 $(seq -f '--without=d%g' 1000 6000) in > out
+grep -q '^  Not shown\.$' out
+test "$(grep -c '^    Cited by d[0-9]*$' out)" = 4999
+test "$(grep -c '^    d[0-9]*  [a-z]*hand  ' out)" = 6000
