@@ -10,7 +10,7 @@ import ./report
 data Options {
   file: cli.File?,
   cutoff: Text?,             // say whether it was abroad before DATE
-  without: List<Text> = [],  // set the document ID aside, and give this again for each other one
+  without: List<Text> = [],  // set the document ID aside
 }
 
 Options is cli.Cli {
