@@ -146,6 +146,17 @@ witness that draws on a later document through it isn't "Documented at the time"
 The proofs start from the dossier as it was read, and stop before the printed text, except for a
 spell's count of sources. They cover every run that finishes.
 
+**Setting aside.** Proved:
+- It's refused exactly when an id isn't in the dossier. Otherwise just the named documents are set
+  aside, and no date, citation or origin changes.
+- The evidence that's left is exactly the other documents' mentions, in the same order. What's taken
+  out of it is kept, and no mention is made up.
+- No mention of a set-aside document is behind a spell or a verdict.
+
+Only tested: that SET ASIDE prints all that was taken out, and who cites it, what DOCUMENTS leaves
+out, and that the conflicts are as if those documents said nothing, less their own late citations.
+Below, a "mention" is one that isn't set aside.
+
 **Sources.** Proved:
 - One document leads to another exactly when a chain of citations does.
 - If each mention in a spell is in one letter, or is secondhand and leads to it, the spell's line
@@ -203,13 +214,14 @@ certainly began before the other ended. So if two mentions give two owners at on
 borrowers, or two locations, a pair of spells is found that names both. The other conflicts,
 including those with someone unnamed, are only tested.
 
-Reading the dossier, which includes looking up the cited ids, and printing the report are only
-tested. Generated dossiers have undated documents, unnamed sides, dates cut short by their
-document's own, and citations in circles. Tests read their reports back, and compare the counts of
-sources, the gaps, what's firsthand or corroborated, the overlaps, what conflicts quote and the
-oldest claim with a plain model. They also add ten catalogs, which copy through each other and
-through lost notes, and blur what they copy. Other dossiers are written from a true history of
-sales, and must show no conflict. Small, tangled ones compare the doubts about loans, about owning
-it out of turn and about rival sales with a plain model. Line breaks are tested in drawn mixtures.
-A cutoff's two sections are compared with a plain model, and locations with the same mentions given
-as holders.
+Reading the dossier, which includes looking up the cited ids and refusing a comma in a country, and
+printing the report are only tested. Generated dossiers have undated documents, unnamed sides, dates
+cut short by their document's own, and citations in circles. Tests read their reports back, and
+compare the counts of sources, the gaps, what's firsthand or corroborated, the overlaps, what
+conflicts quote and the oldest claim with a plain model. They also add ten catalogs, which copy
+through each other and through lost notes, and blur what they copy. Other dossiers are written from
+a true history of sales, and must show no conflict. Small, tangled ones compare the doubts about
+loans, about owning it out of turn and about rival sales with a plain model. Line breaks are tested
+in drawn mixtures. A cutoff's two sections are compared with a plain model, and locations with the
+same mentions given as holders. A report with documents set aside is compared with that of a dossier
+in which they say nothing.

@@ -129,6 +129,11 @@ pub fn judge(dossier: Dossier, cutoff: Date) -> Finding? {
     every witness in finding.mentions { witness.is_firsthand and is_abroad(dossier, witness) }
   }
 
+  // No set-aside document is behind a verdict.
+  claim if result is some(finding) {
+    every mention in finding.mentions { not dossier.is_set_aside(mention.document) }
+  }
+
   at_origin = mentions_at_origin(dossier)
   last_home = at_origin.max_by(mention => mention.period.end.last)?.period.end
   for grade in Grade.all {

@@ -28,6 +28,10 @@ pub type Dossier {
   // No document speaks for a day after it was written.
   claim are_in_time(@mentions, @documents)
 
+  // Nothing that a set-aside document says is evidence.
+  claim every mention in @mentions { not @documents_aside.has(mention.document) }
+  claim every mention in @mentions_aside { @documents_aside.has(mention.document) }
+
 spec fn ends_by(period: Period, written: Date?) -> Bool {
   written is some(date) and period.end.last <= date.last
 }
@@ -60,11 +64,37 @@ pub data UnknownDocument { id: Text }
 // Takes these documents' mentions out of the evidence. Each stays in the chains of citations, as a
 // lost letter does, or ten catalogs that repeat a forgery would become ten sources.
 pub fn Dossier.set_aside(edit self, ids: [Text]) {
+  claim fails == any id in ids {
+    every document in @documents { document.id != id }
+  }
+
+  // Just the documents that are named are set aside, and every chain of citations stays.
+  claim if succeeds {
+    every index in 0..@documents.size {
+      @is_set_aside(index) == ((old self).is_set_aside(index) or ids.has(@documents[index].id))
+    }
+  }
+
+  claim @documents == old @documents and @origins == old @origins
+
+  // No mention is lost or made up, and the other documents keep theirs.
+  claim every mention: Mention {
+    (@mentions.has(mention) or @mentions_aside.has(mention))
+      == ((old @mentions).has(mention) or (old @mentions_aside).has(mention))
+  }
+
+  claim @mentions == (old @mentions).filter(mention => not @is_set_aside(mention.document))
+
   for id in ids {
     if not @documents.any(document => document.id == id) { fail UnknownDocument { id } }
   }
 
   for index, document in @documents {
+    invariant every at in 0..@documents.size {
+      @documents_aside.has(at)
+        == ((old @documents_aside).has(at) or (at < index and ids.has(@documents[at].id)))
+    }
+
     if ids.has(document.id) { @documents_aside.add(index) }
   }
 

@@ -238,6 +238,11 @@ pub fn find(dossier: Dossier, role: Role) -> List<Spell> {
 
   claim every spell in result { spell.is_documented(dossier, role) }
 
+  // No set-aside document is behind a spell.
+  claim every spell in result {
+    every mention in spell.mentions { not dossier.is_set_aside(mention.document) }
+  }
+
   by_name = mentions_by_name(dossier.mentions, role)
   var spells = List<Spell>()
   for name, mentions in by_name {
