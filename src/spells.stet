@@ -246,6 +246,7 @@ pub fn find(dossier: Dossier, role: Role) -> List<Spell> {
   by_name = mentions_by_name(dossier.mentions, role)
   var spells = List<Spell>()
   for name, mentions in by_name {
+    // The spells so far are documented, and list every mention of the names that are done.
     invariant every spell in spells { spell.is_documented(dossier, role) }
     invariant every done, own in by_name {
       _rest.has(done) or every mention in own {
