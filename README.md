@@ -143,12 +143,17 @@ witness that draws on a later document through it isn't "Documented at the time"
 
 ## How far it's checked
 
-The proofs start from the dossier as it was read, and stop before the printed text, except for a
-spell's count of sources. They cover every run that finishes.
+The proofs cover every run that finishes, with three gaps that all the rules below share. These are
+only tested:
+- Reading the options and the dossier, which includes looking up the cited ids and refusing a comma
+  in a country.
+- Deciding which spellings are one name, or one country. To the proofs, a country of origin that
+  wasn't recognized is abroad.
+- Printing what was found, except for a spell's count of sources.
 
 **Setting aside.** Proved:
-- It's refused exactly when an id isn't in the dossier. Otherwise just the named documents are set
-  aside, and no date, citation or origin changes.
+- `--without` is refused exactly when an id isn't in the dossier. Otherwise just the named documents
+  are set aside, and no date, citation or origin changes.
 - The evidence that's left is exactly the other documents' mentions, in the same order. What's taken
   out of it is kept, and no mention is made up.
 - No mention of a set-aside document is behind a spell or a verdict.
@@ -158,29 +163,31 @@ out, and that the conflicts are as if those documents said nothing, less their o
 Below, a "mention" is one that isn't set aside.
 
 **Sources.** Proved:
-- One document leads to another exactly when a chain of citations does.
-- If each mention in a spell is in one letter, or is secondhand and leads to it, the spell's line
-  says "1 independent source". The letter may be lost.
-- For any spell, that line gives the number of its sources. No two of those are in one document,
-  neither is hearsay that leads to the other, and they aren't both hearsay that leads to a third.
-- The search for originals keeps every account that cites none of the others, and the step that
-  groups them joins only hearsay that shared documents link.
+- Every chain of citations is followed to its end, and none is made up. Below, "cites" includes
+  citing through others.
+- If each mention in a spell is in one letter, or is hearsay that cites it, the spell's line says
+  "1 independent source". The letter may be lost.
+- The sources that a spell's line counts are independent: no two are in one document, neither is
+  hearsay that cites the other, and they aren't both hearsay that cites a third.
 
-Only tested: that the count comes from those two steps, and so isn't too low, that a vague copy goes
-in its original's spell, that copies change no spell, and when a witness who cites another counts as
-a repeat.
+Only tested: that the count isn't too low, that a vague copy goes in its original's spell, that
+copies change no spell, and that a witness who only repeats another isn't counted. To the proofs,
+here and for "corroborated", any two witnesses in different documents are independent.
 
 **Spells and gaps.** Proved:
 - Each mention is in a spell for each name that it's evidence for, with a source or as a repeat. A
   spell has no other mentions, so no loan or location is behind a spell of ownership, and no
   location behind one of custody. The deals that are listed apart are exactly those that are
   evidence for no name.
-- A spell has no day that none of that name's mentions could include. A vague mention doesn't count
-  if an exact one for that name absorbs it, so a bare 1931 can't bridge 1931-01 and 1931-12.
-- Joining periods makes no time certain, except between two vague ends that could be the same day.
+- Each day of a spell is one that a mention of that name could include. A vague mention adds no days
+  if a more exact one for that name says all that it does, so a bare 1931 can't bridge 1931-01 and
+  1931-12.
+- Joining two periods adds only the time between ends that could be the same day, as when 1920..1931
+  and 1931..1940 become 1920..1940.
 - A day that no spell could include is in a gap, a day that one must include isn't, and the timeline
   drops no spell.
-- Sorting puts no spell after one that it has to precede.
+- Spells are sorted by date, wherever the dates settle their order. That they stay in order once
+  they're put between the gaps is only tested.
 
 Only tested: that periods which meet do join, that someone else's turn keeps them apart, that one
 name's vague date bridges no gap beside another's exact one, which gaps a spell is printed between,
@@ -189,12 +196,15 @@ locations leave both it and custody the same. Checked on every run: no spell is 
 
 **What a researcher quotes.** Proved:
 - No date is found to be firsthand unless a witness speaks for it, or corroborated unless two
-  independent sources do. No day of a spell that has such support is left out.
+  independent sources do.
+- A day of a spell is firsthand whenever one of its witnesses speaks for it, and corroborated
+  whenever two of the sources that were counted do. A repeat isn't one of those, even for dates that
+  it adds.
 - No mention runs past its document's date.
 - The earliest firsthand records are exactly those whose documents' dates aren't certainly after
   another firsthand record's.
-- The oldest claims are exactly those that certainly begin before all that those records tell of,
-  and that no other mention certainly begins before. Every witness wrote after such a claim begins.
+- A mention is an oldest claim exactly when it certainly begins before all that those records tell
+  of, and no other mention certainly begins earlier. Every witness wrote after such a claim begins.
 
 **Before a cutoff.** Proved:
 - The verdict is the first in the table that has any mentions, and its mentions are exactly those.
@@ -203,25 +213,25 @@ locations leave both it and custody the same. Checked on every run: no spell is 
   later than anyone has it in a country of origin.
 - No hearsay is behind "Documented at the time" or "Recalled later".
 - The last mentions in a country of origin are exactly those that no other certainly ends after.
-- Shortening the ownership timeline keeps exactly the spells whose last date isn't certainly before
-  the cutoff, and hides no day of a gap from the cutoff on.
+- The owners since the cutoff leave out just the spells that certainly ended before it, and hide no
+  day of a gap from the cutoff on.
 
-Only tested: which spellings are one country, the verdict's wording, counts and rows, the owners'
-order and wording, that earlier gaps are left out, and that the cutoff changes nothing else.
+Only tested: the verdict's count of sources, the owners' order, that earlier gaps are left out, and
+that the cutoff changes nothing else.
 
 **Conflicts.** Proved: two spells are found to overlap exactly when their names differ and each
-certainly began before the other ended. So if two mentions give two owners at once, two holders or
-borrowers, or two locations, a pair of spells is found that names both. The other conflicts,
-including those with someone unnamed, are only tested.
+certainly began before the other ended. If two mentions of owners, of holders or of locations
+overlap in that way, a pair of spells is found that names both. Two owners "in 1931", or on one day,
+don't overlap, since it may have changed hands. The other conflicts, including those with someone
+unnamed, are only tested.
 
-Reading the dossier, which includes looking up the cited ids and refusing a comma in a country, and
-printing the report are only tested. Generated dossiers have undated documents, unnamed sides, dates
-cut short by their document's own, and citations in circles. Tests read their reports back, and
-compare the counts of sources, the gaps, what's firsthand or corroborated, the overlaps, what
-conflicts quote and the oldest claim with a plain model. They also add ten catalogs, which copy
-through each other and through lost notes, and blur what they copy. Other dossiers are written from
-a true history of sales, and must show no conflict. Small, tangled ones compare the doubts about
-loans, about owning it out of turn and about rival sales with a plain model. Line breaks are tested
-in drawn mixtures. A cutoff's two sections are compared with a plain model, and locations with the
-same mentions given as holders. A report with documents set aside is compared with that of a dossier
-in which they say nothing.
+**The tests** generate dossiers with undated documents, unnamed sides, dates cut short by their
+document's own, and citations in circles. They read the reports back, and compare the counts of
+sources, the gaps, what's firsthand or corroborated, the overlaps, what conflicts quote and the
+oldest claim with a plain model. They also add ten catalogs, which copy through each other and
+through lost notes, and blur what they copy. Other dossiers are written from a true history of
+sales, and must show no conflict. Small, tangled ones compare the doubts about loans, about owning
+it out of turn and about rival sales with a plain model. Line breaks are tested in drawn mixtures. A
+cutoff's two sections are compared with a plain model, and locations with the same mentions given as
+holders. A report with documents set aside is compared with that of a dossier in which they say
+nothing.
