@@ -95,3 +95,102 @@ Each was seen. README.md or NOTES.md allows it, but it could hurt a user.
    cites a book of 1975 is, and only CONFLICTS warns of it. A cutoff's verdict distrusts such a date.
 7. **Should dates that can't all be true pass within a year?** `1931 sale: Ana -> Bo`, with Bo the
    owner in 1931-03 and Ana in 1931-09, gives "None." README.md warns of it.
+
+## 2027-01-08, of 222d56a
+
+A second look at the same code. The four bugs above are still open, and aren't repeated here.
+
+### What was tried
+- 40,000 random dossiers crowded into one year, half with documents written in that year, checking
+  each report against itself: the order of spells and gaps, what's "only for" which dates, and the
+  rows under "Two at once". None panicked, and no spell was on the wrong side of a gap.
+- 20,000 true histories of sales, loans and locations, with blurred dates and copies that leave out
+  names. None raised a conflict.
+- By hand: the rows of the other conflicts, rival accounts of one deal, slips in typing a line, odd
+  dates, and a dossier read from a pipe, a closed input or a file whose name isn't UTF-8.
+- Seven tangled shapes of 1,000 to 2,000 documents. The slowest, 1,000 rival sales, took 5 s.
+
+### Bugs, worst first
+Each input also needs a line `object: X`.
+
+**5. A word-for-word copy counts as a second source, if it's dated in the year that it tells of and
+more exactly than its original.**
+
+    document catalog 1931: Sale catalog
+      firsthand 1931 sale: Ana -> Bo
+    document review 1931-06-12: Review of the sale
+      cites: catalog
+      firsthand 1931 sale: Ana -> Bo
+
+- Right: "1 independent source", "not corroborated" and "repeats catalog", as when the review is
+  dated 1931 or 1932. By README.md, a document repeats one that it cites if it witnessed no more.
+  The review's "1931" means by 12 June, but so does that of a catalog that it could cite by then.
+- Seen: "2 independent sources in 2 documents" and "corroborated only for 1931", for Ana and for Bo.
+  With `location: France` in place of the sales, a cutoff's verdict counts 2 sources too.
+- A secondhand copy changes the spells and gaps, which NOTES.md rules out:
+
+      document invoice 1931: Invoice
+        firsthand 1931 owner: Bo
+      document diary 1950: Diary
+        firsthand 1931-09..1940 owner: Bo
+      document news 1931-06-12: Newspaper
+        cites: invoice
+        secondhand 1931 owner: Bo
+
+  Without `news` there's one spell, with 2 sources. With it there are two, with "GAP between 1931
+  and 1931-09", and its row says "repeats invoice but adds dates" beside the very same date.
+
+**6. A conflict quotes documents that have no part in it.**
+
+    document deed 1905: Deed
+      firsthand 1905 owner: Ana
+    document register 1940: Loan register
+      firsthand 1940 loan: Bo -> Museum
+    document catalog 1985: Catalog
+      secondhand 1900..1950 owner: Ana
+
+- Right: two rows, the register's and the catalog's. NOTES.md says "The rows are the loan, and the
+  mentions of an owner that could share a day with it", and 1905 can't.
+- Seen: the deed is quoted too, so one catalog's hearsay seems to have a witness behind it.
+
+      Bo is said to have lent it while someone else owned it:
+        1940        loan: Bo -> Museum  according to register
+        1905        owner: Ana          according to deed
+        1900..1950  owner: Ana          according to catalog
+
+- With `1940 sale: Ana -> ?` in place of the loan, the deed of 1905 is quoted under "Ana is said to
+  have owned it after parting with it". With `1902 sale: ? -> Ana`, it's quoted under "before
+  acquiring it". It says neither.
+
+**7. A spell is "firsthand only for" its own whole period.**
+
+    document letter 1931-03-10: Letter
+      firsthand 1931 owner: Bo
+    document diary 1950: Diary
+      firsthand 1931..1940 owner: Bo
+
+- Right: a line that shows which part has no witness, or else "firsthand throughout", as it is
+  with the diary alone.
+- Seen: `1931..1940  Bo`, and under it "firsthand only for 1931, 1931..1940". Bug 5's "corroborated
+  only for 1931" is likewise under a spell of `1931`. Only the wording is wrong.
+
+### For the owner to decide
+Each was seen, and each could hurt a user.
+
+8. **Should a copy that reverses a sale pass?** Take `1920..1931 owner: Ana` and an invoice's
+   `1931 sale: Ana -> Bo`. Add a catalog that cites the invoice and says `1931 sale: Bo -> Ana`.
+   It's read as buying back, so CONFLICTS says "None.", though its row says "repeats invoice". And
+   Ana's spell loses "No record of how it was acquired", though nothing says how she had it in 1920.
+9. **Should OWNERS SINCE show that a spell is disputed?** With `1960..2000 owner: Ana` and
+   `1975 sale: ? -> ?`, the statement for 1970 has just "1960..2000  Ana; firsthand throughout", and
+   the gap after it. Only the sections further down tell of the sale.
+10. **Should two lenders of one loan be a conflict?** Witnesses to `1950..1960 loan: Ana -> Museum`
+    and to `1950..1960 loan: Bo -> Museum` give "corroborated throughout" and "None."
+11. **Should lending it after selling it be doubted?** `1930 sale: Bo -> Cy` and
+    `1940 loan: Bo -> Museum` give "None.", even with Cy the owner in 1935 and in 1950.
+12. **Are Weiß and Weiss one name?** Owners of 1920..1940 named `Hans Weiß` and `Hans Weiss` are one
+    spell, "corroborated throughout", and both documents are quoted as saying "Weiß".
+13. **Should these slips be refused?** Each exits with 0, and gives no warning.
+    - `1930 sale: Ana --> Bo` is a sale by "Ana -", so Ana's owning it in 1940 raises no conflict.
+    - `document book: 1975: Book` is undated, so a letter of 1931 that cites it isn't reported.
+    - `--cutoff 1970 --cutoff 1980` answers for 1980 alone.
