@@ -138,6 +138,7 @@ test "the owner's dossiers are reported as the owner wrote them out" with scenar
     ("without-two", "--without note --without receipt --without note"),
     ("without-card", "--without card"),
     ("without-all", "--without label --cutoff 1970"),
+    ("copies-of-letter", "--cutoff 1970 --without letter"),
   )
 
   text = golden_text("{name}.txt")
