@@ -5,14 +5,15 @@
   only its mentions are set aside. So a witness that cites it is still reported if it's dated later.
   And a witness of 1950 that cites a forged card of 1930, which cites a book of 1975, is still only
   "Recalled later", though the conflict that showed why was the card's, and is no longer printed.
-- **Should witnesses who cite a set-aside letter count as one source?** Taken as no, as with a lost
-  letter, since each saw it for themselves. So two that were repeats of the letter become two
-  sources, and can make a spell "corroborated" that wasn't before.
+- **Is a witness a copy of a letter that's lost, or is itself secondhand?** Taken as no, whether or
+  not the letter is set aside, since the witness saw more than the letter is known to have. So two
+  catalogs that are marked firsthand and cite such a letter are two sources.
 
 ## Rules that must always hold
 Rules 5, 9 and 11 are about what's said by the documents that aren't set aside.
 
-1. Ten catalogs repeating one letter count as one source, even if the letter is set aside.
+1. Documents that only repeat one letter are one source, however they're marked or dated, and even
+   if it's set aside.
 2. A loan never changes the owner.
 3. A gap is never filled by assuming that the last owner, or holder, kept the object.
 4. Every spell lists the documents behind it, and no mention is left out.
@@ -29,7 +30,7 @@ Rules 5, 9 and 11 are about what's said by the documents that aren't set aside.
 12. Hearsay, however often it's repeated, never earns more than "Hearsay only".
 13. Locations and the cutoff change no spell or gap of ownership or custody.
 14. Nothing that a set-aside document says is evidence for a spell or a verdict, and all of it is
-    listed under SET ASIDE.
+    listed under SET ASIDE. It may only serve to tell who copied it.
 
 ## Other rules
 - A lender isn't taken to be the owner, since a dealer can lend what a client owns. If a credit line
@@ -82,6 +83,9 @@ Rules 5, 9 and 11 are about what's said by the documents that aren't set aside.
   but without regard to anyone else's turn. So a witness to 1920..1940 isn't a source if it cites
   one to 1920..1931 and 1931..1940, though it alone speaks for June 1931. Nor is a copy of
   1920..1940 said to add dates to those.
+- Witnesses also share a document that isn't set aside, if each of their mentions is within what it
+  saw and they aren't listed as its repeats. So the copies of a letter that's only "Recalled later"
+  are one source for "Documented at the time". In a verdict, what it saw is all its time abroad.
 - Of documents that cite each other in a circle, a witness is the original, or else the oldest.
 - A document counts as at most one source for a spell. If it's a witness to part of the spell, its
   hearsay about the rest corroborates nothing.

@@ -138,8 +138,11 @@ and DOCUMENTS neither lists it nor shows it as cited.
 
 **The documents that cite it keep their own mentions,** so a forger's story can live on in its
 copies. The document still links them, as a lost letter does: ten catalogs that repeat it are one
-source, "sharing letter". Its date and its citations still count against those that cite it, so a
-witness that draws on a later document through it isn't "Documented at the time".
+source, "sharing letter". So are witnesses who cite it and saw no more than it did, though their
+mentions stay firsthand. One who saw more is still a source.
+
+Its date and its citations still count against those that cite it, so a witness that draws on a
+later document through it isn't "Documented at the time".
 
 ## How far it's checked
 

@@ -62,6 +62,13 @@ fn mentions_at_origin(dossier: Dossier) -> List<Mention> {
   )
 }
 
+// What a verdict's witnesses may have copied, even if it's set aside or earns another grade.
+pub fn all_said_abroad(dossier: Dossier) -> List<Mention> {
+  (dossier.mentions + dossier.mentions_aside).filter(
+    mention => mention.event is :location(country) and not dossier.origins.has(country)
+  )
+}
+
 // Whether a period certainly has a day after one date and before the other. It isn't enough to
 // begin before the cutoff and end after the return, since the return may be after the cutoff.
 fn has_day_between(period: Period, after: Date, before: Date) -> Bool {

@@ -2,7 +2,7 @@
 // documents cite which.
 import ./citations
 import ./dates { Date, Period }
-import ./events { Event }
+import ./events { Event, Role }
 import ./lines { Line, Mistake, Vocabulary }
 
 // A position in `Dossier.documents`.
@@ -57,6 +57,15 @@ pub fn Dossier.leads_to(self, from: DocumentIndex, to: DocumentIndex) -> Bool {
 
 pub fn Dossier.is_set_aside(self, document: DocumentIndex) -> Bool {
   @documents_aside.has(document)
+}
+
+// What the set-aside documents say of a name in a role.
+pub fn Dossier.aside_about(self, name: Text, role: Role) -> List<Mention> {
+  claim every mention: Mention {
+    result.has(mention) == (@mentions_aside.has(mention) and mention.event.shows(name, role))
+  }
+
+  @mentions_aside.filter(mention => mention.event.names(role).has(name))
 }
 
 pub data UnknownDocument { id: Text }

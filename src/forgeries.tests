@@ -30,6 +30,29 @@ fn findings(report: Str) -> List<Text> {
   rest.cut_text("\nDOCUMENTS\n").0.lines().map(line => "{line}").filter(line => line != "  None.")
 }
 
+// Leaves out how the sources are counted, which also orders the rows.
+fn uncounted(lines: [Text]) -> List<Text> {
+  lines.chunks_by(line => cells(line).size == 4).flat_map(run => {
+    if cells(run[0]).size == 4 { return run.map(row => cells(row)[..3].join("|")).sorted() }
+    run.map(line => {
+      (count, some(rest)) = line.cut_text(" independent source") else return line
+      verdict = count.cut(':').1.map(_ => count.cut(':').0) else ""
+      parts = rest.trim_prefix("s").split_text("; ").list()
+      "{verdict}{parts.first_items(2).join("; ")}"
+    })
+  })
+}
+
+// Whether a witness draws on one that's set aside, and so may have copied it.
+fn Forgery.may_be_copied(self) -> Bool {
+  world = @world()
+  witnesses = world.sayings.filter(said => said.is_firsthand).map(said => world.teller(said))
+  witnesses.any(
+    one => not @has(one) and witnesses.any(other => @has(other) and world.lineage(one).has(other))
+  )
+}
+
+// report.tests checks the sources where a witness may have copied a forgery.
 test "the findings are as if the set-aside documents said nothing, less their late citations" (
   forgery: Forgery,
   when: When?,
@@ -43,7 +66,9 @@ test "the findings are as if the set-aside documents said nothing, less their la
       and forgery.ids().any(id => line.starts_with("  {id} ")))
   )
 
-  expect findings(printed(world.documents() + ["origin: bo"], cutoff, forgery.ids())) == expected
+  found = findings(printed(world.documents() + ["origin: bo"], cutoff, forgery.ids()))
+  expect uncounted(found) == uncounted(expected)
+  if not forgery.may_be_copied() { expect found == expected }
 }
 
 test "each set-aside document is listed, with all that cite it and all that it says" (
@@ -108,14 +133,25 @@ test "a catalog still repeats the diary that it knows only through a forgery" {
     == "    1 independent source in 2 documents; firsthand throughout; not corroborated."
 }
 
-test "witnesses who cite a forged letter speak for themselves" {
+test "witnesses who cite a forged letter speak for themselves only if they saw more than it did" {
+  (forged, is_copied) = each(
+    ("firsthand 1925..1931 owner: Ana", true),
+    ("firsthand 1925..1928 owner: Ana; firsthand 1928..1931 owner: Ana", true),
+    ("firsthand 1926..1931 owner: Ana", false),
+    ("secondhand 1925..1931 owner: Ana", false),
+    ("firsthand 1925..1931 {each("owner: Bo", "holder: Ana")}", false),
+  )
+
   documents = List.filled_by(
     2,
-    n => "document w{n} 1940:; cites: letter; firsthand 1931 owner: Ana",
-  ) + ["document letter 1931:; firsthand 1931 owner: Ana"]
-  expect printed_section(documents, "OWNERSHIP")[2].ends_with("; not corroborated.")
+    n => "document w{n} 1940:; cites: letter; firsthand 1925..1931 owner: Ana",
+  ) + ["document letter 1931:; {forged}"]
   expect printed_section(documents, "OWNERSHIP", without: ["letter"])[2]
-    == "    2 independent sources in 2 documents; firsthand throughout; corroborated throughout."
+    == if is_copied {
+      "    1 independent source in 2 documents; firsthand throughout; not corroborated."
+    } else {
+      "    2 independent sources in 2 documents; firsthand throughout; corroborated throughout."
+    }
 }
 
 test "setting aside what a witness cites doesn't make the witness of the time" {

@@ -54,6 +54,8 @@ pub data PrintedSpell {
   rows: List<Row> = [],
 }
 
+pub fn PrintedSpell.is_custody(self) -> Bool { @rows[0].event.cut(':').0 is "holder" | "loan" }
+
 pub fn leading_number(text: Str) -> Int {
   text.cut(' ').0.cut(',').0.to_int() else panic("a number is printed here")
 }
@@ -71,8 +73,10 @@ pub fn read_row(world: World, line: Str) -> Row? {
 }
 
 // The spells of ownership, and then those of custody.
-pub fn printed_spells(world: World) -> List<PrintedSpell> {
-  lines = ["OWNERSHIP", "CUSTODY"].flat_map(heading => printed_section(world.documents(), heading))
+pub fn printed_spells(world: World, without: [Text] = []) -> List<PrintedSpell> {
+  lines = ["OWNERSHIP", "CUSTODY"].flat_map(
+    heading => printed_section(world.documents(), heading, without: without)
+  )
   var spells = List<PrintedSpell>()
   for at, line in lines {
     if line.trim().trim_suffix(".").split_text("; ").list() is [counts, firsthand, corroborated] {

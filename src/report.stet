@@ -82,14 +82,20 @@ fn spell_lines(dossier: Dossier, role: Role, spell: Spell, is_acquired_above: Bo
   claim result.size >= 2
   claim (
     "  "
-      + decimal_with_commas(sources.weigh(dossier, spell.mentions).sources.size)
+      + decimal_with_commas(
+        sources.weigh(dossier, spell.mentions, dossier.aside_about(spell.name, role)).sources.size
+      )
       + " independent source"
   ).is_prefix_of(result[1])
-  claim if sources.repeat_one_letter(dossier, spell.mentions) {
+  claim if sources.repeat_one_letter(
+    dossier,
+    spell.mentions,
+    dossier.aside_about(spell.name, role),
+  ) {
     result[1].starts_with("  1 independent source in ")
   }
 
-  Verdict { support, firsthand, corroborated } = verdicts.judge(dossier, spell)
+  Verdict { support, firsthand, corroborated } = verdicts.judge(dossier, role, spell)
   extents = "{firsthand.label("firsthand")}; {corroborated.label("corroborated")}"
   var lines: List<Text> = [
     "{spell.period.label()}  {spell.name}",
@@ -229,14 +235,14 @@ fn verdict_lines(dossier: Dossier, cutoff: Date) -> List<Text> {
   }
 
   finding = abroad.judge(dossier, cutoff) else return ["Not shown."]
-  support = sources.weigh(dossier, finding.mentions)
+  support = sources.weigh(dossier, finding.mentions, abroad.all_said_abroad(dossier))
   documents = Set.of(finding.mentions.map(mention => mention.document))
   ["{finding.grade.label}: {tally(support.sources.size, documents.size)}."]
     + indented(evidence_lines(dossier, support))
 }
 
 fn owner_line(dossier: Dossier, spell: Spell) -> Text {
-  firsthand = verdicts.judge(dossier, spell).firsthand.label("firsthand")
+  firsthand = verdicts.judge(dossier, :owner, spell).firsthand.label("firsthand")
   documents = ids(dossier, spell.documents())
   "{spell.period.label()}  {spell.name}; {firsthand}; according to {documents}"
 }

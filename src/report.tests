@@ -4,7 +4,8 @@ import ./printouts {
 }
 import ./samples { dossier_of, dossier_of_mentions }
 import ./worlds {
-  Choice, Detail, Draw, Kind, Person, Said, Span, World, days_of, sample_dates, sample_days,
+  Choice, Detail, Draw, Kind, Person, Said, Span, World, day_before, days_of, sample_dates,
+  sample_days,
 }
 
 test "each kind of conflict is put into words" {
@@ -345,24 +346,47 @@ test "ten catalogs that repeat a document change no spell, gap, count of sources
   expect doubts_in(world.documents() + catalogs) == doubts_in(world.documents())
 }
 
-fn share_a_document(world: World, a: Row, b: Row) -> Bool {
-  a.document == b.document
-    or (not a.is_firsthand
-      and not b.is_firsthand
-      and world.lineage(a.document).has_any(world.lineage(b.document)))
+// Whether some of the spans, one leading on to the next, include all of `whole`.
+fn add_up_to(spans: [Span], whole: Span) -> Bool {
+  fullest = spans.filter(span => not spans.any(other => other.says_more(span)))
+  var reached = fullest.filter(span => span.start.last <= whole.start.last)
+  for _ in fullest {
+    reached = fullest.filter(
+      next => reached.any(
+        span => span == next
+          or next.start.first <= span.end.last
+          or day_before(next.start.last) == span.end.first
+      )
+    )
+  }
+
+  reached.any(span => whole.end.first <= span.end.first)
 }
 
-// The rows that share a document with `first`, and those that share one with them, and so on.
-fn kin_of(world: World, first: Row, rows: [Row]) -> List<Row> {
+// The documents that a row's own draws on, and saw no more than. `matter` is all that's said of
+// what the rows tell of, even by those that are set aside.
+fn may_have_copied(world: World, matter: [Said], row: Row, rows: [Row]) -> Set<Int> {
+  own = rows.filter(other => other.document == row.document and other.is_firsthand)
+  Set.of(world.lineage(row.document).filter_map(cited => {
+    seen = matter
+      .filter(said => said.is_firsthand and world.teller(said) == cited)
+      .map(said => world.span(said))
+    if own.all(other => add_up_to(seen, other.span)) { cited } else { none }
+  }))
+}
+
+// The rows that may have copied the same document as `first`, or as one of those, and so on.
+fn kin_of(world: World, matter: [Said], first: Row, rows: [Row]) -> List<Row> {
+  copied = Map.of(rows, row => (row.document, may_have_copied(world, matter, row, rows)))
   var kin: List<Row> = [first]
   for _ in rows {
-    kin = rows.filter(row => kin.any(known => share_a_document(world, row, known)))
+    kin = rows.filter(row => kin.any(known => copied[row.document].has_any(copied[known.document])))
   }
 
   kin
 }
 
-fn check_count(world: World, rows: [Row], source_count: Int, document_count: Int) {
+fn check_count(world: World, matter: [Said], rows: [Row], source_count: Int, document_count: Int) {
   counted = rows.filter(row => row.source is not none)
   expect source_count == Set.of(counted.map(row => row.source)).size
   expect document_count == Set.of(rows.map(row => row.document)).size
@@ -377,7 +401,8 @@ fn check_count(world: World, rows: [Row], source_count: Int, document_count: Int
       continue
     }
 
-    expect counted.filter(other => other.source == row.source) == kin_of(world, row, counted)
+    expect counted.filter(other => other.source == row.source)
+      == kin_of(world, matter, row, counted)
 
     // It isn't counted apart from a document behind it, unless it witnessed something more.
     own = counted.filter(other => other.document == row.document)
@@ -394,21 +419,47 @@ fn check_count(world: World, rows: [Row], source_count: Int, document_count: Int
   }
 }
 
-test "the printed count is that of the independent sources" (draw: Draw) {
+test "the printed count is that of the independent sources" (draw: Draw, forged: Choice) {
   world = draw.world()
-  for spell in printed_spells(world) {
-    check_count(world, spell.rows, spell.source_count, spell.document_count)
+  for without in [List<Text>(), ["d{forged}"]] {
+    for spell in printed_spells(world, without) {
+      role = if spell.is_custody() { Kind.holder } else { Kind.owner }
+      matter = world.sayings.filter(
+        said => said.kind.role() == role
+          and said.people().any(person => person.name == spell.name)
+          and (without.has("d{world.teller(said)}")
+            or spell.rows.any(
+              row => row.document == world.teller(said)
+                and row.is_firsthand == said.is_firsthand
+                and row.span == world.span(said)
+                and row.event == said.event()
+            ))
+      )
+      check_count(world, matter, spell.rows, spell.source_count, spell.document_count)
+    }
   }
 }
 
-test "a verdict's sources are counted as a spell's are, whatever their countries" (draw: Draw) {
+test "a verdict's sources are counted as a spell's are, whatever their countries" (
+  draw: Draw,
+  forged: Choice,
+) {
   world = draw.world().with_only(:location)
-  for cutoff in ["1931-12", "1970"] {
-    documents = world.documents() + ["origin: cy"]
-    lines = printed_section(documents, "ABROAD BEFORE {cutoff}", cutoff)
-    counts = lines[1].cut_text(": ").1 else continue
-    rows = lines.filter_map(line => read_row(world, line))
-    check_count(world, rows, leading_number(counts), leading_number(counts.words().list()[4]))
+  documents = world.documents() + ["origin: cy"]
+  matter = world.sayings.filter(said => said.who != :cy)
+  for without in [List<Text>(), ["d{forged}"]] {
+    for cutoff in ["1931-12", "1970"] {
+      lines = printed_section(documents, "ABROAD BEFORE {cutoff}", cutoff, without)
+      counts = lines[1].cut_text(": ").1 else continue
+      rows = lines.filter_map(line => read_row(world, line))
+      check_count(
+        world,
+        matter,
+        rows,
+        leading_number(counts),
+        leading_number(counts.words().list()[4]),
+      )
+    }
   }
 }
 
@@ -458,8 +509,7 @@ test "a spell's note says whether its owner's purchase is listed there, above, o
           row => row.event.starts_with("sale:") and row.event.ends_with("-> {spell.name}")
         )
     )
-    is_custody = spell.rows[0].event.cut(':').0 is "holder" | "loan"
-    if is_custody or purchases[at] {
+    if spell.is_custody() or purchases[at] {
       expect spell.notes.is_empty()
     } else if purchases[..at].has(true) {
       expect spell.notes == ["No record of how it was acquired, except in an earlier spell."]

@@ -5,11 +5,16 @@ import ./citations
 import ./coverage { speak_for }
 import ./dates { Date, Period }
 import ./dossier { DocumentIndex, Dossier, Mention }
-import ./grouping { are_distinct, are_kin, group_into_sources }
+import ./grouping { Seen, are_distinct, are_kin, group_into_sources }
 
 // What one document says of a spell, either at first hand or not. The two are kept apart, so that
-// a witness to one thing doesn't count as a witness to what it copied. Hearsay has no `witnessed`.
-pub data Testimony { document: DocumentIndex, mentions: List<Mention>, witnessed: List<Period> }
+// a witness to one thing doesn't count as a witness to what it copied.
+pub data Testimony {
+  document: DocumentIndex,
+  mentions: List<Mention>,
+  firsthand: List<Period>,  // The dates of each mention, or none for hearsay.
+  witnessed: List<Period>,  // Those dates, joined.
+}
 
 // A document that repeats no other, and the documents that both it and another origin draw on.
 pub data Origin { testimony: Testimony, shares: List<DocumentIndex> }
@@ -39,14 +44,21 @@ pub spec fn are_independent(dossier: Dossier, a: Mention, b: Mention) -> Bool {
     })
 }
 
-// Whether each mention is in one letter, or is hearsay that goes back to it. The letter may be
-// lost.
-pub spec fn repeat_one_letter(dossier: Dossier, mentions: [Mention]) -> Bool {
+// Whether a mention goes back to a letter, and is hearsay or saw no more than a mention in it did.
+spec fn repeats_letter(dossier: Dossier, mention: Mention, letter: Int, record: [Mention]) -> Bool {
+  dossier.draws_on(mention.document, letter)
+    and (not mention.is_firsthand or any original in record {
+      original.document == letter
+        and original.is_firsthand
+        and original.period.covers(mention.period)
+    })
+}
+
+// Whether each mention is in one letter, or only repeats it. The letter may be lost, or what it
+// says may be among `others`.
+pub spec fn repeat_one_letter(dossier: Dossier, mentions: [Mention], others: [Mention]) -> Bool {
   any letter in 0..dossier.documents.size {
-    every mention in mentions {
-      mention.document == letter
-        or (not mention.is_firsthand and dossier.draws_on(mention.document, letter))
-    }
+    every mention in mentions { repeats_letter(dossier, mention, letter, mentions + others) }
   }
 }
 
@@ -226,11 +238,20 @@ fn testimonies_of(mentions: [Mention]) -> List<Testimony> {
 
   mentions
     .group_by(mention => (mention.document, mention.is_firsthand))
-    .map(((document, is_firsthand), own) => Testimony {
-      document,
-      mentions: own,
-      witnessed: if is_firsthand { periods_of(own) } else { [] },
+    .map(((document, is_firsthand), own) => {
+      firsthand = if is_firsthand { own.map(mention => mention.period) } else { [] }
+      Testimony { document, mentions: own, firsthand, witnessed: coverage.union(firsthand) }
     })
+}
+
+fn seen_by_each(dossier: Dossier, record: [Mention]) -> Seen {
+  var seen = List.filled(dossier.documents.size, List<Period>())
+  witnessed = record.filter(mention => mention.is_firsthand)
+  for document, own in witnessed.group_by(mention => mention.document) {
+    seen[document] = periods_of(own)
+  }
+
+  seen
 }
 
 fn find_repeats(
@@ -258,9 +279,11 @@ fn find_repeats(
   found
 }
 
-pub fn weigh(dossier: Dossier, mentions: [Mention]) -> Support {
+// `others` are more mentions of the same matter, such as a set-aside letter's. They're no evidence,
+// and only serve to tell who copied them.
+pub fn weigh(dossier: Dossier, mentions: [Mention], others: [Mention] = []) -> Support {
   // Ten catalogs repeating one letter count as one source.
-  claim if repeat_one_letter(dossier, mentions) and not mentions.is_empty() {
+  claim if repeat_one_letter(dossier, mentions, others) and not mentions.is_empty() {
     result.sources.size == 1
   }
 
@@ -278,21 +301,22 @@ pub fn weigh(dossier: Dossier, mentions: [Mention]) -> Support {
       or any repeat in result.repeats { repeat.testimony.mentions.has(mention) }
   }
 
+  seen = seen_by_each(dossier, mentions + others)
   testimonies = testimonies_of(mentions)
   originals = find_originals(dossier, testimonies)
   prove every one in originals {
     every other in originals {
       every a in one.mentions {
         every b in other.mentions {
-          one == other or are_kin(dossier, one, other) or are_independent(dossier, a, b)
+          one == other or are_kin(dossier, seen, one, other) or are_independent(dossier, a, b)
         }
       }
     }
   } by {
-    originals_are_independent(dossier, one, other)
+    originals_are_independent(dossier, seen, one, other)
   }
 
-  sources = group_into_sources(dossier, originals)
+  sources = group_into_sources(dossier, seen, originals)
   prove are_all_independent(dossier, sources)
   prove every source in sources { source.has(source.origins[0].testimony.mentions[0]) }
   prove every source in sources {
@@ -309,7 +333,7 @@ pub fn weigh(dossier: Dossier, mentions: [Mention]) -> Support {
     )
   }
 
-  prove if sources.size > 1 { not repeat_one_letter(dossier, mentions) }
+  prove if sources.size > 1 { not repeat_one_letter(dossier, mentions, others) }
 
   Support { sources, repeats: find_repeats(dossier, mentions, testimonies, originals) }
 }

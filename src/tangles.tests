@@ -2,7 +2,9 @@
 // they should raise. Like worlds.tests, the model uses none of the program's code.
 import random
 import ./printouts { cells, printed_conflicts, printed_section, span_of }
-import ./worlds { Days, Kind, Person, Said, Span, World, Written, calendar, pick, sample_days }
+import ./worlds {
+  Days, Kind, Person, Said, Span, World, Written, calendar, day_before, pick, sample_days,
+}
 
 // Most doubts take three or four mentions that line up, so each seed gives many dossiers.
 fn tangles(seed: u64, kinds: [Kind]) -> List<World> {
@@ -99,11 +101,6 @@ fn printed_findings(world: World, ending: Str) -> List<Finding> {
       rows: conflict.rows.map(row => cells(row).first_items(2).join(" ")).sorted(),
     })
     .sorted()
-}
-
-// New Year is the only turn of a month at which two of the calendar's dates meet.
-fn day_before(day: Int) -> Int {
-  if day % 1_00_00 == 1_01 { day - 1_00_00 + 11_30 } else { day - 1 }
 }
 
 // Whether a printed spell of someone else's certainly began before a date and ended after it.

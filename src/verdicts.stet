@@ -3,6 +3,7 @@
 import ./coverage { speak_for }
 import ./dates { Date, Period }
 import ./dossier { Dossier }
+import ./events { Role }
 import ./sources { Support }
 import ./spells { Spell }
 
@@ -33,7 +34,7 @@ fn extent(parts: [Period], spell: Spell) -> Extent {
   if parts.any(period => period.implies(spell.period)) { :throughout } else { :only_for(parts) }
 }
 
-pub fn judge(dossier: Dossier, spell: Spell) -> Verdict {
+pub fn judge(dossier: Dossier, role: Role, spell: Spell) -> Verdict {
   // Neither verdict overstates.
   claim every date: Date {
     if result.firsthand.speaks_for(spell, date) { sources.is_witnessed(spell.mentions, date) }
@@ -54,7 +55,7 @@ pub fn judge(dossier: Dossier, spell: Spell) -> Verdict {
     }
   }
 
-  support = sources.weigh(dossier, spell.mentions)
+  support = sources.weigh(dossier, spell.mentions, dossier.aside_about(spell.name, role))
   prove every date: Date {
     if support.two_speak_for(date, support.sources.size) {
       sources.is_corroborated(dossier, spell.mentions, date)

@@ -36,6 +36,11 @@ pub const sample_days: List<Int> = List
 pub const sample_dates: List<Days> =
   calendar + sample_days.map(day => Days { label: "{day}", first: day, last: day })
 
+// New Year is the only turn of a month at which two of the calendar's dates meet.
+pub fn day_before(day: Int) -> Int {
+  if day % 1_00_00 == 1_01 { day - 1_00_00 + 11_30 } else { day - 1 }
+}
+
 pub data Span { start: Days, end: Days }
 
 pub fn Span.label(self) -> Text {

@@ -58,7 +58,7 @@ spec fn Testimony.is_faithful(self) -> Bool {
   }
 }
 
-proof fn originals_are_independent(dossier: Dossier, one: Testimony, other: Testimony) {
+proof fn originals_are_independent(dossier: Dossier, seen: Seen, one: Testimony, other: Testimony) {
   require one.is_faithful(), other.is_faithful()
   require not retells(dossier, one, other), not retells(dossier, other, one)
   require one == other
@@ -66,7 +66,7 @@ proof fn originals_are_independent(dossier: Dossier, one: Testimony, other: Test
     or one.witnessed.is_empty() != other.witnessed.is_empty()
   claim every a in one.mentions {
     every b in other.mentions {
-      one == other or are_kin(dossier, one, other) or are_independent(dossier, a, b)
+      one == other or are_kin(dossier, seen, one, other) or are_independent(dossier, a, b)
     }
   }
 
