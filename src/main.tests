@@ -139,6 +139,8 @@ test "the owner's dossiers are reported as the owner wrote them out" with scenar
     ("without-card", "--without card"),
     ("without-all", "--without label --cutoff 1970"),
     ("copies-of-letter", "--cutoff 1970 --without letter"),
+    ("review-of-the-year", "--cutoff 1970"),
+    ("news-of-the-year", ""),
   )
 
   text = golden_text("{name}.txt")
