@@ -8,6 +8,10 @@
 - **Is a witness a copy of a letter that's lost, or is itself secondhand?** Taken as no, whether or
   not the letter is set aside, since the witness saw more than the letter is known to have. So two
   catalogs that are marked firsthand and cite such a letter are two sources.
+- **Does a copy's own date count for a cutoff?** Taken as yes, since a verdict and the earliest
+  record go by when a document was written. A review of 1970-06-12 that repeats a catalog's "1970"
+  has it abroad before 1970-11-14, though the catalog doesn't. In spells, sources and conflicts that
+  "1970" is the catalog's, so it doesn't clash with another's period that ends in 1970-09.
 
 ## Rules that must always hold
 Rules 5, 9 and 11 are about what's said by the documents that aren't set aside.
@@ -44,7 +48,8 @@ Rules 5, 9 and 11 are about what's said by the documents that aren't set aside.
 - Only a year, a month or a day is read as a date, and not "the 1960s" or "about 1930".
 - A document can't speak for a time after it was written. Such a mention is refused, even the agreed
   end of a loan, and "1931" in a letter of March 1931 means no later than March, though it's still
-  printed as "1931".
+  printed as "1931". A copy's dates aren't cut short partway through its original's, unless the copy
+  is a witness and the original is hearsay. If the original is set aside, that only counts sources.
 - Names that differ only in case, or in how wide their spaces are, are one name, printed as it was
   first spelled. Joint owners have to be entered under one name. "J.P. Morgan" and "J. P. Morgan"
   are two names, and can conflict, since ignoring all spaces would join Ann Aross and Anna Ross.

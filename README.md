@@ -62,7 +62,8 @@ For that dossier, the spell of ownership is:
       catalog  secondhand  1910..1931 owner: Ana Rossi  repeats letter but adds dates
 
 - A document **repeats** another behind the same spell if it cites it, directly or through others,
-  and witnessed no more of the spell than that one did.
+  and witnessed no more of the spell than that one did. Giving the original's own dates never adds
+  to them, even if the copy was written before they were over.
 - Secondhand accounts **sharing** a cited document are one source, even if that document is lost.
 - A time is **firsthand** if a witness speaks for it, and **corroborated** if two independent
   sources both do. Only what's certain counts: `1920..1931` speaks for 1925, but not for June 1931.

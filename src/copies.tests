@@ -96,3 +96,61 @@ test "a word-for-word copy gives the same history, whenever it was written" (
     }
   }
 }
+
+const diary = "document diary 1950:; firsthand 1931-09..1940 owner: Bo"
+
+fn gaps(documents: [Text], without: [Text] = []) -> Int {
+  printed_section(documents, "OWNERSHIP", without: without)
+    .count(line => line.contains("GAP between"))
+}
+
+test "a copy doesn't end its original's period any earlier" {
+  expect gaps([
+    "document invoice 1931:; firsthand 1925..1931 owner: Bo",
+    "document news 1931-06-12:; cites: invoice; {each("firsthand", "secondhand")} 1925..1931 owner: Bo",
+    diary,
+  ]) == 0
+}
+
+test "a document's own date still counts for what it didn't copy" {
+  news = "document news 1931-06-12:; cites: invoice"
+  invoice = "document invoice 1931:; firsthand 1931 owner: Bo"
+  documents = each(
+    "{invoice}; document news 1931-06-12:; secondhand 1931 owner: Bo",
+    "{invoice}; {news}; secondhand 1931-06 owner: Bo",
+    "{invoice}; {news}; secondhand 1931 sale: Ana -> Bo",
+    "document invoice 1931:; secondhand 1931 owner: Bo; {news}; firsthand 1931 owner: Bo",
+    "document invoice 1931:; firsthand 1931-09 owner: Bo; {news}; secondhand 1931 owner: Bo",
+  )
+
+  expect gaps([documents, diary]) == 1
+}
+
+test "a copy of a set-aside document has only its own date to go by" {
+  documents: List<Text> = [
+    "document invoice 1931:; firsthand 1931 owner: Bo",
+    "document news 1931-06-12:; cites: invoice; secondhand 1931 owner: Bo",
+    diary,
+  ]
+
+  expect gaps(documents, ["invoice"]) == 1
+}
+
+test "naming the seller adds no dates to the buyer's spell" {
+  documents: List<Text> = [
+    "document catalog 1931:; firsthand 1931 owner: Bo",
+    "document review 1931-06-12:; cites: catalog; {each("firsthand", "secondhand")} 1931 sale: ? -> Bo",
+  ]
+
+  expect printed_section(documents, "OWNERSHIP").any(line => line.ends_with("  repeats catalog"))
+}
+
+test "a verdict goes by when a copy was written" {
+  documents: List<Text> = [
+    "origin: Italy; document catalog 1970:; firsthand 1970 location: France",
+    "document review 1970-06-12:; cites: catalog; firsthand 1970 location: France",
+  ]
+
+  expect printed_section(documents, "ABROAD BEFORE 1970-11-14", "1970-11-14")[1]
+    == "  Documented at the time: 1 independent source in 1 document."
+}

@@ -2,7 +2,12 @@
 import time
 
 // A year, a month or a day, with the numbers of the first and last days that it could mean.
-pub data Date { first: time.DayNumber, last: time.DayNumber, label: Text } where first <= last
+pub data Date {
+  first: time.DayNumber,
+  last: time.DayNumber,
+  stated_last: time.DayNumber,  // The last that its label could mean, before it was cut short.
+  label: Text,
+} where first <= last and last <= stated_last
 
 // Reads 1931, 1931-05 or 1931-05-02.
 pub fn Date.parse(text: Str) -> Date? {
@@ -18,7 +23,12 @@ pub fn Date.parse(text: Str) -> Date? {
     }
   }
 
-  Date { first: first.day_number(), last: last.day_number(), label: text }
+  Date {
+    first: first.day_number(),
+    last: last.day_number(),
+    stated_last: last.day_number(),
+    label: text,
+  }
 }
 
 // Whether this is the earlier date, whichever days the two mean.
@@ -34,6 +44,8 @@ pub fn Date.no_later_than(self, limit: Date) -> Date {
 
   Date { ..self, last: min(@last, limit.last) }
 }
+
+pub fn Date.as_stated(self) -> Date { Date { ..self, last: @stated_last } }
 
 // All the time from one date to another. A single event has the same date at both ends.
 pub data Period { start: Date, end: Date } where start.first <= end.first and start.last <= end.last
@@ -122,4 +134,18 @@ pub fn Period.common_part(self, other: Period) -> Period? {
   }
 
   if is_certain { Period { start, end } } else { none }
+}
+
+// A mention's dates, as if its document had been written long after them.
+pub fn Period.as_stated(self) -> Period {
+  Period { start: @start.as_stated(), end: @end.as_stated() }
+}
+
+// Whether these dates are worded as no more than `original`'s, but were cut short partway through
+// them, as "1931" is by a review of June 1931.
+pub fn Period.cuts_short(self, original: Period) -> Bool {
+  original.start.first <= @end.last
+    and @end.last < original.end.last
+    and original.start.stated_last <= @start.stated_last
+    and @end.first <= original.end.first
 }

@@ -13,11 +13,43 @@ pub data Document { id: Text, written: Date?, title: Text, cites: List<DocumentI
 // One thing that one document says.
 pub data Mention { document: DocumentIndex, is_firsthand: Bool, period: Period, event: Event }
 
+// A copy's own date doesn't make its original's dates more exact. `lineage` marks the documents
+// that this one draws on, and `is_same_matter` picks the mentions that it could be copying. A
+// witness isn't a copy of hearsay.
+fn Mention.dates_beside(
+  self,
+  others: [Mention],
+  lineage: [Bool],
+  is_same_matter: pure fn(Mention) -> Bool,
+) -> Period {
+  if @period.end.last == @period.end.stated_last { return @period }
+  is_copy = others.any(
+    original => lineage[original.document]
+      and @period.cuts_short(original.period)
+      and (original.is_firsthand or not @is_firsthand)
+      and is_same_matter(original)
+  )
+
+  if is_copy { @period.as_stated() } else { @period }
+}
+
+fn tellings_of(mentions: [Mention], lineages: [List<Bool>]) -> List<Mention> {
+  mentions.map(mention => Mention {
+    ..mention,
+    period: mention.dates_beside(
+      mentions,
+      lineages[mention.document],
+      original => original.event.implies(mention.event),
+    ),
+  })
+}
+
 pub type Dossier {
   pub readonly object: Text,
   pub readonly origins: List<Text>,  // The countries where it may have been found, as entered.
   pub readonly documents: List<Document>,  // The oldest first, and undated ones last.
   pub readonly mentions: List<Mention>,  // The evidence, in the order of its documents.
+  pub readonly tellings: List<Mention>,  // The same, but a copy's dates aren't cut short.
   pub readonly mentions_aside: List<Mention> = [],  // What the set-aside documents say.
   documents_aside: Set<DocumentIndex> = Set(),
   lineages: List<List<Bool>>,
@@ -53,6 +85,11 @@ pub fn Dossier.leads_to(self, from: DocumentIndex, to: DocumentIndex) -> Bool {
   claim result == @draws_on(from, to)
 
   @lineages[from][to]
+}
+
+// A mention's dates, for weighing it against `others` that tell of the same name or verdict.
+pub fn Dossier.dates_beside(self, mention: Mention, others: [Mention]) -> Period {
+  mention.dates_beside(others, @lineages[mention.document], _ => true)
 }
 
 pub fn Dossier.is_set_aside(self, document: DocumentIndex) -> Bool {
@@ -109,6 +146,7 @@ pub fn Dossier.set_aside(edit self, ids: [Text]) {
 
   @mentions_aside.append(@mentions.filter(mention => @documents_aside.has(mention.document)))
   @mentions.retain(mention => not @documents_aside.has(mention.document))
+  @tellings = tellings_of(@mentions, @lineages)
 }
 
 pub data Invalid { line_number: Int, message: Text }
@@ -206,7 +244,8 @@ fn link(object: Str, origins: [Text], take entries: List<Entry>) -> Dossier {
   }
 
   lineages = citations.lineages(documents)
-  Dossier { object, origins, documents, mentions, lineages }
+  tellings = tellings_of(mentions, lineages)
+  Dossier { object, origins, documents, mentions, tellings, lineages }
 }
 
 const byte_order_mark: [u8; 3] = [0xEF, 0xBB, 0xBF]

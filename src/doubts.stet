@@ -32,7 +32,7 @@ fn Version.implies(self, period: Period, event: Event) -> Bool {
 // leaves out a name, neither raises a doubt nor settles one.
 fn accounts_of(dossier: Dossier) -> List<Account> {
   var versions = List<Version>()
-  for event, mentions in dossier.mentions.group_by(mention => mention.event) {
+  for event, mentions in dossier.tellings.group_by(mention => mention.event) {
     // Nothing is joined here: a period only absorbs those that it implies.
     periods = coverage.merge(mentions.map(mention => mention.period), (_, _) => true)
     versions.append(periods.map(period => Version { period, event }))
@@ -42,7 +42,7 @@ fn accounts_of(dossier: Dossier) -> List<Account> {
   for version in versions {
     Version { period, event } = version
     if versions.any(other => other.implies(period, event) and other != version) { continue }
-    mentions = dossier.mentions.filter(mention => version.implies(mention.period, mention.event))
+    mentions = dossier.tellings.filter(mention => version.implies(mention.period, mention.event))
     readings = versions
       .filter(
         other => event is :transfer(_, _)

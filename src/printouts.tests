@@ -2,7 +2,7 @@
 import ./dates { Date }
 import ./report
 import ./samples { dossier_of }
-import ./worlds { Span, World, days_of }
+import ./worlds { Dated, Span, World, days_of }
 
 pub fn printed(documents: [Text], cutoff: Str? = none, without: [Text] = []) -> Text {
   date = cutoff.map(text => Date.parse(text) else panic("a cutoff is a date"))
@@ -43,6 +43,10 @@ pub fn span_of(label: Str) -> Span {
 // A mention as it's listed under a spell. A repeat has no `source`.
 pub data Row { document: Int, is_firsthand: Bool, span: Span, event: Text, source: Int? }
 
+pub fn Row.dated(self) -> Dated {
+  Dated { document: @document, is_firsthand: @is_firsthand, span: @span }
+}
+
 pub data PrintedSpell {
   dates: Text,
   name: Text,
@@ -77,6 +81,11 @@ pub fn printed_spells(world: World, without: [Text] = []) -> List<PrintedSpell> 
   lines = ["OWNERSHIP", "CUSTODY"].flat_map(
     heading => printed_section(world.documents(), heading, without: without)
   )
+  evidence = World {
+    ..world,
+    sayings: world.sayings.filter(said => not without.has("d{world.teller(said)}")),
+  }
+
   var spells = List<PrintedSpell>()
   for at, line in lines {
     if line.trim().trim_suffix(".").split_text("; ").list() is [counts, firsthand, corroborated] {
@@ -89,7 +98,9 @@ pub fn printed_spells(world: World, without: [Text] = []) -> List<PrintedSpell> 
         corroborated,
       })
     } else if read_row(world, line) is some(row) {
-      spells[spells.size - 1].rows.push(row)
+      said = world.sayings.first_where(said => world.row_of(said) == cells(line)[..3].join("|"))
+        else panic("an invented mention")
+      spells[spells.size - 1].rows.push(Row { ..row, span: evidence.told_span(said) })
     } else if line.starts_with("    ") {
       spells[spells.size - 1].notes.push(line.trim())
     }

@@ -4,7 +4,7 @@ import ./printouts {
 }
 import ./samples { dossier_of, dossier_of_mentions }
 import ./worlds {
-  Choice, Detail, Draw, Kind, Person, Said, Span, World, day_before, days_of, sample_dates,
+  Choice, Dated, Detail, Draw, Kind, Person, Said, Span, World, day_before, days_of, sample_dates,
   sample_days,
 }
 
@@ -365,18 +365,21 @@ fn add_up_to(spans: [Span], whole: Span) -> Bool {
 
 // The documents that a row's own draws on, and saw no more than. `matter` is all that's said of
 // what the rows tell of, even by those that are set aside.
-fn may_have_copied(world: World, matter: [Said], row: Row, rows: [Row]) -> Set<Int> {
+fn may_have_copied(world: World, matter: [Dated], row: Row, rows: [Row]) -> Set<Int> {
   own = rows.filter(other => other.document == row.document and other.is_firsthand)
   Set.of(world.lineage(row.document).filter_map(cited => {
-    seen = matter
-      .filter(said => said.is_firsthand and world.teller(said) == cited)
-      .map(said => world.span(said))
-    if own.all(other => add_up_to(seen, other.span)) { cited } else { none }
+    seen =
+      matter.filter(told => told.is_firsthand and told.document == cited).map(told => told.span)
+    if own.all(other => add_up_to(seen, world.span_beside(other.dated(), matter))) {
+      cited
+    } else {
+      none
+    }
   }))
 }
 
 // The rows that may have copied the same document as `first`, or as one of those, and so on.
-fn kin_of(world: World, matter: [Said], first: Row, rows: [Row]) -> List<Row> {
+fn kin_of(world: World, matter: [Dated], first: Row, rows: [Row]) -> List<Row> {
   copied = Map.of(rows, row => (row.document, may_have_copied(world, matter, row, rows)))
   var kin: List<Row> = [first]
   for _ in rows {
@@ -386,7 +389,7 @@ fn kin_of(world: World, matter: [Said], first: Row, rows: [Row]) -> List<Row> {
   kin
 }
 
-fn check_count(world: World, matter: [Said], rows: [Row], source_count: Int, document_count: Int) {
+fn check_count(world: World, matter: [Dated], rows: [Row], source_count: Int, document_count: Int) {
   counted = rows.filter(row => row.source is not none)
   expect source_count == Set.of(counted.map(row => row.source)).size
   expect document_count == Set.of(rows.map(row => row.document)).size
@@ -405,16 +408,16 @@ fn check_count(world: World, matter: [Said], rows: [Row], source_count: Int, doc
       == kin_of(world, matter, row, counted)
 
     // It isn't counted apart from a document behind it, unless it witnessed something more.
-    own = counted.filter(other => other.document == row.document)
+    own = counted
+      .filter(other => other.document == row.document)
+      .map(other => world.span_beside(other.dated(), matter))
     for other in behind {
       is_circle = world.lineage(other.document).has(row.document)
       if other.document == row.document or (is_circle and other.source is none) { continue }
       expect row.is_firsthand
+      theirs = world.span_beside(other.dated(), matter)
       expect not other.is_firsthand
-        or own.any(
-          seen => seen.span.start.last < other.span.start.last
-            or other.span.end.first < seen.span.end.first
-        )
+        or own.any(seen => seen.start.last < theirs.start.last or theirs.end.first < seen.end.first)
     }
   }
 }
@@ -424,17 +427,12 @@ test "the printed count is that of the independent sources" (draw: Draw, forged:
   for without in [List<Text>(), ["d{forged}"]] {
     for spell in printed_spells(world, without) {
       role = if spell.is_custody() { Kind.holder } else { Kind.owner }
-      matter = world.sayings.filter(
-        said => said.kind.role() == role
+      aside = world.sayings.filter(
+        said => without.has("d{world.teller(said)}")
+          and said.kind.role() == role
           and said.people().any(person => person.name == spell.name)
-          and (without.has("d{world.teller(said)}")
-            or spell.rows.any(
-              row => row.document == world.teller(said)
-                and row.is_firsthand == said.is_firsthand
-                and row.span == world.span(said)
-                and row.event == said.event()
-            ))
       )
+      matter = spell.rows.map(row => row.dated()) + aside.map(said => world.dated(said))
       check_count(world, matter, spell.rows, spell.source_count, spell.document_count)
     }
   }
@@ -446,7 +444,7 @@ test "a verdict's sources are counted as a spell's are, whatever their countries
 ) {
   world = draw.world().with_only(:location)
   documents = world.documents() + ["origin: cy"]
-  matter = world.sayings.filter(said => said.who != :cy)
+  matter = world.sayings.filter(said => said.who != :cy).map(said => world.dated(said))
   for without in [List<Text>(), ["d{forged}"]] {
     for cutoff in ["1931-12", "1970"] {
       lines = printed_section(documents, "ABROAD BEFORE {cutoff}", cutoff, without)
@@ -616,7 +614,7 @@ test "each mention is listed once for each name, in a spell that includes it" (d
     }
 
     expect listed.size == dossier.mentions.sum(mention => mention.event.names(role).size)
-    for mention in dossier.mentions {
+    for mention in dossier.tellings {
       for name in mention.event.names(role) { expect listed.has((name, mention)) }
     }
   }
@@ -646,7 +644,7 @@ test "two people who are said to have had it at once are both named" (draw: Draw
     people = sayings.flat_map(said => said.people().map(person => (person, said)))
     for (one, a) in people {
       for (other, b) in people {
-        if one == other or not world.span(a).clashes_with(world.span(b)) { continue }
+        if one == other or not world.told_span(a).clashes_with(world.told_span(b)) { continue }
         expect reported.any(
           rows => rows.any(row => is_row_for(row, world, a, one))
             and rows.any(row => is_row_for(row, world, b, other))
@@ -689,7 +687,7 @@ test "a sale in someone's time, or a holder's own loan, is a conflict whoever is
       takes_it_away = kept.people().any(person => deal.kind == :sale or deal.lender() == person)
       if takes_it_away
           and deal.kind.role() == kept.kind.role()
-          and world.span(deal).clashes_with(world.span(kept)) {
+          and world.told_span(deal).clashes_with(world.told_span(kept)) {
         expect conflicts.any(
           conflict => is_quoted(conflict.rows, world, kept)
             and is_quoted(conflict.rows, world, deal)

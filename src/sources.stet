@@ -22,9 +22,9 @@ pub data Origin { testimony: Testimony, shares: List<DocumentIndex> }
 // One independent source. It has several origins if they may all have copied the same document.
 pub data Source { origins: List<Origin> }
 
-// A document that repeats others, and the periods that those speak for. There are no originals if
-// it's hearsay that only goes back to a witness in the same document.
-pub data Repeat { testimony: Testimony, originals: List<DocumentIndex>, backed: List<Period> }
+// A document that repeats others, and those of its mentions that add dates to theirs. There are no
+// originals if it's hearsay that only goes back to a witness in the same document.
+pub data Repeat { testimony: Testimony, originals: List<DocumentIndex>, grown: List<Mention> }
 
 pub data Support { sources: List<Source>, repeats: List<Repeat> }
 
@@ -136,9 +136,7 @@ pub fn Support.corroborated(self) -> List<Period> {
 }
 
 // Whether the story has grown in the retelling.
-pub fn Repeat.adds_dates(self, mention: Mention) -> Bool {
-  not @backed.any(period => period.implies(mention.period))
-}
+pub fn Repeat.adds_dates(self, mention: Mention) -> Bool { @grown.has(mention) }
 
 fn periods_of(mentions: [Mention]) -> List<Period> {
   claim every mention in mentions {
@@ -220,7 +218,7 @@ fn find_originals(dossier: Dossier, testimonies: [Testimony]) -> List<Testimony>
   originals
 }
 
-fn testimonies_of(mentions: [Mention]) -> List<Testimony> {
+fn testimonies_of(dossier: Dossier, mentions: [Mention], record: [Mention]) -> List<Testimony> {
   claim are_distinct(result)
   claim every mention in mentions {
     any testimony in result { testimony.mentions.has(mention) }
@@ -239,7 +237,12 @@ fn testimonies_of(mentions: [Mention]) -> List<Testimony> {
   mentions
     .group_by(mention => (mention.document, mention.is_firsthand))
     .map(((document, is_firsthand), own) => {
-      firsthand = if is_firsthand { own.map(mention => mention.period) } else { [] }
+      firsthand = if is_firsthand {
+        own.map(mention => dossier.dates_beside(mention, record))
+      } else {
+        []
+      }
+
       Testimony { document, mentions: own, firsthand, witnessed: coverage.union(firsthand) }
     })
 }
@@ -272,8 +275,14 @@ fn find_repeats(
     if repeated.is_empty() { continue }
     others =
       repeated.map(original => original.document).filter(document => document != testimony.document)
-    backed = periods_of(mentions.filter(mention => others.has(mention.document)))
-    found.push(Repeat { testimony, originals: others, backed })
+    behind = mentions.filter(mention => others.has(mention.document))
+    backed = periods_of(behind)
+    grown = testimony.mentions.filter(mention => {
+      dates = dossier.dates_beside(mention, behind)
+      not backed.any(period => period.implies(dates))
+    })
+
+    found.push(Repeat { testimony, originals: others, grown })
   }
 
   found
@@ -301,8 +310,9 @@ pub fn weigh(dossier: Dossier, mentions: [Mention], others: [Mention] = []) -> S
       or any repeat in result.repeats { repeat.testimony.mentions.has(mention) }
   }
 
-  seen = seen_by_each(dossier, mentions + others)
-  testimonies = testimonies_of(mentions)
+  record = mentions + others
+  seen = seen_by_each(dossier, record)
+  testimonies = testimonies_of(dossier, mentions, record)
   originals = find_originals(dossier, testimonies)
   prove every one in originals {
     every other in originals {

@@ -190,6 +190,44 @@ pub fn World.span(self, said: Said) -> Span {
   @cut_short(Span { start, end }, @teller(said))
 }
 
+// A mention's dates, with its document and its footing.
+pub data Dated { document: Int, is_firsthand: Bool, span: Span }
+
+pub fn World.dated(self, said: Said) -> Dated {
+  Dated { document: @teller(said), is_firsthand: said.is_firsthand, span: @span(said) }
+}
+
+fn Span.as_worded(self) -> Span {
+  Span { start: days_of(@start.label), end: days_of(@end.label) }
+}
+
+// Giving an original's own dates never adds to them, even by being written before they were over.
+pub fn World.span_beside(self, told: Dated, originals: [Dated]) -> Span {
+  worded = told.span.as_worded()
+  is_copy = originals.any(
+    original => @lineage(told.document).has(original.document)
+      and (original.is_firsthand or not told.is_firsthand)
+      and original.span.as_worded().must_touch(worded.start)
+      and original.span.as_worded().must_touch(worded.end)
+      and original.span.may_include(told.span.end.last)
+      and original.span.end.last != told.span.end.last
+  )
+
+  if is_copy { worded } else { told.span }
+}
+
+fn Said.names_all_of(self, other: Said) -> Bool {
+  Detail.all.any(detail => @with_detail(detail).event() == other.event())
+    or (other.kind == :owner and @kind == :sale and @people().has(other.who))
+    or (other.kind == @kind and other.event().ends_with("? -> ?"))
+}
+
+// The time that a mention speaks for in spells and conflicts.
+pub fn World.told_span(self, said: Said) -> Span {
+  originals = @sayings.filter(original => original.names_all_of(said))
+  @span_beside(@dated(said), originals.map(original => @dated(original)))
+}
+
 // The cells that a mention is printed as, with "|" between them.
 pub fn World.row_of(self, said: Said) -> Text {
   basis = if said.is_firsthand { "firsthand" } else { "secondhand" }
@@ -200,7 +238,7 @@ pub fn World.row_of(self, said: Said) -> Text {
 pub fn World.spans_in(self, role: Kind) -> List<Span> {
   @sayings
     .filter(said => said.kind.role() == role and not said.people().is_empty())
-    .map(said => @span(said))
+    .map(said => @told_span(said))
 }
 
 // A document, and all that it draws on.
