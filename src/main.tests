@@ -141,6 +141,7 @@ test "the owner's dossiers are reported as the owner wrote them out" with scenar
     ("copies-of-letter", "--cutoff 1970 --without letter"),
     ("review-of-the-year", "--cutoff 1970"),
     ("news-of-the-year", ""),
+    ("turkish-capitals", "--cutoff 1970"),
   )
 
   text = golden_text("{name}.txt")
