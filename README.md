@@ -47,9 +47,10 @@ A line `origin: Italy`, anywhere in the dossier, names a country where the objec
 found. Give each such country a line of its own. Any other location is *abroad*. A comma in the
 country of an `origin` or a `location` is a mistake, though other names may have commas.
 
-**Spell each country one way.** Countries are matched as names are, ignoring only case and the width
-of spaces. "Rome" isn't Italy, and nor is "Italia", so beside `origin: Italy`, `location: Rome`
-counts as abroad.
+**Spell each name and each country one way.** They're matched ignoring case and the width of spaces.
+I, i, İ and ı are one letter, and invisible formatting characters, such as U+200E, U+200B, U+FEFF
+and U+00AD, are dropped. Other accents and punctuation still make another spelling, so "Peru" isn't
+"Perú". Nor is "Italy." or "Italia" or "Rome" Italy, so beside `origin: Italy`, each counts as abroad.
 
 ## The history
 

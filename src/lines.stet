@@ -24,12 +24,17 @@ pub fn Vocabulary.new() -> Vocabulary {
   Vocabulary { names: Spellings {}, countries: Spellings {} }
 }
 
+// Turkish pairs i with İ and ı with I, where other languages pair i with I, so all four are one.
+fn key_of(name: Str) -> Text {
+  unicode.nfd(unicode.name_key(name)).replace("ı", "i").replace("i\u{307}", "i")
+}
+
 // Returns none for "?", which stands for someone unnamed.
 fn Spellings.optional_name(edit self, text: Str) -> Text? {
   name = text.trim()
   if name.is_empty() { fail Mistake { message: "a name is missing" } }
   if name == "?" { return none }
-  @by_key.get_or_insert(unicode.name_key(name), name)
+  @by_key.get_or_insert(key_of(name), name)
 }
 
 fn Spellings.name(edit self, text: Str) -> Text {
@@ -96,20 +101,31 @@ fn parse_id(text: Str) -> Text {
   text
 }
 
+fn single_spaced(text: Str) -> Text { unicode.words(text).list().join(" ") }
+
+// Text that's pasted from a page or a PDF brings marks that the researcher can't see.
+fn visible(text: Str) -> Text {
+  parts = unicode.split_where(
+    text,
+    c => unicode.is_default_ignorable(c) or unicode.category(c) == :format,
+  )
+  single_spaced(parts.join(""))
+}
+
 pub fn parse(text: Str, edit vocabulary: Vocabulary) -> Line {
-  line = unicode.words(text).list().join(" ")
+  line = single_spaced(text)
   if line.is_empty() or line.starts_with("#") { return :blank }
   (head, some(tail)) = line.cut(':') else fail Mistake { message: "the line has no ':'" }
   value = tail.trim()
 
   match head.words().list() {
     ["object"] => :object(value)
-    ["origin"] => :origin(vocabulary.country(value))
+    ["origin"] => :origin(vocabulary.country(visible(value)))
     ["document", id] => :document(parse_id(id), none, value)
     ["document", id, date] => :document(parse_id(id), parse_date(date), value)
     ["cites"] => :cites(value.split(',').map(id => parse_id(id.trim())))
     [basis, dates, kind] if basis is "firsthand" | "secondhand" => {
-      event = parse_event(kind, value, edit vocabulary)
+      event = parse_event(kind, visible(value), edit vocabulary)
 
       // A sale over a period would make both sides owners for all of it.
       period = if event is :transfer(_, _) {

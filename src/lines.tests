@@ -60,6 +60,9 @@ test "a line that can't be understood is refused" {
     "1931 owner: Ana",
     "firsthand 1931 owner:",
     "firsthand 1931 owner: ?",
+    "firsthand 1931 owner: \u{200B}",
+    "firsthand 1931 location: ?\u{200E}",
+    "firsthand 1931 sale: Işık -> IŞIK",
     "firsthand 1931 owner: Ana -> Bo",
     "firsthand 1931 location:",
     "firsthand 1931 location: ?",
