@@ -142,6 +142,8 @@ test "the owner's dossiers are reported as the owner wrote them out" with scenar
     ("review-of-the-year", "--cutoff 1970"),
     ("news-of-the-year", ""),
     ("turkish-capitals", "--cutoff 1970"),
+    ("hidden-loan", ""),
+    ("longer-loan", ""),
   )
 
   text = golden_text("{name}.txt")
