@@ -149,6 +149,54 @@ test "a loan is doubted if the lender never had it, or if it was another's at th
   }
 }
 
+fn Span.is_longer(self, than: Span) -> Bool {
+  @says_more(than) and sample_days.any(day => @may_include(day) and not than.may_include(day))
+}
+
+// The loans that are doubted, less those that are only quoted as part of another.
+fn doubted_loans(world: World) -> List<Told> {
+  rows = printed_findings(world, " while someone else owned it:").flat_map(found => found.rows)
+  quoted = all_told(world).filter(told => told.kind == :loan and rows.has(told.row))
+  quoted.filter(loan => not quoted.any(other => other.absorbs(loan)))
+}
+
+// Whether any mention has someone owning or holding it on a date, or holding it the day before.
+fn is_recorded(world: World, person: Person, date: Days) -> Bool {
+  all_told(world).any(
+    told => ((told.shows(person, :owner) or told.shows(person, :holder))
+        and told.span.may_share_a_day(Span { start: date, end: date }))
+      or (told.shows(person, :holder) and told.span.must_include(day_before(date.last)))
+  )
+}
+
+test "a longer account of a doubted loan leaves it doubted, unless the lender had it at its start" (
+  seed: u64,
+) {
+  var rng = random.new(seed)
+  for world in tangles(seed, [:loan, :loan, :owner, :owner, :owner, :holder, :sale]) {
+    for loan in doubted_loans(world) {
+      lender = loan.giver else panic("a doubted loan has a lender")
+      for _ in 0..12 {
+        account = Said {
+          document: 0,
+          is_firsthand: rng.below(2) == 0,
+          from: rng.below(calendar.size),
+          to: rng.below(calendar.size),
+          kind: :loan,
+          who: loan.receiver else pick(edit rng, Person.all.filter(other => other != lender)),
+          other: lender,
+          omits_receiver: loan.receiver is none and rng.below(2) == 0,
+        }
+
+        span = world.span(account)
+        if not span.is_longer(loan.span) or is_recorded(world, lender, span.start) { continue }
+        retold = World { ..world, sayings: world.sayings + [account] }
+        expect doubted_loans(retold).any(doubted => doubted.says_all_of(loan))
+      }
+    }
+  }
+}
+
 // Whether this could have been over by the day that `other` began.
 fn Told.may_lead_to(self, other: Told) -> Bool { @span.end.first <= other.span.start.last }
 
