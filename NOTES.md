@@ -35,6 +35,8 @@ Rules 5, 9 and 11 are about what's said by the documents that aren't set aside.
 13. Locations and the cutoff change no spell or gap of ownership or custody.
 14. Nothing that a set-aside document says is evidence for a spell or a verdict, and all of it is
     listed under SET ASIDE. It may only serve to tell who copied it.
+15. Adding a longer account of a doubted loan never removes the doubt, unless the lender is recorded
+    as having it when that one began.
 
 ## Other rules
 - A lender isn't taken to be the owner, since a dealer can lend what a client owns. If a credit line
@@ -81,8 +83,11 @@ Rules 5, 9 and 11 are about what's said by the documents that aren't set aside.
   date and ended after it, and no mention could have the lender owning or holding it on a day that
   the first date could mean, or certainly has them holding it the day before. The rows are the loan,
   and the mentions of an owner that could include its first date. A spell that begins or ends on
-  that very day isn't enough, since it may have changed hands that day. A loan within a longer one
-  between the same two counts as that one, so only the longer one's first date is judged.
+  that very day isn't enough, since it may have changed hands that day.
+- A loan counts as a longer one between the same two only if that one is doubted, or if a mention
+  could have the lender owning or holding it on that one's first date, or certainly holding it the
+  day before. Otherwise it's judged by its own dates. One that's only more exact isn't longer, so
+  "1930" still counts as 1930-03..1930-09.
 - In both rules for loans, "the day before" takes two exact days. Custody until 1964, or even until
   1964-12-31, doesn't excuse a loan from 1965.
 - To tell whether one witness saw more than another, each one's periods are joined as a spell's are,

@@ -84,7 +84,8 @@ For that dossier, the spell of ownership is:
   [NOTES.md](NOTES.md) has examples, and the rules for loans.
 - A **back-dated loan** is judged by its first date alone. If the lender had it by the end, a loan
   that begins in a gap, or on the first or last day of another's spell, passes even though it runs
-  through that spell.
+  through that spell. A shorter loan inside it is still judged by its own dates, unless the lender
+  could have had it when the longer one began.
 
 ## Before a cutoff
 

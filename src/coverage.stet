@@ -45,6 +45,11 @@ pub spec fn are_in_order(periods: [Period]) -> Bool {
   }
 }
 
+// A key that sorts each period ahead of those that add nothing to it.
+pub fn precedence(period: Period) -> (Int, Int, Int, Int) {
+  (period.start.last, -period.end.first, -period.start.first, period.end.last)
+}
+
 // Joins the periods that meet, unless `is_interrupted` objects to a pair.
 pub fn merge(periods: [Period], is_interrupted: pure fn(Period, Period) -> Bool) -> List<Period> {
   claim are_in_order(result)
@@ -90,9 +95,7 @@ pub fn merge(periods: [Period], is_interrupted: pure fn(Period, Period) -> Bool)
 
   // Sorting by what's certain lets an exact date absorb a vague one. Otherwise "1931" would bridge
   // the gap between 1931-01 and 1931-12.
-  in_order = periods.sorted_by(
-    period => (period.start.last, -period.end.first, -period.start.first, period.end.last)
-  )
+  in_order = periods.sorted_by(period => precedence(period))
 
   var merged = List<Period>()
   for at, next in in_order {

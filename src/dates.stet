@@ -108,6 +108,14 @@ pub fn Period.implies(self, other: Period) -> Bool {
   @start.last <= other.start.last and other.end.first <= @end.first
 }
 
+// Whether this says all that `other` does, and reaches beyond it. 1931-05 is only more exact than
+// "1931", but 1931-05..1940 outlasts it.
+pub fn Period.outlasts(self, other: Period) -> Bool {
+  @implies(other)
+    and not other.implies(self)
+    and (@start.first < other.start.first or other.end.last < @end.last)
+}
+
 // The part that the two agree on. It stays vague, unless there's a day that both must include.
 pub fn Period.common_part(self, other: Period) -> Period? {
   claim if result is some(common) { @implies(common) and other.implies(common) }

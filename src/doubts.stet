@@ -11,6 +11,7 @@ pub data Account {
   event: Event,
   mentions: List<Mention>,
   readings: List<Event>,  // A transfer as it's told here, and as vaguer accounts fill in its names.
+  is_within_longer: Bool,  // Only a loan can be. It may still count as the longer one.
 }
 
 pub type Reason =
@@ -28,20 +29,36 @@ fn Version.implies(self, period: Period, event: Event) -> Bool {
   @period.implies(period) and @event.implies(event)
 }
 
+// Whether this tells of the same event as another version. A longer loan needn't.
+fn Version.absorbs(self, other: Version) -> Bool {
+  @implies(other.period, other.event)
+    and not (other.event is :loan(_) and @period.outlasts(other.period))
+}
+
+fn versions_of(event: Event, mentions: [Mention]) -> List<Version> {
+  var versions = List<Version>()
+  for period in mentions
+      .map(mention => mention.period)
+      .sorted_by(period => coverage.precedence(period)) {
+    version = Version { period, event }
+    if not versions.any(other => other.absorbs(version)) { versions.push(version) }
+  }
+
+  versions
+}
+
 // A mention that adds nothing to another is part of that one's account, so a copy that's vaguer, or
 // leaves out a name, neither raises a doubt nor settles one.
 fn accounts_of(dossier: Dossier) -> List<Account> {
   var versions = List<Version>()
   for event, mentions in dossier.tellings.group_by(mention => mention.event) {
-    // Nothing is joined here: a period only absorbs those that it implies.
-    periods = coverage.merge(mentions.map(mention => mention.period), (_, _) => true)
-    versions.append(periods.map(period => Version { period, event }))
+    versions.append(versions_of(event, mentions))
   }
 
   var accounts = List<Account>()
   for version in versions {
     Version { period, event } = version
-    if versions.any(other => other.implies(period, event) and other != version) { continue }
+    if versions.any(other => other.absorbs(version) and other != version) { continue }
     mentions = dossier.tellings.filter(mention => version.implies(mention.period, mention.event))
     readings = versions
       .filter(
@@ -50,7 +67,8 @@ fn accounts_of(dossier: Dossier) -> List<Account> {
           and other.event.implies(event)
       )
       .map(other => other.event)
-    accounts.push(Account { period, event, mentions, readings })
+    is_within_longer = versions.any(other => other.implies(period, event) and other != version)
+    accounts.push(Account { period, event, mentions, readings, is_within_longer })
   }
 
   accounts
@@ -138,44 +156,66 @@ fn transfers_disagree(a: Account, b: Account, accounts: [Account]) -> Bool {
     )
 }
 
-// Whether someone could have held it during `period`, or certainly did on the day before. A lender
-// gives up custody, so theirs may end then.
-fn had_custody(name: Str, period: Period, accounts: [Account]) -> Bool {
+// Whether someone could have owned or held it during `period`, or certainly held it on the day
+// before. A lender gives up custody, so theirs may end then.
+fn may_have_had_it(name: Str, period: Period, accounts: [Account]) -> Bool {
   accounts.any(
-    other => coverage.meets(other.period.end, period.start)
-      and not period.end.is_before(other.period.start)
-      and other.event.names(:holder).has(name)
+    other => (other.period.may_overlap(period) and other.event.has_owner(name))
+      or (coverage.meets(other.period.end, period.start)
+        and not period.end.is_before(other.period.start)
+        and not other.is_within_longer
+        and other.event.names(:holder).has(name))
   )
 }
 
-// Someone lends what another owns, without being on record as an owner or a holder then.
-fn unexplained_lender(loan: Account, accounts: [Account]) -> Doubt? {
-  :loan(parties) = loan.event else return none
-  name = try parties.giver
-  meanwhile = accounts.filter(other => other.period.may_overlap(loan.period))
-  if meanwhile.any(other => other.event.has_owner(name)) { return none }
-  if had_custody(name, loan.period, accounts) { return none }
-
-  owners = meanwhile.filter(other => not other.event.names(:owner).is_empty())
+// Someone lends what another owns during `period`, without being on record as an owner or a holder.
+fn unexplained_lender(loan: Account, period: Period, accounts: [Account]) -> Doubt? {
+  name = try loan.event.lender()
+  if may_have_had_it(name, period, accounts) { return none }
+  owners = accounts.filter(
+    other => other.period.may_overlap(period) and not other.event.names(:owner).is_empty()
+  )
   raise(:unexplained_lender(name), loan, owners)
 }
+
+fn Account.outset(self) -> Period { Period.at(@period.start) }
 
 // A loan begins in the middle of another's spell of ownership. That the lender had it later in the
 // loan is no excuse.
 fn back_dated_loan(loan: Account, accounts: [Account], ownership: [Spell]) -> Doubt? {
-  :loan(parties) = loan.event else return none
-  name = try parties.giver
-  outset = Period.at(loan.period.start)
+  name = try loan.event.lender()
+  outset = loan.outset()
   if not ownership.any(spell => spell.period.clashes_with(outset) and spell.name != name) {
     return none
   }
 
-  at_outset = accounts.filter(other => other.period.may_overlap(outset))
-  if at_outset.any(other => other.event.has_owner(name)) { return none }
-  if had_custody(name, outset, accounts) { return none }
+  unexplained_lender(loan, outset, accounts)
+}
 
-  owners = at_outset.filter(other => not other.event.names(:owner).is_empty())
-  raise(:unexplained_lender(name), loan, owners)
+// The doubt about each account as a loan. One within a longer loan counts as that one only if the
+// longer is doubted itself, or its lender could have had it at the start.
+fn doubted_loans(accounts: [Account], ownership: [Spell]) -> List<Doubt?> {
+  var doubts = List<Doubt?>(), settled = List<Version>()
+  for loan in accounts {
+    doubt = unexplained_lender(loan, loan.period, accounts)
+      else back_dated_loan(loan, accounts, ownership)
+    if loan.event.lender() is some(name)
+        and (doubt is not none or may_have_had_it(name, loan.outset(), accounts)) {
+      settled.push(Version { period: loan.period, event: loan.event })
+    }
+
+    doubts.push(doubt)
+  }
+
+  for at, loan in accounts {
+    if settled.any(
+      other => other.period.outlasts(loan.period) and other.event.implies(loan.event)
+    ) {
+      doubts[at] = none
+    }
+  }
+
+  doubts
 }
 
 // The later documents that one cites, directly or through others that could be of its own date. A
@@ -213,13 +253,12 @@ fn late_citations(dossier: Dossier) -> List<Doubt> {
 // `ownership` is the dossier's spells of ownership.
 pub fn find(dossier: Dossier, ownership: [Spell]) -> List<Doubt> {
   accounts = accounts_of(dossier)
+  lendings = doubted_loans(accounts, ownership)
   var doubts = List<Doubt>()
   for at, account in accounts {
     if owner_after_parting(account, accounts) is some(doubt) { doubts.push(doubt) }
     if owner_before_acquiring(account, accounts) is some(doubt) { doubts.push(doubt) }
-    lending =
-      unexplained_lender(account, accounts) else back_dated_loan(account, accounts, ownership)
-    if lending is some(doubt) { doubts.push(doubt) }
+    if lendings[at] is some(doubt) { doubts.push(doubt) }
     versions = accounts[at + 1..].filter(other => transfers_disagree(account, other, accounts))
     if raise(:transfers_disagree, account, versions) is some(doubt) { doubts.push(doubt) }
   }

@@ -102,6 +102,26 @@ test "earlier custody excuses a loan only if it certainly ran to the day before"
     == if is_excused { [] } else { [:unexplained_lender("Bo")] }
 }
 
+test "a loan counts as a longer one only if that's doubted, or the lender could have begun it" {
+  (others, doubt_count) = each(
+    ("1910..1980 loan: Bo -> Museum", 1),
+    ("1910..1980 loan: Bo -> Museum; 1925..1935 loan: Bo -> Museum", 1),
+    ("1925..1980 loan: Bo -> Museum", 1),
+    ("1910..1980 loan: Bo -> Museum; 1910 {each("owner", "holder")}: Bo", 0),
+    ("1910-01-01..1980 loan: Bo -> Museum; 1909-12-31 holder: Bo", 0),
+    ("1910..1980 loan: Bo -> Museum; 1909 holder: Bo", 1),
+    ("1910..1980 loan: Bo -> Museum; 1915..1935 loan: Bo -> Museum; 1915 holder: Bo", 0),
+  )
+
+  lent = "1920..1940 owner: Ana; 1975 owner: Bo; 1930 loan: Bo -> {each("Museum", "?")}"
+  expect reasons("{lent}; {others}").size == doubt_count
+}
+
+test "a vaguer telling of a loan raises no doubt of its own" {
+  expect reasons("1930-09 owner: Ana; 1930-05 loan: Bo -> Museum; 1930 loan: Bo -> Museum")
+    .is_empty()
+}
+
 test "owning it after selling it is doubted once, however often the sale is told" {
   mentions = each(
     "1931 sale: Ana -> Bo; 1935 sale: Ana -> Cy",

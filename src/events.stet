@@ -88,6 +88,11 @@ pub fn Event.new_owner(self) -> Str? {
   try parties.receiver
 }
 
+pub fn Event.lender(self) -> Str? {
+  :loan(parties) = self else return none
+  try parties.giver
+}
+
 pub fn Event.has_owner(self, name: Str) -> Bool {
   if self is :owner(owner) {
     owner == name

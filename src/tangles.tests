@@ -82,6 +82,10 @@ fn Span.may_share_a_day(self, other: Span) -> Bool {
   sample_days.any(day => @may_include(day) and other.may_include(day))
 }
 
+fn Span.is_longer(self, than: Span) -> Bool {
+  @says_more(than) and sample_days.any(day => @may_include(day) and not than.may_include(day))
+}
+
 // A conflict, with the dates and the event of each row, sorted.
 data Finding { heading: Text, rows: List<Text> }
 
@@ -112,23 +116,46 @@ fn was_anothers(world: World, lender: Person, date: Days) -> Bool {
   })
 }
 
-// The owners that a loan is quoted against, which are none if it isn't doubted.
+// Whether the lender could have had it on a day of `span`, or certainly held it the day before.
+fn may_have_had_it(world: World, lender: Person, span: Span) -> Bool {
+  start = span.start
+  fullest(world).any(
+    told => ((told.shows(lender, :owner) or told.shows(lender, :holder))
+        and told.span.may_share_a_day(span))
+      or (told.shows(lender, :holder)
+        and [start.first, start.last].all(day => told.span.must_include(day_before(day))))
+  )
+}
+
+fn Told.outset(self) -> Span { Span { start: @span.start, end: @span.start } }
+
+// The owners that a loan is quoted against, which are none if its own dates raise no doubt.
 fn owners_against(world: World, loan: Told, lender: Person) -> List<Told> {
-  told = fullest(world)
-  owned = told.filter(one => one.shows(lender, :owner)).map(one => one.span)
-  held = told.filter(one => one.shows(lender, :holder)).map(one => one.span)
-  start = loan.span.start
-  if held.any(span => [start.first, start.last].all(day => span.must_include(day_before(day)))) {
+  owners =
+    fullest(world).filter(one => one.shows_an_owner() and one.span.may_share_a_day(loan.span))
+  if not may_have_had_it(world, lender, loan.span) { return owners }
+  if may_have_had_it(world, lender, loan.outset())
+      or not was_anothers(world, lender, loan.span.start) {
     return []
   }
 
-  owners = told.filter(one => one.shows_an_owner() and one.span.may_share_a_day(loan.span))
-  if not (owned + held).any(span => span.may_share_a_day(loan.span)) { return owners }
+  owners.filter(one => one.span.may_share_a_day(loan.outset()))
+}
 
-  outset = Span { start, end: start }
-  may_have_had_it = (owned + held).any(span => span.may_share_a_day(outset))
-  if may_have_had_it or not was_anothers(world, lender, start) { return [] }
-  owners.filter(one => one.span.may_share_a_day(outset))
+// The loans that are judged by their own dates. A vaguer telling of another never is.
+fn judged_loans(world: World, lender: Person) -> List<Told> {
+  told = all_told(world).filter(one => one.kind == :loan and one.giver == lender)
+  loans =
+    told.filter(one => told.all(other => not other.absorbs(one) or other.span.is_longer(one.span)))
+  Set.of(loans)
+    .keys()
+    .filter(
+      loan => not loans.any(
+        longer => longer.absorbs(loan)
+          and (not owners_against(world, longer, lender).is_empty()
+            or may_have_had_it(world, lender, longer.outset()))
+      )
+    )
 }
 
 test "a loan is doubted if the lender never had it, or if it was another's at the start" (
@@ -137,20 +164,17 @@ test "a loan is doubted if the lender never had it, or if it was another's at th
   ending = "is said to have lent it while someone else owned it:"
   for world in tangles(seed, [:loan, :loan, :owner, :owner, :owner, :holder, :sale]) {
     var expected = List<Finding>()
-    for loan in fullest(world) {
-      (:loan, some(lender)) = (loan.kind, loan.giver) else continue
-      owners = owners_against(world, loan, lender)
-      if not owners.is_empty() {
-        expected.push(finding(world, "{lender.name} {ending}", [loan] + owners))
+    for lender in Person.all {
+      for loan in judged_loans(world, lender) {
+        owners = owners_against(world, loan, lender)
+        if not owners.is_empty() {
+          expected.push(finding(world, "{lender.name} {ending}", [loan] + owners))
+        }
       }
     }
 
     expect printed_findings(world, ending) == expected.sorted()
   }
-}
-
-fn Span.is_longer(self, than: Span) -> Bool {
-  @says_more(than) and sample_days.any(day => @may_include(day) and not than.may_include(day))
 }
 
 // The loans that are doubted, less those that are only quoted as part of another.

@@ -224,6 +224,7 @@ fn Said.names_all_of(self, other: Said) -> Bool {
 
 // The time that a mention speaks for in spells and conflicts.
 pub fn World.told_span(self, said: Said) -> Span {
+  if @span(said) == @span(said).as_worded() { return @span(said) }
   originals = @sayings.filter(original => original.names_all_of(said))
   @span_beside(@dated(said), originals.map(original => @dated(original)))
 }
