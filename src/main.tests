@@ -144,6 +144,7 @@ test "the owner's dossiers are reported as the owner wrote them out" with scenar
     ("turkish-capitals", "--cutoff 1970"),
     ("hidden-loan", ""),
     ("longer-loan", ""),
+    ("unrelated-deed", ""),
   )
 
   text = golden_text("{name}.txt")
