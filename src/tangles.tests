@@ -304,6 +304,33 @@ test "owning it before acquiring it is doubted, unless it could have gone in bet
   }
 }
 
+test "an owner is quoted against a deal only for dates that could have a part in it" (seed: u64) {
+  for world in tangles(seed, [:loan, :sale, :sale, :owner, :owner, :owner, :holder]) {
+    for conflict in printed_conflicts(world.documents()) {
+      if not conflict.heading.contains(" is said to have ") { continue }
+      rows = conflict.rows.map(row => cells(row).first_items(2).join(" "))
+      quoted = all_told(world).filter(told => rows.has(told.row))
+
+      // The first row is the deal, or a mention that adds nothing to it.
+      first = quoted.first_where(told => told.row == rows[0]) else panic("it's quoted")
+      deals = quoted.filter(told => told.kind is :sale | :loan and told.says_all_of(first))
+      for owner in quoted.filter(told => told.shows_an_owner()) {
+        expect deals.any(deal => {
+          if owner.kind == :sale and deal.says_all_of(owner) { return true }
+          if conflict.heading.ends_with(" parting with it:") {
+            deal.span.start.first < owner.span.end.last
+          } else if conflict.heading.ends_with(" acquiring it:") {
+            owner.span.start.first < deal.span.end.last
+          } else {
+            is_back_dated = deal.giver is some(lender) and may_have_had_it(world, lender, deal.span)
+            owner.span.may_share_a_day(if is_back_dated { deal.outset() } else { deal.span })
+          }
+        })
+      }
+    }
+  }
+}
+
 fn are_rival_sales(world: World, a: Told, b: Told) -> Bool {
   named_sides = [(a.giver, b.giver), (a.receiver, b.receiver)].filter(
     ((one, other)) => one is not none and other is not none
