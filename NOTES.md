@@ -70,6 +70,8 @@ Rules 5, 9 and 11 are about what's said by the documents that aren't set aside.
   or not it cites it. So "sale: Ana -> ?" beside "sale: Ana -> Bo" isn't a second sale.
 - Two at once are quoted by the mentions that could share a day with the other's time. If those
   alone would read as a handover, the mentions that they join are quoted too.
+- Owning it after parting with it, or before acquiring it, quotes a mention of an owner only if its
+  own dates could include a later day than the parting, or an earlier one than the acquiring.
 - A sale isn't doubted just because every day that it could mean fails, each for its own reason.
   "1931 sale: Ana -> Bo", with Bo the owner in 1931-03 and Ana in 1931-09, raises no conflict.
 - A circle of sales within one year is doubted. If Ana sells to Bo, Bo to Cy and Cy to Ana, all "in

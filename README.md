@@ -79,9 +79,10 @@ For that dossier, the spell of ownership is:
   owning it after parting with it or before acquiring it, rival accounts of a transfer, lending what
   someone else owned without holding it, even if the lender got it later in the loan, and citing a
   later document, even through others. A missing document may explain some. The program never picks
-  a side, and quotes each document with its own dates. Dates that are vague within one year can hide
-  a conflict, or raise a false one, so "None" doesn't show that the dates can all be true.
-  [NOTES.md](NOTES.md) has examples, and the rules for loans.
+  a side, and quotes each document with its own dates. Against a loan, a parting or an acquiring, it
+  quotes an owner only if those dates could have a part in the conflict. Dates that are vague within
+  one year can hide a conflict, or raise a false one, so "None" doesn't show that the dates can all
+  be true. [NOTES.md](NOTES.md) has examples, and the rules for loans.
 - A **back-dated loan** is judged by its first date alone. If the lender had it by the end, a loan
   that begins in a gap, or on the first or last day of another's spell, passes even though it runs
   through that spell. A shorter loan inside it is still judged by its own dates, unless the lender

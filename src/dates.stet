@@ -70,6 +70,9 @@ pub fn Period.label(self) -> Text {
 // Whether this could have ended by the day that `other` began.
 pub fn Period.can_precede(self, other: Period) -> Bool { @end.first <= other.start.last }
 
+// Whether this could include a day that's later than one of `other`'s.
+pub fn Period.may_run_past(self, other: Period) -> Bool { other.start.first < @end.last }
+
 pub fn Period.fits_between(self, earlier: Period, later: Period) -> Bool {
   earlier.can_precede(self) and @can_precede(later)
 }

@@ -6,7 +6,7 @@ import ./events { Event }
 import ./spells { Spell }
 
 // One version of an event, however many documents tell it. Some of them may tell less of it.
-pub data Account {
+data Account {
   period: Period,
   event: Event,
   mentions: List<Mention>,
@@ -21,7 +21,7 @@ pub type Reason =
   | unexplained_lender(name: Text)
   | cites_later_document(citing: DocumentIndex, cited: DocumentIndex)
 
-pub data Doubt { reason: Reason, accounts: List<Account> }
+pub data Doubt { reason: Reason, quoted: List<Mention> }
 
 data Version { period: Period, event: Event }
 
@@ -95,11 +95,20 @@ fn is_round_trip(away: Account, back: Account) -> Bool {
     and (not back.period.can_precede(away.period) or back.reverses(away))
 }
 
-// A doubt about `account`, unless nothing speaks against it.
-fn raise(take reason: Reason, account: Account, take against: List<Account>) -> Doubt? {
+// A doubt about a deal, unless nothing speaks against it. An account of 1900..1950 takes in a deed
+// of 1905, so an owner is quoted only if `has_a_part` accepts that mention's own dates.
+fn raise(
+  take reason: Reason,
+  deal: Account,
+  against: [Account],
+  has_a_part: fn(Period) -> Bool,
+) -> Doubt? {
   if against.is_empty() { return none }
-  against.insert(0, account)
-  Doubt { reason, accounts: against }
+  told =
+    deal.mentions.filter(mention => mention.event is not :owner(_) or has_a_part(mention.period))
+  opposed =
+    against.flat_map(account => account.mentions.filter(mention => has_a_part(mention.period)))
+  Doubt { reason, quoted: told + opposed }
 }
 
 fn owner_after_parting(parting: Account, accounts: [Account]) -> Doubt? {
@@ -113,7 +122,7 @@ fn owner_after_parting(parting: Account, accounts: [Account]) -> Doubt? {
     not returns.any(back => back.period.can_precede(later.period))
   })
 
-  raise(:owner_after_parting(name), parting, against)
+  raise(:owner_after_parting(name), parting, against, period => period.may_run_past(parting.period))
 }
 
 fn owner_before_acquiring(acquiring: Account, accounts: [Account]) -> Doubt? {
@@ -132,7 +141,12 @@ fn owner_before_acquiring(acquiring: Account, accounts: [Account]) -> Doubt? {
     not partings.any(away => earlier.period.can_precede(away.period))
   })
 
-  raise(:owner_before_acquiring(name), acquiring, against)
+  raise(
+    :owner_before_acquiring(name),
+    acquiring,
+    against,
+    period => acquiring.period.may_run_past(period),
+  )
 }
 
 // Whether two transfers of one date have a side in common, but not the other side or the manner.
@@ -175,7 +189,7 @@ fn unexplained_lender(loan: Account, period: Period, accounts: [Account]) -> Dou
   owners = accounts.filter(
     other => other.period.may_overlap(period) and not other.event.names(:owner).is_empty()
   )
-  raise(:unexplained_lender(name), loan, owners)
+  raise(:unexplained_lender(name), loan, owners, dates => dates.may_overlap(period))
 }
 
 fn Account.outset(self) -> Period { Period.at(@period.start) }
@@ -243,7 +257,7 @@ fn late_citations(dossier: Dossier) -> List<Doubt> {
   for citing in 0..dossier.documents.size {
     if dossier.is_set_aside(citing) { continue }
     for cited in later_sources(dossier, citing) {
-      doubts.push(Doubt { reason: :cites_later_document(citing, cited), accounts: [] })
+      doubts.push(Doubt { reason: :cites_later_document(citing, cited), quoted: [] })
     }
   }
 
@@ -260,7 +274,9 @@ pub fn find(dossier: Dossier, ownership: [Spell]) -> List<Doubt> {
     if owner_before_acquiring(account, accounts) is some(doubt) { doubts.push(doubt) }
     if lendings[at] is some(doubt) { doubts.push(doubt) }
     versions = accounts[at + 1..].filter(other => transfers_disagree(account, other, accounts))
-    if raise(:transfers_disagree, account, versions) is some(doubt) { doubts.push(doubt) }
+    if raise(:transfers_disagree, account, versions, _ => true) is some(doubt) {
+      doubts.push(doubt)
+    }
   }
 
   doubts + late_citations(dossier)

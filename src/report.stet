@@ -198,8 +198,7 @@ fn doubt_lines(dossier: Dossier, doubt: Doubt) -> List<Text> {
     }
   }
 
-  mentions = doubt.accounts.flat_map(account => account.mentions)
-  rows = quoted_rows(dossier, mentions, mention => mention.event.label())
+  rows = quoted_rows(dossier, doubt.quoted, mention => mention.event.label())
   [heading] + indented(aligned(rows))
 }
 

@@ -138,9 +138,20 @@ test "a conflict doesn't put a catalog's dates in the mouth of the letter that i
     "    1940        Bo   according to will",
     "  Ana is said to have owned it after parting with it:",
     "    1931        sale: Ana -> ?  according to invoice",
-    "    1920..1925  owner: Ana      according to letter",
     "    1920..1950  owner: Ana      according to catalog",
   ]
+}
+
+test "owning it until the very day of a sale isn't quoted as owning it afterward" {
+  documents: List<Text> = [
+    "document invoice 1940:; firsthand 1940-05-02 sale: Ana -> ?",
+    "document deed 1941:; firsthand 1905..1940-05-02 owner: Ana; firsthand 1940-05-02 owner: Ana",
+    "document policy 1942:; firsthand 1905..1940-05 owner: Ana",
+    "document catalog 1985:; secondhand 1900..1950 owner: Ana",
+  ]
+
+  expect printed_conflicts(documents).flat_map(conflict => conflict.rows.map(row => cells(row)[0]))
+    == ["1940-05-02", "1905..1940-05", "1900..1950"]
 }
 
 test "a conflict where two of a spell's mentions join quotes both" {
@@ -197,11 +208,13 @@ test "a doubted loan is printed once, with the owners of all its time if the len
     "  Bo is said to have lent it while someone else owned it:",
     "    1965..1980  loan: Bo -> Museum  according to b",
     "    1960..1975  owner: Ana          according to a",
-    "    1970        owner: Ana          according to b",
   ]
 
   expect printed_section(documents, "CONFLICTS")
-    == at_outset + ["    1978        owner: Cy           according to a"]
+    == at_outset + [
+      "    1970        owner: Ana          according to b",
+      "    1978        owner: Cy           according to a",
+    ]
   expect printed_section(documents + ["secondhand 1980 owner: Bo"], "CONFLICTS") == at_outset
 }
 

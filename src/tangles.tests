@@ -91,9 +91,19 @@ data Finding { heading: Text, rows: List<Text> }
 
 Finding is Ordered
 
-// Each mention is quoted along with those that add nothing to it.
-fn finding(world: World, heading: Str, quoted: [Told]) -> Finding {
-  rows = all_told(world).filter(told => quoted.any(full => full.says_all_of(told)))
+// Each mention is quoted along with those that add nothing to it. But an owner is quoted only if
+// `has_a_part` accepts its own dates, unless it's a telling of the deal that's doubted.
+fn finding(
+  world: World,
+  heading: Str,
+  deals: [Told],
+  against: [Told],
+  has_a_part: fn(Span) -> Bool,
+) -> Finding {
+  rows = all_told(world).filter(
+    told => (told.kind != :owner and deals.any(deal => deal.says_all_of(told)))
+      or (has_a_part(told.span) and (deals + against).any(full => full.says_all_of(told)))
+  )
   Finding { heading, rows: Set.of(rows.map(told => told.row)).keys().sorted() }
 }
 
@@ -168,7 +178,16 @@ test "a loan is doubted if the lender never had it, or if it was another's at th
       for loan in judged_loans(world, lender) {
         owners = owners_against(world, loan, lender)
         if not owners.is_empty() {
-          expected.push(finding(world, "{lender.name} {ending}", [loan] + owners))
+          judged = if may_have_had_it(world, lender, loan.span) { loan.outset() } else { loan.span }
+          expected.push(
+            finding(
+              world,
+              "{lender.name} {ending}",
+              [loan],
+              owners,
+              span => span.may_share_a_day(judged),
+            )
+          )
         }
       }
     }
@@ -274,7 +293,15 @@ test "owning it after parting with it is doubted, unless it could have come back
       })
 
       if not against.is_empty() {
-        expected.push(finding(world, "{seller.name} {ending}", [sale] + against))
+        expected.push(
+          finding(
+            world,
+            "{seller.name} {ending}",
+            [sale],
+            against,
+            span => span.end.last > sale.span.start.first,
+          )
+        )
       }
     }
 
@@ -296,7 +323,15 @@ test "owning it before acquiring it is doubted, unless it could have gone in bet
       })
 
       if not against.is_empty() {
-        expected.push(finding(world, "{buyer.name} {ending}", [sale] + against))
+        expected.push(
+          finding(
+            world,
+            "{buyer.name} {ending}",
+            [sale],
+            against,
+            span => span.start.first < sale.span.end.last,
+          )
+        )
       }
     }
 
@@ -354,6 +389,6 @@ test "two sales of one date disagree, unless it could have gone back between the
     sales = sales_in(world)
     disputed = sales.filter(sale => sales.any(other => are_rival_sales(world, sale, other)))
     quoted = printed_findings(world, heading).flat_map(found => found.rows)
-    expect Set.of(quoted) == Set.of(finding(world, heading, disputed).rows)
+    expect Set.of(quoted) == Set.of(finding(world, heading, disputed, [], _ => true).rows)
   }
 }
