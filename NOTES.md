@@ -1,10 +1,6 @@
 # Notes
 
 ## Open questions
-- **Do a set-aside document's date and citations still count against others?** Taken as yes, since
-  only its mentions are set aside. So a witness that cites it is still reported if it's dated later.
-  And a witness of 1950 that cites a forged card of 1930, which cites a book of 1975, is still only
-  "Recalled later", though the conflict that showed why was the card's, and is no longer printed.
 - **Is a witness a copy of a letter that's lost, or is itself secondhand?** Taken as no, whether or
   not the letter is set aside, since the witness saw more than the letter is known to have. So two
   catalogs that are marked firsthand and cite such a letter are two sources.
@@ -107,6 +103,8 @@ Rules 5, 9 and 11 are about what's said by the documents that aren't set aside.
   A claim's time is when it begins, so 1910..1931 is listed even beside a letter written in 1931.
 - Every mention in a country of origin tells against the earlier ones abroad, even one after the
   cutoff, or a vague copy of an exact one. So a loan back to Italy in 1990 makes 1930 "Contested".
+- A document isn't reported for a later one that it reaches through a certainly older one, which
+  answers for that itself, unless the older one is set aside.
 - A set-aside document may still give a name its first spelling, and an `origin` line under it still
   counts. If it cites itself, it's in its own "Cited by".
 - `--without` takes one id, spelled exactly. Of several that aren't in the dossier, the first is named.

@@ -146,7 +146,8 @@ source, "sharing letter". So are witnesses who cite it and saw no more than it d
 mentions stay firsthand. One who saw more is still a source.
 
 Its date and its citations still count against those that cite it, so a witness that draws on a
-later document through it isn't "Documented at the time".
+later document through it isn't "Documented at the time". CONFLICTS shows why, as in "witness
+indirectly cites book, which was written later."
 
 ## How far it's checked
 

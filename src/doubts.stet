@@ -233,7 +233,7 @@ fn doubted_loans(accounts: [Account], ownership: [Spell]) -> List<Doubt?> {
 }
 
 // The later documents that one cites, directly or through others that could be of its own date. A
-// document that's certainly older answers for its own citations.
+// document that's certainly older answers for its own citations, unless it's set aside.
 fn later_sources(dossier: Dossier, citing: DocumentIndex) -> List<DocumentIndex> {
   written = dossier.documents[citing].written else return []
   var later = List<DocumentIndex>(), waiting: List<DocumentIndex> = [citing]
@@ -243,7 +243,7 @@ fn later_sources(dossier: Dossier, citing: DocumentIndex) -> List<DocumentIndex>
       if replace(edit is_seen[cited], true) { continue }
       match dossier.documents[cited].written {
         some(date) if written.is_before(date) => later.push(cited)
-        some(date) if date.is_before(written) => {}
+        some(date) if date.is_before(written) and not dossier.is_set_aside(cited) => {}
         else => waiting.push(cited)
       }
     }

@@ -24,10 +24,13 @@ fn World.in_order(self) -> List<Int> {
 
 fn World.date_label(self, document: Int) -> Text { @date_of(document)?.label else "undated" }
 
-// A report's lines from its verdict to its conflicts, without those that only say "None."
+// A report's lines from its verdict to its conflicts, without late citations or "None."
 fn findings(report: Str) -> List<Text> {
   rest = report.cut_text("\nABROAD BEFORE ").1 else panic("there's a cutoff")
-  rest.cut_text("\nDOCUMENTS\n").0.lines().map(line => "{line}").filter(line => line != "  None.")
+  rest.cut_text("\nDOCUMENTS\n").0
+    .lines()
+    .map(line => "{line}")
+    .filter(line => line != "  None." and not line.ends_with(" written later."))
 }
 
 // Leaves out how the sources are counted, which also orders the rows.
@@ -53,7 +56,7 @@ fn Forgery.may_be_copied(self) -> Bool {
 }
 
 // report.tests checks the sources where a witness may have copied a forgery.
-test "the findings are as if the set-aside documents said nothing, less their late citations" (
+test "the findings are as if the set-aside documents said nothing, apart from late citations" (
   forgery: Forgery,
   when: When?,
 ) {
@@ -61,14 +64,51 @@ test "the findings are as if the set-aside documents said nothing, less their la
   world = forgery.world()
   sayings = world.sayings.filter(said => not forgery.has(world.teller(said)))
   silenced = World { ..world, sayings }
-  expected = findings(printed(silenced.documents() + ["origin: bo"], cutoff)).filter(
-    line => not (line.ends_with(" written later.")
-      and forgery.ids().any(id => line.starts_with("  {id} ")))
-  )
-
+  expected = findings(printed(silenced.documents() + ["origin: bo"], cutoff))
   found = findings(printed(world.documents() + ["origin: bo"], cutoff, forgery.ids()))
   expect uncounted(found) == uncounted(expected)
   if not forgery.may_be_copied() { expect found == expected }
+}
+
+fn World.is_before(self, one: Int, other: Int) -> Bool {
+  @date_of(one) is some(earlier) and @date_of(other) is some(later) and earlier.last < later.first
+}
+
+// Each document that's said to cite a later one, and that one.
+fn Forgery.late_citations(self) -> List<(Int, Int)> {
+  @section("CONFLICTS").filter_map(line => {
+    words = (try line.strip_suffix(", which was written later.")).words().list()
+    (try words[0][1..].to_int(), try words[words.size - 1][1..].to_int())
+  })
+}
+
+test "a document answers for what it cites through set-aside ones, and they don't" (
+  forgery: Forgery,
+) {
+  world = forgery.world()
+  var expected = List<(Int, Int)>()
+  for citing in world.in_order().filter(document => not forgery.has(document)) {
+    citations = world.citations.filter(
+      ((via, _)) => not world.is_before(citing, via)
+        and (forgery.has(via) or not world.is_before(via, citing))
+    )
+    for cited in World { ..world, citations }.lineage(citing) {
+      if world.is_before(citing, cited) { expected.push((citing, cited)) }
+    }
+  }
+
+  expect forgery.late_citations().sorted() == expected.sorted()
+}
+
+test "whenever a document draws on a later one, a conflict shows why" (forgery: Forgery) {
+  world = forgery.world()
+  reported = forgery.late_citations()
+  for document in world.in_order().filter(document => not forgery.has(document)) {
+    lineage = world.lineage(document)
+    if lineage.any(cited => world.is_before(document, cited)) {
+      expect reported.any(((citing, _)) => lineage.has(citing))
+    }
+  }
 }
 
 test "each set-aside document is listed, with all that cite it and all that it says" (

@@ -145,6 +145,7 @@ test "the owner's dossiers are reported as the owner wrote them out" with scenar
     ("hidden-loan", ""),
     ("longer-loan", ""),
     ("unrelated-deed", ""),
+    ("card-and-book", "--cutoff 1970 --without card"),
   )
 
   text = golden_text("{name}.txt")
