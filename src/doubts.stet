@@ -58,7 +58,11 @@ fn accounts_of(dossier: Dossier) -> List<Account> {
   var accounts = List<Account>()
   for version in versions {
     Version { period, event } = version
-    if versions.any(other => other.absorbs(version) and other != version) { continue }
+    is_implied = versions.any(other => other.implies(period, event) and other != version)
+    if is_implied and versions.any(other => other.absorbs(version) and other != version) {
+      continue
+    }
+
     mentions = dossier.tellings.filter(mention => version.implies(mention.period, mention.event))
     readings = versions
       .filter(
@@ -67,8 +71,7 @@ fn accounts_of(dossier: Dossier) -> List<Account> {
           and other.event.implies(event)
       )
       .map(other => other.event)
-    is_within_longer = versions.any(other => other.implies(period, event) and other != version)
-    accounts.push(Account { period, event, mentions, readings, is_within_longer })
+    accounts.push(Account { period, event, mentions, readings, is_within_longer: is_implied })
   }
 
   accounts
@@ -222,9 +225,10 @@ fn doubted_loans(accounts: [Account], ownership: [Spell]) -> List<Doubt?> {
   }
 
   for at, loan in accounts {
-    if settled.any(
-      other => other.period.outlasts(loan.period) and other.event.implies(loan.event)
-    ) {
+    if loan.is_within_longer
+        and settled.any(
+          other => other.period.outlasts(loan.period) and other.event.implies(loan.event)
+        ) {
       doubts[at] = none
     }
   }
