@@ -22,6 +22,11 @@ fn Mention.dates_beside(
   lineage: [Bool],
   is_same_matter: pure fn(Mention) -> Bool,
 ) -> Period {
+  claim @period.covers(result)
+  claim result == @period or any original in others {
+    lineage.get(original.document) == true and original.period.covers(result)
+  }
+
   if @period.end.last == @period.end.stated_last { return @period }
   is_copy = others.any(
     original => lineage[original.document]
@@ -34,6 +39,8 @@ fn Mention.dates_beside(
 }
 
 fn tellings_of(mentions: [Mention], lineages: [List<Bool>]) -> List<Mention> {
+  claim are_tellings_of(result, mentions, lineages)
+
   mentions.map(mention => Mention {
     ..mention,
     period: mention.dates_beside(
@@ -60,7 +67,11 @@ pub type Dossier {
   // No document speaks for a day after it was written.
   claim are_in_time(@mentions, @documents)
 
+  // The tellings are the mentions. One's dates are only less exact if it cites another with those.
+  claim are_tellings_of(@tellings, @mentions, @lineages)
+
   // Nothing that a set-aside document says is evidence.
+  claim every telling in @tellings { not @documents_aside.has(telling.document) }
   claim every mention in @mentions { not @documents_aside.has(mention.document) }
   claim every mention in @mentions_aside { @documents_aside.has(mention.document) }
 
@@ -72,6 +83,17 @@ spec fn are_in_time(mentions: [Mention], documents: [Document]) -> Bool {
   every mention in mentions {
     mention.document < documents.size
       and ends_by(mention.period, documents[mention.document].written)
+  }
+}
+
+spec fn are_tellings_of(tellings: [Mention], mentions: [Mention], lineages: [List<Bool>]) -> Bool {
+  tellings.size == mentions.size and every at in 0..mentions.size {
+    tellings[at] == Mention { ..mentions[at], period: tellings[at].period }
+      and mentions[at].period.covers(tellings[at].period)
+      and (tellings[at] == mentions[at] or any original in mentions {
+        lineages.get(mentions[at].document)?.get(original.document) == true
+          and original.period.covers(tellings[at].period)
+      })
   }
 }
 
@@ -89,6 +111,8 @@ pub fn Dossier.leads_to(self, from: DocumentIndex, to: DocumentIndex) -> Bool {
 
 // A mention's dates, for weighing it against `others` that tell of the same name or verdict.
 pub fn Dossier.dates_beside(self, mention: Mention, others: [Mention]) -> Period {
+  claim mention.period.covers(result)
+
   mention.dates_beside(others, @lineages[mention.document], _ => true)
 }
 

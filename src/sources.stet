@@ -243,11 +243,23 @@ fn testimonies_of(dossier: Dossier, mentions: [Mention], record: [Mention]) -> L
         []
       }
 
-      Testimony { document, mentions: own, firsthand, witnessed: coverage.union(firsthand) }
+      witnessed = if is_firsthand { coverage.union(firsthand) } else { [] }
+      Testimony { document, mentions: own, firsthand, witnessed }
     })
 }
 
+spec fn has_all_seen(seen: Seen, record: [Mention]) -> Bool {
+  every mention in record {
+    if mention.is_firsthand {
+      mention.document < seen.size
+        and any whole in seen[mention.document] { whole.covers(mention.period) }
+    }
+  }
+}
+
 fn seen_by_each(dossier: Dossier, record: [Mention]) -> Seen {
+  claim has_all_seen(result, record)
+
   var seen = List.filled(dossier.documents.size, List<Period>())
   witnessed = record.filter(mention => mention.is_firsthand)
   for document, own in witnessed.group_by(mention => mention.document) {
@@ -335,12 +347,17 @@ pub fn weigh(dossier: Dossier, mentions: [Mention], others: [Mention] = []) -> S
     }
   }
 
-  prove if sources.size > 1 {
-    are_independent(
-      dossier,
-      sources[1].origins[0].testimony.mentions[0],
-      sources[0].origins[0].testimony.mentions[0],
-    )
+  prove every letter in 0..dossier.documents.size {
+    if sources.size > 1 {
+      not every mention in mentions { repeats_letter(dossier, mention, letter, record) }
+    }
+  } by {
+    if sources.size > 1
+        and every mention in mentions { repeats_letter(dossier, mention, letter, record) } {
+      repeating_is_reading(dossier, seen, record, sources[0].origins[0].testimony, letter)
+      repeating_is_reading(dossier, seen, record, sources[1].origins[0].testimony, letter)
+      prove are_kin(dossier, seen, sources[0].origins[0].testimony, sources[1].origins[0].testimony)
+    }
   }
 
   prove if sources.size > 1 { not repeat_one_letter(dossier, mentions, others) }

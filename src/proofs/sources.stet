@@ -53,9 +53,14 @@ proof fn tracing_ends(dossier: Dossier, testimonies: [Testimony], teller: Testim
 
 // Whether a testimony has mentions, which are all from its document and on the same footing.
 spec fn Testimony.is_faithful(self) -> Bool {
-  not @mentions.is_empty() and every mention in @mentions {
-    mention.document == @document and mention.is_firsthand != @witnessed.is_empty()
-  }
+  not @mentions.is_empty()
+    and @firsthand.is_empty() == @witnessed.is_empty()
+    and (every mention in @mentions {
+      mention.document == @document and mention.is_firsthand != @witnessed.is_empty()
+    })
+    and every period in @firsthand {
+      any mention in @mentions { mention.period.covers(period) }
+    }
 }
 
 proof fn originals_are_independent(dossier: Dossier, seen: Seen, one: Testimony, other: Testimony) {
@@ -75,6 +80,19 @@ proof fn originals_are_independent(dossier: Dossier, seen: Seen, one: Testimony,
     citations.leads_to_itself(dossier.documents, one.document)
     citations.chain_starts_inside(dossier.documents, one.document, other.document)
   }
+}
+
+// An account whose mentions all repeat a letter may have copied it.
+proof fn repeating_is_reading(
+  dossier: Dossier,
+  seen: Seen,
+  record: [Mention],
+  teller: Testimony,
+  letter: Int,
+) {
+  require teller.is_faithful(), has_all_seen(seen, record)
+  require every mention in teller.mentions { repeats_letter(dossier, mention, letter, record) }
+  claim grouping.reads(dossier, seen, teller, letter)
 }
 
 pub proof fn two_sources_corroborate(
