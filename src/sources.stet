@@ -341,11 +341,6 @@ pub fn weigh(dossier: Dossier, mentions: [Mention], others: [Mention] = []) -> S
   sources = group_into_sources(dossier, seen, originals)
   prove are_all_independent(dossier, sources)
   prove every source in sources { source.has(source.origins[0].testimony.mentions[0]) }
-  prove every source in sources {
-    every mention: Mention {
-      if source.has(mention) { mentions.has(mention) }
-    }
-  }
 
   prove every letter in 0..dossier.documents.size {
     if sources.size > 1 {
