@@ -65,3 +65,28 @@ timeout 60 "$PROGRAM" --cutoff 1970 $(seq -f '--without=d%g' 1000 6000) in > out
 grep -q '^  Not shown\.$' out
 test "$(grep -c '^    Cited by d[0-9]*$' out)" = 4999
 test "$(grep -c '^    d[0-9]*  [a-z]*hand  ' out)" = 6000
+
+# 4,000 witnesses repeat a letter word for word, in the year that it tells of.
+awk 'BEGIN {
+  said = "firsthand 1931 owner: Ana\nfirsthand 1931 location: France"
+  print "object: Head\norigin: Italy\ndocument letter 1931:\n" said
+  for (n = 0; n < 4000; n++) print "document d" n " 1931-06-12:\ncites: letter\n" said
+}' > in
+
+timeout 60 "$PROGRAM" --cutoff 1970 in > out
+test "$(grep -c '1 independent source in 4,001 documents' out)" = 3
+timeout 60 "$PROGRAM" --cutoff 1970 --without letter in > out
+test "$(grep -c '1 independent source in 4,000 documents' out)" = 3
+
+# 4,000 loans are each doubted inside a longer one, against just the owner's deed of that year.
+awk 'BEGIN {
+  print "object: Head\ndocument catalog 9000:\nsecondhand 0900..8000 owner: Ana"
+  print "secondhand 0800..8500 loan: Bo -> Museum\nsecondhand 8400 owner: Bo"
+  for (n = 1000; n < 5000; n++) {
+    print "document d" n " " n ":\nfirsthand " n " loan: Bo -> Museum\nfirsthand " n " owner: Ana"
+  }
+}' > in
+
+timeout 60 "$PROGRAM" in > out
+test "$(grep -c '^  Bo is said to have lent it' out)" = 4000
+test "$(grep -c 'owner: Ana  *according to d' out)" = 4000
