@@ -47,13 +47,14 @@ Rules 5, 9 and 11 are about what's said by the documents that aren't set aside.
 - A document can't speak for a time after it was written. Such a mention is refused, even the agreed
   end of a loan, and "1931" in a letter of March 1931 means no later than March, though it's still
   printed as "1931". A copy's dates aren't cut short partway through its original's, unless the copy
-  is a witness and the original is hearsay. If the original is set aside, that only counts sources.
+  is a witness and the original is hearsay. If the original is set aside, the copy's own date counts
+  again for spells and conflicts, but not for telling that it's a copy.
 - A name is printed as it was first spelled, less its invisible characters, which stay in an id, a
   title or the object's name. Joint owners have to be entered under one name. "J.P. Morgan" and
   "J. P. Morgan" are two names, and can conflict, since ignoring all spaces would join Ann Aross and
   Anna Ross.
-- Countries are matched in the same way, but apart from other names. So `location: ITALY` doesn't
-  change how `owner: Italy` is printed.
+- Countries are matched as names are, but apart from them. So `location: ITALY` doesn't change
+  how `owner: Italy` is printed.
 - Only "," is refused in a country. "Italy and Greece" and "Italy; Greece" are each one country.
 - Periods join if their ends could be the same day, or are consecutive days. So 1920..1931 joins
   1931..1940, unless someone else had a turn in 1931, but it leaves a gap before 1932..1940.

@@ -50,7 +50,7 @@ country of an `origin` or a `location` is a mistake, though other names may have
 **Spell each name and each country one way.** They're matched ignoring case and the width of spaces.
 I, i, İ and ı are one letter, and invisible formatting characters, such as U+200E, U+200B, U+FEFF
 and U+00AD, are dropped. Other accents and punctuation still make another spelling, so "Peru" isn't
-"Perú". Nor is "Italy." or "Italia" or "Rome" Italy, so beside `origin: Italy`, each counts as abroad.
+"Perú". Beside `origin: Italy`, each of "Italy.", "Italia" and "Rome" counts as abroad.
 
 ## The history
 
@@ -167,20 +167,28 @@ only tested:
 - No mention of a set-aside document is behind a spell or a verdict.
 
 Only tested: that SET ASIDE prints all that was taken out, and who cites it, what DOCUMENTS leaves
-out, and that the conflicts are as if those documents said nothing, less their own late citations.
-Below, a "mention" is one that isn't set aside.
+out, which late citations are reported, and that the other conflicts are as if those documents said
+nothing. Below, a "mention" is one that isn't set aside.
 
 **Sources.** Proved:
 - Every chain of citations is followed to its end, and none is made up. Below, "cites" includes
   citing through others.
-- If each mention in a spell is in one letter, or is hearsay that cites it, the spell's line says
-  "1 independent source". The letter may be lost.
+- A spell's line says "1 independent source" if each of its mentions is in one letter, or is hearsay
+  that cites it, or is a witness's that cites it and adds no dates to one of its firsthand mentions.
+  That one has to be in the spell, or be set aside and of the same name and role. For hearsay, the
+  letter may be lost.
 - The sources that a spell's line counts are independent: no two are in one document, neither is
   hearsay that cites the other, and they aren't both hearsay that cites a third.
 
 Only tested: that the count isn't too low, that a vague copy goes in its original's spell, that
-copies change no spell, and that a witness who only repeats another isn't counted. To the proofs,
-here and for "corroborated", any two witnesses in different documents are independent.
+copies change no spell, that a copy's own date makes it no source, and that a witness who only
+repeats another isn't counted in a spell that has other sources too. In the last rule above, and for
+"corroborated", any two witnesses in different documents are independent.
+
+**A copy's dates.** Spells and conflicts don't cut a copy's dates short at its own document's date,
+and the rules about them below are of the dates as they read them. Proved: they read the same
+mentions, and take one's dates as less exact only if it cites a mention that says as much of the
+time. Only tested: that they do so for just the copies.
 
 **Spells and gaps.** Proved:
 - Each mention is in a spell for each name that it's evidence for, with a source or as a repeat. A
@@ -208,7 +216,7 @@ locations leave both it and custody the same. Checked on every run: no spell is 
 - A day of a spell is firsthand whenever one of its witnesses speaks for it, and corroborated
   whenever two of the sources that were counted do. A repeat isn't one of those, even for dates that
   it adds.
-- No mention runs past its document's date.
+- No mention runs past its document's date, as the earliest record and a verdict read it.
 - The earliest firsthand records are exactly those whose documents' dates aren't certainly after
   another firsthand record's.
 - A mention is an oldest claim exactly when it certainly begins before all that those records tell
@@ -242,4 +250,6 @@ sales, and must show no conflict. Small, tangled ones compare the doubts about l
 it out of turn and about rival sales with a plain model. Line breaks are tested in drawn mixtures. A
 cutoff's two sections are compared with a plain model, and locations with the same mentions given as
 holders. A report with documents set aside is compared with that of a dossier in which they say
-nothing.
+nothing, and its sources and late citations with a plain model. Copies of one letter are drawn with
+every marking and date, doubted loans are retold as longer ones, and names and countries are retyped
+in other cases and with invisible marks.

@@ -1,5 +1,7 @@
 # Reviews
 
+Bugs 1, 2, 5 and 6 below have since been fixed, and questions 1, 3 and 5 answered. The rest stand.
+
 ## 2027-01-08, of 9168638
 
 ### What was tried
