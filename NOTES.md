@@ -1,19 +1,12 @@
 # Notes
 
-## Open questions
-- **Is a witness a copy of a letter that's lost, or is itself secondhand?** Taken as no, whether or
-  not the letter is set aside, since the witness saw more than the letter is known to have. So two
-  catalogs that are marked firsthand and cite such a letter are two sources.
-- **Does a copy's own date count for a cutoff?** Taken as yes, since a verdict and the earliest
-  record go by when a document was written. A review of 1970-06-12 that repeats a catalog's "1970"
-  has it abroad before 1970-11-14, though the catalog doesn't. In spells, sources and conflicts that
-  "1970" is the catalog's, so it doesn't clash with another's period that ends in 1970-09.
-
 ## Rules that must always hold
 Rules 5, 9 and 11 are about what's said by the documents that aren't set aside.
 
-1. Documents that only repeat one letter are one source, however they're marked or dated, and even
-   if it's set aside.
+1. Documents that only repeat one letter are one source, however they're dated, and even if it's set
+   aside. Hearsay that cites it only repeats it, and so does a witness who cites it and saw no more
+   than it did. One who cites a lost or secondhand letter saw more than it's known to have, and is a
+   source.
 2. A loan never changes the owner.
 3. A gap is never filled by assuming that the last owner, or holder, kept the object.
 4. Every spell lists the documents behind it, and no mention is left out.
@@ -49,6 +42,8 @@ Rules 5, 9 and 11 are about what's said by the documents that aren't set aside.
   printed as "1931". A copy's dates aren't cut short partway through its original's, unless the copy
   is a witness and the original is hearsay. If the original is set aside, the copy's own date counts
   again for spells and conflicts, but not for telling that it's a copy.
+- A copy's own date always counts for a cutoff and for the earliest record. So a review of
+  1970-06-12 that repeats a catalog's "1970" has it abroad before 1970-11-14.
 - A name is printed as it was first spelled, less its invisible characters, which stay in an id, a
   title or the object's name. Joint owners have to be entered under one name. "J.P. Morgan" and
   "J. P. Morgan" are two names, and can conflict, since ignoring all spaces would join Ann Aross and
