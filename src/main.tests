@@ -31,6 +31,23 @@ test "a mistake or a missing file is reported, and no history is printed" with s
   })
 }
 
+test "two documents can't have one id" with scenarios {
+  input = """
+    object: Bronze mirror
+
+    document letter 1931: Ana to her brother
+      firsthand 1925..1931 owner: Ana
+
+    document letter 1950: Bo to his sister
+      firsthand 1950 owner: Bo
+    """
+
+  stderr = "provenance: line 6: there's already a document 'letter'\n"
+  with_tool(() => {
+    expect run_command("", input) == CommandResult { exit_code: 1, stderr }
+  })
+}
+
 test "a dossier can't send control characters to the terminal" with scenarios {
   with_tool(() => {
     printed = run_command(
@@ -124,7 +141,7 @@ test "two countries of origin on one line are refused" with scenarios {
   })
 }
 
-test "the owner's dossiers are reported as the owner wrote them out" with scenarios {
+test "each dossier in golden/ gives the report that's kept beside it" with scenarios {
   (name, args) = each(
     ("locations", ""),
     ("documented", "--cutoff 1970 dossier.txt"),
@@ -146,6 +163,13 @@ test "the owner's dossiers are reported as the owner wrote them out" with scenar
     ("longer-loan", ""),
     ("unrelated-deed", ""),
     ("card-and-book", "--cutoff 1970 --without card"),
+    ("witnesses-of-lost-note", ""),
+    ("review-before-cutoff", "--cutoff 1970-11-14"),
+    ("vague-copy-of-loan", ""),
+    ("unnamed-sale", "dossier.txt"),
+    ("bequest-or-sale", ""),
+    ("misdated-letter", "--cutoff 1970"),
+    ("without-invoice", "--without invoice"),
   )
 
   text = golden_text("{name}.txt")
