@@ -1,6 +1,8 @@
 // Judges whether the object is shown to have been out of its country of origin before a cutoff.
+// It goes by each mention's own period, since even a copy shows what was known when it was written.
 import ./dates { Date, Period }
-import ./dossier { DocumentIndex, Dossier, Mention }
+import ./dossier { DocumentIndex, Dossier, Mention, each_alone }
+import ./sources { Support }
 
 // What a mention that has it abroad before the cutoff is worth, the best first.
 pub table Grade | label: Str {
@@ -22,14 +24,14 @@ spec fn is_abroad(dossier: Dossier, mention: Mention) -> Bool {
 }
 
 spec fn is_early(dossier: Dossier, mention: Mention, cutoff: Date) -> Bool {
-  is_abroad(dossier, mention) and mention.period.start.last < cutoff.first
+  is_abroad(dossier, mention) and mention.own_period().start.last < cutoff.first
 }
 
 // If the mention ends as early as it can, its last day before the cutoff is later than all at home.
 spec fn stands(dossier: Dossier, mention: Mention, cutoff: Date) -> Bool {
   is_early(dossier, mention, cutoff) and every home in dossier.mentions {
     if is_at_origin(dossier, home) {
-      home.period.end.last < min(mention.period.end.first, cutoff.first - 1)
+      home.own_period().end.last < min(mention.own_period().end.first, cutoff.first - 1)
     }
   }
 }
@@ -62,13 +64,6 @@ fn mentions_at_origin(dossier: Dossier) -> List<Mention> {
   )
 }
 
-// What a verdict's witnesses may have copied, even if it's set aside or earns another grade.
-pub fn all_said_abroad(dossier: Dossier) -> List<Mention> {
-  (dossier.mentions + dossier.mentions_aside).filter(
-    mention => mention.event is :location(country) and not dossier.origins.has(country)
-  )
-}
-
 // Whether a period certainly has a day after one date and before the other. It isn't enough to
 // begin before the cutoff and end after the return, since the return may be after the cutoff.
 fn has_day_between(period: Period, after: Date, before: Date) -> Bool {
@@ -95,8 +90,11 @@ fn is_of_the_time(dossier: Dossier, document: DocumentIndex, cutoff: Date) -> Bo
 // `last_home` is the date until which it may have been in a country of origin.
 fn grade_of(dossier: Dossier, mention: Mention, last_home: Date?, cutoff: Date) -> Grade? {
   :location(country) = mention.event else return none
-  if dossier.origins.has(country) or not mention.period.start.is_before(cutoff) { return none }
-  if last_home is some(date) and not has_day_between(mention.period, date, cutoff) {
+  if dossier.origins.has(country) or not mention.own_period().start.is_before(cutoff) {
+    return none
+  }
+
+  if last_home is some(date) and not has_day_between(mention.own_period(), date, cutoff) {
     return :contested
   }
 
@@ -142,7 +140,7 @@ pub fn judge(dossier: Dossier, cutoff: Date) -> Finding? {
   }
 
   at_origin = mentions_at_origin(dossier)
-  last_home = at_origin.max_by(mention => mention.period.end.last)?.period.end
+  last_home = at_origin.max_by(mention => mention.own_period().end.last)?.own_period().end
   for grade in Grade.all {
     mentions =
       dossier.mentions.filter(mention => grade_of(dossier, mention, last_home, cutoff) == grade)
@@ -152,6 +150,15 @@ pub fn judge(dossier: Dossier, cutoff: Date) -> Finding? {
   none
 }
 
+// Traces a verdict's mentions to their sources. Its witnesses may have copied anything that's said
+// of a time abroad, even if that's set aside or earns another grade.
+pub fn Finding.support(self, dossier: Dossier) -> Support {
+  said_abroad = (dossier.mentions + dossier.mentions_aside).filter(
+    mention => mention.event is :location(country) and not dossier.origins.has(country)
+  )
+  sources.weigh(dossier, each_alone(@mentions), each_alone(said_abroad))
+}
+
 // The mentions in a country of origin that no other such mention certainly ends after.
 pub fn last_at_origin(dossier: Dossier) -> List<Mention> {
   claim every mention: Mention {
@@ -159,13 +166,15 @@ pub fn last_at_origin(dossier: Dossier) -> List<Mention> {
       == (dossier.mentions.has(mention)
         and is_at_origin(dossier, mention)
         and every other in dossier.mentions {
-          if is_at_origin(dossier, other) { other.period.end.first <= mention.period.end.last }
+          if is_at_origin(dossier, other) {
+            other.own_period().end.first <= mention.own_period().end.last
+          }
         })
   }
 
   at_origin = mentions_at_origin(dossier)
-  latest = at_origin.max_by(mention => mention.period.end.first) else return []
-  at_origin.filter(mention => not mention.period.end.is_before(latest.period.end))
+  latest = at_origin.max_by(mention => mention.own_period().end.first) else return []
+  at_origin.filter(mention => not mention.own_period().end.is_before(latest.own_period().end))
 }
 
 // A mention that's "Documented at the time" is that of a witness who wrote before the cutoff.
@@ -177,7 +186,7 @@ pub proof fn documented_means_witnessed(
   day: Int,
 ) {
   require not dossier.origins.is_empty()
-  require witness.period.end.first <= day <= witness.period.end.last
+  require witness.own_period().end.first <= day <= witness.own_period().end.last
 
   claim if judge(dossier, cutoff) is some(finding)
       and finding.grade == :documented
@@ -189,7 +198,7 @@ pub proof fn documented_means_witnessed(
       and written.last < cutoff.first
       and day < cutoff.first
       and every home in dossier.mentions {
-        if is_at_origin(dossier, home) { home.period.end.last < day }
+        if is_at_origin(dossier, home) { home.own_period().end.last < day }
       }
   }
 }

@@ -38,14 +38,16 @@ pub spec fn Date.is_day(self) -> Bool { @first == @last }
 
 fn Date.contains(self, other: Date) -> Bool { @first <= other.first and other.last <= @last }
 
-// Leaves out the days after `limit`: in a letter of March 1931, "1931" can't mean December.
+// Leaves out the days after `limit`.
 pub fn Date.no_later_than(self, limit: Date) -> Date {
   require not limit.is_before(self)
 
   Date { ..self, last: min(@last, limit.last) }
 }
 
-pub fn Date.as_stated(self) -> Date { Date { ..self, last: @stated_last } }
+fn Date.as_stated(self) -> Date { Date { ..self, last: @stated_last } }
+
+fn Date.as_of(self, day: time.DayNumber) -> Date { Date { ..self, last: min(@stated_last, day) } }
 
 // All the time from one date to another. A single event has the same date at both ends.
 pub data Period { start: Date, end: Date } where start.first <= end.first and start.last <= end.last
@@ -146,6 +148,14 @@ pub fn Period.common_part(self, other: Period) -> Period? {
 
   if is_certain { Period { start, end } } else { none }
 }
+
+// What these words mean if they were written by `day`. In a letter of March 1931, "1931" can't mean
+// December.
+pub fn Period.as_of(self, day: time.DayNumber) -> Period {
+  Period { start: @start.as_of(day), end: @end.as_of(day) }
+}
+
+pub fn Period.is_cut_short(self) -> Bool { @end.last < @end.stated_last }
 
 // A mention's dates, as if its document had been written long after them.
 pub fn Period.as_stated(self) -> Period {

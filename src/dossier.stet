@@ -1,6 +1,8 @@
 // All that a researcher has gathered about one object: documents, their mentions of it, and which
 // documents cite which.
+import time
 import ./citations
+import ./copies
 import ./dates { Date, Period }
 import ./events { Event, Role }
 import ./lines { Line, Mistake, Vocabulary }
@@ -11,44 +13,24 @@ pub type DocumentIndex = Size
 pub data Document { id: Text, written: Date?, title: Text, cites: List<DocumentIndex> }
 
 // One thing that one document says.
-pub data Mention { document: DocumentIndex, is_firsthand: Bool, period: Period, event: Event }
+pub data Mention {
+  document: DocumentIndex,
+  is_firsthand: Bool,
+  period: Period,  // Cut short at `written_by`, unless it's a copy (see copies.stet).
+  event: Event,
+  written_by: time.DayNumber,  // The last day on which its document could have been written.
+} where period.end.first <= written_by and period.start.stated_last <= period.end.stated_last
 
-// A copy's own date doesn't make its original's dates more exact. `lineage` marks the documents
-// that this one draws on, and `is_same_matter` picks the mentions that it could be copying. A
-// witness isn't a copy of hearsay.
-fn Mention.dates_beside(
-  self,
-  others: [Mention],
-  lineage: [Bool],
-  is_same_matter: pure fn(Mention) -> Bool,
-) -> Period {
-  claim @period.covers(result)
-  claim result == @period or any original in others {
-    lineage.get(original.document) == true and original.period.covers(result)
-  }
+// Its dates, cut short at its document's date even if it's a copy. A cutoff and the earliest record
+// go by these, since they ask what had been written down by some day. Spells and conflicts go by
+// `period`, since copying a date doesn't make it more exact.
+pub fn Mention.own_period(self) -> Period { @period.as_of(@written_by) }
 
-  if @period.end.last == @period.end.stated_last { return @period }
-  is_copy = others.any(
-    original => lineage[original.document]
-      and @period.cuts_short(original.period)
-      and (original.is_firsthand or not @is_firsthand)
-      and is_same_matter(original)
-  )
+// The mention as it would be read if its document cited nothing.
+pub fn Mention.taken_alone(self) -> Mention { Mention { ..self, period: @own_period() } }
 
-  if is_copy { @period.as_stated() } else { @period }
-}
-
-fn tellings_of(mentions: [Mention], lineages: [List<Bool>]) -> List<Mention> {
-  claim are_tellings_of(result, mentions, lineages)
-
-  mentions.map(mention => Mention {
-    ..mention,
-    period: mention.dates_beside(
-      mentions,
-      lineages[mention.document],
-      original => original.event.implies(mention.event),
-    ),
-  })
+pub fn each_alone(mentions: [Mention]) -> List<Mention> {
+  mentions.map(mention => mention.taken_alone())
 }
 
 pub type Dossier {
@@ -56,7 +38,6 @@ pub type Dossier {
   pub readonly origins: List<Text>,  // The countries where it may have been found, as entered.
   pub readonly documents: List<Document>,  // The oldest first, and undated ones last.
   pub readonly mentions: List<Mention>,  // The evidence, in the order of its documents.
-  pub readonly tellings: List<Mention>,  // The same, but a copy's dates aren't cut short.
   pub readonly mentions_aside: List<Mention> = [],  // What the set-aside documents say.
   documents_aside: Set<DocumentIndex> = Set(),
   lineages: List<List<Bool>>,
@@ -65,36 +46,19 @@ pub type Dossier {
   claim every from in 0..@lineages.size { citations.is_lineage(@lineages[from], @documents, from) }
 
   // No document speaks for a day after it was written.
-  claim are_in_time(@mentions, @documents)
+  claim every mention in @mentions { is_in_time(mention, @documents) }
 
-  // The tellings are the mentions. One's dates are only less exact if it cites another with those.
-  claim are_tellings_of(@tellings, @mentions, @lineages)
+  // A mention only has less exact dates than its own if it cites another that says as much.
+  claim every mention in @mentions { copies.is_backed(mention, @mentions, @documents) }
 
   // Nothing that a set-aside document says is evidence.
-  claim every telling in @tellings { not @documents_aside.has(telling.document) }
   claim every mention in @mentions { not @documents_aside.has(mention.document) }
   claim every mention in @mentions_aside { @documents_aside.has(mention.document) }
 
-spec fn ends_by(period: Period, written: Date?) -> Bool {
-  written is some(date) and period.end.last <= date.last
-}
-
-spec fn are_in_time(mentions: [Mention], documents: [Document]) -> Bool {
-  every mention in mentions {
-    mention.document < documents.size
-      and ends_by(mention.period, documents[mention.document].written)
-  }
-}
-
-spec fn are_tellings_of(tellings: [Mention], mentions: [Mention], lineages: [List<Bool>]) -> Bool {
-  tellings.size == mentions.size and every at in 0..mentions.size {
-    tellings[at] == Mention { ..mentions[at], period: tellings[at].period }
-      and mentions[at].period.covers(tellings[at].period)
-      and (tellings[at] == mentions[at] or any original in mentions {
-        lineages.get(mentions[at].document)?.get(original.document) == true
-          and original.period.covers(tellings[at].period)
-      })
-  }
+spec fn is_in_time(mention: Mention, documents: [Document]) -> Bool {
+  documents.get(mention.document)?.written is some(written)
+    and mention.written_by == written.last
+    and mention.own_period().end.last <= written.last
 }
 
 // What claims mean by `leads_to`. It's defined by the citations, and not by the stored lineages.
@@ -107,13 +71,6 @@ pub fn Dossier.leads_to(self, from: DocumentIndex, to: DocumentIndex) -> Bool {
   claim result == @draws_on(from, to)
 
   @lineages[from][to]
-}
-
-// A mention's dates, for weighing it against `others` that tell of the same name or verdict.
-pub fn Dossier.dates_beside(self, mention: Mention, others: [Mention]) -> Period {
-  claim mention.period.covers(result)
-
-  mention.dates_beside(others, @lineages[mention.document], _ => true)
 }
 
 pub fn Dossier.is_set_aside(self, document: DocumentIndex) -> Bool {
@@ -149,12 +106,14 @@ pub fn Dossier.set_aside(edit self, ids: [Text]) {
 
   // No mention is lost or made up, and the other documents keep theirs.
   claim every mention: Mention {
-    (@mentions.has(mention) or @mentions_aside.has(mention))
-      == ((old @mentions).has(mention) or (old @mentions_aside).has(mention))
+    (each_alone(@mentions).has(mention) or @mentions_aside.has(mention))
+      == (each_alone(old @mentions).has(mention) or (old @mentions_aside).has(mention))
   }
 
-  claim @mentions == (old @mentions).filter(mention => not @is_set_aside(mention.document))
+  claim each_alone(@mentions)
+    == each_alone(old @mentions).filter(mention => not @is_set_aside(mention.document))
 
+  if ids.is_empty() { return }
   for id in ids {
     if not @documents.any(document => document.id == id) { fail UnknownDocument { id } }
   }
@@ -168,9 +127,11 @@ pub fn Dossier.set_aside(edit self, ids: [Text]) {
     if ids.has(document.id) { @documents_aside.add(index) }
   }
 
-  @mentions_aside.append(@mentions.filter(mention => @documents_aside.has(mention.document)))
-  @mentions.retain(mention => not @documents_aside.has(mention.document))
-  @tellings = tellings_of(@mentions, @lineages)
+  // A copy of a set-aside document has only its own date to go by, so copies are found afresh.
+  said = each_alone(@mentions)
+  @mentions_aside.append(said.filter(mention => @documents_aside.has(mention.document)))
+  @mentions = said.filter(mention => not @documents_aside.has(mention.document))
+  @mentions = copies.with_originals_dates(self)
 }
 
 pub data Invalid { line_number: Int, message: Text }
@@ -183,7 +144,9 @@ type Entry {
   citations: List<Citation> = [],
   statements: List<Statement> = [],
 }
-  claim every statement in @statements { ends_by(statement.period, @written) }
+  claim every statement in @statements {
+    @written is some(date) and statement.period.end.first <= date.last
+  }
 
 data Citation { id: Text, line_number: Int }
 data Statement { is_firsthand: Bool, period: Period, event: Event }
@@ -199,12 +162,7 @@ fn Entry.add_statement(edit self, take statement: Statement) {
     }
   }
 
-  period = Period {
-    start: statement.period.start.no_later_than(written),
-    end: statement.period.end.no_later_than(written),
-  }
-
-  @statements.push_unique(Statement { ..statement, period })
+  @statements.push_unique(statement)
 }
 
 fn Draft.current_entry(self) -> edit Entry fails Mistake {
@@ -248,7 +206,10 @@ fn link(object: Str, origins: [Text], take entries: List<Entry>) -> Dossier {
 
   var documents = List<Document>(), mentions = List<Mention>()
   for document, entry in entries {
-    invariant documents.size == document, are_in_time(mentions, documents)
+    invariant documents.size == document
+    invariant every mention in mentions {
+      is_in_time(mention, documents) and mention.period == mention.own_period()
+    }
 
     cites = entry.citations.map(citation => indexes.get(citation.id) else fail Invalid {
       line_number: citation.line_number,
@@ -262,14 +223,22 @@ fn link(object: Str, origins: [Text], take entries: List<Entry>) -> Dossier {
       cites: Set.of(cites).keys(),
     })
 
+    written_by = entry.written?.last else continue
     for Statement { is_firsthand, period, event } in entry.statements {
-      mentions.push(Mention { document, is_firsthand, period, event })
+      mentions.push(Mention {
+        document,
+        is_firsthand,
+        period: period.as_of(written_by),
+        event,
+        written_by,
+      })
     }
   }
 
   lineages = citations.lineages(documents)
-  tellings = tellings_of(mentions, lineages)
-  Dossier { object, origins, documents, mentions, tellings, lineages }
+  var dossier = Dossier { object, origins, documents, mentions, lineages }
+  dossier.mentions = copies.with_originals_dates(dossier)
+  dossier
 }
 
 const byte_order_mark: [u8; 3] = [0xEF, 0xBB, 0xBF]

@@ -51,7 +51,7 @@ fn versions_of(event: Event, mentions: [Mention]) -> List<Version> {
 // leaves out a name, neither raises a doubt nor settles one.
 fn accounts_of(dossier: Dossier) -> List<Account> {
   var versions = List<Version>()
-  for event, mentions in dossier.tellings.group_by(mention => mention.event) {
+  for event, mentions in dossier.mentions.group_by(mention => mention.event) {
     versions.append(versions_of(event, mentions))
   }
 
@@ -63,7 +63,7 @@ fn accounts_of(dossier: Dossier) -> List<Account> {
       continue
     }
 
-    mentions = dossier.tellings.filter(mention => version.implies(mention.period, mention.event))
+    mentions = dossier.mentions.filter(mention => version.implies(mention.period, mention.event))
     readings = versions
       .filter(
         other => event is :transfer(_, _)

@@ -66,7 +66,7 @@ pub fn find(dossier: Dossier) -> List<Record> {
 }
 
 spec fn starts_before(mention: Mention, other: Mention) -> Bool {
-  mention.period.start.last < other.period.start.first
+  mention.own_period().start.last < other.own_period().start.first
 }
 
 // The mentions that reach furthest back, if that's further than the earliest records do.
@@ -87,15 +87,16 @@ pub fn older_claims(dossier: Dossier) -> List<Mention> {
   claim every mention in result {
     every witness in dossier.mentions {
       if witness.is_firsthand and written_of(dossier, witness) is some(written) {
-        mention.period.start.last < max(written.first, witness.period.end.first)
+        mention.own_period().start.last < max(written.first, witness.own_period().end.first)
       }
     }
   }
 
-  records = find(dossier)
-  oldest = dossier.mentions.min_by(mention => mention.period.start.last) else return []
-  dossier.mentions.filter(
-    mention => not oldest.period.start.is_before(mention.period.start)
-      and records.all(record => mention.period.start.is_before(record.mention.period.start))
-  )
+  recorded = find(dossier).map(record => record.mention.own_period().start)
+  starts = dossier.mentions.map(mention => mention.own_period().start)
+  oldest = starts.min_by(start => start.last) else return []
+  dossier.mentions.filter(mention => {
+    start = mention.own_period().start
+    not oldest.is_before(start) and recorded.all(other => start.is_before(other))
+  })
 }

@@ -58,8 +58,8 @@ pub proof fn rivals_are_both_named(
   other: Text,
   b: Mention,
 ) {
-  require dossier.tellings.has(a), a.event.shows(one, role)
-  require dossier.tellings.has(b), b.event.shows(other, role), one != other
+  require dossier.mentions.has(a), a.event.shows(one, role)
+  require dossier.mentions.has(b), b.event.shows(other, role), one != other
   require a.period.start.last < b.period.end.first, b.period.start.last < a.period.end.first
 
   claim if spells.find(dossier, role) returns found and find(found) returns pairs {

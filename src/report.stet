@@ -234,7 +234,7 @@ fn verdict_lines(dossier: Dossier, cutoff: Date) -> List<Text> {
   }
 
   finding = abroad.judge(dossier, cutoff) else return ["Not shown."]
-  support = sources.weigh(dossier, finding.mentions, abroad.all_said_abroad(dossier))
+  support = finding.support(dossier)
   documents = Set.of(finding.mentions.map(mention => mention.document))
   ["{finding.grade.label}: {tally(support.sources.size, documents.size)}."]
     + indented(evidence_lines(dossier, support))

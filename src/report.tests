@@ -627,7 +627,7 @@ test "each mention is listed once for each name, in a spell that includes it" (d
     }
 
     expect listed.size == dossier.mentions.sum(mention => mention.event.names(role).size)
-    for mention in dossier.tellings {
+    for mention in dossier.mentions {
       for name in mention.event.names(role) { expect listed.has((name, mention)) }
     }
   }

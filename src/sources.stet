@@ -2,6 +2,7 @@
 part proofs/sources
 
 import ./citations
+import ./copies
 import ./coverage { speak_for }
 import ./dates { Date, Period }
 import ./dossier { DocumentIndex, Dossier, Mention }
@@ -218,6 +219,9 @@ fn find_originals(dossier: Dossier, testimonies: [Testimony]) -> List<Testimony>
   originals
 }
 
+// A witness may have taken its dates from any mention in `record`, even one that's set aside or
+// that says less of the event. The dossier doesn't count that as a copy, but it's no new source
+// either.
 fn testimonies_of(dossier: Dossier, mentions: [Mention], record: [Mention]) -> List<Testimony> {
   claim are_distinct(result)
   claim every mention in mentions {
@@ -238,7 +242,7 @@ fn testimonies_of(dossier: Dossier, mentions: [Mention], record: [Mention]) -> L
     .group_by(mention => (mention.document, mention.is_firsthand))
     .map(((document, is_firsthand), own) => {
       firsthand = if is_firsthand {
-        own.map(mention => dossier.dates_beside(mention, record))
+        own.map(mention => copies.period_beside(dossier, mention, record, _ => true))
       } else {
         []
       }
@@ -290,7 +294,7 @@ fn find_repeats(
     behind = mentions.filter(mention => others.has(mention.document))
     backed = periods_of(behind)
     grown = testimony.mentions.filter(mention => {
-      dates = dossier.dates_beside(mention, behind)
+      dates = copies.period_beside(dossier, mention, behind, _ => true)
       not backed.any(period => period.implies(dates))
     })
 

@@ -46,14 +46,14 @@ fn find_original(dossier: Dossier, mention: Mention, others: [Mention]) -> Size?
 
 // Hearsay that adds nothing to its original mustn't reshape the history.
 fn is_echo(dossier: Dossier, mention: Mention) -> Bool {
-  not mention.is_firsthand and dossier.tellings.any(original => copies(dossier, mention, original))
+  not mention.is_firsthand and dossier.mentions.any(original => copies(dossier, mention, original))
 }
 
 // Whether someone else may have had a turn between two periods whose ends meet, as when a museum
 // holds it in 1950..1960 and 1960..1970, and an exhibition has it in 1960.
 fn is_interrupted(dossier: Dossier, role: Role, name: Str, earlier: Period, later: Period) -> Bool {
   if not earlier.can_precede(later) { return false }
-  turns = dossier.tellings.filter(
+  turns = dossier.mentions.filter(
     turn => turn.period.fits_between(earlier, later)
       and turn.event.shows_rival(name, role)
       and not is_echo(dossier, turn)
@@ -214,11 +214,11 @@ spec fn has_only_evidence(
 // that role. So no loan is behind a spell of ownership, and no owner is assumed to have kept it.
 spec fn Spell.is_documented(self, dossier: Dossier, role: Role) -> Bool {
   (every mention in @mentions {
-    dossier.tellings.has(mention) and mention.event.shows(@name, role)
+    dossier.mentions.has(mention) and mention.event.shows(@name, role)
   })
     and every day: Int {
       if @period.may_include(day) {
-        any mention in dossier.tellings {
+        any mention in dossier.mentions {
           mention.event.shows(@name, role) and mention.period.may_include(day)
         }
       }
@@ -228,7 +228,7 @@ spec fn Spell.is_documented(self, dossier: Dossier, role: Role) -> Bool {
 // All the spells in a role, in no particular order.
 pub fn find(dossier: Dossier, role: Role) -> List<Spell> {
   // No mention is left out.
-  claim every mention in dossier.tellings {
+  claim every mention in dossier.mentions {
     every name: Text {
       if mention.event.shows(name, role) {
         any spell in result { spell.lists(name, mention) }
@@ -243,7 +243,7 @@ pub fn find(dossier: Dossier, role: Role) -> List<Spell> {
     every mention in spell.mentions { not dossier.is_set_aside(mention.document) }
   }
 
-  by_name = mentions_by_name(dossier.tellings, role)
+  by_name = mentions_by_name(dossier.mentions, role)
   var spells = List<Spell>()
   for name, mentions in by_name {
     // The spells so far are documented, and list every mention of the names that are done.
@@ -263,8 +263,8 @@ pub fn find(dossier: Dossier, role: Role) -> List<Spell> {
 // The mentions that no spell lists, such as an anonymous sale.
 pub fn left_over(dossier: Dossier) -> List<Mention> {
   claim every mention: Mention {
-    result.has(mention) == (dossier.tellings.has(mention) and mention.event.shows_nobody())
+    result.has(mention) == (dossier.mentions.has(mention) and mention.event.shows_nobody())
   }
 
-  dossier.tellings.filter(mention => mention.event.names_nobody())
+  dossier.mentions.filter(mention => mention.event.names_nobody())
 }
