@@ -1,36 +1,37 @@
 // Groups the original accounts of a spell into independent sources.
 import graph
-import ./dates { Period }
 import ./dossier { DocumentIndex, Dossier }
 import ./sources { Origin, Source, Testimony }
+import ./witnesses { Basis }
 
-// What each document witnessed of the matter in hand, by its position in the dossier.
-pub type Seen = List<List<Period>>
-
-// Whether an account leads to a document, and saw no more than it did. Hearsay saw nothing.
-pub spec fn reads(dossier: Dossier, seen: Seen, testimony: Testimony, cited: Int) -> Bool {
-  dossier.draws_on(testimony.document, cited) and every period in testimony.firsthand {
-    0 <= cited < seen.size and any whole in seen[cited] { whole.covers(period) }
+// Whether an account leads to a document, and saw no more than it did. Here and below, `bases` has
+// what each of the dossier's documents saw of the matter.
+pub spec fn reads(dossier: Dossier, bases: [Basis], testimony: Testimony, cited: Int) -> Bool {
+  dossier.draws_on(testimony.document, cited) and match testimony.basis {
+    :hearsay => true
+    :witness(periods, _) => every period in periods {
+      0 <= cited < bases.size and bases[cited].covers(period)
+    }
   }
 }
 
 // Whether two accounts may both have copied the same document.
-pub spec fn are_kin(dossier: Dossier, seen: Seen, a: Testimony, b: Testimony) -> Bool {
+pub spec fn are_kin(dossier: Dossier, bases: [Basis], a: Testimony, b: Testimony) -> Bool {
   any cited in 0..dossier.documents.size {
-    reads(dossier, seen, a, cited) and reads(dossier, seen, b, cited)
+    reads(dossier, bases, a, cited) and reads(dossier, bases, b, cited)
   }
 }
 
 // Whether no account in `family` shares a document with one outside it.
 spec fn keeps_to_itself(
   dossier: Dossier,
-  seen: Seen,
+  bases: [Basis],
   family: [Testimony],
   originals: [Testimony],
 ) -> Bool {
   every a in originals {
     every b in originals {
-      if are_kin(dossier, seen, a, b) { family.has(a) == family.has(b) }
+      if are_kin(dossier, bases, a, b) { family.has(a) == family.has(b) }
     }
   }
 }
@@ -44,22 +45,22 @@ pub spec fn are_distinct(testimonies: [Testimony]) -> Bool {
 // The positions of the accounts that may have copied a document.
 fn readers_of(
   dossier: Dossier,
-  seen: Seen,
+  bases: [Basis],
   originals: [Testimony],
   cited: DocumentIndex,
 ) -> List<Size> {
   claim every at in result {
-    at < originals.size and reads(dossier, seen, originals[at], cited)
+    at < originals.size and reads(dossier, bases, originals[at], cited)
   }
 
   claim every at in 0..originals.size {
-    if reads(dossier, seen, originals[at], cited) { result.has(at) }
+    if reads(dossier, bases, originals[at], cited) { result.has(at) }
   }
 
   var readers = List<Size>()
   for at, testimony in originals {
     if dossier.leads_to(testimony.document, cited)
-        and testimony.firsthand.all(period => seen[cited].any(whole => whole.implies(period))) {
+        and testimony.basis.could_come_from(bases[cited]) {
       readers.push(at)
     }
   }
@@ -113,7 +114,11 @@ fn gather(origins: [Origin], roots: [Size]) -> List<Source> {
 // Secondhand accounts that lead to the same document are one source, even if the dossier doesn't
 // record what that document says, as with a lost letter. A witness joins them if it saw no more
 // than that document did, as when the letter that it would repeat is set aside.
-pub fn group_into_sources(dossier: Dossier, seen: Seen, originals: [Testimony]) -> List<Source> {
+pub fn group_into_sources(
+  dossier: Dossier,
+  bases: [Basis],
+  originals: [Testimony],
+) -> List<Source> {
   proved require are_distinct(originals)
 
   // The sources are made of all the originals, and nothing else.
@@ -133,7 +138,7 @@ pub fn group_into_sources(dossier: Dossier, seen: Seen, originals: [Testimony]) 
     every other in 0..result.size {
       every a in result[one].origins {
         every b in result[other].origins {
-          if a.testimony == b.testimony or are_kin(dossier, seen, a.testimony, b.testimony) {
+          if a.testimony == b.testimony or are_kin(dossier, bases, a.testimony, b.testimony) {
             one == other
           }
         }
@@ -143,7 +148,7 @@ pub fn group_into_sources(dossier: Dossier, seen: Seen, originals: [Testimony]) 
 
   // Accounts are only counted together if shared documents link them.
   claim every family: List<Testimony> {
-    if keeps_to_itself(dossier, seen, family, originals) {
+    if keeps_to_itself(dossier, bases, family, originals) {
       every source in result {
         every a in source.origins {
           every b in source.origins { family.has(a.testimony) == family.has(b.testimony) }
@@ -155,19 +160,20 @@ pub fn group_into_sources(dossier: Dossier, seen: Seen, originals: [Testimony]) 
   var origins = originals.map(testimony => Origin { testimony, shares: [] })
   var groups = graph.UnionFind()
   for cited in 0..dossier.documents.size {
-    invariant are_origins_of(origins, originals), joins_only_kin(groups, dossier, seen, originals)
-    invariant joins_readers(groups, dossier, seen, originals, cited)
+    invariant are_origins_of(origins, originals), joins_only_kin(groups, dossier, bases, originals)
+    invariant joins_readers(groups, dossier, bases, originals, cited)
 
-    readers = readers_of(dossier, seen, originals, cited)
+    readers = readers_of(dossier, bases, originals, cited)
     if readers.size < 2 { continue }
     for at, reader in readers {
-      invariant are_origins_of(origins, originals), joins_only_kin(groups, dossier, seen, originals)
-      invariant joins_readers(groups, dossier, seen, originals, cited)
+      invariant are_origins_of(origins, originals),
+        joins_only_kin(groups, dossier, bases, originals)
+      invariant joins_readers(groups, dossier, bases, originals, cited)
       invariant every done in 0..at {
         groups.smallest_in_set(readers[done]) == groups.smallest_in_set(readers[0])
       }
 
-      prove are_kin(dossier, seen, originals[readers[0]], originals[reader])
+      prove are_kin(dossier, bases, originals[readers[0]], originals[reader])
       _ = groups.union(readers[0], reader)
       origins[reader].shares.push(cited)
     }
@@ -185,14 +191,15 @@ spec fn are_origins_of(origins: [Origin], originals: [Testimony]) -> Bool {
 spec fn joins_readers(
   groups: graph.UnionFind,
   dossier: Dossier,
-  seen: Seen,
+  bases: [Basis],
   originals: [Testimony],
   count: Int,
 ) -> Bool {
   every cited in 0..count {
     every a in 0..originals.size {
       every b in 0..originals.size {
-        if reads(dossier, seen, originals[a], cited) and reads(dossier, seen, originals[b], cited) {
+        if reads(dossier, bases, originals[a], cited)
+            and reads(dossier, bases, originals[b], cited) {
           groups.smallest_in_set(a) == groups.smallest_in_set(b)
         }
       }
@@ -203,13 +210,13 @@ spec fn joins_readers(
 spec fn joins_only_kin(
   groups: graph.UnionFind,
   dossier: Dossier,
-  seen: Seen,
+  bases: [Basis],
   originals: [Testimony],
 ) -> Bool {
   every family: List<Testimony> {
     every a in 0..originals.size {
       every b in 0..originals.size {
-        if keeps_to_itself(dossier, seen, family, originals)
+        if keeps_to_itself(dossier, bases, family, originals)
             and groups.smallest_in_set(a) == groups.smallest_in_set(b) {
           family.has(originals[a]) == family.has(originals[b])
         }

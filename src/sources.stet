@@ -6,16 +6,12 @@ import ./copies
 import ./coverage { speak_for }
 import ./dates { Date, Period }
 import ./dossier { DocumentIndex, Dossier, Mention }
-import ./grouping { Seen, are_distinct, are_kin, group_into_sources }
+import ./grouping { are_distinct, are_kin, group_into_sources }
+import ./witnesses { Basis, witness_to }
 
 // What one document says of a spell, either at first hand or not. The two are kept apart, so that
 // a witness to one thing doesn't count as a witness to what it copied.
-pub data Testimony {
-  document: DocumentIndex,
-  mentions: List<Mention>,
-  firsthand: List<Period>,  // The dates of each mention, or none for hearsay.
-  witnessed: List<Period>,  // Those dates, joined.
-}
+pub data Testimony { document: DocumentIndex, mentions: List<Mention>, basis: Basis }
 
 // A document that repeats no other, and the documents that both it and another origin draw on.
 pub data Origin { testimony: Testimony, shares: List<DocumentIndex> }
@@ -168,8 +164,7 @@ pub fn witnessed_periods(mentions: [Mention]) -> List<Period> {
 
 // Whether `teller` cites `other`, directly or not, and witnessed nothing that `other` didn't.
 fn relies_on(dossier: Dossier, teller: Testimony, other: Testimony) -> Bool {
-  dossier.leads_to(teller.document, other.document)
-    and teller.witnessed.all(period => other.witnessed.any(seen => seen.implies(period)))
+  dossier.leads_to(teller.document, other.document) and teller.basis.saw_no_more_than(other.basis)
 }
 
 // Of documents that rely on each other in a circle, the oldest is taken as the original.
@@ -184,7 +179,7 @@ fn find_originals(dossier: Dossier, testimonies: [Testimony]) -> List<Testimony>
   // A secondhand account is never counted beside a document that it cites.
   claim every teller in result {
     every other in testimonies {
-      if teller.witnessed.is_empty() and dossier.draws_on(teller.document, other.document) {
+      if teller.basis is :hearsay and dossier.draws_on(teller.document, other.document) {
         dossier.draws_on(other.document, teller.document) and teller.document <= other.document
       }
     }
@@ -234,43 +229,48 @@ fn testimonies_of(dossier: Dossier, mentions: [Mention], record: [Mention]) -> L
 
   claim every a in result {
     every b in result {
-      if a.document == b.document and a.witnessed.is_empty() == b.witnessed.is_empty() { a == b }
+      if a.document == b.document and (a.basis is :hearsay) == (b.basis is :hearsay) { a == b }
     }
   }
 
   mentions
     .group_by(mention => (mention.document, mention.is_firsthand))
     .map(((document, is_firsthand), own) => {
-      firsthand = if is_firsthand {
-        own.map(mention => copies.period_beside(dossier, mention, record, _ => true))
+      basis: Basis = if is_firsthand {
+        witness_to(own.map(mention => copies.period_beside(dossier, mention, record, _ => true)))
       } else {
-        []
+        :hearsay
       }
 
-      witnessed = if is_firsthand { coverage.union(firsthand) } else { [] }
-      Testimony { document, mentions: own, firsthand, witnessed }
+      Testimony { document, mentions: own, basis }
     })
 }
 
-spec fn has_all_seen(seen: Seen, record: [Mention]) -> Bool {
+spec fn has_every_witness(bases: [Basis], record: [Mention]) -> Bool {
   every mention in record {
     if mention.is_firsthand {
-      mention.document < seen.size
-        and any whole in seen[mention.document] { whole.covers(mention.period) }
+      mention.document < bases.size and bases[mention.document].covers(mention.period)
     }
   }
 }
 
-fn seen_by_each(dossier: Dossier, record: [Mention]) -> Seen {
-  claim has_all_seen(result, record)
+// What each of the dossier's documents saw of the matter, for telling who may have copied it.
+fn basis_of_each(dossier: Dossier, record: [Mention]) -> List<Basis> {
+  claim has_every_witness(result, record)
 
-  var seen = List.filled(dossier.documents.size, List<Period>())
-  witnessed = record.filter(mention => mention.is_firsthand)
-  for document, own in witnessed.group_by(mention => mention.document) {
-    seen[document] = periods_of(own)
+  var bases = List.filled(dossier.documents.size, Basis.hearsay)
+  firsthand = record.filter(mention => mention.is_firsthand)
+  by_document = firsthand.group_by(mention => mention.document)
+  for document, own in by_document {
+    invariant bases.size == dossier.documents.size
+    invariant every done, mentions in by_document {
+      _rest.has(done) or has_every_witness(bases, mentions)
+    }
+
+    bases[document] = witness_to(own.map(mention => mention.period))
   }
 
-  seen
+  bases
 }
 
 fn find_repeats(
@@ -327,22 +327,22 @@ pub fn weigh(dossier: Dossier, mentions: [Mention], others: [Mention] = []) -> S
   }
 
   record = mentions + others
-  seen = seen_by_each(dossier, record)
+  bases = basis_of_each(dossier, record)
   testimonies = testimonies_of(dossier, mentions, record)
   originals = find_originals(dossier, testimonies)
   prove every one in originals {
     every other in originals {
       every a in one.mentions {
         every b in other.mentions {
-          one == other or are_kin(dossier, seen, one, other) or are_independent(dossier, a, b)
+          one == other or are_kin(dossier, bases, one, other) or are_independent(dossier, a, b)
         }
       }
     }
   } by {
-    originals_are_independent(dossier, seen, one, other)
+    originals_are_independent(dossier, bases, one, other)
   }
 
-  sources = group_into_sources(dossier, seen, originals)
+  sources = group_into_sources(dossier, bases, originals)
   prove are_all_independent(dossier, sources)
   prove every source in sources { source.has(source.origins[0].testimony.mentions[0]) }
 
@@ -353,9 +353,14 @@ pub fn weigh(dossier: Dossier, mentions: [Mention], others: [Mention] = []) -> S
   } by {
     if sources.size > 1
         and every mention in mentions { repeats_letter(dossier, mention, letter, record) } {
-      repeating_is_reading(dossier, seen, record, sources[0].origins[0].testimony, letter)
-      repeating_is_reading(dossier, seen, record, sources[1].origins[0].testimony, letter)
-      prove are_kin(dossier, seen, sources[0].origins[0].testimony, sources[1].origins[0].testimony)
+      repeating_is_reading(dossier, bases, record, sources[0].origins[0].testimony, letter)
+      repeating_is_reading(dossier, bases, record, sources[1].origins[0].testimony, letter)
+      prove are_kin(
+        dossier,
+        bases,
+        sources[0].origins[0].testimony,
+        sources[1].origins[0].testimony,
+      )
     }
   }
 

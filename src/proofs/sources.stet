@@ -2,8 +2,9 @@
 part of sources
 
 spec fn leans_on(dossier: Dossier, teller: Testimony, other: Testimony) -> Bool {
-  dossier.draws_on(teller.document, other.document) and every period in teller.witnessed {
-    any seen in other.witnessed { seen.covers(period) }
+  dossier.draws_on(teller.document, other.document) and match teller.basis {
+    :hearsay => true
+    :witness(_, joined) => every period in joined { other.basis.covers(period) }
   }
 }
 
@@ -54,24 +55,31 @@ proof fn tracing_ends(dossier: Dossier, testimonies: [Testimony], teller: Testim
 // Whether a testimony has mentions, which are all from its document and on the same footing.
 spec fn Testimony.is_faithful(self) -> Bool {
   not @mentions.is_empty()
-    and @firsthand.is_empty() == @witnessed.is_empty()
     and (every mention in @mentions {
-      mention.document == @document and mention.is_firsthand != @witnessed.is_empty()
+      mention.document == @document and mention.is_firsthand != (@basis is :hearsay)
     })
-    and every period in @firsthand {
-      any mention in @mentions { mention.period.covers(period) }
+    and match @basis {
+      :hearsay => true
+      :witness(periods, joined) => not joined.is_empty() and every period in periods {
+        any mention in @mentions { mention.period.covers(period) }
+      }
     }
 }
 
-proof fn originals_are_independent(dossier: Dossier, seen: Seen, one: Testimony, other: Testimony) {
+proof fn originals_are_independent(
+  dossier: Dossier,
+  bases: [Basis],
+  one: Testimony,
+  other: Testimony,
+) {
   require one.is_faithful(), other.is_faithful()
   require not retells(dossier, one, other), not retells(dossier, other, one)
   require one == other
     or one.document != other.document
-    or one.witnessed.is_empty() != other.witnessed.is_empty()
+    or (one.basis is :hearsay) != (other.basis is :hearsay)
   claim every a in one.mentions {
     every b in other.mentions {
-      one == other or are_kin(dossier, seen, one, other) or are_independent(dossier, a, b)
+      one == other or are_kin(dossier, bases, one, other) or are_independent(dossier, a, b)
     }
   }
 
@@ -85,14 +93,14 @@ proof fn originals_are_independent(dossier: Dossier, seen: Seen, one: Testimony,
 // An account whose mentions all repeat a letter may have copied it.
 proof fn repeating_is_reading(
   dossier: Dossier,
-  seen: Seen,
+  bases: [Basis],
   record: [Mention],
   teller: Testimony,
   letter: Int,
 ) {
-  require teller.is_faithful(), has_all_seen(seen, record)
+  require teller.is_faithful(), has_every_witness(bases, record)
   require every mention in teller.mentions { repeats_letter(dossier, mention, letter, record) }
-  claim grouping.reads(dossier, seen, teller, letter)
+  claim grouping.reads(dossier, bases, teller, letter)
 }
 
 pub proof fn two_sources_corroborate(
