@@ -618,7 +618,7 @@ test "each mention is listed once for each name, in a spell that includes it" (d
     var listed = List<(Text, Mention)>()
     for entry in timeline.arrange(spells.find(dossier, role)) {
       :spell(spell) = entry else continue
-      expect evidence_lines(dossier, sources.weigh(dossier, spell.mentions)).size
+      expect evidence_lines(dossier, sources.weigh(dossier, spell.mentions, [])).size
         == spell.mentions.size
       for mention in spell.mentions {
         expect spell.period.implies(mention.period)

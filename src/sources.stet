@@ -176,23 +176,8 @@ fn repeats(dossier: Dossier, teller: Testimony, other: Testimony) -> Bool {
 }
 
 fn find_originals(dossier: Dossier, testimonies: [Testimony]) -> List<Testimony> {
-  // A secondhand account is never counted beside a document that it cites.
-  claim every teller in result {
-    every other in testimonies {
-      if teller.basis is :hearsay and dossier.draws_on(teller.document, other.document) {
-        dossier.draws_on(other.document, teller.document) and teller.document <= other.document
-      }
-    }
-  }
-
-  // An account that cites none of the others is always kept.
-  claim every teller in testimonies {
-    result.has(teller) or any other in testimonies {
-      other != teller and dossier.draws_on(teller.document, other.document)
-    }
-  }
-
-  // Each account is an original, or goes back to one.
+  // Each account is an original, or goes back to one. So hearsay is never counted beside a document
+  // that it cites, and an account that cites none of the others is always kept.
   claim every original in result {
     testimonies.has(original)
       and every other in testimonies { not retells(dossier, original, other) }
@@ -306,7 +291,7 @@ fn find_repeats(
 
 // `others` are more mentions of the same matter, such as a set-aside letter's. They're no evidence,
 // and only serve to tell who copied them.
-pub fn weigh(dossier: Dossier, mentions: [Mention], others: [Mention] = []) -> Support {
+pub fn weigh(dossier: Dossier, mentions: [Mention], others: [Mention]) -> Support {
   // Ten catalogs repeating one letter count as one source.
   claim if repeat_one_letter(dossier, mentions, others) and not mentions.is_empty() {
     result.sources.size == 1

@@ -11,7 +11,7 @@ fn catalog(id: Str, cites: Str, basis: Str = "secondhand", dates: Str = "1931") 
 fn traced(documents: [Text]) -> Text {
   dossier = dossier_of(documents.join("; "))
   ids = dossier.documents.map(document => document.id)
-  support = weigh(dossier, dossier.mentions)
+  support = weigh(dossier, dossier.mentions, [])
   sources = support.sources.map(
     source => source.origins.map(origin => ids[origin.testimony.document]).join("+")
   )
@@ -29,7 +29,7 @@ test "ten catalogs repeating one letter are one source" {
     n => catalog("c{n}", if is_chain and n > 0 { "c{n - 1}" } else { "letter" }, basis),
   )
   dossier = dossier_of("{letter}; {catalogs.join("; ")}")
-  support = weigh(dossier, dossier.mentions)
+  support = weigh(dossier, dossier.mentions, [])
   expect support.sources.size == 1 and support.repeats.size == 10
   expect support.repeats.all(repeat => repeat.originals == [0])
 }
@@ -71,23 +71,23 @@ test "a witness to something more is a source, whatever it cites" {
 test "a copy that stretches the dates is caught, and is no new source" {
   (dates, is_stretched) = each(("1910..1931", true), ("1925..1931", false), ("1928", false))
   dossier = dossier_of("{letter}; {catalog("c", "letter", dates: dates)}")
-  support = weigh(dossier, dossier.mentions)
+  support = weigh(dossier, dossier.mentions, [])
   expect support.sources.size == 1
   expect support.repeats[0].adds_dates(dossier.mentions[1]) == is_stretched
 }
 
 test "only the part that two independent sources speak for is corroborated" {
   copied = dossier_of("{letter}; {catalog("c", "letter", dates: "1925..1931")}")
-  expect weigh(copied, copied.mentions).corroborated().is_empty()
+  expect weigh(copied, copied.mentions, []).corroborated().is_empty()
   confirmed = dossier_of("{letter}; {invoice}; {catalog("c", "letter", dates: "1925..1931")}")
-  expect weigh(confirmed, confirmed.mentions).corroborated().map(period => period.label())
+  expect weigh(confirmed, confirmed.mentions, []).corroborated().map(period => period.label())
     == ["1931"]
 }
 
 test "a witness doesn't corroborate what it only copied" {
   dossier =
     dossier_of("{letter}; {catalog("c", "letter", dates: "1925..1970")}; firsthand 1970 owner: Ana")
-  support = weigh(dossier, dossier.mentions)
+  support = weigh(dossier, dossier.mentions, [])
   expect support.sources.size == 2 and support.repeats.size == 1
   expect support.corroborated().is_empty()
 }
@@ -96,5 +96,5 @@ test "repeating a witness's hearsay adds no dates" {
   dossier = dossier_of(
     "{letter}; secondhand 1910..1925 owner: Ana; {catalog("c", "letter", dates: "1910..1931")}"
   )
-  expect not weigh(dossier, dossier.mentions).repeats[1].adds_dates(dossier.mentions[2])
+  expect not weigh(dossier, dossier.mentions, []).repeats[1].adds_dates(dossier.mentions[2])
 }
