@@ -1,7 +1,7 @@
 // Finds mentions that don't fit together even where no spells overlap, such as selling it twice.
 import ./coverage
 import ./dates { Period }
-import ./dossier { DocumentIndex, Dossier, Mention }
+import ./dossier { Dossier, Mention }
 import ./events { Event }
 import ./spells { Spell }
 
@@ -19,7 +19,6 @@ pub type Reason =
   | owner_before_acquiring(name: Text)
   | transfers_disagree
   | unexplained_lender(name: Text)
-  | cites_later_document(citing: DocumentIndex, cited: DocumentIndex)
 
 pub data Doubt { reason: Reason, quoted: List<Mention> }
 
@@ -236,38 +235,6 @@ fn doubted_loans(accounts: [Account], ownership: [Spell]) -> List<Doubt?> {
   doubts
 }
 
-// The later documents that one cites, directly or through others that could be of its own date. A
-// document that's certainly older answers for its own citations, unless it's set aside.
-fn later_sources(dossier: Dossier, citing: DocumentIndex) -> List<DocumentIndex> {
-  written = dossier.documents[citing].written else return []
-  var later = List<DocumentIndex>(), waiting: List<DocumentIndex> = [citing]
-  var is_seen = List.filled(dossier.documents.size, false)
-  while waiting.pop() is some(via) {
-    for cited in dossier.documents[via].cites {
-      if replace(edit is_seen[cited], true) { continue }
-      match dossier.documents[cited].written {
-        some(date) if written.is_before(date) => later.push(cited)
-        some(date) if date.is_before(written) and not dossier.is_set_aside(cited) => {}
-        else => waiting.push(cited)
-      }
-    }
-  }
-
-  later
-}
-
-fn late_citations(dossier: Dossier) -> List<Doubt> {
-  var doubts = List<Doubt>()
-  for citing in 0..dossier.documents.size {
-    if dossier.is_set_aside(citing) { continue }
-    for cited in later_sources(dossier, citing) {
-      doubts.push(Doubt { reason: :cites_later_document(citing, cited), quoted: [] })
-    }
-  }
-
-  doubts
-}
-
 // `ownership` is the dossier's spells of ownership.
 pub fn find(dossier: Dossier, ownership: [Spell]) -> List<Doubt> {
   accounts = accounts_of(dossier)
@@ -283,5 +250,5 @@ pub fn find(dossier: Dossier, ownership: [Spell]) -> List<Doubt> {
     }
   }
 
-  doubts + late_citations(dossier)
+  doubts
 }

@@ -1,10 +1,9 @@
-import ./samples { dossier_of, dossier_of_mentions }
+import ./samples { dossier_of_mentions }
 
-fn reasons_in(dossier: Dossier) -> List<Reason> {
+fn reasons(mentions: Str) -> List<Reason> {
+  dossier = dossier_of_mentions(mentions)
   find(dossier, spells.find(dossier, :owner)).map(doubt => doubt.reason)
 }
-
-fn reasons(mentions: Str) -> List<Reason> { reasons_in(dossier_of_mentions(mentions)) }
 
 test "a story that hangs together raises no doubt" {
   mentions = each(
@@ -175,14 +174,3 @@ test "a dealer's purchase in the year of a sale doesn't count as buying it back"
 }
 
 expect reasons("1920..1940 owner: Ana; 1930 loan: Bo -> Museum") == [:unexplained_lender("Bo")]
-
-expect reasons_in(dossier_of("document a 1931:; cites: b; document b 1970:"))
-  == [:cites_later_document(0, 1)]
-
-test "a set-aside document isn't doubted for what it cites, but others are for citing it" {
-  var dossier =
-    dossier_of("document a 1931:; cites: b; document b 1950:; cites: c; document c 1970:")
-  expect reasons_in(dossier) == [:cites_later_document(0, 1), :cites_later_document(1, 2)]
-  dossier.set_aside(["b"])
-  expect reasons_in(dossier) == [:cites_later_document(0, 1)]
-}

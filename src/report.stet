@@ -8,6 +8,7 @@ import ./dossier { Document, DocumentIndex, Dossier, Mention }
 import ./doubts { Doubt }
 import ./earliest
 import ./events { Role }
+import ./late_citations { LateCitation }
 import ./overlaps
 import ./sources { Repeat, Support }
 import ./spells { Spell }
@@ -192,14 +193,16 @@ fn doubt_lines(dossier: Dossier, doubt: Doubt) -> List<Text> {
     :owner_before_acquiring(name) => "{name} is said to have owned it before acquiring it:"
     :transfers_disagree => "Accounts of a transfer disagree:"
     :unexplained_lender(name) => "{name} is said to have lent it while someone else owned it:"
-    :cites_later_document(citing, cited) => {
-      verb = if dossier.documents[citing].cites.has(cited) { "cites" } else { "indirectly cites" }
-      "{ids(dossier, [citing])} {verb} {ids(dossier, [cited])}, which was written later."
-    }
   }
 
   rows = quoted_rows(dossier, doubt.quoted, mention => mention.event.label())
   [heading] + indented(aligned(rows))
+}
+
+fn late_citation_line(dossier: Dossier, late: LateCitation) -> Text {
+  LateCitation { citing, cited } = late
+  verb = if dossier.documents[citing].cites.has(cited) { "cites" } else { "indirectly cites" }
+  "{ids(dossier, [citing])} {verb} {ids(dossier, [cited])}, which was written later."
 }
 
 fn mention_lines(dossier: Dossier, mentions: [Mention]) -> List<Text> {
@@ -325,6 +328,7 @@ pub fn write(dossier: Dossier, cutoff: Date? = none) -> Text {
     + overlap_lines(dossier, :holder, holders)
     + overlap_lines(dossier, :location, locations)
     + doubts.find(dossier, owners).flat_map(doubt => doubt_lines(dossier, doubt))
+    + late_citations.find(dossier).map(late => late_citation_line(dossier, late))
 
   lines = paragraphs([
     [dossier.object],
