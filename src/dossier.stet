@@ -26,6 +26,11 @@ pub data Mention {
 // `period`, since copying a date doesn't make it more exact.
 pub fn Mention.own_period(self) -> Period { @period.as_of(@written_by) }
 
+// Whether `other` adds nothing to this, in its dates or its event.
+pub fn Mention.implies(self, other: Mention) -> Bool {
+  @period.implies(other.period) and @event.implies(other.event)
+}
+
 // The mention as it would be read if its document cited nothing.
 pub fn Mention.taken_alone(self) -> Mention { Mention { ..self, period: @own_period() } }
 

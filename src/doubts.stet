@@ -1,18 +1,10 @@
 // Finds mentions that don't fit together even where no spells overlap, such as selling it twice.
-import ./coverage
+import ./accounts { Account, are_different, are_same }
 import ./dates { Period }
 import ./dossier { Dossier, Mention }
 import ./events { Event }
+import ./loans { DoubtedLoan }
 import ./spells { Spell }
-
-// One version of an event, however many documents tell it. Some of them may tell less of it.
-data Account {
-  period: Period,
-  event: Event,
-  mentions: List<Mention>,
-  readings: List<Event>,  // A transfer as it's told here, and as vaguer accounts fill in its names.
-  is_within_longer: Bool,  // Only a loan can be. It may still count as the longer one.
-}
 
 pub type Reason =
   | owner_after_parting(name: Text)
@@ -20,74 +12,7 @@ pub type Reason =
   | transfers_disagree
   | unexplained_lender(name: Text)
 
-pub data Doubt { reason: Reason, quoted: List<Mention> }
-
-data Version { period: Period, event: Event }
-
-fn Version.implies(self, period: Period, event: Event) -> Bool {
-  @period.implies(period) and @event.implies(event)
-}
-
-// Whether this tells of the same event as another version. A longer loan needn't.
-fn Version.absorbs(self, other: Version) -> Bool {
-  @implies(other.period, other.event)
-    and not (other.event is :loan(_) and @period.outlasts(other.period))
-}
-
-fn versions_of(event: Event, mentions: [Mention]) -> List<Version> {
-  var versions = List<Version>()
-  for period in mentions
-      .map(mention => mention.period)
-      .sorted_by(period => coverage.precedence(period)) {
-    version = Version { period, event }
-    if not versions.any(other => other.absorbs(version)) { versions.push(version) }
-  }
-
-  versions
-}
-
-// A mention that adds nothing to another is part of that one's account, so a copy that's vaguer, or
-// leaves out a name, neither raises a doubt nor settles one.
-fn accounts_of(dossier: Dossier) -> List<Account> {
-  var versions = List<Version>()
-  for event, mentions in dossier.mentions.group_by(mention => mention.event) {
-    versions.append(versions_of(event, mentions))
-  }
-
-  var accounts = List<Account>()
-  for version in versions {
-    Version { period, event } = version
-    is_implied = versions.any(other => other.implies(period, event) and other != version)
-    if is_implied and versions.any(other => other.absorbs(version) and other != version) {
-      continue
-    }
-
-    mentions = dossier.mentions.filter(mention => version.implies(mention.period, mention.event))
-    readings = versions
-      .filter(
-        other => event is :transfer(_, _)
-          and period.implies(other.period)
-          and other.event.implies(event)
-      )
-      .map(other => other.event)
-    accounts.push(Account { period, event, mentions, readings, is_within_longer: is_implied })
-  }
-
-  accounts
-}
-
-// Someone unnamed is neither the same as anyone nor different.
-fn are_same(a: Str?, b: Str?) -> Bool { a is not none and a == b }
-fn are_different(a: Str?, b: Str?) -> Bool { a is not none and b is not none and a != b }
-
-fn Account.reverses(self, other: Account) -> Bool {
-  @readings.any(
-    one => other.readings.any(
-      another => are_same(one.former_owner(), another.new_owner())
-        and are_same(one.new_owner(), another.former_owner())
-    )
-  )
-}
+pub data Doubt { reason: Reason, deal: Event, quoted: List<Mention> }
 
 // Whether someone who parted with the object in `away` got it again in `back`. If the dates leave
 // the order open, they more likely bought it and then sold it, unless one deal reverses the other.
@@ -110,7 +35,7 @@ fn raise(
     deal.mentions.filter(mention => mention.event is not :owner(_) or has_a_part(mention.period))
   opposed =
     against.flat_map(account => account.mentions.filter(mention => has_a_part(mention.period)))
-  Doubt { reason, quoted: told + opposed }
+  Doubt { reason, deal: deal.event, quoted: told + opposed }
 }
 
 fn owner_after_parting(parting: Account, accounts: [Account]) -> Doubt? {
@@ -172,83 +97,39 @@ fn transfers_disagree(a: Account, b: Account, accounts: [Account]) -> Bool {
     )
 }
 
-// Whether someone could have owned or held it during `period`, or certainly held it on the day
-// before. A lender gives up custody, so theirs may end then.
-fn may_have_had_it(name: Str, period: Period, accounts: [Account]) -> Bool {
-  accounts.any(
-    other => (other.period.may_overlap(period) and other.event.has_owner(name))
-      or (coverage.meets(other.period.end, period.start)
-        and not period.end.is_before(other.period.start)
-        and not other.is_within_longer
-        and other.event.names(:holder).has(name))
+fn unexplained_lender(dossier: Dossier, doubted: DoubtedLoan, accounts: [Account]) -> Doubt? {
+  DoubtedLoan { loan, lender, period } = doubted
+  raise(
+    :unexplained_lender(lender),
+    Account.led_by(loan, dossier),
+    accounts.filter(other => other.has_owner_during(period)),
+    dates => dates.may_overlap(period),
   )
 }
 
-// Someone lends what another owns during `period`, without being on record as an owner or a holder.
-fn unexplained_lender(loan: Account, period: Period, accounts: [Account]) -> Doubt? {
-  name = try loan.event.lender()
-  if may_have_had_it(name, period, accounts) { return none }
-  owners = accounts.filter(
-    other => other.period.may_overlap(period) and not other.event.names(:owner).is_empty()
-  )
-  raise(:unexplained_lender(name), loan, owners, dates => dates.may_overlap(period))
-}
-
-fn Account.outset(self) -> Period { Period.at(@period.start) }
-
-// A loan begins in the middle of another's spell of ownership. That the lender had it later in the
-// loan is no excuse.
-fn back_dated_loan(loan: Account, accounts: [Account], ownership: [Spell]) -> Doubt? {
-  name = try loan.event.lender()
-  outset = loan.outset()
-  if not ownership.any(spell => spell.period.clashes_with(outset) and spell.name != name) {
-    return none
-  }
-
-  unexplained_lender(loan, outset, accounts)
-}
-
-// The doubt about each account as a loan. One within a longer loan counts as that one only if the
-// longer is doubted itself, or its lender could have had it at the start.
-fn doubted_loans(accounts: [Account], ownership: [Spell]) -> List<Doubt?> {
-  var doubts = List<Doubt?>(), settled = List<Version>()
-  for loan in accounts {
-    doubt = unexplained_lender(loan, loan.period, accounts)
-      else back_dated_loan(loan, accounts, ownership)
-    if loan.event.lender() is some(name)
-        and (doubt is not none or may_have_had_it(name, loan.outset(), accounts)) {
-      settled.push(Version { period: loan.period, event: loan.event })
-    }
-
-    doubts.push(doubt)
-  }
-
-  for at, loan in accounts {
-    if loan.is_within_longer
-        and settled.any(
-          other => other.period.outlasts(loan.period) and other.event.implies(loan.event)
-        ) {
-      doubts[at] = none
-    }
+fn doubts_about_transfers(accounts: [Account]) -> List<Doubt> {
+  var doubts = List<Doubt>()
+  for at, account in accounts {
+    if account.event is not :transfer(_, _) { continue }
+    if owner_after_parting(account, accounts) is some(doubt) { doubts.push(doubt) }
+    if owner_before_acquiring(account, accounts) is some(doubt) { doubts.push(doubt) }
+    rivals = accounts[at + 1..].filter(other => transfers_disagree(account, other, accounts))
+    if raise(:transfers_disagree, account, rivals, _ => true) is some(doubt) { doubts.push(doubt) }
   }
 
   doubts
 }
 
-// `ownership` is the dossier's spells of ownership.
+// The doubts, in the order in which their deals are first mentioned. `ownership` is the dossier's
+// spells of ownership.
 pub fn find(dossier: Dossier, ownership: [Spell]) -> List<Doubt> {
-  accounts = accounts_of(dossier)
-  lendings = doubted_loans(accounts, ownership)
-  var doubts = List<Doubt>()
-  for at, account in accounts {
-    if owner_after_parting(account, accounts) is some(doubt) { doubts.push(doubt) }
-    if owner_before_acquiring(account, accounts) is some(doubt) { doubts.push(doubt) }
-    if lendings[at] is some(doubt) { doubts.push(doubt) }
-    versions = accounts[at + 1..].filter(other => transfers_disagree(account, other, accounts))
-    if raise(:transfers_disagree, account, versions, _ => true) is some(doubt) {
-      doubts.push(doubt)
-    }
-  }
+  owners = accounts.of_ownership(dossier)
+  var doubts = doubts_about_transfers(owners)
+    + loans.find_doubted(dossier, owners, ownership)
+      .filter_map(loan => unexplained_lender(dossier, loan, owners))
 
+  var first_mention = Map<Event, Size>()
+  for at, mention in reverse dossier.mentions { first_mention[mention.event] = at }
+  doubts.sort_by_int(doubt => first_mention[doubt.deal])
   doubts
 }

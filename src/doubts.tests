@@ -116,6 +116,20 @@ test "a loan counts as a longer one only if that's doubted, or the lender could 
   expect reasons("{lent}; {others}").size == doubt_count
 }
 
+test "a vaguer telling of a loan doesn't stretch the borrower's custody" {
+  held = "1920..1940 owner: Ana; 1920..1931-03 loan: Ana -> Bo; 1931 loan: Ana -> Bo"
+  expect reasons("{held}; 1931-09 loan: Bo -> Museum") == [:unexplained_lender("Bo")]
+}
+
+test "doubts about loans and sales are in the order that their deals are first mentioned" {
+  lent = "1930 loan: Bo -> Museum"
+  sold = "1935 sale: Ana -> ?"
+  expect reasons("1920..1940 owner: Ana; {lent}; {sold}; 1938 loan: Bo -> Museum")
+    == [:unexplained_lender("Bo"), :unexplained_lender("Bo"), :owner_after_parting("Ana")]
+  expect reasons("1920..1940 owner: Ana; {sold}; {lent}")
+    == [:owner_after_parting("Ana"), :unexplained_lender("Bo")]
+}
+
 test "a vaguer telling of a loan raises no doubt of its own" {
   expect reasons("1930-09 owner: Ana; 1930-05 loan: Bo -> Museum; 1930 loan: Bo -> Museum")
     .is_empty()

@@ -26,8 +26,7 @@ fn says_more(mention: Mention, than: Mention) -> Bool {
 // documents that cite each other, the oldest is the original, so copying never goes in a circle.
 fn copies(dossier: Dossier, mention: Mention, original: Mention) -> Bool {
   dossier.leads_to(mention.document, original.document)
-    and original.period.implies(mention.period)
-    and original.event.implies(mention.event)
+    and original.implies(mention)
     and (says_more(original, mention)
       or original.document < mention.document
       or not dossier.leads_to(original.document, mention.document))
