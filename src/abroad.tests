@@ -1,4 +1,4 @@
-import ./samples { dossier_of }
+import ./test_helpers/samples { dossier_of }
 
 // The grade, and the documents of the mentions that earn it.
 fn verdict(documents: Str, cutoff: Str = "1970") -> Text {

@@ -1,6 +1,6 @@
 // Documents that only repeat another add nothing to it, however they're marked or dated.
-import ./printouts { cells, printed, printed_conflicts, printed_section }
-import ./worlds { Choice, Detail, Draw, Said, World, Written, calendar }
+import ./test_helpers/printouts { cells, printed, printed_conflicts, printed_section }
+import ./test_helpers/models { Choice, Detail, Draw, Said, Model, Written, calendar }
 
 // How a document retells the letter.
 data Retelling {
@@ -17,27 +17,27 @@ fn Retelling.of(self, said: Said) -> Said {
 }
 
 // The letter is d0, and d1 to d7 retell it. Each leaves out what it was written too early to know.
-fn retold(drawn: World, retellings: [Retelling; 7]) -> World {
-  var world = World { ..drawn, sayings: [], citations: [] }
-  if world.written[0] == :undated { world.written[0] = :long_after }
-  letter = drawn.sayings.filter(said => world.teller(Said { ..said, document: 0 }) == 0)
+fn retold(drawn: Model, retellings: [Retelling; 7]) -> Model {
+  var model = Model { ..drawn, sayings: [], citations: [] }
+  if model.written[0] == :undated { model.written[0] = :long_after }
+  letter = drawn.sayings.filter(said => model.teller(Said { ..said, document: 0 }) == 0)
   for said in letter {
-    world.sayings.push(Said { ..said, document: 0, is_firsthand: true })
+    model.sayings.push(Said { ..said, document: 0, is_firsthand: true })
   }
 
   for before, retelling in retellings {
     document = before + 1
-    world.citations.push((document, max(before - retelling.follows, 0)))
+    model.citations.push((document, max(before - retelling.follows, 0)))
     for at, said in letter {
-      if retelling.leaves_out == at or world.teller(Said { ..said, document }) != document {
+      if retelling.leaves_out == at or model.teller(Said { ..said, document }) != document {
         continue
       }
 
-      world.sayings.push(Said { ..retelling.of(said), document })
+      model.sayings.push(Said { ..retelling.of(said), document })
     }
   }
 
-  world
+  model
 }
 
 // A letter that cites a later book isn't "Documented at the time", though its copies may be.
@@ -47,8 +47,8 @@ test "documents that only repeat one letter are one source, whatever becomes of 
   draw: Draw,
   retellings: [Retelling; 7],
 ) {
-  late = World { ..draw.world(), written: [Written.long_after; 7] }
-  for letter in [draw.world(), late].flat_map(world => [world, world.with_only(:location)]) {
+  late = Model { ..draw.model(), written: [Written.long_after; 7] }
+  for letter in [draw.model(), late].flat_map(model => [model, model.with_only(:location)]) {
     for fate in Fate.all {
       var documents = retold(letter, retellings).documents() + ["origin: cy"]
       if fate == :misdated { documents[0].add("; cites: book; document book 1951:") }
@@ -81,18 +81,18 @@ test "a word-for-word copy gives the same history, whenever it was written" (
   draw: Draw,
   original: Choice,
 ) {
-  world = draw.world()
+  model = draw.model()
   for written in calendar {
     var said_again = "cites: d{original}"
-    for said in world.sayings {
-      if world.teller(said) == original and world.span(said).end.first <= written.last {
+    for said in model.sayings {
+      if model.teller(said) == original and model.span(said).end.first <= written.last {
         said_again.add("; {said.line()}")
       }
     }
 
     for copied in [said_again, said_again.replace("firsthand", "secondhand")] {
-      expect history(world.documents() + ["document z {written.label}:; {copied}"])
-        == history(world.documents() + ["document z 1970:; {copied}"])
+      expect history(model.documents() + ["document z {written.label}:; {copied}"])
+        == history(model.documents() + ["document z 1970:; {copied}"])
     }
   }
 }

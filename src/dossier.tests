@@ -1,4 +1,4 @@
-import ./samples { dossier_of }
+import ./test_helpers/samples { dossier_of }
 
 test "documents are sorted by date, and keep their mentions and citations" {
   dossier = dossier_of("""

@@ -1,4 +1,4 @@
-import ./samples { dossier_of_mentions }
+import ./test_helpers/samples { dossier_of_mentions }
 
 fn reasons(mentions: Str) -> List<Reason> {
   dossier = dossier_of_mentions(mentions)

@@ -1,6 +1,6 @@
-import ./printouts { cells, printed_section }
-import ./samples { dossier_of }
-import ./worlds { Days, Draw, Said, World }
+import ./test_helpers/printouts { cells, printed_section }
+import ./test_helpers/samples { dossier_of }
+import ./test_helpers/models { Days, Draw, Said, Model }
 
 fn earliest_ids(text: Str) -> List<Text> {
   dossier = dossier_of(text)
@@ -30,35 +30,35 @@ test "every document that could be the earliest is given" {
 
 expect earliest_ids(each("", "document a 1931:; secondhand 1931 owner: Ana")).is_empty()
 
-fn date_written(world: World, said: Said) -> Days {
-  world.date_of(world.teller(said)) else panic("a teller is dated")
+fn date_written(model: Model, said: Said) -> Days {
+  model.date_of(model.teller(said)) else panic("a teller is dated")
 }
 
 test "the earliest records and the oldest claim are printed as a plain search finds them" (
   draw: Draw,
 ) {
-  world = draw.world()
-  witnesses = world.sayings.filter(said => said.is_firsthand)
+  model = draw.model()
+  witnesses = model.sayings.filter(said => said.is_firsthand)
   records = witnesses.filter(
     said => witnesses.all(
-      other => date_written(world, said).first <= date_written(world, other).last
+      other => date_written(model, said).first <= date_written(model, other).last
     )
   )
-  oldest = world.sayings.filter(said => {
-    start = world.span(said).start
-    records.all(record => start.last < world.span(record).start.first)
-      and world.sayings.all(other => start.first <= world.span(other).start.last)
+  oldest = model.sayings.filter(said => {
+    start = model.span(said).start
+    records.all(record => start.last < model.span(record).start.first)
+      and model.sayings.all(other => start.first <= model.span(other).start.last)
   })
 
-  lines = printed_section(world.documents(), "EARLIEST FIRSTHAND RECORD")
+  lines = printed_section(model.documents(), "EARLIEST FIRSTHAND RECORD")
     .map(line => cells(line).join("|"))
   heading = lines.find("The oldest claim, with no firsthand record from its time:")
   var expected =
-    records.map(said => "Written {date_written(world, said).label}|{world.row_of(said)}")
+    records.map(said => "Written {date_written(model, said).label}|{model.row_of(said)}")
   if records.is_empty() { expected.push("None.") }
   expect Set.of(lines[..heading else lines.size]) == Set.of(expected)
   expect (heading is none) == oldest.is_empty()
   if heading is some(at) {
-    expect Set.of(lines[at + 1..]) == Set.of(oldest.map(said => world.row_of(said)))
+    expect Set.of(lines[at + 1..]) == Set.of(oldest.map(said => model.row_of(said)))
   }
 }

@@ -1,4 +1,4 @@
-import ./samples { dossier_of }
+import ./test_helpers/samples { dossier_of }
 
 fn pairs_in(dossier: Dossier) -> List<(Size, Size)> {
   find(dossier).map(late => (late.citing, late.cited))

@@ -1,5 +1,5 @@
 import ./events { Role }
-import ./samples { dossier_of_mentions }
+import ./test_helpers/samples { dossier_of_mentions }
 
 fn clashes(role: Role, mentions: Str) -> Text {
   found = spells.find(dossier_of_mentions(mentions), role)

@@ -1,10 +1,10 @@
-import ./printouts {
+import ./test_helpers/printouts {
   PrintedSpell, Row, cells, leading_number, printed, printed_conflicts, printed_section,
   printed_spells, read_row, span_of,
 }
-import ./samples { dossier_of, dossier_of_mentions }
-import ./worlds {
-  Choice, Dated, Detail, Draw, Kind, Person, Said, Span, World, day_before, days_of, sample_dates,
+import ./test_helpers/samples { dossier_of, dossier_of_mentions }
+import ./test_helpers/models {
+  Choice, Dated, Detail, Draw, Kind, Person, Said, Span, Model, day_before, days_of, sample_dates,
   sample_days,
 }
 
@@ -348,15 +348,15 @@ test "ten catalogs that repeat a document change no spell, gap, count of sources
   original: Choice,
   retellings: [Retelling; 10],
 ) {
-  world = draw.world()
-  sayings = world.sayings.filter(said => world.teller(said) == original)
+  model = draw.model()
+  sayings = model.sayings.filter(said => model.teller(said) == original)
   catalogs = List.filled_by(10, n => retellings[n].catalog(n, original, sayings))
   for heading in ["OWNERSHIP", "CUSTODY", "LOCATION"] {
-    expect outline(printed_section(world.documents() + catalogs, heading))
-      == outline(printed_section(world.documents(), heading))
+    expect outline(printed_section(model.documents() + catalogs, heading))
+      == outline(printed_section(model.documents(), heading))
   }
 
-  expect doubts_in(world.documents() + catalogs) == doubts_in(world.documents())
+  expect doubts_in(model.documents() + catalogs) == doubts_in(model.documents())
 }
 
 // Whether some of the spans, one leading on to the next, include all of `whole`.
@@ -378,12 +378,12 @@ fn add_up_to(spans: [Span], whole: Span) -> Bool {
 
 // The documents that a row's own draws on, and saw no more than. `matter` is all that's said of
 // what the rows tell of, even by those that are set aside.
-fn may_have_copied(world: World, matter: [Dated], row: Row, rows: [Row]) -> Set<Int> {
+fn may_have_copied(model: Model, matter: [Dated], row: Row, rows: [Row]) -> Set<Int> {
   own = rows.filter(other => other.document == row.document and other.is_firsthand)
-  Set.of(world.lineage(row.document).filter_map(cited => {
+  Set.of(model.lineage(row.document).filter_map(cited => {
     seen =
       matter.filter(told => told.is_firsthand and told.document == cited).map(told => told.span)
-    if own.all(other => add_up_to(seen, world.span_beside(other.dated(), matter))) {
+    if own.all(other => add_up_to(seen, model.span_beside(other.dated(), matter))) {
       cited
     } else {
       none
@@ -392,8 +392,8 @@ fn may_have_copied(world: World, matter: [Dated], row: Row, rows: [Row]) -> Set<
 }
 
 // The rows that may have copied the same document as `first`, or as one of those, and so on.
-fn kin_of(world: World, matter: [Dated], first: Row, rows: [Row]) -> List<Row> {
-  copied = Map.of(rows, row => (row.document, may_have_copied(world, matter, row, rows)))
+fn kin_of(model: Model, matter: [Dated], first: Row, rows: [Row]) -> List<Row> {
+  copied = Map.of(rows, row => (row.document, may_have_copied(model, matter, row, rows)))
   var kin: List<Row> = [first]
   for _ in rows {
     kin = rows.filter(row => kin.any(known => copied[row.document].has_any(copied[known.document])))
@@ -402,12 +402,12 @@ fn kin_of(world: World, matter: [Dated], first: Row, rows: [Row]) -> List<Row> {
   kin
 }
 
-fn check_count(world: World, matter: [Dated], rows: [Row], source_count: Int, document_count: Int) {
+fn check_count(model: Model, matter: [Dated], rows: [Row], source_count: Int, document_count: Int) {
   counted = rows.filter(row => row.source is not none)
   expect source_count == Set.of(counted.map(row => row.source)).size
   expect document_count == Set.of(rows.map(row => row.document)).size
   for row in rows {
-    lineage = world.lineage(row.document)
+    lineage = model.lineage(row.document)
     behind = rows.filter(other => lineage.has(other.document))
     if row.source is none {
       // It goes back to a source, and a witness is only put down to another witness.
@@ -418,17 +418,17 @@ fn check_count(world: World, matter: [Dated], rows: [Row], source_count: Int, do
     }
 
     expect counted.filter(other => other.source == row.source)
-      == kin_of(world, matter, row, counted)
+      == kin_of(model, matter, row, counted)
 
     // It isn't counted apart from a document behind it, unless it witnessed something more.
     own = counted
       .filter(other => other.document == row.document)
-      .map(other => world.span_beside(other.dated(), matter))
+      .map(other => model.span_beside(other.dated(), matter))
     for other in behind {
-      is_circle = world.lineage(other.document).has(row.document)
+      is_circle = model.lineage(other.document).has(row.document)
       if other.document == row.document or (is_circle and other.source is none) { continue }
       expect row.is_firsthand
-      theirs = world.span_beside(other.dated(), matter)
+      theirs = model.span_beside(other.dated(), matter)
       expect not other.is_firsthand
         or own.any(seen => seen.start.last < theirs.start.last or theirs.end.first < seen.end.first)
     }
@@ -436,17 +436,17 @@ fn check_count(world: World, matter: [Dated], rows: [Row], source_count: Int, do
 }
 
 test "the printed count is that of the independent sources" (draw: Draw, forged: Choice) {
-  world = draw.world()
+  model = draw.model()
   for without in [List<Text>(), ["d{forged}"]] {
-    for spell in printed_spells(world, without) {
+    for spell in printed_spells(model, without) {
       role = if spell.is_custody() { Kind.holder } else { Kind.owner }
-      aside = world.sayings.filter(
-        said => without.has("d{world.teller(said)}")
+      aside = model.sayings.filter(
+        said => without.has("d{model.teller(said)}")
           and said.kind.role() == role
           and said.people().any(person => person.name == spell.name)
       )
-      matter = spell.rows.map(row => row.dated()) + aside.map(said => world.dated(said))
-      check_count(world, matter, spell.rows, spell.source_count, spell.document_count)
+      matter = spell.rows.map(row => row.dated()) + aside.map(said => model.dated(said))
+      check_count(model, matter, spell.rows, spell.source_count, spell.document_count)
     }
   }
 }
@@ -455,16 +455,16 @@ test "a verdict's sources are counted as a spell's are, whatever their countries
   draw: Draw,
   forged: Choice,
 ) {
-  world = draw.world().with_only(:location)
-  documents = world.documents() + ["origin: cy"]
-  matter = world.sayings.filter(said => said.who != :cy).map(said => world.dated(said))
+  model = draw.model().with_only(:location)
+  documents = model.documents() + ["origin: cy"]
+  matter = model.sayings.filter(said => said.who != :cy).map(said => model.dated(said))
   for without in [List<Text>(), ["d{forged}"]] {
     for cutoff in ["1931-12", "1970"] {
       lines = printed_section(documents, "ABROAD BEFORE {cutoff}", cutoff, without)
       counts = lines[1].cut_text(": ").1 else continue
-      rows = lines.filter_map(line => read_row(world, line))
+      rows = lines.filter_map(line => read_row(model, line))
       check_count(
-        world,
+        model,
         matter,
         rows,
         leading_number(counts),
@@ -494,13 +494,13 @@ fn check_verdict(spell: PrintedSpell, verdict: Str, is_earned: fn([Row]) -> Bool
 }
 
 test "a time is called firsthand just when a witness speaks for it" (draw: Draw) {
-  for spell in printed_spells(draw.world()) {
+  for spell in printed_spells(draw.model()) {
     check_verdict(spell, spell.firsthand, rows => rows.any(row => row.is_firsthand))
   }
 }
 
 test "a time is called corroborated just when two sources speak for it" (draw: Draw) {
-  for spell in printed_spells(draw.world()) {
+  for spell in printed_spells(draw.model()) {
     check_verdict(
       spell,
       spell.corroborated,
@@ -512,7 +512,7 @@ test "a time is called corroborated just when two sources speak for it" (draw: D
 test "a spell's note says whether its owner's purchase is listed there, above, or neither" (
   draw: Draw,
 ) {
-  all_spells = printed_spells(draw.world())
+  all_spells = printed_spells(draw.model())
   for at, spell in all_spells {
     purchases = all_spells.map(
       other => other.name == spell.name
@@ -531,17 +531,17 @@ test "a spell's note says whether its owner's purchase is listed there, above, o
 }
 
 test "loans change nothing about ownership" (draw: Draw) {
-  world = draw.world()
-  without = World { ..world, sayings: world.sayings.filter(said => said.kind != :loan) }
-  expect printed_section(world.documents(), "OWNERSHIP")
+  model = draw.model()
+  without = Model { ..model, sayings: model.sayings.filter(said => said.kind != :loan) }
+  expect printed_section(model.documents(), "OWNERSHIP")
     == printed_section(without.documents(), "OWNERSHIP")
 }
 
 test "locations are reported just as holders would be" (draw: Draw) {
-  world = draw.world()
-  if world.sayings.is_empty() { return }
-  located = world.with_only(:location).documents()
-  held = world.with_only(:holder).documents()
+  model = draw.model()
+  if model.sayings.is_empty() { return }
+  located = model.with_only(:location).documents()
+  held = model.with_only(:holder).documents()
   for (heading, counterpart) in [
     ("LOCATION", "CUSTODY"),
     ("CONFLICTS", "CONFLICTS"),
@@ -553,9 +553,9 @@ test "locations are reported just as holders would be" (draw: Draw) {
 }
 
 test "locations change nothing about ownership or custody, and no doubt" (draw: Draw, other: Draw) {
-  world = draw.world()
-  without = World { ..world, sayings: world.sayings.filter(said => said.kind != :location) }
-  located = World { ..world, sayings: other.world().with_only(:location).sayings + world.sayings }
+  model = draw.model()
+  without = Model { ..model, sayings: model.sayings.filter(said => said.kind != :location) }
+  located = Model { ..model, sayings: other.model().with_only(:location).sayings + model.sayings }
 
   // The countries have the people's names, in another spelling.
   documents = located.documents().map(text => text.replace("location: ana", "location: ANA"))
@@ -581,10 +581,10 @@ fn gap_includes(line: Str, day: Int) -> (Bool, Bool) {
 }
 
 test "a day that nobody speaks of is in a gap, and a day in someone's time isn't" (draw: Draw) {
-  world = draw.world()
+  model = draw.model()
   for (heading, role) in [("OWNERSHIP", Kind.owner), ("CUSTODY", Kind.holder)] {
-    lines = printed_section(world.documents(), heading)
-    spans = world.spans_in(role)
+    lines = printed_section(model.documents(), heading)
+    spans = model.spans_in(role)
     for day in sample_days {
       if not spans.any(span => span.may_include(day)) {
         expect lines.any(line => gap_includes(line, day).0)
@@ -598,10 +598,10 @@ test "a day that nobody speaks of is in a gap, and a day in someone's time isn't
 }
 
 test "a vague date bridges no gap beside an exact one" (draw: Draw) {
-  world = draw.world()
+  model = draw.model()
   for (heading, role) in [("OWNERSHIP", Kind.owner), ("CUSTODY", Kind.holder)] {
-    lines = printed_section(world.documents(), heading)
-    spans = world.spans_in(role)
+    lines = printed_section(model.documents(), heading)
+    spans = model.spans_in(role)
     needed =
       spans.filter(span => span.start != span.end or not spans.any(other => other.says_more(span)))
     for day in sample_days {
@@ -612,8 +612,8 @@ test "a vague date bridges no gap beside an exact one" (draw: Draw) {
 }
 
 test "each mention is listed once for each name, in a spell that includes it" (draw: Draw) {
-  world = draw.world()
-  dossier = dossier_of(world.documents().join("; "))
+  model = draw.model()
+  dossier = dossier_of(model.documents().join("; "))
   for role in [Role.owner, :holder, :location] {
     var listed = List<(Text, Mention)>()
     for entry in timeline.arrange(spells.find(dossier, role)) {
@@ -634,41 +634,41 @@ test "each mention is listed once for each name, in a spell that includes it" (d
 }
 
 test "every mention is printed, beside its document" (draw: Draw) {
-  world = draw.world()
-  rows = printed(world.documents()).lines().map(line => cells(line).first_items(3).join("|"))
-  for said in world.sayings { expect rows.has(world.row_of(said)) }
+  model = draw.model()
+  rows = printed(model.documents()).lines().map(line => cells(line).first_items(3).join("|"))
+  for said in model.sayings { expect rows.has(model.row_of(said)) }
 }
 
 // Whether a row of a conflict gives this person, for this mention's time, and cites its document.
-fn is_row_for(row: Str, world: World, said: Said, person: Person) -> Bool {
+fn is_row_for(row: Str, model: Model, said: Said, person: Person) -> Bool {
   [dates, name, documents] = cells(row) else return false
   name == person.name
-    and dates == world.span(said).label()
-    and documents.contains("d{world.teller(said)}")
+    and dates == model.span(said).label()
+    and documents.contains("d{model.teller(said)}")
 }
 
 test "two people who are said to have had it at once are both named" (draw: Draw) {
-  world = draw.world()
+  model = draw.model()
   for role in [Kind.owner, :holder, :location] {
-    reported = printed_conflicts(world.documents())
+    reported = printed_conflicts(model.documents())
       .filter(conflict => conflict.heading == "Two {role.name}s at once:")
       .map(conflict => conflict.rows)
-    sayings = world.sayings.filter(said => said.kind.role() == role)
+    sayings = model.sayings.filter(said => said.kind.role() == role)
     people = sayings.flat_map(said => said.people().map(person => (person, said)))
     for (one, a) in people {
       for (other, b) in people {
-        if one == other or not world.told_span(a).clashes_with(world.told_span(b)) { continue }
+        if one == other or not model.told_span(a).clashes_with(model.told_span(b)) { continue }
         expect reported.any(
-          rows => rows.any(row => is_row_for(row, world, a, one))
-            and rows.any(row => is_row_for(row, world, b, other))
+          rows => rows.any(row => is_row_for(row, model, a, one))
+            and rows.any(row => is_row_for(row, model, b, other))
         )
       }
     }
 
     for rows in reported {
       for row in rows {
-        expect people.any(((person, said)) => is_row_for(row, world, said, person))
-          or sayings.any(said => said.people().is_empty() and is_quoted([row], world, said))
+        expect people.any(((person, said)) => is_row_for(row, model, said, person))
+          or sayings.any(said => said.people().is_empty() and is_quoted([row], model, said))
       }
 
       sides =
@@ -683,27 +683,27 @@ test "two people who are said to have had it at once are both named" (draw: Draw
   }
 }
 
-fn is_quoted(rows: [Text], world: World, said: Said) -> Bool {
+fn is_quoted(rows: [Text], model: Model, said: Said) -> Bool {
   rows.any(
-    row => cells(row)[0] == world.span(said).label()
-      and cells(row)[2].contains("d{world.teller(said)}")
+    row => cells(row)[0] == model.span(said).label()
+      and cells(row)[2].contains("d{model.teller(said)}")
   )
 }
 
 test "a sale in someone's time, or a holder's own loan, is a conflict whoever is named" (
   draw: Draw,
 ) {
-  world = draw.world()
-  conflicts = printed_conflicts(world.documents())
-  for kept in world.sayings {
-    for deal in world.sayings {
+  model = draw.model()
+  conflicts = printed_conflicts(model.documents())
+  for kept in model.sayings {
+    for deal in model.sayings {
       takes_it_away = kept.people().any(person => deal.kind == :sale or deal.lender() == person)
       if takes_it_away
           and deal.kind.role() == kept.kind.role()
-          and world.told_span(deal).clashes_with(world.told_span(kept)) {
+          and model.told_span(deal).clashes_with(model.told_span(kept)) {
         expect conflicts.any(
-          conflict => is_quoted(conflict.rows, world, kept)
-            and is_quoted(conflict.rows, world, deal)
+          conflict => is_quoted(conflict.rows, model, kept)
+            and is_quoted(conflict.rows, model, deal)
         )
       }
     }
@@ -711,45 +711,45 @@ test "a sale in someone's time, or a holder's own loan, is a conflict whoever is
 }
 
 test "a conflict quotes a document only for what that document says" (draw: Draw) {
-  world = draw.world()
-  for line in printed_section(world.documents(), "CONFLICTS") {
+  model = draw.model()
+  for line in printed_section(model.documents(), "CONFLICTS") {
     [dates, what, documents] = cells(line) else continue
     for id in documents.trim_prefix("according to ").split_text(", ") {
-      expect world.sayings.any(
-        said => "d{world.teller(said)}" == id
-          and world.span(said).label() == dates
+      expect model.sayings.any(
+        said => "d{model.teller(said)}" == id
+          and model.span(said).label() == dates
           and (said.event() == what or said.people().any(person => person.name == what))
       )
     }
   }
 }
 
-fn draws_on_later(world: World, from: Int, to: Int) -> Bool {
-  world.lineage(from).has(to)
-    and world.date_of(from) is some(written)
-    and world.date_of(to) is some(later)
+fn draws_on_later(model: Model, from: Int, to: Int) -> Bool {
+  model.lineage(from).has(to)
+    and model.date_of(from) is some(written)
+    and model.date_of(to) is some(later)
     and written.last < later.first
 }
 
 test "each chain of citations that runs forward in time has a part reported" (draw: Draw) {
-  world = draw.world()
-  reported = printed_conflicts(world.documents()).filter_map(conflict => {
+  model = draw.model()
+  reported = printed_conflicts(model.documents()).filter_map(conflict => {
     words = (try conflict.heading.strip_suffix(", which was written later.")).words().list()
     (try words[0][1..].to_int(), try words[words.size - 1][1..].to_int())
   })
 
-  expect reported.all(((citing, cited)) => draws_on_later(world, citing, cited))
+  expect reported.all(((citing, cited)) => draws_on_later(model, citing, cited))
   for from in 0..8 {
     for to in 0..8 {
-      if not draws_on_later(world, from, to) { continue }
+      if not draws_on_later(model, from, to) { continue }
       expect reported.any(
-        ((citing, cited)) => world.lineage(from).has(citing) and world.lineage(cited).has(to)
+        ((citing, cited)) => model.lineage(from).has(citing) and model.lineage(cited).has(to)
       )
     }
   }
 }
 
 test "the order of the documents doesn't matter" (draw: Draw) {
-  world = draw.world()
-  expect printed(world.documents().reversed()) == printed(world.documents())
+  model = draw.model()
+  expect printed(model.documents().reversed()) == printed(model.documents())
 }

@@ -1,4 +1,4 @@
-import ./samples { dossier_of }
+import ./test_helpers/samples { dossier_of }
 
 const letter = "document letter 1931:; firsthand 1925..1931 owner: Ana"
 const invoice = "document invoice 1931:; firsthand 1931 sale: Ana -> Bo"

@@ -1,5 +1,5 @@
 // However a name or a country is typed or pasted, the report is the same.
-import ./printouts { printed, printed_section }
+import ./test_helpers/printouts { printed, printed_section }
 
 // Each letter in the ways that it may be typed, the plainest first. No two rows are one letter.
 table Letter | forms: Str {

@@ -1,4 +1,4 @@
-import ./samples { dossier_of }
+import ./test_helpers/samples { dossier_of }
 
 fn summary(role: Role, text: Str) -> List<Text> {
   dossier = dossier_of(text)

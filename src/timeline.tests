@@ -1,5 +1,5 @@
 import ./dossier { Dossier }
-import ./samples { dossier_of, dossier_of_mentions }
+import ./test_helpers/samples { dossier_of, dossier_of_mentions }
 
 // The owners in order, with each gap in parentheses.
 fn owners(mentions: Str) -> Text { owners_in(dossier_of_mentions(mentions)) }

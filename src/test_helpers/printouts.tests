@@ -1,8 +1,8 @@
 // Reads a printed history back, so that tests judge what the researcher sees.
-import ./dates { Date }
-import ./report
+import ../dates { Date }
+import ../report
 import ./samples { dossier_of }
-import ./worlds { Dated, Span, World, days_of }
+import ./models { Dated, Span, Model, days_of }
 
 pub fn printed(documents: [Text], cutoff: Str? = none, without: [Text] = []) -> Text {
   date = cutoff.map(text => Date.parse(text) else panic("a cutoff is a date"))
@@ -64,26 +64,26 @@ pub fn leading_number(text: Str) -> Int {
   text.cut(' ').0.cut(',').0.to_int() else panic("a number is printed here")
 }
 
-pub fn read_row(world: World, line: Str) -> Row? {
+pub fn read_row(model: Model, line: Str) -> Row? {
   [id, basis, what, note] = cells(line) else return none
   document = leading_number(id.trim_prefix("d"))
   Row {
     document,
     is_firsthand: basis == "firsthand",
-    span: world.cut_short(span_of(what.cut(' ').0), document),
+    span: model.cut_short(span_of(what.cut(' ').0), document),
     event: what.cut(' ').1 else panic("an event follows the dates"),
     source: note.strip_prefix("source ").map(rest => leading_number(rest)),
   }
 }
 
 // The spells of ownership, and then those of custody.
-pub fn printed_spells(world: World, without: [Text] = []) -> List<PrintedSpell> {
+pub fn printed_spells(model: Model, without: [Text] = []) -> List<PrintedSpell> {
   lines = ["OWNERSHIP", "CUSTODY"].flat_map(
-    heading => printed_section(world.documents(), heading, without: without)
+    heading => printed_section(model.documents(), heading, without: without)
   )
-  evidence = World {
-    ..world,
-    sayings: world.sayings.filter(said => not without.has("d{world.teller(said)}")),
+  evidence = Model {
+    ..model,
+    sayings: model.sayings.filter(said => not without.has("d{model.teller(said)}")),
   }
 
   var spells = List<PrintedSpell>()
@@ -97,8 +97,8 @@ pub fn printed_spells(world: World, without: [Text] = []) -> List<PrintedSpell> 
         firsthand,
         corroborated,
       })
-    } else if read_row(world, line) is some(row) {
-      said = world.sayings.first_where(said => world.row_of(said) == cells(line)[..3].join("|"))
+    } else if read_row(model, line) is some(row) {
+      said = model.sayings.first_where(said => model.row_of(said) == cells(line)[..3].join("|"))
         else panic("an invented mention")
       spells[spells.size - 1].rows.push(Row { ..row, span: evidence.told_span(said) })
     } else if line.starts_with("    ") {

@@ -1,18 +1,18 @@
 // Small dossiers whose mentions often contradict each other, and a plain model of the doubts that
-// they should raise. Like worlds.tests, the model uses none of the program's code.
+// they should raise. Like models.tests, the model uses none of the program's code.
 import random
-import ./printouts { cells, printed_conflicts, printed_section, span_of }
-import ./worlds {
-  Days, Kind, Person, Said, Span, World, Written, calendar, day_before, pick, sample_days,
+import ../test_helpers/printouts { cells, printed_conflicts, printed_section, span_of }
+import ../test_helpers/models {
+  Days, Kind, Person, Said, Span, Model, Written, calendar, day_before, pick, sample_days,
 }
 
 // Most doubts take three or four mentions that line up, so each seed gives many dossiers.
-fn tangles(seed: u64, kinds: [Kind]) -> List<World> {
-  var rng = random.new(seed), worlds = List<World>()
+fn small_models(seed: u64, kinds: [Kind]) -> List<Model> {
+  var rng = random.new(seed), models = List<Model>()
   for _ in 0..20 {
-    var world = World { sayings: [], citations: [], written: [Written.long_after; 7] }
+    var model = Model { sayings: [], citations: [], written: [Written.long_after; 7] }
     for _ in 0..3 + rng.below(4) {
-      world.sayings.push(Said {
+      model.sayings.push(Said {
         document: 0,
         is_firsthand: rng.below(2) == 0,
         from: rng.below(calendar.size),
@@ -24,22 +24,22 @@ fn tangles(seed: u64, kinds: [Kind]) -> List<World> {
       })
     }
 
-    worlds.push(world)
+    models.push(model)
   }
 
-  worlds
+  models
 }
 
 // What a mention tells. The receiver of an "owner:" or a "holder:" is the one that it names.
 data Told { span: Span, kind: Kind, giver: Person?, receiver: Person?, row: Text }
 
-fn all_told(world: World) -> List<Told> {
-  world.sayings.map(said => Told {
-    span: world.span(said),
+fn all_told(model: Model) -> List<Told> {
+  model.sayings.map(said => Told {
+    span: model.span(said),
     kind: said.kind,
     giver: if said.kind is :sale | :loan and said.other != said.who { said.other } else { none },
     receiver: if said.is_to_unnamed() { none } else { said.who },
-    row: "{world.span(said).label()} {said.event()}",
+    row: "{model.span(said).label()} {said.event()}",
   })
 }
 
@@ -73,8 +73,8 @@ fn Told.absorbs(self, other: Told) -> Bool {
 }
 
 // The mentions that the rest add nothing to.
-fn fullest(world: World) -> List<Told> {
-  told = all_told(world)
+fn fullest(model: Model) -> List<Told> {
+  told = all_told(model)
   Set.of(told.filter(one => not told.any(other => other.absorbs(one)))).keys()
 }
 
@@ -94,21 +94,21 @@ Finding is Ordered
 // Each mention is quoted along with those that add nothing to it. But an owner is quoted only if
 // `has_a_part` accepts its own dates, unless it's a telling of the deal that's doubted.
 fn finding(
-  world: World,
+  model: Model,
   heading: Str,
   deals: [Told],
   against: [Told],
   has_a_part: fn(Span) -> Bool,
 ) -> Finding {
-  rows = all_told(world).filter(
+  rows = all_told(model).filter(
     told => (told.kind != :owner and deals.any(deal => deal.says_all_of(told)))
       or (has_a_part(told.span) and (deals + against).any(full => full.says_all_of(told)))
   )
   Finding { heading, rows: Set.of(rows.map(told => told.row)).keys().sorted() }
 }
 
-fn printed_findings(world: World, ending: Str) -> List<Finding> {
-  printed_conflicts(world.documents())
+fn printed_findings(model: Model, ending: Str) -> List<Finding> {
+  printed_conflicts(model.documents())
     .filter(conflict => conflict.heading.ends_with(ending))
     .map(conflict => Finding {
       heading: conflict.heading,
@@ -118,8 +118,8 @@ fn printed_findings(world: World, ending: Str) -> List<Finding> {
 }
 
 // Whether a printed spell of someone else's certainly began before a date and ended after it.
-fn was_anothers(world: World, lender: Person, date: Days) -> Bool {
-  printed_section(world.documents(), "OWNERSHIP").any(line => {
+fn was_anothers(model: Model, lender: Person, date: Days) -> Bool {
+  printed_section(model.documents(), "OWNERSHIP").any(line => {
     [dates, name] = cells(line) else return false
     span = span_of(dates)
     name != lender.name and span.start.last < date.first and date.last < span.end.first
@@ -127,9 +127,9 @@ fn was_anothers(world: World, lender: Person, date: Days) -> Bool {
 }
 
 // Whether the lender could have had it on a day of `span`, or certainly held it the day before.
-fn may_have_had_it(world: World, lender: Person, span: Span) -> Bool {
+fn may_have_had_it(model: Model, lender: Person, span: Span) -> Bool {
   start = span.start
-  fullest(world).any(
+  fullest(model).any(
     told => ((told.shows(lender, :owner) or told.shows(lender, :holder))
         and told.span.may_share_a_day(span))
       or (told.shows(lender, :holder)
@@ -140,12 +140,12 @@ fn may_have_had_it(world: World, lender: Person, span: Span) -> Bool {
 fn Told.outset(self) -> Span { Span { start: @span.start, end: @span.start } }
 
 // The owners that a loan is quoted against, which are none if its own dates raise no doubt.
-fn owners_against(world: World, loan: Told, lender: Person) -> List<Told> {
+fn owners_against(model: Model, loan: Told, lender: Person) -> List<Told> {
   owners =
-    fullest(world).filter(one => one.shows_an_owner() and one.span.may_share_a_day(loan.span))
-  if not may_have_had_it(world, lender, loan.span) { return owners }
-  if may_have_had_it(world, lender, loan.outset())
-      or not was_anothers(world, lender, loan.span.start) {
+    fullest(model).filter(one => one.shows_an_owner() and one.span.may_share_a_day(loan.span))
+  if not may_have_had_it(model, lender, loan.span) { return owners }
+  if may_have_had_it(model, lender, loan.outset())
+      or not was_anothers(model, lender, loan.span.start) {
     return []
   }
 
@@ -153,8 +153,8 @@ fn owners_against(world: World, loan: Told, lender: Person) -> List<Told> {
 }
 
 // The loans that are judged by their own dates. A vaguer telling of another never is.
-fn judged_loans(world: World, lender: Person) -> List<Told> {
-  told = all_told(world).filter(one => one.kind == :loan and one.giver == lender)
+fn judged_loans(model: Model, lender: Person) -> List<Told> {
+  told = all_told(model).filter(one => one.kind == :loan and one.giver == lender)
   loans =
     told.filter(one => told.all(other => not other.absorbs(one) or other.span.is_longer(one.span)))
   Set.of(loans)
@@ -162,8 +162,8 @@ fn judged_loans(world: World, lender: Person) -> List<Told> {
     .filter(
       loan => not loans.any(
         longer => longer.absorbs(loan)
-          and (not owners_against(world, longer, lender).is_empty()
-            or may_have_had_it(world, lender, longer.outset()))
+          and (not owners_against(model, longer, lender).is_empty()
+            or may_have_had_it(model, lender, longer.outset()))
       )
     )
 }
@@ -172,16 +172,16 @@ test "a loan is doubted if the lender never had it, or if it was another's at th
   seed: u64,
 ) {
   ending = "is said to have lent it while someone else owned it:"
-  for world in tangles(seed, [:loan, :loan, :owner, :owner, :owner, :holder, :sale]) {
+  for model in small_models(seed, [:loan, :loan, :owner, :owner, :owner, :holder, :sale]) {
     var expected = List<Finding>()
     for lender in Person.all {
-      for loan in judged_loans(world, lender) {
-        owners = owners_against(world, loan, lender)
+      for loan in judged_loans(model, lender) {
+        owners = owners_against(model, loan, lender)
         if not owners.is_empty() {
-          judged = if may_have_had_it(world, lender, loan.span) { loan.outset() } else { loan.span }
+          judged = if may_have_had_it(model, lender, loan.span) { loan.outset() } else { loan.span }
           expected.push(
             finding(
-              world,
+              model,
               "{lender.name} {ending}",
               [loan],
               owners,
@@ -192,20 +192,20 @@ test "a loan is doubted if the lender never had it, or if it was another's at th
       }
     }
 
-    expect printed_findings(world, ending) == expected.sorted()
+    expect printed_findings(model, ending) == expected.sorted()
   }
 }
 
 // The loans that are doubted, less those that are only quoted as part of another.
-fn doubted_loans(world: World) -> List<Told> {
-  rows = printed_findings(world, " while someone else owned it:").flat_map(found => found.rows)
-  quoted = all_told(world).filter(told => told.kind == :loan and rows.has(told.row))
+fn doubted_loans(model: Model) -> List<Told> {
+  rows = printed_findings(model, " while someone else owned it:").flat_map(found => found.rows)
+  quoted = all_told(model).filter(told => told.kind == :loan and rows.has(told.row))
   quoted.filter(loan => not quoted.any(other => other.absorbs(loan)))
 }
 
 // Whether any mention has someone owning or holding it on a date, or holding it the day before.
-fn is_recorded(world: World, person: Person, date: Days) -> Bool {
-  all_told(world).any(
+fn is_recorded(model: Model, person: Person, date: Days) -> Bool {
+  all_told(model).any(
     told => ((told.shows(person, :owner) or told.shows(person, :holder))
         and told.span.may_share_a_day(Span { start: date, end: date }))
       or (told.shows(person, :holder) and told.span.must_include(day_before(date.last)))
@@ -216,8 +216,8 @@ test "a longer account of a doubted loan leaves it doubted, unless the lender ha
   seed: u64,
 ) {
   var rng = random.new(seed)
-  for world in tangles(seed, [:loan, :loan, :owner, :owner, :owner, :holder, :sale]) {
-    for loan in doubted_loans(world) {
+  for model in small_models(seed, [:loan, :loan, :owner, :owner, :owner, :holder, :sale]) {
+    for loan in doubted_loans(model) {
       lender = loan.giver else panic("a doubted loan has a lender")
       for _ in 0..12 {
         account = Said {
@@ -231,9 +231,9 @@ test "a longer account of a doubted loan leaves it doubted, unless the lender ha
           omits_receiver: loan.receiver is none and rng.below(2) == 0,
         }
 
-        span = world.span(account)
-        if not span.is_longer(loan.span) or is_recorded(world, lender, span.start) { continue }
-        retold = World { ..world, sayings: world.sayings + [account] }
+        span = model.span(account)
+        if not span.is_longer(loan.span) or is_recorded(model, lender, span.start) { continue }
+        retold = Model { ..model, sayings: model.sayings + [account] }
         expect doubted_loans(retold).any(doubted => doubted.says_all_of(loan))
       }
     }
@@ -243,11 +243,11 @@ test "a longer account of a doubted loan leaves it doubted, unless the lender ha
 // Whether this could have been over by the day that `other` began.
 fn Told.may_lead_to(self, other: Told) -> Bool { @span.end.first <= other.span.start.last }
 
-fn sales_in(world: World) -> List<Told> { fullest(world).filter(told => told.kind == :sale) }
+fn sales_in(model: Model) -> List<Told> { fullest(model).filter(told => told.kind == :sale) }
 
 // Whether one sale undoes another. A vaguer telling of either may supply a name that it leaves out.
-fn is_reversal(world: World, a: Told, b: Told) -> Bool {
-  told = all_told(world)
+fn is_reversal(model: Model, a: Told, b: Told) -> Bool {
+  told = all_told(model)
   versions =
     told.filter(one => not told.any(other => other.absorbs(one) and one.names_all_of(other)))
   versions.any(
@@ -265,12 +265,12 @@ fn Told.fills_in(self, sale: Told) -> Bool {
 }
 
 // The sales in which someone parts with it, each with one in which they could have got it back.
-fn round_trips(world: World, person: Person) -> List<(Told, Told)> {
+fn round_trips(model: Model, person: Person) -> List<(Told, Told)> {
   var trips = List<(Told, Told)>()
-  for away in sales_in(world) {
-    for back in sales_in(world) {
+  for away in sales_in(model) {
+    for back in sales_in(model) {
       if away.giver != person or back.receiver != person or not away.may_lead_to(back) { continue }
-      if not back.may_lead_to(away) or is_reversal(world, away, back) { trips.push((away, back)) }
+      if not back.may_lead_to(away) or is_reversal(model, away, back) { trips.push((away, back)) }
     }
   }
 
@@ -281,12 +281,12 @@ test "owning it after parting with it is doubted, unless it could have come back
   seed: u64,
 ) {
   ending = "is said to have owned it after parting with it:"
-  for world in tangles(seed, [:sale, :sale, :owner]) {
+  for model in small_models(seed, [:sale, :sale, :owner]) {
     var expected = List<Finding>()
-    for sale in sales_in(world) {
+    for sale in sales_in(model) {
       seller = sale.giver else continue
-      trips = round_trips(world, seller)
-      against = fullest(world).filter(told => {
+      trips = round_trips(model, seller)
+      against = fullest(model).filter(told => {
         if not told.shows(seller, :owner) or told.may_lead_to(sale) { return false }
         if not sale.may_lead_to(told) { return sale.receiver is none }  // Or it's an overlap.
         not trips.any(((away, back)) => away == sale and back.may_lead_to(told))
@@ -295,7 +295,7 @@ test "owning it after parting with it is doubted, unless it could have come back
       if not against.is_empty() {
         expected.push(
           finding(
-            world,
+            model,
             "{seller.name} {ending}",
             [sale],
             against,
@@ -305,18 +305,18 @@ test "owning it after parting with it is doubted, unless it could have come back
       }
     }
 
-    expect printed_findings(world, ending) == expected.sorted()
+    expect printed_findings(model, ending) == expected.sorted()
   }
 }
 
 test "owning it before acquiring it is doubted, unless it could have gone in between" (seed: u64) {
   ending = "is said to have owned it before acquiring it:"
-  for world in tangles(seed, [:sale, :sale, :owner]) {
+  for model in small_models(seed, [:sale, :sale, :owner]) {
     var expected = List<Finding>()
-    for sale in sales_in(world) {
+    for sale in sales_in(model) {
       buyer = sale.receiver else continue
-      trips = round_trips(world, buyer)
-      against = fullest(world).filter(told => {
+      trips = round_trips(model, buyer)
+      against = fullest(model).filter(told => {
         if not told.shows(buyer, :owner) or sale.may_lead_to(told) { return false }
         if not told.may_lead_to(sale) { return sale.giver is none }  // Or it's an overlap.
         not trips.any(((away, back)) => back == sale and told.may_lead_to(away))
@@ -325,7 +325,7 @@ test "owning it before acquiring it is doubted, unless it could have gone in bet
       if not against.is_empty() {
         expected.push(
           finding(
-            world,
+            model,
             "{buyer.name} {ending}",
             [sale],
             against,
@@ -335,16 +335,16 @@ test "owning it before acquiring it is doubted, unless it could have gone in bet
       }
     }
 
-    expect printed_findings(world, ending) == expected.sorted()
+    expect printed_findings(model, ending) == expected.sorted()
   }
 }
 
 test "an owner is quoted against a deal only for dates that could have a part in it" (seed: u64) {
-  for world in tangles(seed, [:loan, :sale, :sale, :owner, :owner, :owner, :holder]) {
-    for conflict in printed_conflicts(world.documents()) {
+  for model in small_models(seed, [:loan, :sale, :sale, :owner, :owner, :owner, :holder]) {
+    for conflict in printed_conflicts(model.documents()) {
       if not conflict.heading.contains(" is said to have ") { continue }
       rows = conflict.rows.map(row => cells(row).first_items(2).join(" "))
-      quoted = all_told(world).filter(told => rows.has(told.row))
+      quoted = all_told(model).filter(told => rows.has(told.row))
 
       // The first row is the deal, or a mention that adds nothing to it.
       first = quoted.first_where(told => told.row == rows[0]) else panic("it's quoted")
@@ -357,7 +357,7 @@ test "an owner is quoted against a deal only for dates that could have a part in
           } else if conflict.heading.ends_with(" acquiring it:") {
             owner.span.start.first < deal.span.end.last
           } else {
-            is_back_dated = deal.giver is some(lender) and may_have_had_it(world, lender, deal.span)
+            is_back_dated = deal.giver is some(lender) and may_have_had_it(model, lender, deal.span)
             owner.span.may_share_a_day(if is_back_dated { deal.outset() } else { deal.span })
           }
         })
@@ -366,12 +366,12 @@ test "an owner is quoted against a deal only for dates that could have a part in
   }
 }
 
-fn are_rival_sales(world: World, a: Told, b: Told) -> Bool {
+fn are_rival_sales(model: Model, a: Told, b: Told) -> Bool {
   named_sides = [(a.giver, b.giver), (a.receiver, b.receiver)].filter(
     ((one, other)) => one is not none and other is not none
   )
-  went_back = sales_in(world).any(
-    back => (is_reversal(world, a, back) or is_reversal(world, b, back))
+  went_back = sales_in(model).any(
+    back => (is_reversal(model, a, back) or is_reversal(model, b, back))
       and [(a, b), (b, a)].any(
         ((first, second)) => first.may_lead_to(back) and back.may_lead_to(second)
       )
@@ -385,10 +385,10 @@ fn are_rival_sales(world: World, a: Told, b: Told) -> Bool {
 
 test "two sales of one date disagree, unless it could have gone back between them" (seed: u64) {
   heading = "Accounts of a transfer disagree:"
-  for world in tangles(seed, [:sale]) {
-    sales = sales_in(world)
-    disputed = sales.filter(sale => sales.any(other => are_rival_sales(world, sale, other)))
-    quoted = printed_findings(world, heading).flat_map(found => found.rows)
-    expect Set.of(quoted) == Set.of(finding(world, heading, disputed, [], _ => true).rows)
+  for model in small_models(seed, [:sale]) {
+    sales = sales_in(model)
+    disputed = sales.filter(sale => sales.any(other => are_rival_sales(model, sale, other)))
+    quoted = printed_findings(model, heading).flat_map(found => found.rows)
+    expect Set.of(quoted) == Set.of(finding(model, heading, disputed, [], _ => true).rows)
   }
 }

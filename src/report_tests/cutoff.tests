@@ -1,7 +1,7 @@
 // Compares what a cutoff prints with a plain model, which tries the days that the dates could mean.
-// Like worlds.tests, the model uses none of the program's code.
-import ./printouts { cells, printed, printed_section, span_of }
-import ./worlds { Days, Draw, Person, Said, Span, World, calendar, sample_days }
+// Like models.tests, the model uses none of the program's code.
+import ../test_helpers/printouts { cells, printed, printed_section, span_of }
+import ../test_helpers/models { Days, Draw, Person, Said, Span, Model, calendar, sample_days }
 
 // The last two are among the documents that were written long after, and after them all.
 const cutoffs: List<Days> = calendar + [
@@ -9,13 +9,13 @@ const cutoffs: List<Days> = calendar + [
   Days { label: "1970", first: 1970_01_01, last: 1970_12_31 },
 ]
 
-data Inquiry { world: World, origins: List<Person>, cutoff: Days }
+data Inquiry { model: Model, origins: List<Person>, cutoff: Days }
 
 // Most draws have many mentions at home, so that none stands. Their first few are tried too.
 fn inquiries(draw: Draw, origin: Person, other_origin: Person) -> List<Inquiry> {
-  world = draw.world().with_only(:location)
-  [2, 4, world.sayings.size].flat_map(count => cutoffs.map(cutoff => Inquiry {
-    world: World { ..world, sayings: world.sayings.first_items(count) },
+  model = draw.model().with_only(:location)
+  [2, 4, model.sayings.size].flat_map(count => cutoffs.map(cutoff => Inquiry {
+    model: Model { ..model, sayings: model.sayings.first_items(count) },
     origins: [origin, other_origin],
     cutoff,
   }))
@@ -23,12 +23,12 @@ fn inquiries(draw: Draw, origin: Person, other_origin: Person) -> List<Inquiry> 
 
 // The lines under "Origin:", with "|" between their cells, and without their notes.
 fn Inquiry.answer(self) -> List<Text> {
-  documents = @world.documents() + @origins.map(origin => "origin: {origin.name}")
+  documents = @model.documents() + @origins.map(origin => "origin: {origin.name}")
   lines = printed_section(documents, "ABROAD BEFORE {@cutoff.label}", @cutoff.label)
   lines[1..].map(line => cells(line).first_items(3).join("|"))
 }
 
-fn Inquiry.at_home(self) -> List<Said> { @world.sayings.filter(said => @origins.has(said.who)) }
+fn Inquiry.at_home(self) -> List<Said> { @model.sayings.filter(said => @origins.has(said.who)) }
 
 // Whether a span has one of the days, whether each of its ends is as early or as late as can be.
 fn Span.always_has_one_of(self, days: [Int]) -> Bool {
@@ -38,31 +38,31 @@ fn Span.always_has_one_of(self, days: [Int]) -> Bool {
 }
 
 fn Inquiry.is_of_the_time(self, document: Int) -> Bool {
-  written = @world.date_of(document) else panic("a teller is dated")
+  written = @model.date_of(document) else panic("a teller is dated")
   written.last < @cutoff.first
-    and @world.lineage(document)
-      .filter_map(cited => @world.date_of(cited))
+    and @model.lineage(document)
+      .filter_map(cited => @model.date_of(cited))
       .all(date => date.first <= written.last)
 }
 
 fn Inquiry.verdict(self) -> (Text, List<Said>)? {
   days = sample_days.filter(day => day < @cutoff.first)
-  days_away = days.filter(day => @at_home().all(said => @world.span(said).end.last < day))
-  abroad = @world.sayings.filter(said => not @origins.has(said.who))
-  standing = abroad.filter(said => @world.span(said).always_has_one_of(days_away))
+  days_away = days.filter(day => @at_home().all(said => @model.span(said).end.last < day))
+  abroad = @model.sayings.filter(said => not @origins.has(said.who))
+  standing = abroad.filter(said => @model.span(said).always_has_one_of(days_away))
   witnessed = standing.filter(said => said.is_firsthand)
   verdicts: List<(Text, List<Said>)> = [
-    ("Documented at the time", witnessed.filter(said => @is_of_the_time(@world.teller(said)))),
+    ("Documented at the time", witnessed.filter(said => @is_of_the_time(@model.teller(said)))),
     ("Recalled later", witnessed),
     ("Hearsay only", standing),
-    ("Contested", abroad.filter(said => @world.span(said).always_has_one_of(days))),
+    ("Contested", abroad.filter(said => @model.span(said).always_has_one_of(days))),
   ]
 
   try verdicts.first_where(((_, sayings)) => not sayings.is_empty())
 }
 
 fn Inquiry.rows_of(self, sayings: [Said]) -> Set<Text> {
-  Set.of(sayings.map(said => @world.row_of(said)))
+  Set.of(sayings.map(said => @model.row_of(said)))
 }
 
 test "the verdict, its mentions and the last at home are those that a plain search finds" (
@@ -81,9 +81,9 @@ test "the verdict, its mentions and the last at home are those that a plain sear
       expect lines[0] == "Not shown." and listed.is_empty()
     }
 
-    ends = inquiry.at_home().map(said => inquiry.world.span(said).end)
+    ends = inquiry.at_home().map(said => inquiry.model.span(said).end)
     last = inquiry.at_home()
-      .filter(said => ends.all(end => end.first <= inquiry.world.span(said).end.last))
+      .filter(said => ends.all(end => end.first <= inquiry.model.span(said).end.last))
     expect (heading is none) == ends.is_empty()
     if heading is some(at) { expect Set.of(lines[at + 1..]) == inquiry.rows_of(last) }
   }
@@ -102,7 +102,7 @@ test "hearsay, however often it's repeated, is one source and only hearsay" {
 test "a cutoff adds its two sections, and neither it nor an origin changes anything else" (
   draw: Draw,
 ) {
-  documents = draw.world().documents()
+  documents = draw.model().documents()
   parts = printed(documents + ["origin: bo"], "1931-03").split_text("\n\n").list()
   expect parts[1].starts_with("ABROAD BEFORE 1931-03\n")
   expect parts[2].starts_with("OWNERS SINCE 1931-03\n")
@@ -110,7 +110,7 @@ test "a cutoff adds its two sections, and neither it nor an origin changes anyth
 }
 
 // A paragraph of OWNERSHIP as one line, and the last day that it could reach, if it has an end.
-fn summary(world: World, paragraph: [Str]) -> (Text, Int?) {
+fn summary(model: Model, paragraph: [Str]) -> (Text, Int?) {
   title = paragraph[0].trim()
   if title.starts_with("GAP") {
     if title.starts_with("GAP after") or title == "GAP throughout" { return (title, none) }
@@ -118,7 +118,7 @@ fn summary(world: World, paragraph: [Str]) -> (Text, Int?) {
   }
 
   cited = paragraph[2..].map(row => cells(row)[0])
-  ids = printed_section(world.documents(), "DOCUMENTS").map(row => cells(row)[0])
+  ids = printed_section(model.documents(), "DOCUMENTS").map(row => cells(row)[0])
   firsthand = paragraph[1].split_text("; ").list()[1]
   line = "{title}; {firsthand}; according to {ids.filter(id => cited.has(id)).join(", ")}"
   (line, span_of(cells(title)[0]).end.last)
@@ -126,13 +126,13 @@ fn summary(world: World, paragraph: [Str]) -> (Text, Int?) {
 
 test "the owners since a cutoff are the spells and gaps of ownership that reach it" (draw: Draw) {
   // A printed date doesn't show that its document cut it short, so none of these does.
-  world = World { ..draw.world(), written: [:long_after; 7] }
-  after_heading = printed(world.documents()).cut_text("\nOWNERSHIP\n").1 else panic("it's printed")
+  model = Model { ..draw.model(), written: [:long_after; 7] }
+  after_heading = printed(model.documents()).cut_text("\nOWNERSHIP\n").1 else panic("it's printed")
   ownership = after_heading.cut_text("\n\nCUSTODY\n").0
-  summaries = ownership.split_text("\n\n").map(paragraph => summary(world, paragraph.lines()))
+  summaries = ownership.split_text("\n\n").map(paragraph => summary(model, paragraph.lines()))
   for cutoff in cutoffs {
     expected = summaries.filter(((_, end)) => not (end is some(day) and day < cutoff.first))
-    documents = world.documents() + ["origin: bo"]
+    documents = model.documents() + ["origin: bo"]
     expect printed_section(documents, "OWNERS SINCE {cutoff.label}", cutoff.label)
       == expected.map(((line, _)) => "  {line}")
   }

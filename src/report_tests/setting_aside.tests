@@ -1,12 +1,12 @@
 // Sets documents aside, and compares what's printed with a plain model: the same dossier, in which
 // those documents say nothing.
-import ./printouts { cells, printed, printed_section }
-import ./worlds { Choice, Draw, When, World, calendar }
+import ../test_helpers/printouts { cells, printed, printed_section }
+import ../test_helpers/models { Choice, Draw, When, Model, calendar }
 
 data Forgery { draw: Draw, is_all_locations: Bool, forged: Choice, also_forged: List<Choice> }
 
-fn Forgery.world(self) -> World {
-  if @is_all_locations { @draw.world().with_only(:location) } else { @draw.world() }
+fn Forgery.model(self) -> Model {
+  if @is_all_locations { @draw.model().with_only(:location) } else { @draw.model() }
 }
 
 fn id_of(document: Int) -> Text { "d{document}" }
@@ -14,15 +14,15 @@ fn Forgery.ids(self) -> List<Text> { [id_of(@forged)] + @also_forged.map(other =
 fn Forgery.has(self, document: Int) -> Bool { @ids().has(id_of(document)) }
 
 fn Forgery.section(self, heading: Str) -> List<Text> {
-  printed_section(@world().documents(), heading, without: @ids())
+  printed_section(@model().documents(), heading, without: @ids())
 }
 
 // The oldest first, and undated ones last.
-fn World.in_order(self) -> List<Int> {
+fn Model.in_order(self) -> List<Int> {
   List.filled_by(8, n => n).sorted_by(n => (@date_of(n) is none, @date_of(n)?.first else 0))
 }
 
-fn World.date_label(self, document: Int) -> Text { @date_of(document)?.label else "undated" }
+fn Model.date_label(self, document: Int) -> Text { @date_of(document)?.label else "undated" }
 
 // A report's lines from its verdict to its conflicts, without late citations or "None."
 fn findings(report: Str) -> List<Text> {
@@ -48,10 +48,10 @@ fn uncounted(lines: [Text]) -> List<Text> {
 
 // Whether a witness draws on one that's set aside, and so may have copied it.
 fn Forgery.may_be_copied(self) -> Bool {
-  world = @world()
-  witnesses = world.sayings.filter(said => said.is_firsthand).map(said => world.teller(said))
+  model = @model()
+  witnesses = model.sayings.filter(said => said.is_firsthand).map(said => model.teller(said))
   witnesses.any(
-    one => not @has(one) and witnesses.any(other => @has(other) and world.lineage(one).has(other))
+    one => not @has(one) and witnesses.any(other => @has(other) and model.lineage(one).has(other))
   )
 }
 
@@ -61,16 +61,16 @@ test "the findings are as if the set-aside documents said nothing, apart from la
   when: When?,
 ) {
   cutoff = if when is some(at) { calendar[at].label } else { "1970" }
-  world = forgery.world()
-  sayings = world.sayings.filter(said => not forgery.has(world.teller(said)))
-  silenced = World { ..world, sayings }
+  model = forgery.model()
+  sayings = model.sayings.filter(said => not forgery.has(model.teller(said)))
+  silenced = Model { ..model, sayings }
   expected = findings(printed(silenced.documents() + ["origin: bo"], cutoff))
-  found = findings(printed(world.documents() + ["origin: bo"], cutoff, forgery.ids()))
+  found = findings(printed(model.documents() + ["origin: bo"], cutoff, forgery.ids()))
   expect uncounted(found) == uncounted(expected)
   if not forgery.may_be_copied() { expect found == expected }
 }
 
-fn World.is_before(self, one: Int, other: Int) -> Bool {
+fn Model.is_before(self, one: Int, other: Int) -> Bool {
   @date_of(one) is some(earlier) and @date_of(other) is some(later) and earlier.last < later.first
 }
 
@@ -85,15 +85,15 @@ fn Forgery.late_citations(self) -> List<(Int, Int)> {
 test "a document answers for what it cites through set-aside ones, and they don't" (
   forgery: Forgery,
 ) {
-  world = forgery.world()
+  model = forgery.model()
   var expected = List<(Int, Int)>()
-  for citing in world.in_order().filter(document => not forgery.has(document)) {
-    citations = world.citations.filter(
-      ((via, _)) => not world.is_before(citing, via)
-        and (forgery.has(via) or not world.is_before(via, citing))
+  for citing in model.in_order().filter(document => not forgery.has(document)) {
+    citations = model.citations.filter(
+      ((via, _)) => not model.is_before(citing, via)
+        and (forgery.has(via) or not model.is_before(via, citing))
     )
-    for cited in World { ..world, citations }.lineage(citing) {
-      if world.is_before(citing, cited) { expected.push((citing, cited)) }
+    for cited in Model { ..model, citations }.lineage(citing) {
+      if model.is_before(citing, cited) { expected.push((citing, cited)) }
     }
   }
 
@@ -101,11 +101,11 @@ test "a document answers for what it cites through set-aside ones, and they don'
 }
 
 test "whenever a document draws on a later one, a conflict shows why" (forgery: Forgery) {
-  world = forgery.world()
+  model = forgery.model()
   reported = forgery.late_citations()
-  for document in world.in_order().filter(document => not forgery.has(document)) {
-    lineage = world.lineage(document)
-    if lineage.any(cited => world.is_before(document, cited)) {
+  for document in model.in_order().filter(document => not forgery.has(document)) {
+    lineage = model.lineage(document)
+    if lineage.any(cited => model.is_before(document, cited)) {
       expect reported.any(((citing, _)) => lineage.has(citing))
     }
   }
@@ -114,15 +114,15 @@ test "whenever a document draws on a later one, a conflict shows why" (forgery: 
 test "each set-aside document is listed, with all that cite it and all that it says" (
   forgery: Forgery,
 ) {
-  world = forgery.world()
+  model = forgery.model()
   var expected = List<Text>()
-  for document in world.in_order().filter(document => forgery.has(document)) {
-    expected.push("d{document} {world.date_label(document)}:")
-    citing = world.in_order()
-      .filter(other => world.citations.any(((a, b)) => a == other and b == document))
+  for document in model.in_order().filter(document => forgery.has(document)) {
+    expected.push("d{document} {model.date_label(document)}:")
+    citing = model.in_order()
+      .filter(other => model.citations.any(((a, b)) => a == other and b == document))
     if not citing.is_empty() { expected.push("Cited by {citing.map(id_of).join(", ")}") }
-    for said in world.sayings {
-      if world.teller(said) == document { expected.push_unique(world.row_of(said)) }
+    for said in model.sayings {
+      if model.teller(said) == document { expected.push_unique(model.row_of(said)) }
     }
   }
 
@@ -130,14 +130,14 @@ test "each set-aside document is listed, with all that cite it and all that it s
 }
 
 test "the other documents are listed, and cite only each other" (forgery: Forgery) {
-  world = forgery.world()
+  model = forgery.model()
   var expected = List<Text>()
-  for document in world.in_order().filter(document => not forgery.has(document)) {
-    cited = world.citations
+  for document in model.in_order().filter(document => not forgery.has(document)) {
+    cited = model.citations
       .filter(((citing, other)) => citing == document and not forgery.has(other))
       .map(((_, other)) => id_of(other))
     cites = if cited.is_empty() { "" } else { "|cites {Set.of(cited).keys().join(", ")}" }
-    expected.push("d{document}|{world.date_label(document)}{cites}")
+    expected.push("d{document}|{model.date_label(document)}{cites}")
   }
 
   if expected.is_empty() { expected.push("None.") }

@@ -1,5 +1,5 @@
 // Dossiers for the tests of other modules.
-import ./dossier { Dossier }
+import ../dossier { Dossier }
 
 // A dossier with these lines, in which "; " also ends a line.
 pub fn dossier_of(text: Str) -> Dossier {

@@ -1,5 +1,5 @@
 // Dossiers that are written from a true history, so that any conflict in them is a false alarm.
-import ./printouts { printed_section }
+import ../test_helpers/printouts { printed_section }
 
 // Several share a year or a month, and several follow on.
 const days: List<Text> = [

@@ -1,5 +1,5 @@
-// Generated dossiers, and what their mentions mean. They have few names and dates, so that mentions
-// often meet. This is the model that the program is held to, so it uses none of the program's code.
+// Models of dossiers for tests to draw, and what their mentions mean. They have few names and
+// dates, so that mentions often meet. The program is held to these, so they use none of its code.
 import random
 
 // A date, with the first and last days that it could mean, as in 19310310.
@@ -147,10 +147,11 @@ pub fn Said.line(self) -> Text {
   "{if @is_firsthand { "firsthand" } else { "secondhand" }} {dates} {@event()}"
 }
 
-// The documents are d0 to d7. The last is always written long after, so it can say anything.
-pub data World { sayings: List<Said>, citations: List<(Choice, Choice)>, written: [Written; 7] }
+// A dossier whose documents are d0 to d7. The last is always written long after, so it can say
+// anything.
+pub data Model { sayings: List<Said>, citations: List<(Choice, Choice)>, written: [Written; 7] }
 
-pub fn World.date_of(self, document: Int) -> Days? {
+pub fn Model.date_of(self, document: Int) -> Days? {
   year = 1950 + document
   match @written.get(document) else :long_after {
     :long_after => Days {
@@ -164,7 +165,7 @@ pub fn World.date_of(self, document: Int) -> Days? {
 }
 
 // The document that says it. One that's undated, or too early, leaves that to the next.
-pub fn World.teller(self, said: Said) -> Int {
+pub fn Model.teller(self, said: Said) -> Int {
   for document in said.document..7 {
     if @date_of(document) is some(written) and said.ends().1.first <= written.last {
       return document
@@ -175,7 +176,7 @@ pub fn World.teller(self, said: Said) -> Int {
 }
 
 // A document speaks for no day after it was written.
-pub fn World.cut_short(self, span: Span, document: Int) -> Span {
+pub fn Model.cut_short(self, span: Span, document: Int) -> Span {
   written = @date_of(document) else panic("a teller is dated")
   Span {
     start: Days { ..span.start, last: min(span.start.last, written.last) },
@@ -184,7 +185,7 @@ pub fn World.cut_short(self, span: Span, document: Int) -> Span {
 }
 
 // The time that a mention speaks for.
-pub fn World.span(self, said: Said) -> Span {
+pub fn Model.span(self, said: Said) -> Span {
   (from, end) = said.ends()
   start = if end.last <= from.last { end } else { from }  // 1931..1931-03 is just 1931-03.
   @cut_short(Span { start, end }, @teller(said))
@@ -193,7 +194,7 @@ pub fn World.span(self, said: Said) -> Span {
 // A mention's dates, with its document and its footing.
 pub data Dated { document: Int, is_firsthand: Bool, span: Span }
 
-pub fn World.dated(self, said: Said) -> Dated {
+pub fn Model.dated(self, said: Said) -> Dated {
   Dated { document: @teller(said), is_firsthand: said.is_firsthand, span: @span(said) }
 }
 
@@ -202,7 +203,7 @@ fn Span.as_worded(self) -> Span {
 }
 
 // Giving an original's own dates never adds to them, even by being written before they were over.
-pub fn World.span_beside(self, told: Dated, originals: [Dated]) -> Span {
+pub fn Model.span_beside(self, told: Dated, originals: [Dated]) -> Span {
   worded = told.span.as_worded()
   is_copy = originals.any(
     original => @lineage(told.document).has(original.document)
@@ -223,27 +224,27 @@ fn Said.names_all_of(self, other: Said) -> Bool {
 }
 
 // The time that a mention speaks for in spells and conflicts.
-pub fn World.told_span(self, said: Said) -> Span {
+pub fn Model.told_span(self, said: Said) -> Span {
   if @span(said) == @span(said).as_worded() { return @span(said) }
   originals = @sayings.filter(original => original.names_all_of(said))
   @span_beside(@dated(said), originals.map(original => @dated(original)))
 }
 
 // The cells that a mention is printed as, with "|" between them.
-pub fn World.row_of(self, said: Said) -> Text {
+pub fn Model.row_of(self, said: Said) -> Text {
   basis = if said.is_firsthand { "firsthand" } else { "secondhand" }
   "d{@teller(said)}|{basis}|{@span(said).label()} {said.event()}"
 }
 
 // The times for which someone is named in a role.
-pub fn World.spans_in(self, role: Kind) -> List<Span> {
+pub fn Model.spans_in(self, role: Kind) -> List<Span> {
   @sayings
     .filter(said => said.kind.role() == role and not said.people().is_empty())
     .map(said => @told_span(said))
 }
 
 // A document, and all that it draws on.
-pub fn World.lineage(self, document: Int) -> Set<Int> {
+pub fn Model.lineage(self, document: Int) -> Set<Int> {
   var lineage = Set.of([document])
   for _ in 0..8 {
     for (citing, cited) in @citations {
@@ -254,44 +255,44 @@ pub fn World.lineage(self, document: Int) -> Set<Int> {
   lineage
 }
 
-pub fn World.documents(self) -> List<Text> {
+pub fn Model.documents(self) -> List<Text> {
   var texts = List.filled_by(8, n => "document d{n} {@date_of(n)?.label else ""}:")
   for said in @sayings { texts[@teller(said)].add("; {said.line()}") }
   for (citing, cited) in @citations { texts[citing].add("; cites: d{cited}") }
   texts
 }
 
-// The same world, with every mention of one kind. A location's country has a person's name.
-pub fn World.with_only(self, kind: Kind) -> World {
-  World { ..self, sayings: @sayings.map(said => Said { ..said, kind }) }
+// The same model, with every mention of one kind. A location's country has a person's name.
+pub fn Model.with_only(self, kind: Kind) -> Model {
+  Model { ..self, sayings: @sayings.map(said => Said { ..said, kind }) }
 }
 
-// A generated World seldom has many mentions in one spell. A crowded one is nearly all about one
+// A generated Model seldom has many mentions in one spell. A crowded one is nearly all about one
 // role, and mostly about Ana.
-pub type Draw = scattered(World) | crowded(seed: u64)
+pub type Draw = scattered(Model) | crowded(seed: u64)
 
-pub fn Draw.world(self) -> World {
+pub fn Draw.model(self) -> Model {
   match self {
-    :scattered(world) => world
-    :crowded(seed) => crowded_world(seed)
+    :scattered(model) => model
+    :crowded(seed) => crowded_model(seed)
   }
 }
 
 pub fn pick<T: Copy>(edit rng: random.Rng, choices: [T]) -> T { choices[rng.below(choices.size)] }
 
-fn crowded_world(seed: u64) -> World {
+fn crowded_model(seed: u64) -> Model {
   var rng = random.new(seed)
   kinds = pick(edit rng, [[Kind.owner, :owner, :sale], [Kind.holder, :holder, :loan]])
-  var world = World { sayings: [], citations: [], written: [Written.long_after; 7] }
-  for edit written in world.written {
+  var model = Model { sayings: [], citations: [], written: [Written.long_after; 7] }
+  for edit written in model.written {
     at_the_time = Written.at_the_time(rng.below(calendar.size))
     written = pick(edit rng, [at_the_time, at_the_time, :long_after, :undated])
   }
 
-  for _ in 0..rng.below(9) { world.citations.push((rng.below(8), rng.below(8))) }
+  for _ in 0..rng.below(9) { model.citations.push((rng.below(8), rng.below(8))) }
   for _ in 0..3 + rng.below(8) {
     from = rng.below(calendar.size)
-    world.sayings.push(Said {
+    model.sayings.push(Said {
       document: rng.below(8),
       is_firsthand: rng.below(2) == 0,
       from,
@@ -303,5 +304,5 @@ fn crowded_world(seed: u64) -> World {
     })
   }
 
-  world
+  model
 }
