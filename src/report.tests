@@ -1,12 +1,6 @@
-import ./test_helpers/printouts {
-  PrintedSpell, Row, cells, leading_number, printed, printed_conflicts, printed_section,
-  printed_spells, read_row, span_of,
-}
+import ./test_helpers/models { Choice, Detail, Draw, Kind, Model, Person, Said }
+import ./test_helpers/printouts { cells, printed, printed_conflicts, printed_section, span_of }
 import ./test_helpers/samples { dossier_of, dossier_of_mentions }
-import ./test_helpers/models {
-  Choice, Dated, Detail, Draw, Kind, Person, Said, Span, Model, day_before, days_of, sample_dates,
-  sample_days,
-}
 
 test "each kind of conflict is put into words" {
   (mentions, expected) = each(
@@ -69,49 +63,6 @@ test "citing a later document through a lost one is a conflict too" {
 test "a dossier with no documents is all gap" {
   expect write(dossier_of(""))
     .starts_with("Head\n\nEARLIEST FIRSTHAND RECORD\n  None.\n\nOWNERSHIP\n  GAP throughout\n")
-}
-
-test "one document is one source, even if it's partly hearsay" {
-  text = write(
-    dossier_of("document a 1931:; firsthand 1931 owner: Ana; secondhand 1920..1931 owner: Ana")
-  )
-  expect text.contains(
-    "1 independent source in 1 document; firsthand only for 1931; not corroborated."
-  )
-  expect text.contains("1920..1931 owner: Ana  not counted again")
-}
-
-test "ends that only could be the same day make nothing between them firsthand or corroborated" {
-  text = write(dossier_of("""
-    document a 1950:; firsthand 1920..1931 owner: Ana; firsthand 1931..1940 owner: Ana
-    {each("", "firsthand 1931-06 owner: Bo")}
-    document b 1970:; secondhand 1920..1940 owner: Ana
-    """))
-
-  parts = "1920..1931, 1931..1940"
-  expect text.contains("firsthand only for {parts}; corroborated only for {parts}.")
-}
-
-test "months that only a copy speaks for aren't corroborated" {
-  text = write(dossier_of("""
-    document a 1950:; firsthand 1920..1931-01 owner: Ana
-    document b 1951:; firsthand 1920..1931 owner: Ana
-    document c 1952:; firsthand 1931-12..1940 owner: Ana
-    document d 1953:; firsthand 1931-12..1940 owner: Ana
-    document e 1970:; cites: a; secondhand 1920..1940 owner: Ana
-    """))
-
-  expect text.contains("corroborated only for 1920..1931, 1931-12..1940.")
-}
-
-test "witnesses whose days follow on are firsthand throughout" {
-  text = write(dossier_of("""
-    document a 1950:; firsthand 1920..1931-12-31 owner: Ana
-    document b 1951:; firsthand 1932-01-01..1940 owner: Ana
-    document c 1970:; secondhand 1920..1940 owner: Ana
-    """))
-
-  expect text.contains("firsthand throughout; corroborated throughout.")
 }
 
 test "a sale or a loan that names no owner or holder is still printed" {
@@ -228,32 +179,6 @@ test "a loan may begin in the year that someone else's spell ends" {
   expect printed_section(documents, "CONFLICTS") == ["  None."]
 }
 
-test "a spell's note allows for a purchase above it, and the years between stay a gap" {
-  documents: List<Text> = [
-    "document a 1990:; firsthand 1920 owner: Bo; firsthand 1931 gift: ? -> Bo",
-    "firsthand 1950 owner: Cy; firsthand 1960 owner: Bo; firsthand 1970 owner: Bo",
-  ]
-
-  lines = printed_section(documents, "OWNERSHIP").map(line => "{line.trim()}")
-  expect lines.filter(line => not line.contains("source")) == [
-    "GAP before 1920",
-    "1920  Bo",
-    "No record of how it was acquired.",
-    "GAP between 1920 and 1931",
-    "1931  Bo",
-    "GAP between 1931 and 1950",
-    "1950  Cy",
-    "No record of how it was acquired.",
-    "GAP between 1950 and 1960",
-    "1960  Bo",
-    "No record of how it was acquired, except in an earlier spell.",
-    "GAP between 1960 and 1970",
-    "1970  Bo",
-    "No record of how it was acquired, except in an earlier spell.",
-    "GAP after 1970",
-  ]
-}
-
 test "locations follow custody, and their conflicts follow those of holders" {
   lines = write(
     dossier_of_mentions(
@@ -275,30 +200,6 @@ test "only a location shows where it was" {
   mentions = "1931 owner: Italy; 1931 holder: Italy; 1931 sighting: Italy; 1931 publication: Italy"
   expect not write(dossier_of_mentions(mentions)).contains("LOCATION")
 }
-
-test "the owners since a cutoff leave out only what certainly ended before it" {
-  documents: List<Text> = [
-    "origin: Italy",
-    "document catalog 1985:; cites: survey; secondhand 1960..1970 owner: Bo",
-    "document survey 1962:; firsthand 1920..1931 owner: Ana; firsthand 1960..1962 owner: Bo",
-  ]
-
-  all_lines: List<Text> = [
-    "  GAP before 1920",
-    "  1920..1931  Ana; firsthand throughout; according to survey",
-    "  GAP between 1931 and 1960",
-    "  1960..1970  Bo; firsthand only for 1960..1962; according to survey, catalog",
-    "  GAP after 1970",
-  ]
-
-  (cutoff, left_out) =
-    each(("1920-12-31", 0), ("1921", 1), ("1932", 2), ("1960", 2), ("1970-12-31", 3), ("1971", 4))
-  expect printed_section(documents, "OWNERS SINCE {cutoff}", cutoff) == all_lines[left_out..]
-}
-
-expect printed_section(["origin: Italy"], "OWNERS SINCE 1970", "1970") == ["  GAP throughout"]
-
-// The tests below try the rules on generated dossiers.
 
 // The spells, the gaps and the number of sources for each spell.
 fn outline(lines: [Text]) -> List<Text> {
@@ -359,184 +260,6 @@ test "ten catalogs that repeat a document change no spell, gap, count of sources
   expect doubts_in(model.documents() + catalogs) == doubts_in(model.documents())
 }
 
-// Whether some of the spans, one leading on to the next, include all of `whole`.
-fn add_up_to(spans: [Span], whole: Span) -> Bool {
-  fullest = spans.filter(span => not spans.any(other => other.says_more(span)))
-  var reached = fullest.filter(span => span.start.last <= whole.start.last)
-  for _ in fullest {
-    reached = fullest.filter(
-      next => reached.any(
-        span => span == next
-          or next.start.first <= span.end.last
-          or day_before(next.start.last) == span.end.first
-      )
-    )
-  }
-
-  reached.any(span => whole.end.first <= span.end.first)
-}
-
-// The documents that a row's own draws on, and saw no more than. `matter` is all that's said of
-// what the rows tell of, even by those that are set aside.
-fn may_have_copied(model: Model, matter: [Dated], row: Row, rows: [Row]) -> Set<Int> {
-  own = rows.filter(other => other.document == row.document and other.is_firsthand)
-  Set.of(model.lineage(row.document).filter_map(cited => {
-    seen =
-      matter.filter(told => told.is_firsthand and told.document == cited).map(told => told.span)
-    if own.all(other => add_up_to(seen, model.span_beside(other.dated(), matter))) {
-      cited
-    } else {
-      none
-    }
-  }))
-}
-
-// The rows that may have copied the same document as `first`, or as one of those, and so on.
-fn kin_of(model: Model, matter: [Dated], first: Row, rows: [Row]) -> List<Row> {
-  copied = Map.of(rows, row => (row.document, may_have_copied(model, matter, row, rows)))
-  var kin: List<Row> = [first]
-  for _ in rows {
-    kin = rows.filter(row => kin.any(known => copied[row.document].has_any(copied[known.document])))
-  }
-
-  kin
-}
-
-fn check_count(model: Model, matter: [Dated], rows: [Row], source_count: Int, document_count: Int) {
-  counted = rows.filter(row => row.source is not none)
-  expect source_count == Set.of(counted.map(row => row.source)).size
-  expect document_count == Set.of(rows.map(row => row.document)).size
-  for row in rows {
-    lineage = model.lineage(row.document)
-    behind = rows.filter(other => lineage.has(other.document))
-    if row.source is none {
-      // It goes back to a source, and a witness is only put down to another witness.
-      expect behind.any(
-        other => other.source is not none and (other.is_firsthand or not row.is_firsthand)
-      )
-      continue
-    }
-
-    expect counted.filter(other => other.source == row.source)
-      == kin_of(model, matter, row, counted)
-
-    // It isn't counted apart from a document behind it, unless it witnessed something more.
-    own = counted
-      .filter(other => other.document == row.document)
-      .map(other => model.span_beside(other.dated(), matter))
-    for other in behind {
-      is_circle = model.lineage(other.document).has(row.document)
-      if other.document == row.document or (is_circle and other.source is none) { continue }
-      expect row.is_firsthand
-      theirs = model.span_beside(other.dated(), matter)
-      expect not other.is_firsthand
-        or own.any(seen => seen.start.last < theirs.start.last or theirs.end.first < seen.end.first)
-    }
-  }
-}
-
-test "the printed count is that of the independent sources" (draw: Draw, forged: Choice) {
-  model = draw.model()
-  for without in [List<Text>(), ["d{forged}"]] {
-    for spell in printed_spells(model, without) {
-      role = if spell.is_custody() { Kind.holder } else { Kind.owner }
-      aside = model.sayings.filter(
-        said => without.has("d{model.teller(said)}")
-          and said.kind.role() == role
-          and said.people().any(person => person.name == spell.name)
-      )
-      matter = spell.rows.map(row => row.dated()) + aside.map(said => model.dated(said))
-      check_count(model, matter, spell.rows, spell.source_count, spell.document_count)
-    }
-  }
-}
-
-test "a verdict's sources are counted as a spell's are, whatever their countries" (
-  draw: Draw,
-  forged: Choice,
-) {
-  model = draw.model().with_only(:location)
-  documents = model.documents() + ["origin: cy"]
-  matter = model.sayings.filter(said => said.who != :cy).map(said => model.dated(said))
-  for without in [List<Text>(), ["d{forged}"]] {
-    for cutoff in ["1931-12", "1970"] {
-      lines = printed_section(documents, "ABROAD BEFORE {cutoff}", cutoff, without)
-      counts = lines[1].cut_text(": ").1 else continue
-      rows = lines.filter_map(line => read_row(model, line))
-      check_count(
-        model,
-        matter,
-        rows,
-        leading_number(counts),
-        leading_number(counts.words().list()[4]),
-      )
-    }
-  }
-}
-
-// Checks a verdict such as "firsthand only for 1931". `is_earned` says whether the mentions that
-// speak for a date are enough for it.
-fn check_verdict(spell: PrintedSpell, verdict: Str, is_earned: fn([Row]) -> Bool) {
-  var claimed = List<Span>()
-  if verdict.ends_with(" throughout") {
-    claimed = [span_of(spell.dates)] + spell.rows.map(row => row.span)
-  } else if verdict.cut_text(" only for ").1 is some(labels) {
-    claimed = labels.split_text(", ").map(label => span_of(label))
-  }
-
-  for date in sample_dates {
-    if not is_earned(spell.rows.filter(row => row.span.must_touch(date))) {
-      expect not claimed.any(span => span.must_touch(date))
-    } else if date.first == date.last {
-      expect claimed.any(span => span.may_include(date.first))
-    }
-  }
-}
-
-test "a time is called firsthand just when a witness speaks for it" (draw: Draw) {
-  for spell in printed_spells(draw.model()) {
-    check_verdict(spell, spell.firsthand, rows => rows.any(row => row.is_firsthand))
-  }
-}
-
-test "a time is called corroborated just when two sources speak for it" (draw: Draw) {
-  for spell in printed_spells(draw.model()) {
-    check_verdict(
-      spell,
-      spell.corroborated,
-      rows => Set.of(rows.filter_map(row => row.source)).size >= 2,
-    )
-  }
-}
-
-test "a spell's note says whether its owner's purchase is listed there, above, or neither" (
-  draw: Draw,
-) {
-  all_spells = printed_spells(draw.model())
-  for at, spell in all_spells {
-    purchases = all_spells.map(
-      other => other.name == spell.name
-        and other.rows.any(
-          row => row.event.starts_with("sale:") and row.event.ends_with("-> {spell.name}")
-        )
-    )
-    if spell.is_custody() or purchases[at] {
-      expect spell.notes.is_empty()
-    } else if purchases[..at].has(true) {
-      expect spell.notes == ["No record of how it was acquired, except in an earlier spell."]
-    } else {
-      expect spell.notes == ["No record of how it was acquired."]
-    }
-  }
-}
-
-test "loans change nothing about ownership" (draw: Draw) {
-  model = draw.model()
-  without = Model { ..model, sayings: model.sayings.filter(said => said.kind != :loan) }
-  expect printed_section(model.documents(), "OWNERSHIP")
-    == printed_section(without.documents(), "OWNERSHIP")
-}
-
 test "locations are reported just as holders would be" (draw: Draw) {
   model = draw.model()
   if model.sayings.is_empty() { return }
@@ -564,51 +287,6 @@ test "locations change nothing about ownership or custody, and no doubt" (draw: 
   }
 
   expect doubts_in(documents) == doubts_in(without.documents())
-}
-
-// Whether a printed gap could include a day, and whether it must.
-fn gap_includes(line: Str, day: Int) -> (Bool, Bool) {
-  match line.words().list() {
-    ["GAP", "throughout"] => (true, true)
-    ["GAP", "before", end] => (day <= days_of(end).last, day < days_of(end).first)
-    ["GAP", "after", start] => (days_of(start).first <= day, days_of(start).last < day)
-    ["GAP", "between", start, "and", end] => (
-      days_of(start).first <= day <= days_of(end).last,
-      days_of(start).last < day < days_of(end).first,
-    )
-    else => (false, false)
-  }
-}
-
-test "a day that nobody speaks of is in a gap, and a day in someone's time isn't" (draw: Draw) {
-  model = draw.model()
-  for (heading, role) in [("OWNERSHIP", Kind.owner), ("CUSTODY", Kind.holder)] {
-    lines = printed_section(model.documents(), heading)
-    spans = model.spans_in(role)
-    for day in sample_days {
-      if not spans.any(span => span.may_include(day)) {
-        expect lines.any(line => gap_includes(line, day).0)
-      }
-
-      if spans.any(span => span.must_include(day)) {
-        expect not lines.any(line => gap_includes(line, day).1)
-      }
-    }
-  }
-}
-
-test "a vague date bridges no gap beside an exact one" (draw: Draw) {
-  model = draw.model()
-  for (heading, role) in [("OWNERSHIP", Kind.owner), ("CUSTODY", Kind.holder)] {
-    lines = printed_section(model.documents(), heading)
-    spans = model.spans_in(role)
-    needed =
-      spans.filter(span => span.start != span.end or not spans.any(other => other.says_more(span)))
-    for day in sample_days {
-      expect needed.any(span => span.may_include(day))
-        or lines.any(line => gap_includes(line, day).0)
-    }
-  }
 }
 
 test "each mention is listed once for each name, in a spell that includes it" (draw: Draw) {

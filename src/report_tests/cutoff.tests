@@ -1,7 +1,7 @@
 // Compares what a cutoff prints with a plain model, which tries the days that the dates could mean.
 // Like models.tests, the model uses none of the program's code.
+import ../test_helpers/models { Days, Draw, Model, Person, Said, Span, calendar, sample_days }
 import ../test_helpers/printouts { cells, printed, printed_section, span_of }
-import ../test_helpers/models { Days, Draw, Person, Said, Span, Model, calendar, sample_days }
 
 // The last two are among the documents that were written long after, and after them all.
 const cutoffs: List<Days> = calendar + [
@@ -137,3 +137,25 @@ test "the owners since a cutoff are the spells and gaps of ownership that reach 
       == expected.map(((line, _)) => "  {line}")
   }
 }
+
+test "the owners since a cutoff leave out only what certainly ended before it" {
+  documents: List<Text> = [
+    "origin: Italy",
+    "document catalog 1985:; cites: survey; secondhand 1960..1970 owner: Bo",
+    "document survey 1962:; firsthand 1920..1931 owner: Ana; firsthand 1960..1962 owner: Bo",
+  ]
+
+  all_lines: List<Text> = [
+    "  GAP before 1920",
+    "  1920..1931  Ana; firsthand throughout; according to survey",
+    "  GAP between 1931 and 1960",
+    "  1960..1970  Bo; firsthand only for 1960..1962; according to survey, catalog",
+    "  GAP after 1970",
+  ]
+
+  (cutoff, left_out) =
+    each(("1920-12-31", 0), ("1921", 1), ("1932", 2), ("1960", 2), ("1970-12-31", 3), ("1971", 4))
+  expect printed_section(documents, "OWNERS SINCE {cutoff}", cutoff) == all_lines[left_out..]
+}
+
+expect printed_section(["origin: Italy"], "OWNERS SINCE 1970", "1970") == ["  GAP throughout"]

@@ -55,7 +55,7 @@ fn Forgery.may_be_copied(self) -> Bool {
   )
 }
 
-// report.tests checks the sources where a witness may have copied a forgery.
+// source_counts.tests checks the sources where a witness may have copied a forgery.
 test "the findings are as if the set-aside documents said nothing, apart from late citations" (
   forgery: Forgery,
   when: When?,
