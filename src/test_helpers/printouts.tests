@@ -123,3 +123,11 @@ pub fn printed_conflicts(documents: [Text]) -> List<Conflict> {
 
   conflicts
 }
+
+// The headings of the conflicts other than overlaps, which follow from the spells.
+pub fn printed_doubts(documents: [Text]) -> List<Text> {
+  printed_conflicts(documents)
+    .map(conflict => conflict.heading)
+    .filter(heading => not heading.ends_with(" at once:"))
+    .sorted()
+}
