@@ -1,23 +1,71 @@
 // Documents that only repeat another add nothing to it, however they're marked or dated.
-import ./test_helpers/printouts { cells, printed, printed_conflicts, printed_section }
-import ./test_helpers/models { Choice, Detail, Draw, Said, Model, Written, calendar }
+import ./test_helpers/models { Choice, Detail, Draw, Model, Said, Written, calendar }
+import ./test_helpers/printouts {
+  cells, printed, printed_conflicts, printed_doubts, printed_section,
+}
 
-// How a document retells the letter.
+// How one of a row of documents retells an original.
 data Retelling {
-  follows: Choice,  // It cites the document this far back, or else the letter itself.
-  is_firsthand: Bool,
+  follows: Choice,  // It cites the document this far back in the row, or else the original itself.
   leaves_out: Choice?,
   gives_only_years: Bool,
   detail: Detail,
 }
 
-fn Retelling.of(self, said: Said) -> Said {
+fn Retelling.of(self, said: Said, is_firsthand: Bool) -> Said {
   told = (if @gives_only_years { said.in_years() } else { said }).with_detail(@detail)
-  Said { ..told, is_firsthand: @is_firsthand }
+  Said { ..told, is_firsthand }
 }
 
+// A secondhand retelling, written long after.
+data Catalog { retelling: Retelling, is_through_lost_note: Bool, also_cites: Choice? }
+
+fn Catalog.text(self, number: Int, original: Int, sayings: [Said]) -> Text {
+  follows = @retelling.follows
+  cited = if follows < number { "c{number - 1 - follows}" } else { "d{original}" }
+  var text = if @is_through_lost_note {
+    "document lost{number}:; cites: {cited}; document c{number} 197{number}:; cites: lost{number}"
+  } else {
+    "document c{number} 197{number}:; cites: {cited}"
+  }
+
+  if @also_cites is some(other) { text.add(", d{other}") }
+  for at, said in sayings {
+    if @retelling.leaves_out != at {
+      text.add("; {@retelling.of(said, is_firsthand: false).line()}")
+    }
+  }
+
+  text
+}
+
+// The spells, the gaps and the number of sources for each spell.
+fn outline(lines: [Text]) -> List<Text> {
+  lines
+    .filter(line => not line.starts_with("    ") or line.contains("independent"))
+    .map(line => "{line.cut_text(" in ").0}")
+}
+
+test "ten catalogs that repeat a document change no spell, gap, count of sources or doubt" (
+  draw: Draw,
+  original: Choice,
+  drawn: [Catalog; 10],
+) {
+  model = draw.model()
+  sayings = model.sayings.filter(said => model.teller(said) == original)
+  catalogs = List.filled_by(10, n => drawn[n].text(n, original, sayings))
+  for heading in ["OWNERSHIP", "CUSTODY", "LOCATION"] {
+    expect outline(printed_section(model.documents() + catalogs, heading))
+      == outline(printed_section(model.documents(), heading))
+  }
+
+  expect printed_doubts(model.documents() + catalogs) == printed_doubts(model.documents())
+}
+
+data MarkedRetelling { retelling: Retelling, is_firsthand: Bool }
+
 // The letter is d0, and d1 to d7 retell it. Each leaves out what it was written too early to know.
-fn retold(drawn: Model, retellings: [Retelling; 7]) -> Model {
+fn retold(drawn: Model, retellings: [MarkedRetelling; 7]) -> Model {
   var model = Model { ..drawn, sayings: [], citations: [] }
   if model.written[0] == :undated { model.written[0] = :long_after }
   letter = drawn.sayings.filter(said => model.teller(Said { ..said, document: 0 }) == 0)
@@ -25,7 +73,7 @@ fn retold(drawn: Model, retellings: [Retelling; 7]) -> Model {
     model.sayings.push(Said { ..said, document: 0, is_firsthand: true })
   }
 
-  for before, retelling in retellings {
+  for before, MarkedRetelling { retelling, is_firsthand } in retellings {
     document = before + 1
     model.citations.push((document, max(before - retelling.follows, 0)))
     for at, said in letter {
@@ -33,7 +81,7 @@ fn retold(drawn: Model, retellings: [Retelling; 7]) -> Model {
         continue
       }
 
-      model.sayings.push(Said { ..retelling.of(said), document })
+      model.sayings.push(Said { ..retelling.of(said, is_firsthand), document })
     }
   }
 
@@ -45,7 +93,7 @@ type Fate = trusted | set_aside | misdated
 
 test "documents that only repeat one letter are one source, whatever becomes of the letter" (
   draw: Draw,
-  retellings: [Retelling; 7],
+  retellings: [MarkedRetelling; 7],
 ) {
   late = Model { ..draw.model(), written: [Written.long_after; 7] }
   for letter in [draw.model(), late].flat_map(model => [model, model.with_only(:location)]) {

@@ -1,7 +1,7 @@
 // Sets documents aside, and compares what's printed with a plain model: the same dossier, in which
 // those documents say nothing.
-import ../test_helpers/printouts { cells, printed, printed_section }
-import ../test_helpers/models { Choice, Draw, When, Model, calendar }
+import ../test_helpers/models { Choice, Draw, Model, When, calendar }
+import ../test_helpers/printouts { cells, printed, printed_late_citations, printed_section }
 
 data Forgery { draw: Draw, is_all_locations: Bool, forged: Choice, also_forged: List<Choice> }
 
@@ -70,18 +70,6 @@ test "the findings are as if the set-aside documents said nothing, apart from la
   if not forgery.may_be_copied() { expect found == expected }
 }
 
-fn Model.is_before(self, one: Int, other: Int) -> Bool {
-  @date_of(one) is some(earlier) and @date_of(other) is some(later) and earlier.last < later.first
-}
-
-// Each document that's said to cite a later one, and that one.
-fn Forgery.late_citations(self) -> List<(Int, Int)> {
-  @section("CONFLICTS").filter_map(line => {
-    words = (try line.strip_suffix(", which was written later.")).words().list()
-    (try words[0][1..].to_int(), try words[words.size - 1][1..].to_int())
-  })
-}
-
 test "a document answers for what it cites through set-aside ones, and they don't" (
   forgery: Forgery,
 ) {
@@ -97,12 +85,12 @@ test "a document answers for what it cites through set-aside ones, and they don'
     }
   }
 
-  expect forgery.late_citations().sorted() == expected.sorted()
+  expect printed_late_citations(model, forgery.ids()).sorted() == expected.sorted()
 }
 
 test "whenever a document draws on a later one, a conflict shows why" (forgery: Forgery) {
   model = forgery.model()
-  reported = forgery.late_citations()
+  reported = printed_late_citations(model, forgery.ids())
   for document in model.in_order().filter(document => not forgery.has(document)) {
     lineage = model.lineage(document)
     if lineage.any(cited => model.is_before(document, cited)) {

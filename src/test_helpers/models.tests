@@ -164,6 +164,11 @@ pub fn Model.date_of(self, document: Int) -> Days? {
   }
 }
 
+// Whether one document was certainly written before another.
+pub fn Model.is_before(self, one: Int, other: Int) -> Bool {
+  @date_of(one) is some(earlier) and @date_of(other) is some(later) and earlier.last < later.first
+}
+
 // The document that says it. One that's undated, or too early, leaves that to the next.
 pub fn Model.teller(self, said: Said) -> Int {
   for document in said.document..7 {

@@ -131,3 +131,11 @@ pub fn printed_doubts(documents: [Text]) -> List<Text> {
     .filter(heading => not heading.ends_with(" at once:"))
     .sorted()
 }
+
+// Each of a model's documents that's said to cite a later one, and that one.
+pub fn printed_late_citations(model: Model, without: [Text] = []) -> List<(Int, Int)> {
+  printed_section(model.documents(), "CONFLICTS", without: without).filter_map(line => {
+    words = (try line.strip_suffix(", which was written later.")).words().list()
+    (try words[0][1..].to_int(), try words[words.size - 1][1..].to_int())
+  })
+}
