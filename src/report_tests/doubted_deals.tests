@@ -1,12 +1,13 @@
 // Small dossiers whose mentions often contradict each other, and a plain model of the doubts that
 // they should raise. Like models.tests, the model uses none of the program's code.
 import random
-import ../test_helpers/printouts { cells, printed_conflicts, printed_section, span_of }
 import ../test_helpers/models {
-  Days, Kind, Person, Said, Span, Model, Written, calendar, day_before, pick, sample_days,
+  Days, Kind, Model, Person, Said, Span, Written, calendar, day_before, pick, sample_days,
 }
+import ../test_helpers/printouts { cells, printed_conflicts, printed_section, span_of }
 
-// Most doubts take three or four mentions that line up, so each seed gives many dossiers.
+// Most doubts take three or four mentions that line up, so each seed gives many dossiers. They're
+// written long after, so no date is cut short.
 fn small_models(seed: u64, kinds: [Kind]) -> List<Model> {
   var rng = random.new(seed), models = List<Model>()
   for _ in 0..20 {
@@ -30,52 +31,33 @@ fn small_models(seed: u64, kinds: [Kind]) -> List<Model> {
   models
 }
 
-// What a mention tells. The receiver of an "owner:" or a "holder:" is the one that it names.
-data Told { span: Span, kind: Kind, giver: Person?, receiver: Person?, row: Text }
+// Its dates and its event, as a conflict quotes them.
+fn Said.row(self) -> Text { "{@span().label()} {@event()}" }
 
-fn all_told(model: Model) -> List<Told> {
-  model.sayings.map(said => Told {
-    span: model.span(said),
-    kind: said.kind,
-    giver: if said.kind is :sale | :loan and said.other != said.who { said.other } else { none },
-    receiver: if said.is_to_unnamed() { none } else { said.who },
-    row: "{model.span(said).label()} {said.event()}",
-  })
+// One of each set of mentions that read alike.
+fn distinct(sayings: [Said]) -> List<Said> {
+  sayings.group_by(said => said.row()).map((_, alike) => alike[0])
 }
 
-fn Told.shows(self, person: Person, role: Kind) -> Bool {
-  @kind.role() == role and (@receiver == person or (@kind == :sale and @giver == person))
-}
+fn Said.shows_an_owner(self) -> Bool { Person.all.any(person => @shows(person, :owner)) }
 
-fn Told.shows_an_owner(self) -> Bool { Person.all.any(person => @shows(person, :owner)) }
-
-fn Told.names_all_of(self, other: Told) -> Bool {
-  if other.kind is :owner | :holder and other.receiver is some(person) {
-    return @shows(person, other.kind)
-  }
-
-  @kind == other.kind
-    and (other.giver is none or other.giver == @giver)
-    and (other.receiver is none or other.receiver == @receiver)
-}
-
-fn Told.says_all_of(self, other: Told) -> Bool {
+fn Said.says_all_of(self, other: Said) -> Bool {
   @names_all_of(other)
-    and @span.start.last <= other.span.start.last
-    and other.span.end.first <= @span.end.first
+    and @span().start.last <= other.span().start.last
+    and other.span().end.first <= @span().end.first
 }
 
 // Of two that say the same, the one with the more exact dates stands for both.
-fn Told.absorbs(self, other: Told) -> Bool {
+fn Said.absorbs(self, other: Said) -> Bool {
   is_more_exact =
-    (-@span.start.first, @span.end.last) < (-other.span.start.first, other.span.end.last)
+    (-@span().start.first, @span().end.last) < (-other.span().start.first, other.span().end.last)
   @says_all_of(other) and (is_more_exact or not other.says_all_of(self))
 }
 
 // The mentions that the rest add nothing to.
-fn fullest(model: Model) -> List<Told> {
-  told = all_told(model)
-  Set.of(told.filter(one => not told.any(other => other.absorbs(one)))).keys()
+fn fullest(model: Model) -> List<Said> {
+  told = model.sayings
+  distinct(told.filter(one => not told.any(other => other.absorbs(one))))
 }
 
 fn Span.may_share_a_day(self, other: Span) -> Bool {
@@ -96,15 +78,15 @@ Finding is Ordered
 fn finding(
   model: Model,
   heading: Str,
-  deals: [Told],
-  against: [Told],
+  deals: [Said],
+  against: [Said],
   has_a_part: fn(Span) -> Bool,
 ) -> Finding {
-  rows = all_told(model).filter(
-    told => (told.kind != :owner and deals.any(deal => deal.says_all_of(told)))
-      or (has_a_part(told.span) and (deals + against).any(full => full.says_all_of(told)))
+  rows = model.sayings.filter(
+    said => (said.kind != :owner and deals.any(deal => deal.says_all_of(said)))
+      or (has_a_part(said.span()) and (deals + against).any(full => full.says_all_of(said)))
   )
-  Finding { heading, rows: Set.of(rows.map(told => told.row)).keys().sorted() }
+  Finding { heading, rows: Set.of(rows.map(said => said.row())).keys().sorted() }
 }
 
 fn printed_findings(model: Model, ending: Str) -> List<Finding> {
@@ -130,42 +112,41 @@ fn was_anothers(model: Model, lender: Person, date: Days) -> Bool {
 fn may_have_had_it(model: Model, lender: Person, span: Span) -> Bool {
   start = span.start
   fullest(model).any(
-    told => ((told.shows(lender, :owner) or told.shows(lender, :holder))
-        and told.span.may_share_a_day(span))
-      or (told.shows(lender, :holder)
-        and [start.first, start.last].all(day => told.span.must_include(day_before(day))))
+    said => ((said.shows(lender, :owner) or said.shows(lender, :holder))
+        and said.span().may_share_a_day(span))
+      or (said.shows(lender, :holder)
+        and [start.first, start.last].all(day => said.span().must_include(day_before(day))))
   )
 }
 
-fn Told.outset(self) -> Span { Span { start: @span.start, end: @span.start } }
+fn Said.outset(self) -> Span { Span { start: @span().start, end: @span().start } }
 
 // The owners that a loan is quoted against, which are none if its own dates raise no doubt.
-fn owners_against(model: Model, loan: Told, lender: Person) -> List<Told> {
+fn owners_against(model: Model, loan: Said, lender: Person) -> List<Said> {
   owners =
-    fullest(model).filter(one => one.shows_an_owner() and one.span.may_share_a_day(loan.span))
-  if not may_have_had_it(model, lender, loan.span) { return owners }
+    fullest(model).filter(one => one.shows_an_owner() and one.span().may_share_a_day(loan.span()))
+  if not may_have_had_it(model, lender, loan.span()) { return owners }
   if may_have_had_it(model, lender, loan.outset())
-      or not was_anothers(model, lender, loan.span.start) {
+      or not was_anothers(model, lender, loan.span().start) {
     return []
   }
 
-  owners.filter(one => one.span.may_share_a_day(loan.outset()))
+  owners.filter(one => one.span().may_share_a_day(loan.outset()))
 }
 
 // The loans that are judged by their own dates. A vaguer telling of another never is.
-fn judged_loans(model: Model, lender: Person) -> List<Told> {
-  told = all_told(model).filter(one => one.kind == :loan and one.giver == lender)
-  loans =
-    told.filter(one => told.all(other => not other.absorbs(one) or other.span.is_longer(one.span)))
-  Set.of(loans)
-    .keys()
-    .filter(
-      loan => not loans.any(
-        longer => longer.absorbs(loan)
-          and (not owners_against(model, longer, lender).is_empty()
-            or may_have_had_it(model, lender, longer.outset()))
-      )
+fn judged_loans(model: Model, lender: Person) -> List<Said> {
+  told = model.sayings.filter(one => one.kind == :loan and one.giver() == lender)
+  loans = told.filter(
+    one => told.all(other => not other.absorbs(one) or other.span().is_longer(one.span()))
+  )
+  distinct(loans).filter(
+    loan => not loans.any(
+      longer => longer.absorbs(loan)
+        and (not owners_against(model, longer, lender).is_empty()
+          or may_have_had_it(model, lender, longer.outset()))
     )
+  )
 }
 
 test "a loan is doubted if the lender never had it, or if it was another's at the start" (
@@ -178,7 +159,12 @@ test "a loan is doubted if the lender never had it, or if it was another's at th
       for loan in judged_loans(model, lender) {
         owners = owners_against(model, loan, lender)
         if not owners.is_empty() {
-          judged = if may_have_had_it(model, lender, loan.span) { loan.outset() } else { loan.span }
+          judged = if may_have_had_it(model, lender, loan.span()) {
+            loan.outset()
+          } else {
+            loan.span()
+          }
+
           expected.push(
             finding(
               model,
@@ -197,18 +183,18 @@ test "a loan is doubted if the lender never had it, or if it was another's at th
 }
 
 // The loans that are doubted, less those that are only quoted as part of another.
-fn doubted_loans(model: Model) -> List<Told> {
+fn doubted_loans(model: Model) -> List<Said> {
   rows = printed_findings(model, " while someone else owned it:").flat_map(found => found.rows)
-  quoted = all_told(model).filter(told => told.kind == :loan and rows.has(told.row))
+  quoted = model.sayings.filter(said => said.kind == :loan and rows.has(said.row()))
   quoted.filter(loan => not quoted.any(other => other.absorbs(loan)))
 }
 
 // Whether any mention has someone owning or holding it on a date, or holding it the day before.
 fn is_recorded(model: Model, person: Person, date: Days) -> Bool {
-  all_told(model).any(
-    told => ((told.shows(person, :owner) or told.shows(person, :holder))
-        and told.span.may_share_a_day(Span { start: date, end: date }))
-      or (told.shows(person, :holder) and told.span.must_include(day_before(date.last)))
+  model.sayings.any(
+    said => ((said.shows(person, :owner) or said.shows(person, :holder))
+        and said.span().may_share_a_day(Span { start: date, end: date }))
+      or (said.shows(person, :holder) and said.span().must_include(day_before(date.last)))
   )
 }
 
@@ -218,7 +204,7 @@ test "a longer account of a doubted loan leaves it doubted, unless the lender ha
   var rng = random.new(seed)
   for model in small_models(seed, [:loan, :loan, :owner, :owner, :owner, :holder, :sale]) {
     for loan in doubted_loans(model) {
-      lender = loan.giver else panic("a doubted loan has a lender")
+      lender = loan.giver() else panic("a doubted loan has a lender")
       for _ in 0..12 {
         account = Said {
           document: 0,
@@ -226,13 +212,13 @@ test "a longer account of a doubted loan leaves it doubted, unless the lender ha
           from: rng.below(calendar.size),
           to: rng.below(calendar.size),
           kind: :loan,
-          who: loan.receiver else pick(edit rng, Person.all.filter(other => other != lender)),
+          who: loan.receiver() else pick(edit rng, Person.all.filter(other => other != lender)),
           other: lender,
-          omits_receiver: loan.receiver is none and rng.below(2) == 0,
+          omits_receiver: loan.receiver() is none and rng.below(2) == 0,
         }
 
         span = model.span(account)
-        if not span.is_longer(loan.span) or is_recorded(model, lender, span.start) { continue }
+        if not span.is_longer(loan.span()) or is_recorded(model, lender, span.start) { continue }
         retold = Model { ..model, sayings: model.sayings + [account] }
         expect doubted_loans(retold).any(doubted => doubted.says_all_of(loan))
       }
@@ -241,35 +227,40 @@ test "a longer account of a doubted loan leaves it doubted, unless the lender ha
 }
 
 // Whether this could have been over by the day that `other` began.
-fn Told.may_lead_to(self, other: Told) -> Bool { @span.end.first <= other.span.start.last }
+fn Said.may_lead_to(self, other: Said) -> Bool { @span().end.first <= other.span().start.last }
 
-fn sales_in(model: Model) -> List<Told> { fullest(model).filter(told => told.kind == :sale) }
+fn sales_in(model: Model) -> List<Said> { fullest(model).filter(said => said.kind == :sale) }
 
 // Whether one sale undoes another. A vaguer telling of either may supply a name that it leaves out.
-fn is_reversal(model: Model, a: Told, b: Told) -> Bool {
-  told = all_told(model)
+fn is_reversal(model: Model, a: Said, b: Said) -> Bool {
+  told = model.sayings
   versions =
     told.filter(one => not told.any(other => other.absorbs(one) and one.names_all_of(other)))
   versions.any(
     one => one.fills_in(a)
-      and one.giver is not none
-      and one.receiver is not none
+      and one.giver() is not none
+      and one.receiver() is not none
       and versions.any(
-        other => other.fills_in(b) and other.giver == one.receiver and other.receiver == one.giver
+        other => other.fills_in(b)
+          and other.giver() == one.receiver()
+          and other.receiver() == one.giver()
       )
   )
 }
 
-fn Told.fills_in(self, sale: Told) -> Bool {
-  @names_all_of(sale) and sale.span.must_touch(@span.start)
+fn Said.fills_in(self, sale: Said) -> Bool {
+  @names_all_of(sale) and sale.span().must_touch(@span().start)
 }
 
 // The sales in which someone parts with it, each with one in which they could have got it back.
-fn round_trips(model: Model, person: Person) -> List<(Told, Told)> {
-  var trips = List<(Told, Told)>()
+fn round_trips(model: Model, person: Person) -> List<(Said, Said)> {
+  var trips = List<(Said, Said)>()
   for away in sales_in(model) {
     for back in sales_in(model) {
-      if away.giver != person or back.receiver != person or not away.may_lead_to(back) { continue }
+      if away.giver() != person or back.receiver() != person or not away.may_lead_to(back) {
+        continue
+      }
+
       if not back.may_lead_to(away) or is_reversal(model, away, back) { trips.push((away, back)) }
     }
   }
@@ -284,12 +275,12 @@ test "owning it after parting with it is doubted, unless it could have come back
   for model in small_models(seed, [:sale, :sale, :owner]) {
     var expected = List<Finding>()
     for sale in sales_in(model) {
-      seller = sale.giver else continue
+      seller = sale.giver() else continue
       trips = round_trips(model, seller)
-      against = fullest(model).filter(told => {
-        if not told.shows(seller, :owner) or told.may_lead_to(sale) { return false }
-        if not sale.may_lead_to(told) { return sale.receiver is none }  // Or it's an overlap.
-        not trips.any(((away, back)) => away == sale and back.may_lead_to(told))
+      against = fullest(model).filter(said => {
+        if not said.shows(seller, :owner) or said.may_lead_to(sale) { return false }
+        if not sale.may_lead_to(said) { return sale.receiver() is none }  // Or it's an overlap.
+        not trips.any(((away, back)) => away == sale and back.may_lead_to(said))
       })
 
       if not against.is_empty() {
@@ -299,7 +290,7 @@ test "owning it after parting with it is doubted, unless it could have come back
             "{seller.name} {ending}",
             [sale],
             against,
-            span => span.end.last > sale.span.start.first,
+            span => span.end.last > sale.span().start.first,
           )
         )
       }
@@ -314,12 +305,12 @@ test "owning it before acquiring it is doubted, unless it could have gone in bet
   for model in small_models(seed, [:sale, :sale, :owner]) {
     var expected = List<Finding>()
     for sale in sales_in(model) {
-      buyer = sale.receiver else continue
+      buyer = sale.receiver() else continue
       trips = round_trips(model, buyer)
-      against = fullest(model).filter(told => {
-        if not told.shows(buyer, :owner) or sale.may_lead_to(told) { return false }
-        if not told.may_lead_to(sale) { return sale.giver is none }  // Or it's an overlap.
-        not trips.any(((away, back)) => back == sale and told.may_lead_to(away))
+      against = fullest(model).filter(said => {
+        if not said.shows(buyer, :owner) or sale.may_lead_to(said) { return false }
+        if not said.may_lead_to(sale) { return sale.giver() is none }  // Or it's an overlap.
+        not trips.any(((away, back)) => back == sale and said.may_lead_to(away))
       })
 
       if not against.is_empty() {
@@ -329,7 +320,7 @@ test "owning it before acquiring it is doubted, unless it could have gone in bet
             "{buyer.name} {ending}",
             [sale],
             against,
-            span => span.start.first < sale.span.end.last,
+            span => span.start.first < sale.span().end.last,
           )
         )
       }
@@ -344,21 +335,22 @@ test "an owner is quoted against a deal only for dates that could have a part in
     for conflict in printed_conflicts(model.documents()) {
       if not conflict.heading.contains(" is said to have ") { continue }
       rows = conflict.rows.map(row => cells(row).first_items(2).join(" "))
-      quoted = all_told(model).filter(told => rows.has(told.row))
+      quoted = model.sayings.filter(said => rows.has(said.row()))
 
       // The first row is the deal, or a mention that adds nothing to it.
-      first = quoted.first_where(told => told.row == rows[0]) else panic("it's quoted")
-      deals = quoted.filter(told => told.kind is :sale | :loan and told.says_all_of(first))
-      for owner in quoted.filter(told => told.shows_an_owner()) {
+      first = quoted.first_where(said => said.row() == rows[0]) else panic("it's quoted")
+      deals = quoted.filter(said => said.kind is :sale | :loan and said.says_all_of(first))
+      for owner in quoted.filter(said => said.shows_an_owner()) {
         expect deals.any(deal => {
           if owner.kind == :sale and deal.says_all_of(owner) { return true }
           if conflict.heading.ends_with(" parting with it:") {
-            deal.span.start.first < owner.span.end.last
+            deal.span().start.first < owner.span().end.last
           } else if conflict.heading.ends_with(" acquiring it:") {
-            owner.span.start.first < deal.span.end.last
+            owner.span().start.first < deal.span().end.last
           } else {
-            is_back_dated = deal.giver is some(lender) and may_have_had_it(model, lender, deal.span)
-            owner.span.may_share_a_day(if is_back_dated { deal.outset() } else { deal.span })
+            is_back_dated =
+              deal.giver() is some(lender) and may_have_had_it(model, lender, deal.span())
+            owner.span().may_share_a_day(if is_back_dated { deal.outset() } else { deal.span() })
           }
         })
       }
@@ -366,8 +358,8 @@ test "an owner is quoted against a deal only for dates that could have a part in
   }
 }
 
-fn are_rival_sales(model: Model, a: Told, b: Told) -> Bool {
-  named_sides = [(a.giver, b.giver), (a.receiver, b.receiver)].filter(
+fn are_rival_sales(model: Model, a: Said, b: Said) -> Bool {
+  named_sides = [(a.giver(), b.giver()), (a.receiver(), b.receiver())].filter(
     ((one, other)) => one is not none and other is not none
   )
   went_back = sales_in(model).any(
@@ -379,7 +371,7 @@ fn are_rival_sales(model: Model, a: Told, b: Told) -> Bool {
 
   named_sides.count(((one, other)) => one == other) == 1
     and named_sides.size == 2
-    and a.span.may_share_a_day(b.span)
+    and a.span().may_share_a_day(b.span())
     and not went_back
 }
 

@@ -79,6 +79,7 @@ pub fn Kind.role(self) -> Kind {
   }
 }
 
+// One mention. Its fields are those that are easy to draw, and its methods say what they mean.
 pub data Said {
   document: Choice,
   is_firsthand: Bool,
@@ -90,12 +91,27 @@ pub data Said {
   omits_receiver: Bool,
 }
 
-// Whether it's a sale or a loan to "?".
-pub fn Said.is_to_unnamed(self) -> Bool { @omits_receiver and @kind is :sale | :loan }
+// The first side of a sale or a loan, if it's named.
+pub fn Said.giver(self) -> Person? {
+  if @kind is :sale | :loan and @other != @who { @other } else { none }
+}
+
+// The second side of a sale or a loan if it's named, or else the one name that the mention has.
+pub fn Said.receiver(self) -> Person? {
+  if @omits_receiver and @kind is :sale | :loan { none } else { @who }
+}
 
 fn Said.ends(self) -> (Days, Days) {
   to = if @kind == :sale { @from } else { @to }
   (calendar[min(@from, to)], calendar[max(@from, to)])
+}
+
+// Its dates as they're worded, whenever its document was written.
+pub fn Said.span(self) -> Span {
+  (start, end) = @ends()
+
+  // 1931..1931-03 is 1931-03.
+  Span { start: if end.last <= start.last { end } else { start }, end }
 }
 
 fn year_of(when: When) -> When {
@@ -113,7 +129,7 @@ pub fn Said.with_detail(self, detail: Detail) -> Said {
     :both_sides => self
     :no_giver => Said { ..self, other: @who }
     :no_receiver => Said { ..self, omits_receiver: true }
-    :only_who_had_it if @is_to_unnamed() => self
+    :only_who_had_it if @receiver() is none => self
     :only_who_had_it => Said {
       ..self,
       kind: @kind.role(),
@@ -125,19 +141,35 @@ pub fn Said.with_detail(self, detail: Detail) -> Said {
 // Those whom it shows to have owned or held the object. A lender is neither.
 pub fn Said.people(self) -> List<Person> {
   var people = List<Person>()
-  if @kind == :sale and @other != @who { people.push(@other) }
-  if not @is_to_unnamed() { people.push(@who) }
+  if @kind == :sale and @giver() is some(seller) { people.push(seller) }
+  if @receiver() is some(person) { people.push(person) }
   people
 }
 
+pub fn Said.shows(self, person: Person, role: Kind) -> Bool {
+  @kind.role() == role and (@receiver() == person or (@kind == :sale and @giver() == person))
+}
+
 pub fn Said.lender(self) -> Person? {
-  if @kind == :loan and @other != @who { @other } else { none }
+  if @kind == :loan { @giver() } else { none }
+}
+
+// Whether `other` adds nothing to this, leaving their dates aside.
+pub fn Said.names_all_of(self, other: Said) -> Bool {
+  if other.kind is :owner | :holder { return @shows(other.who, other.kind) }
+  @kind == other.kind
+    and (other.giver() is none or other.giver() == @giver())
+    and (other.receiver() is none or other.receiver() == @receiver())
 }
 
 pub fn Said.event(self) -> Text {
-  other = if @other == @who { "?" } else { @other.name }
-  who = if @is_to_unnamed() { "?" } else { @who.name }
-  names: Text = if @kind is :sale | :loan { "{other} -> {who}" } else { who }
+  receiver = @receiver()?.name else "?"
+  names: Text = if @kind is :sale | :loan {
+    "{@giver()?.name else "?"} -> {receiver}"
+  } else {
+    receiver
+  }
+
   "{@kind.name}: {names}"
 }
 
@@ -190,11 +222,7 @@ pub fn Model.cut_short(self, span: Span, document: Int) -> Span {
 }
 
 // The time that a mention speaks for.
-pub fn Model.span(self, said: Said) -> Span {
-  (from, end) = said.ends()
-  start = if end.last <= from.last { end } else { from }  // 1931..1931-03 is just 1931-03.
-  @cut_short(Span { start, end }, @teller(said))
-}
+pub fn Model.span(self, said: Said) -> Span { @cut_short(said.span(), @teller(said)) }
 
 // A mention's dates, with its document and its footing.
 pub data Dated { document: Int, is_firsthand: Bool, span: Span }
@@ -220,12 +248,6 @@ pub fn Model.span_beside(self, told: Dated, originals: [Dated]) -> Span {
   )
 
   if is_copy { worded } else { told.span }
-}
-
-fn Said.names_all_of(self, other: Said) -> Bool {
-  Detail.all.any(detail => @with_detail(detail).event() == other.event())
-    or (other.kind == :owner and @kind == :sale and @people().has(other.who))
-    or (other.kind == @kind and other.event().ends_with("? -> ?"))
 }
 
 // The time that a mention speaks for in spells and conflicts.
