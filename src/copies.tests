@@ -1,7 +1,7 @@
 // Documents that only repeat another add nothing to it, however they're marked or dated.
 import ./test_helpers/models { Choice, Detail, Draw, Model, Said, Written, calendar }
 import ./test_helpers/printouts {
-  cells, printed, printed_conflicts, printed_doubts, printed_section,
+  cells, printed, printed_conflicts, printed_doubt_headings, printed_section,
 }
 
 // How one of a row of documents retells an original.
@@ -59,7 +59,8 @@ test "ten catalogs that repeat a document change no spell, gap, count of sources
       == outline(printed_section(model.documents(), heading))
   }
 
-  expect printed_doubts(model.documents() + catalogs) == printed_doubts(model.documents())
+  expect printed_doubt_headings(model.documents() + catalogs)
+    == printed_doubt_headings(model.documents())
 }
 
 data MarkedRetelling { retelling: Retelling, is_firsthand: Bool }

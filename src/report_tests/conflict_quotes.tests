@@ -1,4 +1,5 @@
 // A conflict quotes a document only for what it says, and only if that has a part in the conflict.
+import ../test_helpers/doubt_models { may_have_had_it, small_models }
 import ../test_helpers/models { Draw }
 import ../test_helpers/printouts { cells, printed_conflicts, printed_section }
 
@@ -42,6 +43,34 @@ test "a conflict quotes a document only for what that document says" (draw: Draw
           and model.span(said).label() == dates
           and (said.event() == what or said.people().any(person => person.name == what))
       )
+    }
+  }
+}
+
+test "an owner is quoted against a deal only for dates that could have a part in it" (seed: u64) {
+  for model in small_models(seed, [:loan, :sale, :sale, :owner, :owner, :owner, :holder]) {
+    for conflict in printed_conflicts(model.documents()) {
+      if not conflict.heading.contains(" is said to have ") { continue }
+      rows = conflict.rows.map(row => cells(row).first_items(2).join(" "))
+      quoted = model.sayings.filter(said => rows.has(said.row()))
+
+      // The first row is the deal, or a mention that adds nothing to it.
+      first = quoted.first_where(said => said.row() == rows[0]) else panic("it's quoted")
+      deals = quoted.filter(said => said.kind is :sale | :loan and said.says_all_of(first))
+      for owner in quoted.filter(said => said.shows_an_owner()) {
+        expect deals.any(deal => {
+          if owner.kind == :sale and deal.says_all_of(owner) { return true }
+          if conflict.heading.ends_with(" parting with it:") {
+            deal.span().start.first < owner.span().end.last
+          } else if conflict.heading.ends_with(" acquiring it:") {
+            owner.span().start.first < deal.span().end.last
+          } else {
+            is_back_dated =
+              deal.giver() is some(lender) and may_have_had_it(model, lender, deal.span())
+            owner.span().may_share_a_day(if is_back_dated { deal.outset() } else { deal.span() })
+          }
+        })
+      }
     }
   }
 }

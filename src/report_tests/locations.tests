@@ -1,7 +1,7 @@
 // Locations follow custody's rules, and change nothing else.
 import ../report
 import ../test_helpers/models { Draw, Model }
-import ../test_helpers/printouts { printed_doubts, printed_section }
+import ../test_helpers/printouts { printed_doubt_headings, printed_section }
 import ../test_helpers/samples { dossier_of_mentions }
 
 test "locations follow custody, and their conflicts follow those of holders" {
@@ -52,5 +52,5 @@ test "locations change nothing about ownership or custody, and no doubt" (draw: 
     expect printed_section(documents, heading) == printed_section(without.documents(), heading)
   }
 
-  expect printed_doubts(documents) == printed_doubts(without.documents())
+  expect printed_doubt_headings(documents) == printed_doubt_headings(without.documents())
 }

@@ -65,6 +65,10 @@ pub fn Span.clashes_with(self, other: Span) -> Bool {
   @start.last < other.end.first and other.start.last < @end.first
 }
 
+pub fn Span.may_share_a_day(self, other: Span) -> Bool {
+  sample_days.any(day => @may_include(day) and other.may_include(day))
+}
+
 pub type Choice = Int where 0 <= it < 8
 pub type When = Int where 0 <= it < 11
 pub type Person = ana | bo | cy
@@ -114,6 +118,8 @@ pub fn Said.span(self) -> Span {
   Span { start: if end.last <= start.last { end } else { start }, end }
 }
 
+pub fn Said.outset(self) -> Span { Span { start: @span().start, end: @span().start } }
+
 fn year_of(when: When) -> When {
   calendar.find_where(date => date.label == calendar[when].label[..4])
     else panic("the calendar has each date's year")
@@ -150,6 +156,8 @@ pub fn Said.shows(self, person: Person, role: Kind) -> Bool {
   @kind.role() == role and (@receiver() == person or (@kind == :sale and @giver() == person))
 }
 
+pub fn Said.shows_an_owner(self) -> Bool { Person.all.any(person => @shows(person, :owner)) }
+
 pub fn Said.lender(self) -> Person? {
   if @kind == :loan { @giver() } else { none }
 }
@@ -162,6 +170,19 @@ pub fn Said.names_all_of(self, other: Said) -> Bool {
     and (other.receiver() is none or other.receiver() == @receiver())
 }
 
+pub fn Said.says_all_of(self, other: Said) -> Bool {
+  @names_all_of(other)
+    and @span().start.last <= other.span().start.last
+    and other.span().end.first <= @span().end.first
+}
+
+// Of two that say the same, the one with the more exact dates stands for both.
+pub fn Said.absorbs(self, other: Said) -> Bool {
+  is_more_exact =
+    (-@span().start.first, @span().end.last) < (-other.span().start.first, other.span().end.last)
+  @says_all_of(other) and (is_more_exact or not other.says_all_of(self))
+}
+
 pub fn Said.event(self) -> Text {
   receiver = @receiver()?.name else "?"
   names: Text = if @kind is :sale | :loan {
@@ -172,6 +193,9 @@ pub fn Said.event(self) -> Text {
 
   "{@kind.name}: {names}"
 }
+
+// Its dates and its event, as a conflict quotes them.
+pub fn Said.row(self) -> Text { "{@span().label()} {@event()}" }
 
 pub fn Said.line(self) -> Text {
   (start, end) = @ends()

@@ -125,7 +125,7 @@ pub fn printed_conflicts(documents: [Text]) -> List<Conflict> {
 }
 
 // The headings of the conflicts other than overlaps, which follow from the spells.
-pub fn printed_doubts(documents: [Text]) -> List<Text> {
+pub fn printed_doubt_headings(documents: [Text]) -> List<Text> {
   printed_conflicts(documents)
     .map(conflict => conflict.heading)
     .filter(heading => not heading.ends_with(" at once:"))
