@@ -13,7 +13,7 @@ pub table Grade | label: Str {
 }
 
 // The best grade that any mention earns, and the mentions that earn it.
-pub data Finding { grade: Grade, mentions: List<Mention> }
+pub data Verdict { grade: Grade, mentions: List<Mention> }
 
 spec fn is_at_origin(dossier: Dossier, mention: Mention) -> Bool {
   mention.event is :location(country) and dossier.origins.has(country)
@@ -103,40 +103,40 @@ fn grade_of(dossier: Dossier, mention: Mention, last_home: Date?, cutoff: Date) 
 }
 
 // This is none if no mention certainly has it abroad before the cutoff.
-pub fn judge(dossier: Dossier, cutoff: Date) -> Finding? {
+pub fn judge(dossier: Dossier, cutoff: Date) -> Verdict? {
   require not dossier.origins.is_empty()  // Or every country would be abroad.
 
   // The verdict is the first that has any mentions, and it lists just those.
   claim (result is none)
     == every mention in dossier.mentions { not is_early(dossier, mention, cutoff) }
 
-  claim if result is some(finding) {
-    not finding.mentions.is_empty() and every mention: Mention {
-      finding.mentions.has(mention)
-        == (dossier.mentions.has(mention) and qualifies(dossier, mention, cutoff, finding.grade))
+  claim if result is some(verdict) {
+    not verdict.mentions.is_empty() and every mention: Mention {
+      verdict.mentions.has(mention)
+        == (dossier.mentions.has(mention) and qualifies(dossier, mention, cutoff, verdict.grade))
     }
   }
 
-  claim if result is some(finding) {
+  claim if result is some(verdict) {
     every mention in dossier.mentions {
       if qualifies(dossier, mention, cutoff, :documented) {
-        finding.grade is :documented
+        verdict.grade is :documented
       } else if qualifies(dossier, mention, cutoff, :recalled) {
-        finding.grade is :documented | :recalled
+        verdict.grade is :documented | :recalled
       } else if qualifies(dossier, mention, cutoff, :hearsay) {
-        finding.grade is not :contested
+        verdict.grade is not :contested
       }
     }
   }
 
   // Hearsay, however often it's repeated, earns no more than "Hearsay only".
-  claim if result is some(finding) and finding.grade is :documented | :recalled {
-    every witness in finding.mentions { witness.is_firsthand and is_abroad(dossier, witness) }
+  claim if result is some(verdict) and verdict.grade is :documented | :recalled {
+    every witness in verdict.mentions { witness.is_firsthand and is_abroad(dossier, witness) }
   }
 
   // No set-aside document is behind a verdict.
-  claim if result is some(finding) {
-    every mention in finding.mentions { not dossier.is_set_aside(mention.document) }
+  claim if result is some(verdict) {
+    every mention in verdict.mentions { not dossier.is_set_aside(mention.document) }
   }
 
   at_origin = mentions_at_origin(dossier)
@@ -144,7 +144,7 @@ pub fn judge(dossier: Dossier, cutoff: Date) -> Finding? {
   for grade in Grade.all {
     mentions =
       dossier.mentions.filter(mention => grade_of(dossier, mention, last_home, cutoff) == grade)
-    if not mentions.is_empty() { return Finding { grade, mentions } }
+    if not mentions.is_empty() { return Verdict { grade, mentions } }
   }
 
   none
@@ -152,7 +152,7 @@ pub fn judge(dossier: Dossier, cutoff: Date) -> Finding? {
 
 // Traces a verdict's mentions to their sources. Its witnesses may have copied anything that's said
 // of a time abroad, even if that's set aside or earns another grade.
-pub fn Finding.support(self, dossier: Dossier) -> Support {
+pub fn Verdict.support(self, dossier: Dossier) -> Support {
   said_abroad = (dossier.mentions + dossier.mentions_aside).filter(
     mention => mention.event is :location(country) and not dossier.origins.has(country)
   )
@@ -188,9 +188,9 @@ pub proof fn documented_means_witnessed(
   require not dossier.origins.is_empty()
   require witness.own_period().end.first <= day <= witness.own_period().end.last
 
-  claim if judge(dossier, cutoff) is some(finding)
-      and finding.grade == :documented
-      and finding.mentions.has(witness) {
+  claim if judge(dossier, cutoff) is some(verdict)
+      and verdict.grade == :documented
+      and verdict.mentions.has(witness) {
     dossier.mentions.has(witness)
       and witness.is_firsthand
       and is_abroad(dossier, witness)

@@ -3,9 +3,9 @@ import ./test_helpers/samples { dossier_of }
 // The grade, and the documents of the mentions that earn it.
 fn verdict(documents: Str, cutoff: Str = "1970") -> Text {
   dossier = dossier_of("origin: Italy; origin: Greece; {documents}")
-  finding = judge(dossier, Date.parse(cutoff) else panic("a cutoff is a date")) else return "none"
-  ids = finding.mentions.map(mention => dossier.documents[mention.document].id)
-  "{finding.grade.name}: {ids.join(" ")}"
+  found = judge(dossier, Date.parse(cutoff) else panic("a cutoff is a date")) else return "none"
+  ids = found.mentions.map(mention => dossier.documents[mention.document].id)
+  "{found.grade.name}: {ids.join(" ")}"
 }
 
 test "the verdict is the best that any mention earns, and lists no other" {

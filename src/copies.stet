@@ -4,7 +4,7 @@ import ./citations
 import ./dates { Period }
 import ./dossier { Document, Dossier, Mention, each_alone }
 
-// Whether a mention has its own dates, or vaguer ones that a mention that it cites accounts for.
+// Whether a mention has its own dates, or vaguer ones that it could have from one that it cites.
 pub spec fn is_backed(mention: Mention, mentions: [Mention], documents: [Document]) -> Bool {
   mention.own_period().covers(mention.period)
     and (mention.period == mention.own_period() or any original in mentions {

@@ -147,27 +147,27 @@ type Entry {
   written: Date?,
   title: Text,
   citations: List<Citation> = [],
-  statements: List<Statement> = [],
+  mentions: List<DraftMention> = [],
 }
-  claim every statement in @statements {
-    @written is some(date) and statement.period.end.first <= date.last
+  claim every mention in @mentions {
+    @written is some(date) and mention.period.end.first <= date.last
   }
 
 data Citation { id: Text, line_number: Int }
-data Statement { is_firsthand: Bool, period: Period, event: Event }
+data DraftMention { is_firsthand: Bool, period: Period, event: Event }
 data Draft { object: Text? = none, origins: List<Text> = [], entries: List<Entry> = [] }
 
-fn Entry.add_statement(edit self, take statement: Statement) {
+fn Entry.add_mention(edit self, take mention: DraftMention) {
   written = @written else fail Mistake { message: "'{@id}' needs a date, since it has a mention" }
 
   // An agreement to lend until 1960 doesn't show that the borrower still had it then.
-  if written.is_before(statement.period.end) {
+  if written.is_before(mention.period.end) {
     fail Mistake {
-      message: "a document of {written.label} can't be evidence for {statement.period.end.label}",
+      message: "a document of {written.label} can't be evidence for {mention.period.end.label}",
     }
   }
 
-  @statements.push_unique(statement)
+  @mentions.push_unique(mention)
 }
 
 fn Draft.current_entry(self) -> edit Entry fails Mistake {
@@ -199,7 +199,7 @@ fn Draft.add(edit self, line: Line, line_number: Int) {
     }
     :cites(ids) => @current_entry().citations.append(ids.map(id => Citation { id, line_number }))
     :mention(is_firsthand, period, event) =>
-      @current_entry().add_statement(Statement { is_firsthand, period, event })
+      @current_entry().add_mention(DraftMention { is_firsthand, period, event })
   }
 }
 
@@ -229,7 +229,7 @@ fn link(object: Str, origins: [Text], take entries: List<Entry>) -> Dossier {
     })
 
     written_by = entry.written?.last else continue
-    for Statement { is_firsthand, period, event } in entry.statements {
+    for DraftMention { is_firsthand, period, event } in entry.mentions {
       mentions.push(Mention {
         document,
         is_firsthand,

@@ -1,4 +1,4 @@
-// Finds the earliest firsthand record. A record dates from when it was written, so a statement of
+// Finds the earliest firsthand record. A record dates from when it was written, so a memoir of
 // 1998 that recalls 1968 is a record of 1998.
 import ./dates { Date }
 import ./dossier { Dossier, Mention }

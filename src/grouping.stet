@@ -1,10 +1,10 @@
-// Groups the original accounts of a spell into independent sources.
+// Groups the original testimonies of a spell into independent sources.
 import graph
 import ./dossier { DocumentIndex, Dossier }
-import ./sources { Origin, Source, Testimony }
+import ./sources { Member, Source, Testimony }
 import ./witnesses { Basis }
 
-// Whether an account leads to a document, and saw no more than it did. Here and below, `bases` has
+// Whether a testimony leads to a document, and saw no more than it did. Here and below, `bases` has
 // what each of the dossier's documents saw of the matter.
 pub spec fn reads(dossier: Dossier, bases: [Basis], testimony: Testimony, cited: Int) -> Bool {
   dossier.draws_on(testimony.document, cited) and match testimony.basis {
@@ -15,14 +15,14 @@ pub spec fn reads(dossier: Dossier, bases: [Basis], testimony: Testimony, cited:
   }
 }
 
-// Whether two accounts may both have copied the same document.
+// Whether two testimonies may both have copied the same document.
 pub spec fn are_kin(dossier: Dossier, bases: [Basis], a: Testimony, b: Testimony) -> Bool {
   any cited in 0..dossier.documents.size {
     reads(dossier, bases, a, cited) and reads(dossier, bases, b, cited)
   }
 }
 
-// Whether no account in `family` shares a document with one outside it.
+// Whether no testimony in `family` shares a document with one outside it.
 spec fn keeps_to_itself(
   dossier: Dossier,
   bases: [Basis],
@@ -42,7 +42,7 @@ pub spec fn are_distinct(testimonies: [Testimony]) -> Bool {
   }
 }
 
-// The positions of the accounts that may have copied a document.
+// The positions of the testimonies that may have copied a document.
 fn readers_of(
   dossier: Dossier,
   bases: [Basis],
@@ -68,24 +68,24 @@ fn readers_of(
   readers
 }
 
-// Makes one source of the origins that have the same root.
-fn gather(origins: [Origin], roots: [Size]) -> List<Source> {
-  require roots.size == origins.size
+// Makes one source of the members that have the same root.
+fn gather(members: [Member], roots: [Size]) -> List<Source> {
+  require roots.size == members.size
   claim every source in result {
-    not source.origins.is_empty() and every origin in source.origins { origins.has(origin) }
+    not source.members.is_empty() and every member in source.members { members.has(member) }
   }
 
-  claim every origin in origins {
-    any source in result { source.origins.has(origin) }
+  claim every member in members {
+    any source in result { source.members.has(member) }
   }
 
   claim every one in 0..result.size {
     every other in 0..result.size {
-      every a in result[one].origins {
-        every b in result[other].origins {
-          any x in 0..origins.size {
-            any y in 0..origins.size {
-              origins[x] == a and origins[y] == b and (roots[x] == roots[y]) == (one == other)
+      every a in result[one].members {
+        every b in result[other].members {
+          any x in 0..members.size {
+            any y in 0..members.size {
+              members[x] == a and members[y] == b and (roots[x] == roots[y]) == (one == other)
             }
           }
         }
@@ -94,24 +94,24 @@ fn gather(origins: [Origin], roots: [Size]) -> List<Source> {
   }
 
   var sources = Map<Size, Source>()
-  for at, origin in origins {
+  for at, member in members {
     invariant every root, source in sources {
-      not source.origins.is_empty() and every member in source.origins {
-        any done in 0..at { origins[done] == member and roots[done] == root }
+      not source.members.is_empty() and every member in source.members {
+        any done in 0..at { members[done] == member and roots[done] == root }
       }
     }
 
     invariant every done in 0..at {
-      sources.get(roots[done]) is some(source) and source.origins.has(origins[done])
+      sources.get(roots[done]) is some(source) and source.members.has(members[done])
     }
 
-    sources.get_or_insert(roots[at], Source { origins: [] }).origins.push(origin)
+    sources.get_or_insert(roots[at], Source { members: [] }).members.push(member)
   }
 
   sources.values()
 }
 
-// Secondhand accounts that lead to the same document are one source, even if the dossier doesn't
+// Secondhand testimonies that lead to the same document are one source, even if the dossier doesn't
 // record what that document says, as with a lost letter. A witness joins them if it saw no more
 // than that document did, as when the letter that it would repeat is set aside.
 pub fn group_into_sources(
@@ -123,21 +123,21 @@ pub fn group_into_sources(
 
   // The sources are made of all the originals, and nothing else.
   claim every source in result {
-    not source.origins.is_empty()
-      and every origin in source.origins { originals.has(origin.testimony) }
+    not source.members.is_empty()
+      and every member in source.members { originals.has(member.testimony) }
   }
 
   claim every original in originals {
     any source in result {
-      any origin in source.origins { origin.testimony == original }
+      any member in source.members { member.testimony == original }
     }
   }
 
-  // Accounts that share a document are never counted apart.
+  // Testimonies that share a document are never counted apart.
   claim every one in 0..result.size {
     every other in 0..result.size {
-      every a in result[one].origins {
-        every b in result[other].origins {
+      every a in result[one].members {
+        every b in result[other].members {
           if a.testimony == b.testimony or are_kin(dossier, bases, a.testimony, b.testimony) {
             one == other
           }
@@ -146,27 +146,27 @@ pub fn group_into_sources(
     }
   }
 
-  // Accounts are only counted together if shared documents link them.
+  // Testimonies are only counted together if shared documents link them.
   claim every family: List<Testimony> {
     if keeps_to_itself(dossier, bases, family, originals) {
       every source in result {
-        every a in source.origins {
-          every b in source.origins { family.has(a.testimony) == family.has(b.testimony) }
+        every a in source.members {
+          every b in source.members { family.has(a.testimony) == family.has(b.testimony) }
         }
       }
     }
   }
 
-  var origins = originals.map(testimony => Origin { testimony, shares: [] })
+  var members = originals.map(testimony => Member { testimony, shares: [] })
   var groups = graph.UnionFind()
   for cited in 0..dossier.documents.size {
-    invariant are_origins_of(origins, originals), joins_only_kin(groups, dossier, bases, originals)
+    invariant are_members_of(members, originals), joins_only_kin(groups, dossier, bases, originals)
     invariant joins_readers(groups, dossier, bases, originals, cited)
 
     readers = readers_of(dossier, bases, originals, cited)
     if readers.size < 2 { continue }
     for at, reader in readers {
-      invariant are_origins_of(origins, originals),
+      invariant are_members_of(members, originals),
         joins_only_kin(groups, dossier, bases, originals)
       invariant joins_readers(groups, dossier, bases, originals, cited)
       invariant every done in 0..at {
@@ -175,16 +175,16 @@ pub fn group_into_sources(
 
       prove are_kin(dossier, bases, originals[readers[0]], originals[reader])
       _ = groups.union(readers[0], reader)
-      origins[reader].shares.push(cited)
+      members[reader].shares.push(cited)
     }
   }
 
-  gather(origins, groups.labels(origins.size))
+  gather(members, groups.labels(members.size))
 }
 
-spec fn are_origins_of(origins: [Origin], originals: [Testimony]) -> Bool {
-  origins.size == originals.size
-    and every at in 0..origins.size { origins[at].testimony == originals[at] }
+spec fn are_members_of(members: [Member], originals: [Testimony]) -> Bool {
+  members.size == originals.size
+    and every at in 0..members.size { members[at].testimony == originals[at] }
 }
 
 // Whether the readers of each of the first `count` documents are in one group.

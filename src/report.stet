@@ -13,7 +13,7 @@ import ./overlaps
 import ./sources { Repeat, Support }
 import ./spells { Spell }
 import ./timeline { Gap }
-import ./verdicts { Verdict }
+import ./assessments { Assessment }
 
 fn indented(lines: [Text]) -> List<Text> {
   lines.map(line => if line.is_empty() { "" } else { "  {line}" })
@@ -57,10 +57,10 @@ fn repeat_note(dossier: Dossier, repeat: Repeat, mention: Mention) -> Text {
 fn evidence_lines(dossier: Dossier, support: Support) -> List<Text> {
   var rows = List<List<Text>>()
   for at, source in support.sources {
-    for origin in source.origins {
+    for member in source.members {
       var note = "source {at + 1}"
-      if not origin.shares.is_empty() { note.add(", sharing {ids(dossier, origin.shares)}") }
-      for mention in origin.testimony.mentions { rows.push(mention_row(dossier, mention, note)) }
+      if not member.shares.is_empty() { note.add(", sharing {ids(dossier, member.shares)}") }
+      for mention in member.testimony.mentions { rows.push(mention_row(dossier, mention, note)) }
     }
   }
 
@@ -96,7 +96,7 @@ fn spell_lines(dossier: Dossier, role: Role, spell: Spell, is_acquired_above: Bo
     result[1].starts_with("  1 independent source in ")
   }
 
-  Verdict { support, firsthand, corroborated } = verdicts.judge(dossier, role, spell)
+  Assessment { support, firsthand, corroborated } = assessments.assess(dossier, role, spell)
   extents = "{firsthand.label("firsthand")}; {corroborated.label("corroborated")}"
   var lines: List<Text> = [
     "{spell.period.label()}  {spell.name}",
@@ -232,25 +232,25 @@ fn verdict_lines(dossier: Dossier, cutoff: Date) -> List<Text> {
 
   // The verdict that's printed is the one that was found.
   claim not result.is_empty() and match abroad.judge(dossier, cutoff) {
-    some(finding) => result[0].starts_with(finding.grade.label)
+    some(verdict) => result[0].starts_with(verdict.grade.label)
     none => result == ["Not shown."]
   }
 
-  finding = abroad.judge(dossier, cutoff) else return ["Not shown."]
-  support = finding.support(dossier)
-  documents = Set.of(finding.mentions.map(mention => mention.document))
-  ["{finding.grade.label}: {tally(support.sources.size, documents.size)}."]
+  verdict = abroad.judge(dossier, cutoff) else return ["Not shown."]
+  support = verdict.support(dossier)
+  documents = Set.of(verdict.mentions.map(mention => mention.document))
+  ["{verdict.grade.label}: {tally(support.sources.size, documents.size)}."]
     + indented(evidence_lines(dossier, support))
 }
 
 fn owner_line(dossier: Dossier, spell: Spell) -> Text {
-  firsthand = verdicts.judge(dossier, :owner, spell).firsthand.label("firsthand")
+  firsthand = assessments.assess(dossier, :owner, spell).firsthand.label("firsthand")
   documents = ids(dossier, spell.documents())
   "{spell.period.label()}  {spell.name}; {firsthand}; according to {documents}"
 }
 
 // The sections that a cutoff adds.
-fn statement(dossier: Dossier, owners: [Spell], cutoff: Date) -> List<Text> {
+fn cutoff_sections(dossier: Dossier, owners: [Spell], cutoff: Date) -> List<Text> {
   whereabouts = ["Origin: {dossier.origins.join(", ")}"]
     + verdict_lines(dossier, cutoff)
     + captioned(dossier, "Last said to be in a country of origin:", abroad.last_at_origin(dossier))
@@ -333,7 +333,7 @@ pub fn write(dossier: Dossier, cutoff: Date? = none) -> Text {
   lines = paragraphs([
     [dossier.object],
     set_aside_section(dossier),
-    if cutoff is some(date) { statement(dossier, owners, date) } else { [] },
+    if cutoff is some(date) { cutoff_sections(dossier, owners, date) } else { [] },
     section("EARLIEST FIRSTHAND RECORD", earliest_lines(dossier)),
     section("OWNERSHIP", timeline_lines(dossier, :owner, owners)),
     section("CUSTODY", timeline_lines(dossier, :holder, holders)),

@@ -13,11 +13,12 @@ import ./witnesses { Basis, witness_to }
 // a witness to one thing doesn't count as a witness to what it copied.
 pub data Testimony { document: DocumentIndex, mentions: List<Mention>, basis: Basis }
 
-// A document that repeats no other, and the documents that both it and another origin draw on.
-pub data Origin { testimony: Testimony, shares: List<DocumentIndex> }
+// A testimony that repeats no other, as part of a source. `shares` has the documents that both it
+// and another member draw on.
+pub data Member { testimony: Testimony, shares: List<DocumentIndex> }
 
-// One independent source. It has several origins if they may all have copied the same document.
-pub data Source { origins: List<Origin> }
+// One independent source. It has several members if they may all have copied the same document.
+pub data Source { members: List<Member> }
 
 // A document that repeats others, and those of its mentions that add dates to theirs. There are no
 // originals if it's hearsay that only goes back to a witness in the same document.
@@ -26,7 +27,7 @@ pub data Repeat { testimony: Testimony, originals: List<DocumentIndex>, grown: L
 pub data Support { sources: List<Source>, repeats: List<Repeat> }
 
 pub spec fn Source.has(self, mention: Mention) -> Bool {
-  any origin in @origins { origin.testimony.mentions.has(mention) }
+  any member in @members { member.testimony.mentions.has(mention) }
 }
 
 // Whether two mentions are in different documents, neither is hearsay that goes back to the other,
@@ -42,9 +43,9 @@ pub spec fn are_independent(dossier: Dossier, a: Mention, b: Mention) -> Bool {
 }
 
 // Whether a mention goes back to a letter, and is hearsay or saw no more than a mention in it did.
-spec fn repeats_letter(dossier: Dossier, mention: Mention, letter: Int, record: [Mention]) -> Bool {
+spec fn repeats_letter(dossier: Dossier, mention: Mention, letter: Int, matter: [Mention]) -> Bool {
   dossier.draws_on(mention.document, letter)
-    and (not mention.is_firsthand or any original in record {
+    and (not mention.is_firsthand or any original in matter {
       original.document == letter
         and original.is_firsthand
         and original.period.covers(mention.period)
@@ -72,15 +73,15 @@ spec fn are_all_independent(dossier: Dossier, sources: [Source]) -> Bool {
 }
 
 spec fn Source.speaks_for(self, date: Date) -> Bool {
-  any origin in @origins {
-    any mention in origin.testimony.mentions { mention.period.speaks_for(date) }
+  any member in @members {
+    any mention in member.testimony.mentions { mention.period.speaks_for(date) }
   }
 }
 
 fn Source.periods(self) -> List<Period> {
   claim every date: Date { speak_for(result, date) == @speaks_for(date) }
 
-  certain_periods(@origins.flat_map(origin => origin.testimony.mentions))
+  certain_periods(@members.flat_map(member => member.testimony.mentions))
 }
 
 pub spec fn is_corroborated(dossier: Dossier, mentions: [Mention], date: Date) -> Bool {
@@ -176,8 +177,8 @@ fn repeats(dossier: Dossier, teller: Testimony, other: Testimony) -> Bool {
 }
 
 fn find_originals(dossier: Dossier, testimonies: [Testimony]) -> List<Testimony> {
-  // Each account is an original, or goes back to one. So hearsay is never counted beside a document
-  // that it cites, and an account that cites none of the others is always kept.
+  // Each testimony is an original, or goes back to one. So hearsay is never counted beside a
+  // document that it cites, and a testimony that cites none of the others is always kept.
   claim every original in result {
     testimonies.has(original)
       and every other in testimonies { not retells(dossier, original, other) }
@@ -199,10 +200,10 @@ fn find_originals(dossier: Dossier, testimonies: [Testimony]) -> List<Testimony>
   originals
 }
 
-// A witness may have taken its dates from any mention in `record`, even one that's set aside or
+// A witness may have taken its dates from any mention of the matter, even one that's set aside or
 // that says less of the event. The dossier doesn't count that as a copy, but it's no new source
 // either.
-fn testimonies_of(dossier: Dossier, mentions: [Mention], record: [Mention]) -> List<Testimony> {
+fn testimonies_of(dossier: Dossier, mentions: [Mention], matter: [Mention]) -> List<Testimony> {
   claim are_distinct(result)
   claim every mention in mentions {
     any testimony in result { testimony.mentions.has(mention) }
@@ -222,7 +223,7 @@ fn testimonies_of(dossier: Dossier, mentions: [Mention], record: [Mention]) -> L
     .group_by(mention => (mention.document, mention.is_firsthand))
     .map(((document, is_firsthand), own) => {
       basis: Basis = if is_firsthand {
-        witness_to(own.map(mention => copies.period_beside(dossier, mention, record, _ => true)))
+        witness_to(own.map(mention => copies.period_beside(dossier, mention, matter, _ => true)))
       } else {
         :hearsay
       }
@@ -231,8 +232,8 @@ fn testimonies_of(dossier: Dossier, mentions: [Mention], record: [Mention]) -> L
     })
 }
 
-spec fn has_every_witness(bases: [Basis], record: [Mention]) -> Bool {
-  every mention in record {
+spec fn has_every_witness(bases: [Basis], matter: [Mention]) -> Bool {
+  every mention in matter {
     if mention.is_firsthand {
       mention.document < bases.size and bases[mention.document].covers(mention.period)
     }
@@ -240,11 +241,11 @@ spec fn has_every_witness(bases: [Basis], record: [Mention]) -> Bool {
 }
 
 // What each of the dossier's documents saw of the matter, for telling who may have copied it.
-fn basis_of_each(dossier: Dossier, record: [Mention]) -> List<Basis> {
-  claim has_every_witness(result, record)
+fn basis_of_each(dossier: Dossier, matter: [Mention]) -> List<Basis> {
+  claim has_every_witness(result, matter)
 
   var bases = List.filled(dossier.documents.size, Basis.hearsay)
-  firsthand = record.filter(mention => mention.is_firsthand)
+  firsthand = matter.filter(mention => mention.is_firsthand)
   by_document = firsthand.group_by(mention => mention.document)
   for document, own in by_document {
     invariant bases.size == dossier.documents.size
@@ -311,9 +312,9 @@ pub fn weigh(dossier: Dossier, mentions: [Mention], others: [Mention]) -> Suppor
       or any repeat in result.repeats { repeat.testimony.mentions.has(mention) }
   }
 
-  record = mentions + others
-  bases = basis_of_each(dossier, record)
-  testimonies = testimonies_of(dossier, mentions, record)
+  matter = mentions + others
+  bases = basis_of_each(dossier, matter)
+  testimonies = testimonies_of(dossier, mentions, matter)
   originals = find_originals(dossier, testimonies)
   prove every one in originals {
     every other in originals {
@@ -329,22 +330,22 @@ pub fn weigh(dossier: Dossier, mentions: [Mention], others: [Mention]) -> Suppor
 
   sources = group_into_sources(dossier, bases, originals)
   prove are_all_independent(dossier, sources)
-  prove every source in sources { source.has(source.origins[0].testimony.mentions[0]) }
+  prove every source in sources { source.has(source.members[0].testimony.mentions[0]) }
 
   prove every letter in 0..dossier.documents.size {
     if sources.size > 1 {
-      not every mention in mentions { repeats_letter(dossier, mention, letter, record) }
+      not every mention in mentions { repeats_letter(dossier, mention, letter, matter) }
     }
   } by {
     if sources.size > 1
-        and every mention in mentions { repeats_letter(dossier, mention, letter, record) } {
-      repeating_is_reading(dossier, bases, record, sources[0].origins[0].testimony, letter)
-      repeating_is_reading(dossier, bases, record, sources[1].origins[0].testimony, letter)
+        and every mention in mentions { repeats_letter(dossier, mention, letter, matter) } {
+      repeating_is_reading(dossier, bases, matter, sources[0].members[0].testimony, letter)
+      repeating_is_reading(dossier, bases, matter, sources[1].members[0].testimony, letter)
       prove are_kin(
         dossier,
         bases,
-        sources[0].origins[0].testimony,
-        sources[1].origins[0].testimony,
+        sources[0].members[0].testimony,
+        sources[1].members[0].testimony,
       )
     }
   }

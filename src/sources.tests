@@ -7,13 +7,13 @@ fn catalog(id: Str, cites: Str, basis: Str = "secondhand", dates: Str = "1931") 
   "document {id} 1970:; cites: {cites}; {basis} {dates} owner: Ana"
 }
 
-// The sources, with "+" between the origins of one, and then each repeat and its originals.
+// The sources, with "+" between the members of one, and then each repeat and its originals.
 fn traced(documents: [Text]) -> Text {
   dossier = dossier_of(documents.join("; "))
   ids = dossier.documents.map(document => document.id)
   support = weigh(dossier, dossier.mentions, [])
   sources = support.sources.map(
-    source => source.origins.map(origin => ids[origin.testimony.document]).join("+")
+    source => source.members.map(member => ids[member.testimony.document]).join("+")
   )
   copies = support.repeats.map(
     repeat => "{ids[repeat.testimony.document]}<{repeat.originals.map(at => ids[at]).join(",")}"
@@ -48,7 +48,7 @@ test "catalogs that draw on one lost letter are one source" {
   expect traced(["document x:; document y:", catalog("a", "x"), catalog("b", "y")]) == "a b"
 }
 
-test "accounts are one source if lost documents link them, however indirectly" {
+test "testimonies are one source if lost documents link them, however indirectly" {
   lost = "document x:; document y:; document z:; cites: y"
   expect traced([lost, catalog("a", "x"), catalog("b", "z"), catalog("c", "x, y")]) == "a+b+c"
 }

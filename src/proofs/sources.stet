@@ -1,4 +1,4 @@
-// Why every account goes back to an original, and why originals are independent.
+// Why every testimony goes back to an original, and why originals are independent.
 part of sources
 
 spec fn leans_on(dossier: Dossier, teller: Testimony, other: Testimony) -> Bool {
@@ -90,16 +90,16 @@ proof fn originals_are_independent(
   }
 }
 
-// An account whose mentions all repeat a letter may have copied it.
+// A testimony whose mentions all repeat a letter may have copied it.
 proof fn repeating_is_reading(
   dossier: Dossier,
   bases: [Basis],
-  record: [Mention],
+  matter: [Mention],
   teller: Testimony,
   letter: Int,
 ) {
-  require teller.is_faithful(), has_every_witness(bases, record)
-  require every mention in teller.mentions { repeats_letter(dossier, mention, letter, record) }
+  require teller.is_faithful(), has_every_witness(bases, matter)
+  require every mention in teller.mentions { repeats_letter(dossier, mention, letter, matter) }
   claim grouping.reads(dossier, bases, teller, letter)
 }
 
@@ -119,8 +119,8 @@ pub proof fn two_sources_corroborate(
 
   claim is_corroborated(dossier, mentions, date)
   prove every source in support.sources {
-    every origin in source.origins {
-      every mention in origin.testimony.mentions { source.has(mention) and mentions.has(mention) }
+    every member in source.members {
+      every mention in member.testimony.mentions { source.has(mention) and mentions.has(mention) }
     }
   }
 }

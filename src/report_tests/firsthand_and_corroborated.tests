@@ -37,13 +37,13 @@ test "witnesses whose days follow on are firsthand throughout" {
   expect text.contains("firsthand throughout; corroborated throughout.")
 }
 
-// Checks a verdict such as "firsthand only for 1931". `is_earned` says whether the mentions that
+// Checks an extent such as "firsthand only for 1931". `is_earned` says whether the mentions that
 // speak for a date are enough for it.
-fn check_verdict(spell: PrintedSpell, verdict: Str, is_earned: fn([Row]) -> Bool) {
+fn check_extent(spell: PrintedSpell, extent: Str, is_earned: fn([Row]) -> Bool) {
   var claimed = List<Span>()
-  if verdict.ends_with(" throughout") {
+  if extent.ends_with(" throughout") {
     claimed = [span_of(spell.dates)] + spell.rows.map(row => row.span)
-  } else if verdict.cut_text(" only for ").1 is some(labels) {
+  } else if extent.cut_text(" only for ").1 is some(labels) {
     claimed = labels.split_text(", ").map(label => span_of(label))
   }
 
@@ -58,13 +58,13 @@ fn check_verdict(spell: PrintedSpell, verdict: Str, is_earned: fn([Row]) -> Bool
 
 test "a time is called firsthand just when a witness speaks for it" (draw: Draw) {
   for spell in printed_spells(draw.model()) {
-    check_verdict(spell, spell.firsthand, rows => rows.any(row => row.is_firsthand))
+    check_extent(spell, spell.firsthand, rows => rows.any(row => row.is_firsthand))
   }
 }
 
 test "a time is called corroborated just when two sources speak for it" (draw: Draw) {
   for spell in printed_spells(draw.model()) {
-    check_verdict(
+    check_extent(
       spell,
       spell.corroborated,
       rows => Set.of(rows.filter_map(row => row.source)).size >= 2,

@@ -10,7 +10,7 @@ import ./spells { Spell }
 // How much of a spell has some quality.
 pub type Extent = nowhere | throughout | only_for(List<Period>)
 
-pub data Verdict { support: Support, firsthand: Extent, corroborated: Extent }
+pub data Assessment { support: Support, firsthand: Extent, corroborated: Extent }
 
 // Whether a reader would take it that the quality holds at that date.
 spec fn Extent.speaks_for(self, spell: Spell, date: Date) -> Bool {
@@ -34,8 +34,8 @@ fn extent(parts: [Period], spell: Spell) -> Extent {
   if parts.any(period => period.implies(spell.period)) { :throughout } else { :only_for(parts) }
 }
 
-pub fn judge(dossier: Dossier, role: Role, spell: Spell) -> Verdict {
-  // Neither verdict overstates.
+pub fn assess(dossier: Dossier, role: Role, spell: Spell) -> Assessment {
+  // Neither extent overstates.
   claim every date: Date {
     if result.firsthand.speaks_for(spell, date) { sources.is_witnessed(spell.mentions, date) }
   }
@@ -66,7 +66,7 @@ pub fn judge(dossier: Dossier, role: Role, spell: Spell) -> Verdict {
 
   firsthand = extent(sources.witnessed_periods(spell.mentions), spell)
   corroborated = extent(support.corroborated(), spell)
-  Verdict { support, firsthand, corroborated }
+  Assessment { support, firsthand, corroborated }
 }
 
 pub fn Extent.label(self, quality: Str) -> Text {
