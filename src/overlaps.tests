@@ -3,7 +3,7 @@ import ./test_helpers/samples { dossier_of_mentions }
 
 fn clashes(role: Role, mentions: Str) -> Text {
   found = spells.find(dossier_of_mentions(mentions), role)
-  find(found).map(((a, b)) => "{found[a].name}/{found[b].name}").join(" ")
+  clashing_pairs(found).map(((a, b)) => "{found[a].name}/{found[b].name}").join(" ")
 }
 
 test clashes {

@@ -2,14 +2,13 @@
 import printf
 import unicode
 import ./abroad
-import ./coverage
-import ./dates { Date, Period }
+import ./dates { Date }
 import ./dossier { Document, DocumentIndex, Dossier, Mention }
 import ./doubts { Doubt }
 import ./earliest
 import ./events { Role }
 import ./late_citations { LateCitation }
-import ./overlaps
+import ./overlaps { Side }
 import ./sources { Repeat, Support }
 import ./spells { Spell }
 import ./timeline { Gap }
@@ -150,41 +149,19 @@ fn quoted_rows(
     })
 }
 
-// What a spell's documents say of the time of its rival.
-fn rival_rows(dossier: Dossier, spell: Spell, rival: Period) -> List<List<Text>> {
-  meanwhile = spell.mentions.filter(mention => mention.period.may_overlap(rival))
-  if meanwhile.any(mention => not mention.period.can_precede(rival))
-      and meanwhile.any(mention => not rival.can_precede(mention.period)) {
-    return quoted_rows(dossier, meanwhile, _ => spell.name)
-  }
-
-  // Those alone would read as a handover, so the mentions that carry the spell on are quoted too.
-  adjoining = spell.mentions.filter(
-    mention => meanwhile.any(
-      other => coverage.meets(other.period.end, mention.period.start)
-        and coverage.meets(mention.period.end, other.period.start)
-    )
-  )
-  quoted_rows(dossier, adjoining, _ => spell.name)
+fn side_rows(dossier: Dossier, side: Side) -> List<List<Text>> {
+  quoted_rows(dossier, side.quoted, mention => side.name else mention.event.label())
 }
 
 fn overlap_lines(dossier: Dossier, role: Role, found: [Spell]) -> List<Text> {
-  var conflicts = overlaps.find(found).map(
-    ((a, b)) => rival_rows(dossier, found[a], found[b].period)
-      + rival_rows(dossier, found[b], found[a].period)
-  )
-
-  deals = spells.left_over(dossier).group_by(mention => (mention.period, mention.event))
-  for (period, event), told in deals {
-    for spell in found {
-      if not overlaps.cuts_into(event, period, spell, role) { continue }
-      conflicts.push(
-        rival_rows(dossier, spell, period) + quoted_rows(dossier, told, _ => event.label())
-      )
-    }
+  var lines = List<Text>()
+  for overlap in take overlaps.find(dossier, role, found) {
+    rows = side_rows(dossier, overlap.one) + side_rows(dossier, overlap.other)
+    lines.push("Two {role.name}s at once:")
+    lines.append(indented(aligned(rows)))
   }
 
-  conflicts.flat_map(rows => ["Two {role.name}s at once:"] + indented(aligned(rows)))
+  lines
 }
 
 fn doubt_lines(dossier: Dossier, doubt: Doubt) -> List<Text> {
