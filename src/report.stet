@@ -27,10 +27,16 @@ fn paragraphs(parts: [List<Text>]) -> List<Text> {
   parts.filter(part => not part.is_empty()).join([""])
 }
 
-fn section(heading: Str, body: [Text]) -> List<Text> {
+// Lines under a heading. If there are none, the heading is left out too.
+fn headed(heading: Str, body: [Text]) -> List<Text> {
+  if body.is_empty() { return [] }
   var lines: List<Text> = [heading]
-  if body.is_empty() { lines.push("  None.") } else { lines.append(indented(body)) }
-  lines
+  lines + indented(body)
+}
+
+// A section that's printed even if it's empty.
+fn section(heading: Str, body: [Text]) -> List<Text> {
+  if body.is_empty() { headed(heading, ["None."]) } else { headed(heading, body) }
 }
 
 fn ids(dossier: Dossier, documents: [DocumentIndex]) -> Text {
@@ -119,6 +125,15 @@ fn gap_line(gap: Gap) -> Text {
   }
 }
 
+// An object isn't always on show, and a dossier needn't give any location.
+fn shows_gaps(role: Role, found: [Spell]) -> Bool {
+  match role {
+    :owner | :holder => true
+    :location => not found.is_empty()
+    :venue => false
+  }
+}
+
 fn timeline_lines(dossier: Dossier, role: Role, found: [Spell]) -> List<Text> {
   var parts = List<List<Text>>(), acquirers = Set<Text>()
   for entry in timeline.arrange(found) {
@@ -127,7 +142,7 @@ fn timeline_lines(dossier: Dossier, role: Role, found: [Spell]) -> List<Text> {
         parts.push(spell_lines(dossier, role, spell, acquirers.has(spell.name)))
         if spell.lists_acquisition() { acquirers.add(spell.name) }
       }
-      :gap(gap) => if role != :venue { parts.push([gap_line(gap)]) }
+      :gap(gap) => if shows_gaps(role, found) { parts.push([gap_line(gap)]) }
     }
   }
 
@@ -157,8 +172,7 @@ fn overlap_lines(dossier: Dossier, role: Role, found: [Spell]) -> List<Text> {
   var lines = List<Text>()
   for overlap in take overlaps.find(dossier, role, found) {
     rows = side_rows(dossier, overlap.one) + side_rows(dossier, overlap.other)
-    lines.push("Two {role.name}s at once:")
-    lines.append(indented(aligned(rows)))
+    lines.append(headed("Two {role.name}s at once:", aligned(rows)))
   }
 
   lines
@@ -173,7 +187,7 @@ fn doubt_lines(dossier: Dossier, doubt: Doubt) -> List<Text> {
   }
 
   rows = quoted_rows(dossier, doubt.quoted, mention => mention.event.label())
-  [heading] + indented(aligned(rows))
+  headed(heading, aligned(rows))
 }
 
 fn late_citation_line(dossier: Dossier, late: LateCitation) -> Text {
@@ -183,14 +197,7 @@ fn late_citation_line(dossier: Dossier, late: LateCitation) -> Text {
 }
 
 fn mention_lines(dossier: Dossier, mentions: [Mention]) -> List<Text> {
-  indented(aligned(mentions.map(mention => mention_row(dossier, mention))))
-}
-
-// Mentions under a heading, which is left out if there are none.
-fn captioned(dossier: Dossier, heading: Str, mentions: [Mention]) -> List<Text> {
-  if mentions.is_empty() { return [] }
-  var lines: List<Text> = [heading]
-  lines + mention_lines(dossier, mentions)
+  aligned(mentions.map(mention => mention_row(dossier, mention)))
 }
 
 fn earliest_lines(dossier: Dossier) -> List<Text> {
@@ -200,8 +207,8 @@ fn earliest_lines(dossier: Dossier) -> List<Text> {
   )
   if records.is_empty() { lines.push("None.") }
 
-  older = earliest.older_claims(dossier)
-  lines + captioned(dossier, "The oldest claim, with no firsthand record from its time:", older)
+  older = mention_lines(dossier, earliest.older_claims(dossier))
+  lines + headed("The oldest claim, with no firsthand record from its time:", older)
 }
 
 fn verdict_lines(dossier: Dossier, cutoff: Date) -> List<Text> {
@@ -228,9 +235,10 @@ fn owner_line(dossier: Dossier, spell: Spell) -> Text {
 
 // The sections that a cutoff adds.
 fn cutoff_sections(dossier: Dossier, owners: [Spell], cutoff: Date) -> List<Text> {
+  last_at_origin = mention_lines(dossier, abroad.last_at_origin(dossier))
   whereabouts = ["Origin: {dossier.origins.join(", ")}"]
     + verdict_lines(dossier, cutoff)
-    + captioned(dossier, "Last said to be in a country of origin:", abroad.last_at_origin(dossier))
+    + headed("Last said to be in a country of origin:", last_at_origin)
   ownership = timeline.since(timeline.arrange(owners), cutoff).map(entry => match entry {
     :spell(spell) => owner_line(dossier, spell)
     :gap(gap) => gap_line(gap)
@@ -242,24 +250,9 @@ fn cutoff_sections(dossier: Dossier, owners: [Spell], cutoff: Date) -> List<Text
   ])
 }
 
-fn location_section(dossier: Dossier, locations: [Spell]) -> List<Text> {
-  if locations.is_empty() { return [] }
-  section("LOCATION", timeline_lines(dossier, :location, locations))
-}
-
-// Few dossiers have any, so the section is left out if it's empty.
-fn left_over_section(dossier: Dossier) -> List<Text> {
-  rows = spells.left_over(dossier).map(mention => mention_row(dossier, mention))
-  if rows.is_empty() {
-    []
-  } else {
-    section("DEALS WITH NO NAMED OWNER OR HOLDER", aligned(rows))
-  }
-}
-
 fn date_label(document: Document) -> Text { document.written?.label else "undated" }
 
-fn set_aside_lines(dossier: Dossier, index: DocumentIndex) -> List<Text> {
+fn set_aside_entry(dossier: Dossier, index: DocumentIndex) -> List<Text> {
   var citing = List<DocumentIndex>()
   for at, other in dossier.documents {
     if other.cites.has(index) { citing.push(at) }
@@ -270,16 +263,16 @@ fn set_aside_lines(dossier: Dossier, index: DocumentIndex) -> List<Text> {
   var lines: List<Text> = [heading.trim_end()]
   if not citing.is_empty() { lines.push("  Cited by {ids(dossier, citing)}") }
   mentions = dossier.mentions_aside.filter(mention => mention.document == index)
-  lines + mention_lines(dossier, mentions)
+  lines + indented(mention_lines(dossier, mentions))
 }
 
-fn set_aside_section(dossier: Dossier) -> List<Text> {
+fn set_aside_lines(dossier: Dossier) -> List<Text> {
   var lines = List<Text>()
   for index in 0..dossier.documents.size {
-    if dossier.is_set_aside(index) { lines.append(set_aside_lines(dossier, index)) }
+    if dossier.is_set_aside(index) { lines.append(set_aside_entry(dossier, index)) }
   }
 
-  if lines.is_empty() { [] } else { section("SET ASIDE", lines) }
+  lines
 }
 
 fn document_lines(dossier: Dossier) -> List<Text> {
@@ -309,13 +302,16 @@ pub fn write(dossier: Dossier, cutoff: Date? = none) -> Text {
 
   lines = paragraphs([
     [dossier.object],
-    set_aside_section(dossier),
+    headed("SET ASIDE", set_aside_lines(dossier)),
     if cutoff is some(date) { cutoff_sections(dossier, owners, date) } else { [] },
     section("EARLIEST FIRSTHAND RECORD", earliest_lines(dossier)),
     section("OWNERSHIP", timeline_lines(dossier, :owner, owners)),
     section("CUSTODY", timeline_lines(dossier, :holder, holders)),
-    location_section(dossier, locations),
-    left_over_section(dossier),
+    headed("LOCATION", timeline_lines(dossier, :location, locations)),
+    headed(
+      "DEALS WITH NO NAMED OWNER OR HOLDER",
+      mention_lines(dossier, spells.left_over(dossier)),
+    ),
     section("PUBLICATIONS AND SIGHTINGS", timeline_lines(dossier, :venue, venues)),
     section("CONFLICTS", conflicts),
     section("DOCUMENTS", document_lines(dossier)),
