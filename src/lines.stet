@@ -1,7 +1,7 @@
 // The syntax of one line of a dossier.
-import unicode
 import ./dates { Date, Period }
 import ./events { Event, Manner, Parties }
+import ./spellings { Spellings, single_spaced, visible }
 
 pub type Line =
   | blank
@@ -14,40 +14,31 @@ pub type Line =
 // What's wrong with a line, in words for the researcher.
 pub data Mistake { message: Text }
 
-// The first spelling of each name, so that case and spacing don't make one person into two.
-type Spellings { by_key: Map<Text, Text> = Map() }
-
 // Countries are kept apart, so that a location can't change how an owner is spelled.
 pub type Vocabulary { names: Spellings, countries: Spellings }
 
-pub fn Vocabulary.new() -> Vocabulary {
-  Vocabulary { names: Spellings {}, countries: Spellings {} }
-}
-
-// Turkish pairs i with İ and ı with I, where other languages pair i with I, so all four are one.
-fn key_of(name: Str) -> Text {
-  unicode.nfd(unicode.name_key(name)).replace("ı", "i").replace("i\u{307}", "i")
-}
+pub fn Vocabulary.new() -> Vocabulary { Vocabulary { names: Spellings(), countries: Spellings() } }
 
 // Returns none for "?", which stands for someone unnamed.
-fn Spellings.optional_name(edit self, text: Str) -> Text? {
+fn parse_optional_name(text: Str, edit known: Spellings) -> Text? {
   name = text.trim()
   if name.is_empty() { fail Mistake { message: "a name is missing" } }
   if name == "?" { return none }
-  @by_key.get_or_insert(key_of(name), name)
+  known.first_of(name)
 }
 
-fn Spellings.name(edit self, text: Str) -> Text {
+fn parse_name(text: Str, edit known: Spellings) -> Text {
   if text.contains("->") { fail Mistake { message: "expected one name, with no '->'" } }
-  @optional_name(text) else fail Mistake { message: "'?' can only stand on one side of '->'" }
+  parse_optional_name(text, edit known)
+    else fail Mistake { message: "'?' can only stand on one side of '->'" }
 }
 
-fn Spellings.parties(edit self, text: Str) -> Parties {
+fn parse_parties(text: Str, edit known: Spellings) -> Parties {
   [left, right] = text.split_text("->").list()
     else fail Mistake { message: "expected 'FROM -> TO', with '?' for a side that isn't named" }
 
-  giver = @optional_name(left)
-  receiver = @optional_name(right)
+  giver = parse_optional_name(left, edit known)
+  receiver = parse_optional_name(right, edit known)
   if giver is not none and giver == receiver {
     fail Mistake { message: "the same name is on both sides of '->'" }
   }
@@ -56,26 +47,26 @@ fn Spellings.parties(edit self, text: Str) -> Parties {
 }
 
 // Both "Italy, Greece" and "Rome, Italy" would make Italy count as abroad.
-fn Vocabulary.country(edit self, text: Str) -> Text {
+fn parse_country(text: Str, edit known: Spellings) -> Text {
   if text.has(',') {
     fail Mistake { message: "'{text}' has a comma: give one country on a line" }
   }
 
-  @countries.name(text)
+  parse_name(text, edit known)
 }
 
 fn parse_event(kind: Str, text: Str, edit vocabulary: Vocabulary) -> Event {
   if Manner.from_name(kind) is some(manner) {
-    return :transfer(manner, vocabulary.names.parties(text))
+    return :transfer(manner, parse_parties(text, edit vocabulary.names))
   }
 
   match kind {
-    "owner" => :owner(vocabulary.names.name(text))
-    "holder" => :holder(vocabulary.names.name(text))
-    "loan" => :loan(vocabulary.names.parties(text))
-    "location" => :location(vocabulary.country(text))
-    "publication" => :publication(vocabulary.names.name(text))
-    "sighting" => :sighting(vocabulary.names.name(text))
+    "owner" => :owner(parse_name(text, edit vocabulary.names))
+    "holder" => :holder(parse_name(text, edit vocabulary.names))
+    "loan" => :loan(parse_parties(text, edit vocabulary.names))
+    "location" => :location(parse_country(text, edit vocabulary.countries))
+    "publication" => :publication(parse_name(text, edit vocabulary.names))
+    "sighting" => :sighting(parse_name(text, edit vocabulary.names))
     else => fail Mistake {
       message: "'{kind}' isn't owner, holder, sale, gift, bequest, loan, location, publication or sighting",
     }
@@ -101,17 +92,6 @@ fn parse_id(text: Str) -> Text {
   text
 }
 
-fn single_spaced(text: Str) -> Text { unicode.words(text).list().join(" ") }
-
-// Text that's pasted from a page or a PDF brings marks that the researcher can't see.
-fn visible(text: Str) -> Text {
-  parts = unicode.split_where(
-    text,
-    c => unicode.is_default_ignorable(c) or unicode.category(c) == :format,
-  )
-  single_spaced(parts.join(""))
-}
-
 pub fn parse(text: Str, edit vocabulary: Vocabulary) -> Line {
   line = single_spaced(text)
   if line.is_empty() or line.starts_with("#") { return :blank }
@@ -120,7 +100,7 @@ pub fn parse(text: Str, edit vocabulary: Vocabulary) -> Line {
 
   match head.words().list() {
     ["object"] => :object(value)
-    ["origin"] => :origin(vocabulary.country(visible(value)))
+    ["origin"] => :origin(parse_country(visible(value), edit vocabulary.countries))
     ["document", id] => :document(parse_id(id), none, value)
     ["document", id, date] => :document(parse_id(id), parse_date(date), value)
     ["cites"] => :cites(value.split(',').map(id => parse_id(id.trim())))
