@@ -5,7 +5,8 @@ import ./citations
 import ./copies
 import ./dates { Date, Period }
 import ./events { Event, Role }
-import ./lines { Line, Mistake, Vocabulary }
+import ./linking
+import ./reading
 
 // A position in `Dossier.documents`.
 pub type DocumentIndex = Size
@@ -60,11 +61,29 @@ pub type Dossier {
   claim every mention in @mentions { not @documents_aside.has(mention.document) }
   claim every mention in @mentions_aside { @documents_aside.has(mention.document) }
 
-spec fn is_in_time(mention: Mention, documents: [Document]) -> Bool {
+pub spec fn is_in_time(mention: Mention, documents: [Document]) -> Bool {
   documents.get(mention.document)?.written is some(written)
     and mention.written_by == written.last
     and mention.own_period().end.last <= written.last
 }
+
+pub fn Dossier.new(
+  take object: Text,
+  take origins: List<Text>,
+  take documents: List<Document>,
+  take mentions: List<Mention>,
+) -> Dossier {
+  proved require every mention in mentions {
+    is_in_time(mention, documents) and mention.period == mention.own_period()
+  }
+
+  lineages = citations.lineages(documents)
+  var dossier = Dossier { object, origins, documents, mentions, lineages }
+  dossier.mentions = copies.with_originals_dates(dossier)
+  dossier
+}
+
+pub fn Dossier.parse(input: [u8]) -> Dossier { linking.link(reading.read_draft(input)) }
 
 // What claims mean by `leads_to`. It's defined by the citations, and not by the stored lineages.
 pub spec fn Dossier.draws_on(self, from: Int, to: Int) -> Bool {
@@ -137,137 +156,4 @@ pub fn Dossier.set_aside(edit self, ids: [Text]) {
   @mentions_aside.append(said.filter(mention => @documents_aside.has(mention.document)))
   @mentions = said.filter(mention => not @documents_aside.has(mention.document))
   @mentions = copies.with_originals_dates(self)
-}
-
-pub data Invalid { line_number: Int, message: Text }
-
-// A document as it's read. It may cite one further down, so indexes are given out at the end.
-type Entry {
-  id: Text,
-  written: Date?,
-  title: Text,
-  citations: List<Citation> = [],
-  mentions: List<DraftMention> = [],
-}
-  claim every mention in @mentions {
-    @written is some(date) and mention.period.end.first <= date.last
-  }
-
-data Citation { id: Text, line_number: Int }
-data DraftMention { is_firsthand: Bool, period: Period, event: Event }
-data Draft { object: Text? = none, origins: List<Text> = [], entries: List<Entry> = [] }
-
-fn Entry.add_mention(edit self, take mention: DraftMention) {
-  written = @written else fail Mistake { message: "'{@id}' needs a date, since it has a mention" }
-
-  // An agreement to lend until 1960 doesn't show that the borrower still had it then.
-  if written.is_before(mention.period.end) {
-    fail Mistake {
-      message: "a document of {written.label} can't be evidence for {mention.period.end.label}",
-    }
-  }
-
-  @mentions.push_unique(mention)
-}
-
-fn Draft.current_entry(self) -> edit Entry fails Mistake {
-  if @entries.is_empty() {
-    fail Mistake { message: "a 'document' line has to come before this" }
-  }
-
-  @entries[@entries.size - 1]
-}
-
-fn Draft.add(edit self, line: Line, line_number: Int) {
-  match line {
-    :blank => {}
-    :object(name) => {
-      if @object is not none {
-        fail Mistake { message: "a dossier is about only one object" }
-      }
-
-      if name.is_empty() { fail Mistake { message: "the object needs a name" } }
-      @object = name
-    }
-    :origin(country) => @origins.push_unique(country)
-    :document(id, written, title) => {
-      if @entries.any(entry => entry.id == id) {
-        fail Mistake { message: "there's already a document '{id}'" }
-      }
-
-      @entries.push(Entry { id, written, title })
-    }
-    :cites(ids) => @current_entry().citations.append(ids.map(id => Citation { id, line_number }))
-    :mention(is_firsthand, period, event) =>
-      @current_entry().add_mention(DraftMention { is_firsthand, period, event })
-  }
-}
-
-// Sorts the entries, so that their order in the file doesn't matter, and follows their citations.
-fn link(object: Str, origins: [Text], take entries: List<Entry>) -> Dossier {
-  entries.sort_by(entry => (entry.written is none, entry.written?.first else 0, entry.id[..]))
-  var indexes = Map<Text, DocumentIndex>()
-  for index, entry in entries { indexes[entry.id] = index }
-
-  var documents = List<Document>(), mentions = List<Mention>()
-  for document, entry in entries {
-    invariant documents.size == document
-    invariant every mention in mentions {
-      is_in_time(mention, documents) and mention.period == mention.own_period()
-    }
-
-    cites = entry.citations.map(citation => indexes.get(citation.id) else fail Invalid {
-      line_number: citation.line_number,
-      message: "there's no document '{citation.id}'",
-    })
-
-    documents.push(Document {
-      id: entry.id,
-      written: entry.written,
-      title: entry.title,
-      cites: Set.of(cites).keys(),
-    })
-
-    written_by = entry.written?.last else continue
-    for DraftMention { is_firsthand, period, event } in entry.mentions {
-      mentions.push(Mention {
-        document,
-        is_firsthand,
-        period: period.as_of(written_by),
-        event,
-        written_by,
-      })
-    }
-  }
-
-  lineages = citations.lineages(documents)
-  var dossier = Dossier { object, origins, documents, mentions, lineages }
-  dossier.mentions = copies.with_originals_dates(dossier)
-  dossier
-}
-
-const byte_order_mark: [u8; 3] = [0xEF, 0xBB, 0xBF]
-
-// What ends a line besides LF. CR LF goes first, since it's one break and not two.
-const other_breaks: List<Text> = ["\r\n", "\r", "\u{B}", "\u{C}", "\u{85}", "\u{2028}", "\u{2029}"]
-
-fn with_lf_breaks(input: [u8]) -> List<u8> {
-  var bytes = copy input
-  for line_break in other_breaks { bytes = bytes.replace(line_break, "\n") }
-  bytes
-}
-
-pub fn Dossier.parse(input: [u8]) -> Dossier {
-  var draft = Draft {}, vocabulary = Vocabulary()
-  contents = with_lf_breaks(input.strip_prefix(byte_order_mark) else input)
-  for index, bytes in contents.split('\n').list() {
-    line_number = index + 1
-    text = bytes.utf8() else fail Invalid { line_number, message: "the line isn't UTF-8" }
-    draft.add(lines.parse(text, edit vocabulary), line_number) catch mistake {
-      fail Invalid { line_number, message: mistake.message }
-    }
-  }
-
-  object = draft.object else fail Invalid { line_number: 1, message: "'object: NAME' is missing" }
-  link(object, draft.origins, draft.entries)
 }
