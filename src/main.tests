@@ -4,6 +4,8 @@ import server/scenarios { CommandResult, run_command }
 const example: [u8] = embed "../examples/head.txt"
 const example_report: [u8] = embed "../examples/head.out"
 const golden = embed "golden/"
+const readme: [u8] = embed "../README.md"
+const readme_dossier: [u8] = embed "../examples/mirror.txt"
 
 fn golden_text(name: Str) -> Text {
   file = golden.first_where(file => file.0 == name) else panic("the file is in golden/")
@@ -19,6 +21,33 @@ test "the example's history is printed, from a file or from standard input" with
   with_tool(() => {
     expect run_command("head.txt") == expected
     expect run_command("", input: example.utf8_lossy()) == expected
+  })
+}
+
+// Each command that README.md shows after a "$", with the indented lines below it.
+fn readme_examples() -> List<(Text, Text)> {
+  readme.utf8_lossy().split_text("\n    $ ").list()[1..].map(rest => {
+    lines = rest.lines()
+    end = lines[1..].find_where(line => not line.is_empty() and not line.starts_with("    "))
+      else panic("some text follows each example")
+    ("{lines[0]}", lines[1..end].map(line => "{line.trim_prefix("    ")}\n").join(""))
+  })
+}
+
+test "README.md's examples run as they're shown" with scenarios {
+  examples = readme_examples()
+  expect examples.size == 4
+  expect examples[0] == ("cat examples/mirror.txt", readme_dossier.utf8_lossy())
+
+  scenarios.run(main, autostart: false, files: [("examples/mirror.txt", readme_dossier)], () => {
+    for (command, shown) in examples[1..] {
+      printed = run_command(command.trim_prefix("tmp/main "))
+      if shown.strip_suffix("...\n") is some(start) {
+        expect printed.exit_code == 0 and printed.stdout.starts_with(start)
+      } else {
+        expect printed == CommandResult { stdout: shown }
+      }
+    }
   })
 }
 
