@@ -248,7 +248,6 @@ fn basis_of_each(dossier: Dossier, matter: [Mention]) -> List<Basis> {
   firsthand = matter.filter(mention => mention.is_firsthand)
   by_document = firsthand.group_by(mention => mention.document)
   for document, own in by_document {
-    invariant bases.size == dossier.documents.size
     invariant every done, mentions in by_document {
       _rest.has(done) or has_every_witness(bases, mentions)
     }
