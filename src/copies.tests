@@ -1,4 +1,4 @@
-// Documents that only repeat another add nothing to it, however they're marked or dated.
+// Documents that only repeat another add nothing to it, whenever they were written.
 import ./test_helpers/models { Choice, Detail, Draw, Model, Said, Written, calendar }
 import ./test_helpers/printouts {
   cells, printed, printed_conflicts, printed_doubt_headings, printed_section,

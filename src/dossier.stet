@@ -27,18 +27,25 @@ pub data Mention {
 // Its dates, cut short at its document's date even if it's a copy. A cutoff and the earliest record
 // go by these, since they ask what had been written down by some day. Spells and conflicts go by
 // `period`, since copying a date doesn't make it more exact.
-pub fn Mention.own_period(self) -> Period { @period.as_of(@written_by) }
+pub fn Mention.own_period(self) -> Period {
+  claim result.start == Date { ..@period.start, last: min(@period.start.stated_last, @written_by) }
+  claim result.end == Date { ..@period.end, last: min(@period.end.stated_last, @written_by) }
+
+  @period.as_of(@written_by)
+}
 
 // Whether `other` adds nothing to this, in its dates or its event.
 pub fn Mention.implies(self, other: Mention) -> Bool {
   @period.implies(other.period) and @event.implies(other.event)
 }
 
-// The mention as it would be read if its document cited nothing.
-pub fn Mention.taken_alone(self) -> Mention { Mention { ..self, period: @own_period() } }
-
+// The mentions as they'd be read if their documents cited nothing.
 pub fn each_alone(mentions: [Mention]) -> List<Mention> {
-  mentions.map(mention => mention.taken_alone())
+  claim result.size == mentions.size and every at in 0..mentions.size {
+    result[at] == Mention { ..mentions[at], period: mentions[at].own_period() }
+  }
+
+  mentions.map(mention => Mention { ..mention, period: mention.own_period() })
 }
 
 pub type Dossier {
