@@ -44,8 +44,16 @@ fn datings(mentions: [Mention], absorbs: fn(Mention, Mention) -> Bool) -> List<M
   var found = List<Mention>()
   for _, told in mentions.group_by(mention => mention.event) {
     first = found.size
+    var reach = Int.min_value()
     for mention in told.sorted_by(mention => coverage.precedence(mention.period)) {
-      if not found[first..].any(other => absorbs(other, mention)) { found.push(mention) }
+      // One that ends later than all before it needs no search, as is usual in a long history.
+      if mention.period.end.first <= reach
+          and found[first..].any(other => absorbs(other, mention)) {
+        continue
+      }
+
+      reach = max(reach, mention.period.end.first)
+      found.push(mention)
     }
   }
 
@@ -57,6 +65,7 @@ fn unabsorbed(told: [Mention], absorbs: fn(Mention, Mention) -> Bool) -> List<Me
 }
 
 // The mentions that no other absorbs. Of several that say the same, the most exact stands for all.
+// `absorbs` may only hold where the first mention implies the second.
 pub fn fullest(mentions: [Mention], absorbs: fn(Mention, Mention) -> Bool) -> List<Mention> {
   unabsorbed(datings(mentions, absorbs), absorbs)
 }

@@ -2,21 +2,22 @@
 import graph
 import ./dossier { DocumentIndex, Dossier }
 import ./sources { Member, Source, Testimony }
-import ./witnesses { Basis }
+import ./witnesses { Bases }
 
-// Whether a testimony leads to a document, and saw no more than it did. Here and below, `bases` has
-// what each of the dossier's documents saw of the matter.
-pub spec fn reads(dossier: Dossier, bases: [Basis], testimony: Testimony, cited: Int) -> Bool {
+// Whether a testimony leads to a document, and saw no more than it did.
+pub spec fn reads(dossier: Dossier, bases: Bases, testimony: Testimony, cited: Int) -> Bool {
   dossier.draws_on(testimony.document, cited) and match testimony.basis {
     :hearsay => true
     :witness(periods, _) => every period in periods {
-      0 <= cited < bases.size and bases[cited].covers(period)
+      Size.of(cited) is some(document)
+        and bases.get(document) is some(basis)
+        and basis.covers(period)
     }
   }
 }
 
 // Whether two testimonies may both have copied the same document.
-pub spec fn are_kin(dossier: Dossier, bases: [Basis], a: Testimony, b: Testimony) -> Bool {
+pub spec fn are_kin(dossier: Dossier, bases: Bases, a: Testimony, b: Testimony) -> Bool {
   any cited in 0..dossier.documents.size {
     reads(dossier, bases, a, cited) and reads(dossier, bases, b, cited)
   }
@@ -25,7 +26,7 @@ pub spec fn are_kin(dossier: Dossier, bases: [Basis], a: Testimony, b: Testimony
 // Whether no testimony in `family` shares a document with one outside it.
 spec fn keeps_to_itself(
   dossier: Dossier,
-  bases: [Basis],
+  bases: Bases,
   family: [Testimony],
   originals: [Testimony],
 ) -> Bool {
@@ -45,7 +46,7 @@ pub spec fn are_distinct(testimonies: [Testimony]) -> Bool {
 // The positions of the testimonies that may have copied a document.
 fn readers_of(
   dossier: Dossier,
-  bases: [Basis],
+  bases: Bases,
   originals: [Testimony],
   cited: DocumentIndex,
 ) -> List<Size> {
@@ -57,10 +58,10 @@ fn readers_of(
     if reads(dossier, bases, originals[at], cited) { result.has(at) }
   }
 
+  basis = bases.get(cited) else :hearsay
   var readers = List<Size>()
   for at, testimony in originals {
-    if dossier.leads_to(testimony.document, cited)
-        and testimony.basis.could_come_from(bases[cited]) {
+    if dossier.leads_to(testimony.document, cited) and testimony.basis.could_come_from(basis) {
       readers.push(at)
     }
   }
@@ -114,11 +115,7 @@ fn gather(members: [Member], roots: [Size]) -> List<Source> {
 // Secondhand testimonies that lead to the same document are one source, even if the dossier doesn't
 // record what that document says, as with a lost letter. A witness joins them if it saw no more
 // than that document did, as when the letter that it would repeat is set aside.
-pub fn group_into_sources(
-  dossier: Dossier,
-  bases: [Basis],
-  originals: [Testimony],
-) -> List<Source> {
+pub fn group_into_sources(dossier: Dossier, bases: Bases, originals: [Testimony]) -> List<Source> {
   proved require are_distinct(originals)
 
   // The sources are made of all the originals, and nothing else.
@@ -191,7 +188,7 @@ spec fn are_members_of(members: [Member], originals: [Testimony]) -> Bool {
 spec fn joins_readers(
   groups: graph.UnionFind,
   dossier: Dossier,
-  bases: [Basis],
+  bases: Bases,
   originals: [Testimony],
   count: Int,
 ) -> Bool {
@@ -210,7 +207,7 @@ spec fn joins_readers(
 spec fn joins_only_kin(
   groups: graph.UnionFind,
   dossier: Dossier,
-  bases: [Basis],
+  bases: Bases,
   originals: [Testimony],
 ) -> Bool {
   every family: List<Testimony> {

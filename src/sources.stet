@@ -7,7 +7,7 @@ import ./coverage { speak_for }
 import ./dates { Date, Period }
 import ./dossier { DocumentIndex, Dossier, Mention }
 import ./grouping { are_distinct, are_kin, group_into_sources }
-import ./witnesses { Basis, witness_to }
+import ./witnesses { Bases, Basis, witness_to }
 
 // What one document says of a spell, either at first hand or not. The two are kept apart, so that
 // a witness to one thing doesn't count as a witness to what it copied.
@@ -232,19 +232,18 @@ fn testimonies_of(dossier: Dossier, mentions: [Mention], matter: [Mention]) -> L
     })
 }
 
-spec fn has_every_witness(bases: [Basis], matter: [Mention]) -> Bool {
+spec fn has_every_witness(bases: Bases, matter: [Mention]) -> Bool {
   every mention in matter {
     if mention.is_firsthand {
-      mention.document < bases.size and bases[mention.document].covers(mention.period)
+      bases.get(mention.document) is some(basis) and basis.covers(mention.period)
     }
   }
 }
 
-// What each of the dossier's documents saw of the matter, for telling who may have copied it.
-fn basis_of_each(dossier: Dossier, matter: [Mention]) -> List<Basis> {
+fn basis_of_each(matter: [Mention]) -> Bases {
   claim has_every_witness(result, matter)
 
-  var bases = List.filled(dossier.documents.size, Basis.hearsay)
+  var bases = Map<DocumentIndex, Basis>()
   firsthand = matter.filter(mention => mention.is_firsthand)
   by_document = firsthand.group_by(mention => mention.document)
   for document, own in by_document {
@@ -312,7 +311,7 @@ pub fn weigh(dossier: Dossier, mentions: [Mention], others: [Mention]) -> Suppor
   }
 
   matter = mentions + others
-  bases = basis_of_each(dossier, matter)
+  bases = basis_of_each(matter)
   testimonies = testimonies_of(dossier, mentions, matter)
   originals = find_originals(dossier, testimonies)
   prove every one in originals {

@@ -1,9 +1,13 @@
 // What a document saw for itself of one matter, such as a spell or a time abroad.
 import ./coverage
 import ./dates { Period }
+import ./dossier { DocumentIndex }
 
 // A witness has the dates of each of its mentions, and the same time with those joined.
 pub type Basis = hearsay | witness(periods: List<Period>, joined: List<Period>)
+
+// What each document saw of the matter. One that's left out saw nothing.
+pub type Bases = Map<DocumentIndex, Basis>
 
 pub fn witness_to(take periods: List<Period>) -> Basis {
   claim result is :witness(own, _) and own == periods

@@ -68,7 +68,7 @@ spec fn Testimony.is_faithful(self) -> Bool {
 
 proof fn originals_are_independent(
   dossier: Dossier,
-  bases: [Basis],
+  bases: Bases,
   one: Testimony,
   other: Testimony,
 ) {
@@ -93,7 +93,7 @@ proof fn originals_are_independent(
 // A testimony whose mentions all repeat a letter may have copied it.
 proof fn repeating_is_reading(
   dossier: Dossier,
-  bases: [Basis],
+  bases: Bases,
   matter: [Mention],
   teller: Testimony,
   letter: Int,
